@@ -1,0 +1,53 @@
+// A right definition of every word, written by hand without the languages' tables. The page has no
+// such list, and judges a definition only by the pairs that it picks.
+import ./definition { Definition, Piece, Sense }
+import ./language { Word }
+
+const above: List<Piece> = [:generation(:far_above), :generation(:above)]
+const below: List<Piece> = [:generation(:below), :generation(:far_below)]
+const one_away: List<Piece> = [:generation(:above), :generation(:below)]
+const far_away: List<Piece> = [:generation(:far_above), :generation(:far_below)]
+const hearth: List<Piece> = [:link(:line), :link(:siblings)]
+const parallel: List<Piece> = [:link(:sisters), :link(:brothers)]
+const blood: List<Piece> = hearth + parallel + [:link(:crossed)]
+const crossed_elsewhere: List<Piece> = [:link(:crossed), :side(:mothers), :side(:neither)]
+
+pub fn senses_of(word: Word) -> List<List<Piece>> {
+  match word {
+    :nema => [[:generation(:above), :sex(:female)]]
+    :dalo => [[:generation(:above), :sex(:male)]]
+    :umbo => [[:generation(:far_above)]]
+    :keki => [[:generation(:level), :age(:older)]]
+    :pimi => [[:generation(:level), :age(:younger)]]
+    :lulo | :bibi => [below]
+    :amu => [[:generation(:above), :link(:line), :link(:sisters)]]
+    :sili => [[:generation(:level), :link(:siblings), :link(:sisters)]]
+    :vetu => [[:generation(:above), :link(:brothers), :link(:crossed)]]
+    :roko => [[:generation(:level), :link(:brothers), :link(:crossed)]]
+    :oyo => [far_away + blood]
+    :gawa => [[:link(:marriage)]]
+    :nini => [blood + [:generation(:below)]]
+    :maru => [above + [:side(:mothers), :likeness(:alike)]]
+    :toba => [above + [:side(:fathers), :likeness(:alike)]]
+    :zuzu => [parallel + [:link(:siblings), :generation(:level), :likeness(:alike)]]
+    :peli => [parallel + [:link(:siblings), :generation(:level), :likeness(:unlike)]]
+    :yaka => [[:generation(:level), :link(:crossed), :link(:marriage)]]
+    :hoke => [above + [:likeness(:unlike)], above + [:side(:neither)]]
+    :ena => [hearth + [:likeness(:alike)]]
+    :osha => [hearth + [:likeness(:unlike)]]
+    :kuma => [parallel + [:age(:older)]]
+    :wiwi => [parallel + [:age(:younger)]]
+    :tuhe => [[:link(:crossed), :side(:fathers)]]
+    :sefo => [one_away + [:link(:marriage)], one_away + crossed_elsewhere]
+    :mido => [
+      far_away + [:generation(:level), :link(:marriage)],
+      far_away + crossed_elsewhere + [:generation(:level)],
+    ]
+  }
+}
+
+pub fn defined_by(senses: [List<Piece>]) -> Definition {
+  Definition { senses: senses.map(pieces => Sense { pieces }) }
+}
+
+pub fn answer(word: Word) -> Definition { defined_by(senses_of(word)) }

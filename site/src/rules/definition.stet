@@ -1,0 +1,91 @@
+// The player's definitions, and the simple pieces that they're made of.
+import ./family { Sex }
+import ./kinship { Age, Generation, Kinship, Likeness, Link, Side }
+
+pub type Trait = generation | link | side | sex | likeness | age
+
+// One answer to one trait, such as "older".
+pub type Piece =
+  | generation(Generation)
+  | link(Link)
+  | side(Side)
+  | sex(Sex)
+  | likeness(Likeness)
+  | age(Age)
+
+pub table Piece.kind(self) -> Trait {
+  :generation(_) => :generation
+  :link(_)       => :link
+  :side(_)       => :side
+  :sex(_)        => :sex
+  :likeness(_)   => :likeness
+  :age(_)        => :age
+}
+
+pub fn Trait.pieces(self) -> List<Piece> {
+  match self {
+    :generation => Generation.all.map(it => Piece.generation(it))
+    :link => Link.all.map(it => Piece.link(it))
+    :side => Side.all.map(it => Piece.side(it))
+    :sex => Sex.all.map(it => Piece.sex(it))
+    :likeness => Likeness.all.map(it => Piece.likeness(it))
+    :age => Age.all.map(it => Piece.age(it))
+  }
+}
+
+// The one piece of this trait that's true of `kin`.
+pub fn Trait.piece_of(self, kin: Kinship) -> Piece {
+  claim result.kind() == self
+
+  match self {
+    :generation => :generation(kin.generation)
+    :link => :link(kin.link)
+    :side => :side(kin.side)
+    :sex => :sex(kin.sex)
+    :likeness => :likeness(kin.likeness)
+    :age => :age(kin.age)
+  }
+}
+
+// One meaning of a word. Pieces of the same trait are alternatives, pieces of different traits must
+// all hold, and a trait that has no piece doesn't matter.
+pub data Sense { pieces: List<Piece> = [] }
+
+pub fn Sense.allows(self, kind: Trait, kin: Kinship) -> Bool {
+  @pieces.has(kind.piece_of(kin)) or not @pieces.any(piece => piece.kind() == kind)
+}
+
+// A blank sense picks nobody, so that adding one leaves a definition as it was.
+pub fn Sense.picks(self, kin: Kinship) -> Bool {
+  not @pieces.is_empty() and Trait.all.all(kind => @allows(kind, kin))
+}
+
+pub const max_senses = 3
+
+// As in a dictionary, a word may have several senses, and it fits whoever any of them picks.
+pub data Definition { senses: List<Sense> = [Sense {}] } where 1 <= senses.size <= max_senses
+
+pub fn Definition.picks(self, kin: Kinship) -> Bool { @senses.any(sense => sense.picks(kin)) }
+
+pub fn Definition.is_blank(self) -> Bool { @senses.all(sense => sense.pieces.is_empty()) }
+
+// Another tab may have changed the senses, so each of these ignores a change that no longer fits.
+
+pub fn Definition.toggle(edit self, index: Size, piece: Piece) {
+  if index >= @senses.size { return }
+  if @senses[index].pieces.has(piece) {
+    @senses[index].pieces.retain(other => other != piece)
+  } else {
+    @senses[index].pieces.push(piece)
+  }
+}
+
+pub fn Definition.add_sense(edit self) {
+  if @senses.size < max_senses { @senses.push(Sense {}) }
+}
+
+// The only sense is emptied, since a definition always has one.
+pub fn Definition.remove_sense(edit self, index: Size) {
+  if index >= @senses.size { return }
+  if @senses.size == 1 { @senses[0] = Sense {} } else { @senses.remove(index) }
+}

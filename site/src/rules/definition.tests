@@ -1,0 +1,44 @@
+import ./answers { defined_by }
+import ./family { Pair, Person }
+import ./kinship { kinship }
+
+// Which of Una's mother, father, grandmother and cousin Bea the definition picks.
+fn picked(senses: [List<Piece>]) -> List<Person> {
+  [Person.mira, :teo, :gret, :bea].filter(other => defined_by(senses)
+    .picks(kinship(Pair { speaker: :una, other })))
+}
+
+test "pieces of different traits must all hold" {
+  expect picked([[:sex(:female)]]) == [:mira, :gret, :bea]
+  expect picked([[:sex(:female), :generation(:above)]]) == [:mira]
+}
+
+test "pieces of one trait are alternatives" {
+  expect picked([[:generation(:above), :generation(:level)]]) == [:mira, :teo, :bea]
+}
+
+test "senses add to each other, and a blank one adds nobody" {
+  expect picked([[:sex(:male)], [:link(:sisters)]]) == [:teo, :bea]
+  expect picked([[:sex(:male)], []]) == [:teo]
+  expect picked([[]]) == []
+}
+
+test "a definition always has from one to three senses" {
+  var draft = Definition {}
+  for _ in 0..5 { draft.add_sense() }
+  expect draft.senses.size == 3
+  draft.toggle(1, :age(:older))
+  draft.toggle(7, :age(:younger))
+  draft.remove_sense(0)
+  draft.remove_sense(2)
+  expect draft == defined_by([[:age(:older)], []])
+  draft.remove_sense(1)
+  draft.remove_sense(0)
+  expect draft == Definition {}
+}
+
+test "toggling a piece twice takes it out again" {
+  var draft = Definition {}
+  for piece in [Piece.age(:older), :sex(:male), :age(:older)] { draft.toggle(0, piece) }
+  expect draft == defined_by([[:sex(:male)]])
+}
