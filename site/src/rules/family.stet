@@ -6,14 +6,15 @@ pub table Sex | subject: Str | object: Str | possessive: Str {
 }
 
 // The ages are chosen so that generation and age come apart. Lena is older than her aunt Zia, and
-// the baby, Una, is younger than her cousins' children.
+// Fia than her grandmother's cousin Cora. clues.tests says if a change leaves a distinction
+// unshown.
 pub table Person | label: Str | sex: Sex | age: Int {
   oda            | "Oda"      | :female  | 95
   bram           | "Bram"     | :male    | 97
   yeva           | "Yeva"     | :female  | 94
   tor            | "Tor"      | :male    | 96
-  hal            | "Hal"      | :male    | 67
-  runa           | "Runa"     | :female  | 65
+  hal            | "Hal"      | :male    | 56
+  runa           | "Runa"     | :female  | 52
   ivo            | "Ivo"      | :male    | 76
   gret           | "Gret"     | :female  | 73
   anso           | "Anso"     | :male    | 75
@@ -22,8 +23,8 @@ pub table Person | label: Str | sex: Sex | age: Int {
   vida           | "Vida"     | :female  | 74
   jory           | "Jory"     | :male    | 66
   wen            | "Wen"      | :female  | 64
-  lev            | "Lev"      | :male    | 35
-  cora           | "Cora"     | :female  | 23
+  lev            | "Lev"      | :male    | 26
+  cora           | "Cora"     | :female  | 10
   dov            | "Dov"      | :male    | 55
   sana           | "Sana"     | :female  | 53
   pia            | "Pia"      | :female  | 42
@@ -42,15 +43,15 @@ pub table Person | label: Str | sex: Sex | age: Int {
   lena           | "Lena"     | :female  | 31
   joss           | "Joss"     | :male    | 24
   bea            | "Bea"      | :female  | 16
-  ash            | "Ash"      | :male    | 12
-  tess           | "Tess"     | :female  | 4
+  ash            | "Ash"      | :male    | 19
+  tess           | "Tess"     | :female  | 17
   una            | "Una"      | :female  | 0
   otto           | "Otto"     | :male    | 9
   ida            | "Ida"      | :female  | 3
   suvi           | "Suvi"     | :female  | 22
   nils           | "Nils"     | :male    | 30
   eve            | "Eve"      | :female  | 27
-  fia            | "Fia"      | :female  | 8
+  fia            | "Fia"      | :female  | 11
   pip            | "Pip"      | :male    | 5
   remy           | "Remy"     | :male    | 6
   lark           | "Lark"     | :female  | 7

@@ -13,8 +13,8 @@ expect terms(:ida, :hana) == "nema vetu toba tuhe"   // Her father's sister
 expect terms(:joss, :rafe) == "dalo vetu maru sefo"  // His mother's brother
 expect terms(:bea, :una) == "pimi sili zuzu wiwi"    // Her mother's sister's daughter
 expect terms(:otto, :una) == "pimi roko peli wiwi"   // His father's brother's daughter
-expect terms(:ash, :bea) == "keki roko yaka tuhe"    // His father's sister's daughter
-expect terms(:bea, :ash) == "pimi roko yaka mido"    // Her mother's brother's son
+expect terms(:ash, :lena) == "keki roko yaka tuhe"   // His father's sister's daughter
+expect terms(:lena, :ash) == "pimi roko yaka mido"   // Her mother's brother's son
 expect terms(:oda, :fia) == "lulo oyo bibi ena"      // Her great-great-granddaughter
 expect terms(:mira, :dela) == "nema gawa hoke sefo"  // Her husband's mother
 expect terms(:mira, :teo) == "keki gawa yaka mido"   // Her husband

@@ -1,0 +1,95 @@
+// These tests hold the tree to its rule, that every distinction a language makes is illustrated in
+// it. The tree and the languages are fixed, so they look at every case and not at a sample.
+import ./family { Pair, Person, Sex, all_pairs, baby }
+import ./kinship { Age, Generation, Likeness, Link, Side }
+
+// Whether two people in some family, which needn't be this one, could be related like this.
+fn is_possible(kin: Kinship) -> Bool {
+  is_below = kin.generation is :below | :far_below
+  speaker_is_female = (kin.sex == :female) == (kin.likeness == :alike)
+  match kin.link {
+    :marriage => true
+    :siblings => kin.generation == :level and kin.side == :neither
+    :line => match kin.generation {
+      :level => false
+      :above => kin.age == :older
+        and kin.side == if kin.sex == :female { :mothers } else { :fathers }
+      :far_above => kin.age == :older and kin.side != :neither
+      else => kin.age == :younger and kin.side == :neither
+    }
+
+    // With no parent on the route, the speaker is one of the two siblings.
+    :sisters => kin.side != :neither or (is_below and speaker_is_female)
+    :brothers => kin.side != :neither or (is_below and not speaker_is_female)
+    :crossed => kin.side != :neither or is_below
+  }
+}
+
+fn possible_kinships() -> List<Kinship> {
+  var all: List<Kinship> = [kinship(Pair { speaker: :una, other: :mira })]
+  for kind in Trait.all {
+    all = all.flat_map(kin => kind.pieces().map(piece => changed(kin, piece)))
+  }
+
+  expect Set.of(all).size == 5 * 6 * 3 * 2 * 2 * 2
+  all.filter(is_possible)
+}
+
+// Each way that changing one trait turns this word into another, going by the rules alone.
+fn distinctions(word: Word) -> Set<(Word, Trait)> {
+  var found = Set<(Word, Trait)>()
+  for kin in possible_kinships().filter(it => word.language.word_for(it) == word) {
+    for piece in Trait.all.flat_map(kind => kind.pieces()) {
+      neighbor = changed(kin, piece)
+      other = word.language.word_for(neighbor)
+      if is_possible(neighbor) and other != word { found.add((other, piece.kind())) }
+    }
+  }
+
+  found
+}
+
+test "nothing that's in the tree is thought impossible" {
+  for pair in all_pairs() { expect is_possible(kinship(pair)) }
+}
+
+test "every distinction that a language makes is shown by two pairs in the tree" {
+  var missing = List<(Word, Word, Trait)>()
+  for word in Word.all {
+    shown = contrasts(word).map(it => (word.language.term(it.outside), it.differs_in))
+    expect not shown.is_empty()
+    for border in distinctions(word) {
+      if not shown.has(border) { missing.push((word, border.0, border.1)) }
+    }
+  }
+
+  expect missing == []
+}
+
+test "a contrast's pairs can be heard, have different words, and differ in only its trait" {
+  for word in Word.all {
+    for contrast in contrasts(word) {
+      Contrast { inside, outside, differs_in } = contrast
+      expect inside.speaker != baby and outside.speaker != baby
+      expect word.is_used_for(inside) and not word.is_used_for(outside)
+      expect Trait.all.filter(
+        kind => kind.piece_of(kinship(inside)) != kind.piece_of(kinship(outside))
+      ) == [differs_in]
+    }
+  }
+}
+
+test "every kinship that the baby has can be heard from someone who talks" {
+  known = specimens()
+  expect all_pairs().filter(pair => not known.has(kinship(pair))) == []
+}
+
+test "every word has examples, which begin with the closest relatives" {
+  for word in Word.all {
+    found = examples(word)
+    expect found.size >= 2
+    expect found.all(pair => word.is_used_for(pair) and pair.speaker != baby)
+  }
+
+  expect examples(:amu).first() == Pair { speaker: :runa, other: :oda }
+}
