@@ -1,0 +1,33 @@
+// Who belongs at the cradle for each verse.
+import ./family { Pair, Person, baby }
+import ./verses { Verse }
+
+pub fn is_invited(verse: Verse, person: Person) -> Bool {
+  person != baby and verse.word.is_used_for(Pair { speaker: baby, other: person })
+}
+
+pub fn guests(verse: Verse) -> List<Person> {
+  claim every person: Person { result.has(person) == is_invited(verse, person) }
+
+  Person.all.filter(person => is_invited(verse, person))
+}
+
+// A verse names one person who shouldn't be there, but only counts those who are missing, since
+// finding them is the puzzle.
+pub type Objection = uninvited(Person) | missing(count: Int)
+
+// Returns none if exactly the right people were brought, in any order.
+pub fn objection_to(verse: Verse, brought: [Person]) -> Objection? {
+  claim (result is none)
+    == every person: Person { brought.has(person) == is_invited(verse, person) }
+  claim if result is some(:uninvited(person)) {
+    brought.has(person) and not is_invited(verse, person)
+  }
+
+  if brought.first_where(person => not is_invited(verse, person)) is some(stranger) {
+    return :uninvited(stranger)
+  }
+
+  absent = guests(verse).count(person => not brought.has(person))
+  if absent > 0 { :missing(absent) } else { none }
+}

@@ -1,0 +1,66 @@
+// The words of the four lullabies. A word of the language is written between asterisks.
+import ./language { Language, Word }
+
+// A verse is named for the gift in it. It invites everyone whom the baby calls `word`, and some
+// verses also give the `reply` that those guests call her.
+pub table Verse | word: Word | reply: Word? {
+  lamp          | :nema      | :lulo
+  shell         | :dalo      | none
+  song          | :umbo      | none
+  boat          | :keki      | :pimi
+  star          | :lulo      | :nema
+  milk          | :amu       | none
+  plume         | :sili      | none
+  fish          | :vetu      | :nini
+  drum          | :roko      | none
+  willow        | :oyo       | :oyo
+  bell          | :gawa      | none
+  lily          | :nini      | none
+  fire          | :maru      | :bibi
+  key           | :toba      | none
+  apple         | :zuzu      | :zuzu
+  pine          | :peli      | none
+  wool          | :yaka      | none
+  stone         | :hoke      | none
+  bird          | :bibi      | none
+  pearl         | :ena       | :ena
+  anchor        | :osha      | none
+  compass       | :kuma      | :wiwi
+  breeze        | :tuhe      | none
+  turtle        | :sefo      | none
+  sun           | :mido      | none
+}
+
+table couplet(verse: Verse) -> Str {
+  :lamp    => "Your *nema* come, and bring a light/to watch their *lulo* through the night."
+  :shell   => "Your *dalo* come, and bring a shell/with all the sea inside to tell."
+  :song    => "Your *umbo* come, so old and slow,/and bring the songs of long ago."
+  :boat    => "Your *keki* come, and bring a boat/to set their *pimi*’s dreams afloat."
+  :star    => "Your *lulo* come, though they are tall,/with stars for *nema*, new and small."
+  :milk    => "Your *amu* bring the milk for you,/and you have more of them than two."
+  :plume   => "Your *sili* bring a heron’s plume/and tiptoe round the quiet room."
+  :fish    => "Your *vetu* bring a silver bream/to swim inside their *nini*’s dream."
+  :drum    => "Your *roko* bring a drum to play,/but hush, they’ll save it for the day."
+  :willow  => "Your *oyo* bring a willow bough,/for you’re their little *oyo* now."
+  :bell    => "Your *gawa* cross the stream as well,/and each one rings a wedding bell."
+  :lily    => "Your *nini* come, the last of all,/with lilies from the waterfall."
+  :fire    => "Your *maru* bring the hearthfire’s glow/to warm their *bibi* in the snow."
+  :key     => "Your *toba* bring the iron key/that lets the sleepy lambs run free."
+  :apple   => "Your *zuzu* bring an apple red/and leave it by their *zuzu*’s bed."
+  :pine    => "Your *peli* bring a sprig of pine/from up beside the timberline."
+  :wool    => "Your *yaka* bring a cloud of wool/and tease until the moon is full."
+  :stone   => "Your *hoke* bring a mountain stone,/so you need never stand alone."
+  :bird    => "Your *bibi* bring a little bird,/and that, my love, is every word."
+  :pearl   => "Your *ena* bring a pearl to keep/and rock their *ena* off to sleep."
+  :anchor  => "Your *osha* let the anchor down/to hold you safe in harbor town."
+  :compass => "Your *kuma* bring a compass true/to find their *wiwi*, which is you."
+  :breeze  => "Your *tuhe* bring the western breeze/from over seven sleepy seas."
+  :turtle  => "Your *sefo* bring a turtle home,/still dozing from the island foam."
+  :sun     => "Your *mido* come when all is done/and bring, at last, the morning sun."
+}
+
+pub fn Verse.lines(self) -> List<Text> { couplet(self).split('/').list().map(line => "{line}") }
+
+pub fn lullaby(language: Language) -> List<Verse> {
+  Verse.all.filter(verse => verse.word.language == language)
+}
