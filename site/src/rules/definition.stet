@@ -1,4 +1,5 @@
 // The player's definitions, and the simple pieces that they're made of.
+import json { Json }
 import ./family { Sex }
 import ./kinship { Age, Generation, Kinship, Likeness, Link, Side }
 
@@ -64,6 +65,7 @@ pub const max_senses = 3
 
 // As in a dictionary, a word may have several senses, and it fits whoever any of them picks.
 pub data Definition { senses: List<Sense> = [Sense {}] } where 1 <= senses.size <= max_senses
+Definition is Json
 
 pub fn Definition.picks(self, kin: Kinship) -> Bool { @senses.any(sense => sense.picks(kin)) }
 

@@ -1,4 +1,5 @@
 // The family: who is in it, who is married to whom, and whose children they are.
+import json { Json }
 
 pub table Sex | subject: Str | object: Str | possessive: Str {
   female      | "she"        | "her"       | "her"
@@ -84,6 +85,7 @@ pub const households: List<Household> = [
 
 // Two different people, in order. The question is always what `speaker` calls `other`.
 pub data Pair { speaker: Person, other: Person } where speaker != other
+Pair is Json
 
 pub fn pair_of(speaker: Person, other: Person) -> Pair? {
   if speaker == other { none } else { Pair { speaker, other } }

@@ -1,0 +1,74 @@
+// All that the player has heard, written and sung in one language.
+import json { Json }
+import ./clues { can_be_asked }
+import ./definition { Definition }
+import ./family { Pair, Person, baby }
+import ./guests { Objection, is_invited, objection_to }
+import ./judge { find_mistake, is_mistaken }
+import ./language { Word }
+import ./verses { Verse }
+
+pub type Notebook {
+  // The pairs that have been asked, with the latest last.
+  pub readonly heard: List<Pair> = [],
+  pub readonly drafts: Map<Word, Definition> = Map(),
+  pub readonly accepted: Map<Word, Definition> = Map(),
+  pub readonly sung: List<Verse> = [],
+}
+  // No definition that's been accepted gets any pair wrong.
+  claim every word, definition in @accepted { find_mistake(definition, word) is none }
+
+  // No verse has been sung before its words were defined.
+  claim every verse in @sung { has_words(@accepted, verse) }
+
+pub Notebook is Json
+
+pub fn Notebook.new() -> Notebook { Notebook {} }
+
+fn has_words(accepted: Map<Word, Definition>, verse: Verse) -> Bool {
+  accepted.has(verse.word) and accepted.has(verse.reply else verse.word)
+}
+
+pub fn Notebook.knows(self, word: Word) -> Bool { @accepted.has(word) }
+
+pub fn Notebook.knows_words_of(self, verse: Verse) -> Bool { has_words(@accepted, verse) }
+
+pub fn Notebook.draft(self, word: Word) -> Definition { @drafts.get(word) else Definition {} }
+
+pub fn Notebook.hear(edit self, pair: Pair) {
+  if not can_be_asked(pair) { return }
+  @heard.retain(other => other != pair)
+  @heard.push(pair)
+}
+
+pub fn Notebook.revise(edit self, word: Word, take draft: Definition) { @drafts[word] = draft }
+
+// Accepts the word's draft, or else returns one pair that it gets wrong.
+pub fn Notebook.submit(edit self, word: Word) -> Pair? {
+  spec draft = old @draft(word)
+  claim (result is none) == every pair: Pair { not is_mistaken(draft, word, pair) }
+  claim if result is some(pair) {
+    is_mistaken(draft, word, pair) and identical(self, old self)
+  } else {
+    @accepted.get(word) == draft
+  }
+
+  definition = @draft(word)
+  if find_mistake(definition, word) is some(pair) { return pair }
+  @accepted[word] = definition
+  none
+}
+
+pub type Refusal = words_unknown | wrong_guests(Objection)
+
+// Sings the verse with the people who were brought, or else says why it can't be sung.
+pub fn Notebook.sing(edit self, verse: Verse, brought: [Person]) -> Refusal? {
+  spec are_right = every person: Person { brought.has(person) == is_invited(verse, person) }
+  claim (result is none) == (old @knows_words_of(verse) and are_right)
+  claim if result is none { @sung.has(verse) } else { identical(self, old self) }
+
+  if not @knows_words_of(verse) { return :words_unknown }
+  if objection_to(verse, brought) is some(objection) { return :wrong_guests(objection) }
+  if not @sung.has(verse) { @sung.push(verse) }
+  none
+}

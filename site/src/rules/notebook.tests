@@ -1,0 +1,53 @@
+import json
+import ./answers { answer, defined_by }
+import ./guests { guests }
+
+fn knowing(words: [Word]) -> Notebook {
+  var notebook = Notebook()
+  for word in words {
+    notebook.revise(word, answer(word))
+    expect notebook.submit(word) is none
+  }
+
+  notebook
+}
+
+test "a pair is noted once, however often it's asked, and the baby says nothing" {
+  aunt = Pair { speaker: :bea, other: :zia }
+  var notebook = Notebook()
+  for pair in [aunt, aunt.reversed(), Pair { speaker: baby, other: :mira }, aunt] {
+    notebook.hear(pair)
+  }
+
+  expect notebook.heard == [aunt.reversed(), aunt]
+}
+
+test "a wrong draft is kept, but isn't accepted" {
+  var notebook = Notebook()
+  notebook.revise(:nema, defined_by([[:sex(:female)]]))
+  expect notebook.submit(:nema) is not none
+  expect notebook.draft(:nema) == defined_by([[:sex(:female)]])
+  expect not notebook.knows(:nema)
+}
+
+test "a verse waits for both of its words, and then for the right guests" {
+  var early = knowing([:nema])
+  expect early.sing(:lamp, guests(:lamp)) == :words_unknown
+
+  var notebook = knowing([:nema, :lulo])
+  expect notebook.sing(:lamp, guests(:lamp)[1..]) == :wrong_guests(:missing(1))
+  expect notebook.sung == []
+  for _ in 0..2 { expect notebook.sing(:lamp, guests(:lamp)) is none }
+  expect notebook.sung == [:lamp]
+}
+
+test "a notebook reads back as it was saved, and one that breaks the rules isn't read" {
+  var notebook = knowing([:sili])
+  notebook.hear(Pair { speaker: :bea, other: :zia })
+  expect notebook.sing(:plume, guests(:plume)) is none
+  saved = json.encode(notebook)
+  expect json.try_decode<Notebook>(saved) == notebook
+  expect json.try_decode<Notebook>(saved.replace("sisters", "brothers")) is none
+  expect json.try_decode<Notebook>(saved.replace("plume", "drum")) is none
+  expect json.try_decode<Notebook>(saved.replace("zia", "bea")) is none
+}
