@@ -1,0 +1,64 @@
+// Where everything is in the picture of the family tree, in the units of its viewBox.
+import ../rules/family { Household, Person }
+
+pub const width = 1060.0
+pub const height = 720.0
+pub const row_height = 136.0
+pub const row_count = 5
+
+const column_width = 64.0
+const first_column = 50.0
+const first_row = 92.0
+
+// The line that joins siblings runs this far above their faces.
+const bar_rise = 46.0
+
+pub data Point { x: F64, y: F64 }
+
+// Each row is a generation, in which couples sit side by side above the middle of their children.
+const seating: List<List<(Person, F64)>> = [
+  [(:bram, 2.25), (:oda, 3.25), (:yeva, 11.75), (:tor, 12.75)],
+  [
+    (:hal, 0.0), (:runa, 1.0), (:ivo, 2.75), (:gret, 4.5), (:anso, 5.5),
+    (:dela, 9.5), (:osk, 10.5), (:vida, 12.25), (:jory, 14.0), (:wen, 15.0),
+  ],
+  [
+    (:lev, 0.0), (:cora, 1.0), (:dov, 2.0), (:sana, 3.0), (:pia, 4.0), (:rafe, 5.0),
+    (:zia, 6.0), (:mira, 7.0), (:teo, 8.0), (:emil, 9.0), (:noor, 10.0), (:kit, 11.0),
+    (:hana, 12.0), (:cal, 13.0), (:edda, 14.0), (:finn, 15.0),
+  ],
+  [
+    (:gus, 0.0), (:lena, 1.0), (:joss, 2.0), (:bea, 3.0), (:ash, 4.0), (:tess, 5.0), (:una, 7.5),
+    (:otto, 9.0), (:ida, 10.0), (:suvi, 12.0), (:nils, 13.0), (:eve, 14.0),
+  ],
+  [(:fia, 0.0), (:pip, 1.0), (:remy, 13.0), (:lark, 14.0)],
+]
+
+pub const reading_order = seating.flat_map(row => row.map(seat => seat.0))
+
+pub fn row_y(row: Int) -> F64 { first_row + F64(row) * row_height }
+
+pub fn place(person: Person) -> Point {
+  for row, seats in seating {
+    if seats.first_where(seat => seat.0 == person) is some((_, column)) {
+      return Point { x: first_column + column * column_width, y: row_y(row) }
+    }
+  }
+
+  panic("everyone has a seat")
+}
+
+// The middle of the line between two parents, from which their children hang.
+pub fn knot(home: Household) -> Point {
+  (mother, father) = (place(home.mother), place(home.father))
+  Point { x: (mother.x + father.x) / 2.0, y: mother.y }
+}
+
+// An SVG path that joins the parents to each other and to every child.
+pub fn branches(home: Household) -> Text {
+  (mother, father, top) = (place(home.mother), place(home.father), knot(home))
+  to_children = home.children
+    .map(place)
+    .map(child => "M {top.x} {top.y} V {child.y - bar_rise} H {child.x} V {child.y}")
+  "M {mother.x} {mother.y} H {father.x} {to_children.join(" ")}"
+}
