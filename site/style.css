@@ -1,6 +1,6 @@
 @import "stet/look";
 
-@palette { color: #5b4fb0; gray: warm }
+@palette { color: #5b4fb0 }
 
 :root {
   --font-heading: "Iowan Old Style", "Palatino Linotype", Palatino, Georgia, "Liberation Serif", serif;
@@ -10,3 +10,28 @@
 }
 
 body { background: var(--night) }
+
+/* Each word of a language has a color, which is always shown along with its spelling. */
+[data-hue="0"] { --word: #f7a8b8 }
+[data-hue="1"] { --word: #8fd0f2 }
+[data-hue="2"] { --word: #f6cd6b }
+[data-hue="3"] { --word: #9fdca6 }
+[data-hue="4"] { --word: #d0b2f7 }
+[data-hue="5"] { --word: #faa877 }
+[data-hue="6"] { --word: #dfe6e4 }
+
+.word {
+  padding: 0 0.4em;
+  border-radius: 1em;
+  background: var(--word);
+  color: var(--night);
+  font-family: var(--font-heading);
+  font-style: italic;
+  font-weight: 700;
+}
+
+@keyframes appear { from { opacity: 0 } }
+
+@media (prefers-reduced-motion: reduce) {
+  *, ::before, ::after { animation: none !important; transition: none !important }
+}

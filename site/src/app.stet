@@ -1,14 +1,17 @@
 // A puzzle about how an invented family's languages divide up its relatives.
+import ./caption { Caption }
+import ./scene
 import ./tree/tree { FamilyTree }
 
 view Page() {
-  <div class="page dark">
+  <div class="page dark" on.keydown.escape={scene.clear()}>
     <header>
       <h1>"What Do I Call Her"</h1>
     </header>
     <main>
       <section class="stage" aria-label="The family">
         <FamilyTree/>
+        <Caption/>
       </section>
     </main>
   </div>

@@ -1,9 +1,68 @@
-import test_tabs { css, open_tab }
+import test_tabs { BrowserTab, css, open_tab }
 
 with test_tabs
 
 test "the tree shows all 46 relatives, with their ages" {
   tab = open_tab("/")
   expect tab.count(css(".relative")) == 46
-  expect tab.texts(css("#person-zia text")) == ["Zia", "29"]
+  expect tab.texts(css("#person-zia text")) == ["29", "Zia"]
+}
+
+fn headline(tab: BrowserTab) -> Text { tab.texts(css(".headline")).join("") }
+
+test "picking two people says what the first calls the second, and how they're related" {
+  tab = open_tab("/")
+  tab.click("Lena")
+  expect headline(tab) == "What does Lena call…"
+  tab.click("Zia")
+  expect headline(tab) == "Lena calls Zia nema"
+  expect tab.is_visible("Zia is her mother’s sister.")
+  expect tab.texts(css(".traits dd"))
+    == ["1 above", "two sisters", "mother’s", "female", "same sex", "younger"]
+  expect tab.texts(css(".bubble text")) == ["nema"]
+  expect tab.attribute(css(".thread"), "d") == "M 114 500 V 454 H 210 V 364 H 242 V 318 H 434 V 364"
+
+  tab.click("Ask the other way")
+  expect headline(tab) == "Zia calls Lena lulo"
+}
+
+test "the speaker stays, and the tree shows only that speaker's answers" {
+  tab = open_tab("/")
+  for name in ["Joss", "Dov", "Bea", "Lena"] { tab.click(name) }
+  expect tab.texts(css(".tag")) == ["dalo", "keki", "pimi"]
+  expect tab.texts(css("#person-bea .tag")) == ["pimi"]
+
+  tab.click("New speaker")
+  tab.click("Bea")
+  expect tab.texts(css(".tag")) == []
+
+  tab.reload()
+  tab.click("Joss")
+  expect tab.texts(css(".tag")) == ["dalo", "keki", "pimi"]
+}
+
+test "a speaker is let go by a second click, or by Escape" {
+  tab = open_tab("/")
+  tab.click("Joss")
+  tab.click("Joss")
+  expect headline(tab) == "Pick someone to speak."
+  tab.press_in("Joss", "enter")
+  tab.press_in("Dov", "space")
+  expect headline(tab) == "Joss calls Dov dalo"
+  tab.press("escape")
+  expect headline(tab) == "Pick someone to speak."
+}
+
+test "the baby can be asked about, but can't answer" {
+  tab = open_tab("/")
+  tab.click("Mira")
+  tab.click("Una")
+  expect headline(tab) == "Mira calls Una lulo"
+  expect not tab.is_visible("Ask the other way")
+
+  tab.click("New speaker")
+  tab.click("Una")
+  tab.click("Mira")
+  expect headline(tab) == "Una has no word for Mira yet."
+  expect tab.texts(css(".tag")) == []
 }

@@ -83,6 +83,11 @@ pub const households: List<Household> = [
   Household { mother: :eve, father: :nils, children: [:remy, :lark] },
 ]
 
+// The household that someone was born into, unless they're a founder or married in.
+pub fn birth_home(person: Person) -> Household? {
+  households.first_where(home => home.children.has(person))
+}
+
 // Two different people, in order. The question is always what `speaker` calls `other`.
 pub data Pair { speaker: Person, other: Person } where speaker != other
 Pair is Json

@@ -5,7 +5,7 @@ import ./definition { Definition }
 import ./family { Pair, Person, baby }
 import ./guests { Objection, is_invited, objection_to }
 import ./judge { find_mistake, is_mistaken }
-import ./language { Word }
+import ./language { Language, Word }
 import ./verses { Verse }
 
 pub type Notebook {
@@ -34,6 +34,24 @@ pub fn Notebook.knows(self, word: Word) -> Bool { @accepted.has(word) }
 pub fn Notebook.knows_words_of(self, verse: Verse) -> Bool { has_words(@accepted, verse) }
 
 pub fn Notebook.draft(self, word: Word) -> Definition { @drafts.get(word) else Definition {} }
+
+// The pair's word, if the player has heard it or can tell it from a definition. What the baby would
+// say is the lullaby's puzzle, so that stays hidden until its verse has been sung.
+pub fn Notebook.known_term(self, language: Language, pair: Pair) -> Word? {
+  claim if result is some(word) { word == language.term(pair) }
+  claim if pair.speaker == baby and result is some(word) {
+    any verse in @sung { verse.word == word }
+  }
+
+  word = language.term(pair)
+  is_known = if can_be_asked(pair) {
+    @knows(word) or @heard.has(pair)
+  } else {
+    @sung.any(verse => verse.word == word)
+  }
+
+  if is_known { word } else { none }
+}
 
 pub fn Notebook.hear(edit self, pair: Pair) {
   if not can_be_asked(pair) { return }

@@ -1,5 +1,6 @@
 // Where everything is in the picture of the family tree, in the units of its viewBox.
-import ../rules/family { Household, Person }
+import ../rules/family { Household, Pair, Person, birth_home }
+import ../rules/route { Step, route }
 
 pub const width = 1060.0
 pub const height = 720.0
@@ -61,4 +62,24 @@ pub fn branches(home: Household) -> Text {
     .map(place)
     .map(child => "M {top.x} {top.y} V {child.y - bar_rise} H {child.x} V {child.y}")
   "M {mother.x} {mother.y} H {father.x} {to_children.join(" ")}"
+}
+
+fn knot_above(child: Person) -> Point {
+  knot(birth_home(child) else panic("a step between parent and child is within a household"))
+}
+
+fn follow(step: Step) -> Text {
+  (from, to) = (place(step.from), place(step.to))
+  match step.move {
+    :spouse => "H {to.x}"
+    :sibling => "V {from.y - bar_rise} H {to.x} V {to.y}"
+    :parent => "V {from.y - bar_rise} H {knot_above(step.from).x} V {to.y} H {to.x}"
+    :child => "H {knot_above(step.to).x} V {to.y - bar_rise} H {to.x} V {to.y}"
+  }
+}
+
+// An SVG path along the branches, from the first of the pair to the second.
+pub fn thread(pair: Pair) -> Text {
+  start = place(pair.speaker)
+  "M {start.x} {start.y} {route(pair).map(follow).join(" ")}"
 }

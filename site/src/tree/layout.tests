@@ -34,3 +34,10 @@ test "a household's lines join the parents, and drop from between them to each c
   home = Household { mother: :lena, father: :gus, children: [:fia, :pip] }
   expect branches(home) == "M 114 500 H 50 M 82 500 V 590 H 50 V 636 M 82 500 V 590 H 114 V 636"
 }
+
+test "a thread follows the branches up, across and down" {
+  expect thread(Pair { speaker: :fia, other: :joss })
+    == "M 50 636 V 590 H 82 V 500 H 114 V 454 H 178 V 500"
+  expect thread(Pair { speaker: :dov, other: :bea }) == "M 178 364 H 210 V 454 H 242 V 500"
+  expect thread(Pair { speaker: :mira, other: :teo }) == "M 498 364 H 562"
+}

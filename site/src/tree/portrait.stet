@@ -1,6 +1,6 @@
 // A small portrait of one person, centered on the origin. As in an anthropologist's chart, women
 // are framed in circles and men in squares.
-import ../rules/family { Person, Sex, households }
+import ../rules/family { Person, Sex, birth_home }
 
 const skin_tones: List<Literal> = ["#f7d7bd", "#eec19c", "#dba579", "#c08657", "#9c6740", "#7d4e31"]
 const hair_colors: List<Literal> = ["#2a1d1c", "#5b3421", "#8f4524", "#33262e", "#b47a35"]
@@ -44,8 +44,7 @@ const mens_hair: List<Hair> = [
 // Founders and those who married in have a tone of their own, and children take after their
 // parents.
 fn skin_tone(person: Person) -> Int {
-  home = households.first_where(it => it.children.has(person))
-    else return (Int(person) * 5 + 1) % skin_tones.size
+  home = birth_home(person) else return (Int(person) * 5 + 1) % skin_tones.size
   (skin_tone(home.mother) + skin_tone(home.father) + Int(person) % 2) / 2
 }
 

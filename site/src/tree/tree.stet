@@ -1,31 +1,63 @@
 // The family tree, drawn against the night sky.
 import extra/zoomable { Zoomable }
-import ../rules/family { Person, baby, households }
+import ../game
+import ../rules/family { Pair, households }
+import ../scene
+import ../wording { hue }
 import ./layout
-import ./portrait { Cradle, Portrait, PortraitClips }
+import ./portrait { PortraitClips }
+import ./relative { Relative }
 
 pub view FamilyTree() {
   <Zoomable label="The family tree" class="tree" fills most={4.0}>
-    <svg viewBox="0 0 {layout.width} {layout.height}" role="group" aria-label="The family">
+    <svg
+      width={2.0 * layout.width}
+      height={2.0 * layout.height}
+      viewBox="0 0 {layout.width} {layout.height}"
+      role="group"
+      aria-label="The family"
+    >
       <defs><PortraitClips/></defs>
+      <Rows/>
       for home in households key home.mother {
         <path class="branches" d={layout.branches(home)}/>
         <circle class="knot" cx={layout.knot(home).x} cy={layout.knot(home).y} r="3.5"/>
       }
+      if scene.asked is some(pair) {
+        <path class="thread" key={pair} d={layout.thread(pair)} pathLength="1"/>
+      }
       for person in layout.reading_order { <Relative person={person}/> }
+      if scene.asked is some(pair) { <Bubble key={pair} pair={pair}/> }
     </svg>
   </Zoomable>
 }
 
-view Relative(person: Person) {
-  live at = layout.place(person)
+// A faint band behind each generation, which is brighter for the speaker's.
+view Rows() {
+  live speaker_y = scene.speaker.map(person => layout.place(person).y)
 
-  <g class="relative" id="person-{person.name}" transform="translate({@at.x} {@at.y})">
-    if person == baby { <Cradle/> } else { <Portrait person={person}/> }
-    <text class="name" y="41">{person.label}</text>
-    if person != baby {
-      <circle class="age-badge" cx="19" cy="17" r="10"/>
-      <text class="age" x="19" y="21">"{person.age}"</text>
-    }
+  for row in 0..layout.row_count {
+    y = layout.row_y(row)
+    <rect
+      class="band"
+      class.own={@speaker_y == y}
+      x="6"
+      y={y - 36.0}
+      width={layout.width - 12.0}
+      height="108"
+      rx="22"
+    />
+  }
+}
+
+view Bubble(pair: Pair) {
+  live at = layout.place(pair.speaker)
+  live word = game.known_term(pair)
+
+  <g transform="translate({@at.x} {@at.y - 30.0})" aria-hidden="true">
+    <g class="bubble" data-hue={@word.map(hue)}>
+      <path d="M 0 0 L -8 -10 H -28 a 18 18 0 0 1 0 -36 H 28 a 18 18 0 0 1 0 36 H 8 Z"/>
+      <text y="-20">{@word?.name else "z z z"}</text>
+    </g>
   </g>
 }

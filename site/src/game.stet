@@ -1,0 +1,29 @@
+// The player's progress, which is saved in the browser.
+import json { Json }
+import storage
+import ./rules/family { Pair }
+import ./rules/language { Language, Word }
+import ./rules/notebook { Notebook }
+
+data Saved { last_language: Language = :nuli, notebooks: Map<Language, Notebook> = Map() }
+Saved is Json
+
+live store = storage.slot("what-do-i-call-her", Saved {})
+
+// Each tab has its own, so that another tab can't change the language in the middle of a verse.
+pub var language = @store.value.last_language
+
+pub live notebook = notebook_in(@language)
+
+pub fn notebook_in(wanted: Language) -> Notebook {
+  @store.value.notebooks.get(wanted) else Notebook()
+}
+
+pub fn known_term(pair: Pair) -> Word? { @notebook.known_term(@language, pair) }
+
+fn write<R: Owned>(change: pure fn(edit Notebook) -> R) -> R {
+  current = @language
+  @store.change(saved => change(edit saved.notebooks.get_or_insert(current, Notebook())))
+}
+
+pub fn hear(pair: Pair) { write(book => book.hear(pair)) }

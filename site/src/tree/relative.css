@@ -1,0 +1,19 @@
+.relative { cursor: pointer; outline: none }
+.relative[data-hue] { --backdrop: var(--word) }
+
+.reach { fill: transparent; stroke-width: 2 }
+.relative:focus-visible .reach { stroke: white }
+
+.ring { fill: none; stroke: transparent; stroke-width: 3; transition: stroke 0.15s }
+@media (hover: hover) {
+  .relative:hover .ring { stroke: #ffffff70 }
+}
+.relative[aria-pressed="true"] .ring { stroke: var(--lamplight) }
+
+.name { font-size: 15px; fill: #ece7f7 }
+.age-badge { fill: #23234a; stroke: #6c6ca3 }
+.age { font-size: 12px; fill: #ece7f7 }
+
+.tag { animation: appear 0.3s }
+.tag rect { fill: var(--word) }
+.tag text { font: italic 700 17px var(--font-heading); fill: var(--night) }

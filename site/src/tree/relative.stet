@@ -1,0 +1,49 @@
+// One person in the tree, who is also the button that picks them.
+import ../game
+import ../rules/family { Person, baby, pair_of }
+import ../scene
+import ../wording { hue }
+import ./layout
+import ./portrait { Cradle, Frame, Portrait }
+
+pub view Relative(person: Person) {
+  live at = layout.place(person)
+  live pair = if scene.speaker is some(speaker) { pair_of(speaker, person) } else { none }
+  live word = if @pair is some(pair) { game.known_term(pair) } else { none }
+  live is_picked = scene.speaker == person or scene.asked?.other == person
+
+  <g
+    class="relative"
+    id="person-{person.name}"
+    role="button"
+    tabindex="0"
+    aria-label={person.label}
+    aria-description="{person.sex.name}, aged {person.age}{if @word is some(word) { ", called {word.name}" } else { "" }}"
+    aria-pressed={@is_picked}
+    data-hue={@word.map(hue)}
+    transform="translate({@at.x} {@at.y})"
+    on.click={scene.pick(person)}
+    on.keydown.enter={scene.pick(person)}
+    on.keydown.space.prevent={scene.pick(person)}
+  >
+    <rect class="reach" x="-32" y="-32" width="64" height="100" rx="12"/>
+    if person == baby {
+      <ellipse class="ring" cy="-1" rx="44" ry="35"/>
+      <Cradle/>
+    } else {
+      <Frame sex={person.sex} radius={27.0} class="ring"/>
+      <Portrait person={person}/>
+      <circle class="age-badge" cx="19" cy="17" r="10"/>
+      <text class="age" x="19" y="21">"{person.age}"</text>
+    }
+    <text class="name" y={if person == baby { 48 } else { 43 }}>
+      {person.label}
+    </text>
+    if @word is some(word) {
+      <g class="tag" key={word} transform="translate(0 {if person == baby { 63 } else { 58 }})">
+        <rect x="-27" y="-10" width="54" height="21" rx="10.5"/>
+        <text y="5.5">{word.name}</text>
+      </g>
+    }
+  </g>
+}
