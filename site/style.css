@@ -7,6 +7,8 @@
   --radius: 10px;
   --night: #15162e;
   --lamplight: #ffd98a;
+  --paper: #fbf5e8;
+  --rule: #e4d9c2;
 }
 
 body { background: var(--night) }
@@ -21,6 +23,7 @@ body { background: var(--night) }
 [data-hue="6"] { --word: #dfe6e4 }
 
 .word {
+  display: inline-block;
   padding: 0 0.4em;
   border-radius: 1em;
   background: var(--word);
@@ -29,6 +32,9 @@ body { background: var(--night) }
   font-style: italic;
   font-weight: 700;
 }
+
+button.word { cursor: pointer }
+button.word:hover { filter: brightness(1.08); text-decoration: underline }
 
 @keyframes appear { from { opacity: 0 } }
 

@@ -10,3 +10,13 @@ h1 { margin: 0; font-size: 1.6rem; font-style: italic; font-weight: 500; color: 
 
 main { display: grid; grid-template: minmax(0, 1fr) / minmax(0, 1fr) 26rem }
 .stage { display: grid; grid-template: minmax(0, 1fr) auto / minmax(0, 1fr) }
+
+.panel {
+  display: flex;
+  flex-direction: column;
+  margin: 0 1rem 1rem 0;
+  overflow: hidden;
+  border-radius: 16px;
+  background: var(--paper);
+  color: var(--foreground);
+}

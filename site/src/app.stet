@@ -1,5 +1,6 @@
 // A puzzle about how an invented family's languages divide up its relatives.
 import ./caption { Caption }
+import ./panel/notebook_page { NotebookPage }
 import ./scene
 import ./tree/tree { FamilyTree }
 
@@ -13,6 +14,7 @@ view Page() {
         <FamilyTree/>
         <Caption/>
       </section>
+      <aside class="panel light"><NotebookPage/></aside>
     </main>
   </div>
 }

@@ -1,4 +1,5 @@
-import test_tabs { BrowserTab, css, open_tab }
+import test_tabs { css, open_tab }
+import ./player { headline, pick }
 
 with test_tabs
 
@@ -7,8 +8,6 @@ test "the tree shows all 46 relatives, with their ages" {
   expect tab.count(css(".relative")) == 46
   expect tab.texts(css("#person-zia text")) == ["29", "Zia"]
 }
-
-fn headline(tab: BrowserTab) -> Text { tab.texts(css(".headline")).join("") }
 
 test "picking two people says what the first calls the second, and how they're related" {
   tab = open_tab("/")
@@ -28,7 +27,7 @@ test "picking two people says what the first calls the second, and how they're r
 
 test "the speaker stays, and the tree shows only that speaker's answers" {
   tab = open_tab("/")
-  for name in ["Joss", "Dov", "Bea", "Lena"] { tab.click(name) }
+  pick(tab, ["Joss", "Dov", "Bea", "Lena"])
   expect tab.texts(css(".tag")) == ["dalo", "keki", "pimi"]
   expect tab.texts(css("#person-bea .tag")) == ["pimi"]
 

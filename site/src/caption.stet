@@ -7,7 +7,8 @@ import ./rules/family { Pair, Person, baby }
 import ./rules/kinship { kinship }
 import ./rules/route { in_english }
 import ./scene
-import ./wording { hue, piece_label, trait_label }
+import ./wording { piece_label, trait_label }
+import ./word_views { WordLink }
 
 pub view Caption() {
   <div class="caption" tabindex="-1">
@@ -53,7 +54,7 @@ view Answer(pair: Pair) {
   <p class="headline">
     if game.known_term(pair) is some(word) {
       "{pair.speaker.label} {@verb} {pair.other.label} "
-      <span class="word" data-hue={hue(word)}>{word.name}</span>
+      <WordLink word={word}/>
     } else {
       "{pair.speaker.label} has no word for {pair.other.label} yet."
     }

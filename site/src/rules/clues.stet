@@ -8,7 +8,9 @@ import ./language { Word }
 pub fn can_be_asked(pair: Pair) -> Bool { pair.speaker != baby }
 
 // For each kinship that can be heard in the tree, the closest pair that has it, closest first.
-pub fn specimens() -> Map<Kinship, Pair> {
+const specimens = find_specimens()
+
+fn find_specimens() -> Map<Kinship, Pair> {
   var found = Map<Kinship, Pair>()
   for pair in all_pairs().filter(can_be_asked).sorted_by(distance) {
     if not found.has(kinship(pair)) { found[kinship(pair)] = pair }
@@ -19,7 +21,7 @@ pub fn specimens() -> Map<Kinship, Pair> {
 
 // Pairs that use the word, each for a different kinship.
 pub fn examples(word: Word) -> List<Pair> {
-  specimens().values().filter(pair => word.is_used_for(pair))
+  specimens.values().filter(pair => word.is_used_for(pair))
 }
 
 pub fn changed(kin: Kinship, piece: Piece) -> Kinship {
@@ -37,10 +39,9 @@ pub fn changed(kin: Kinship, piece: Piece) -> Kinship {
 pub data Contrast { inside: Pair, outside: Pair, differs_in: Trait }
 
 fn all_contrasts(word: Word) -> List<Contrast> {
-  known = specimens()
   pieces = Trait.all.flat_map(kind => kind.pieces())
   examples(word).flat_map(inside => pieces.filter_map(piece => {
-    outside = try known.get(changed(kinship(inside), piece))
+    outside = try specimens.get(changed(kinship(inside), piece))
     if word.is_used_for(outside) { return none }
     Contrast { inside, outside, differs_in: piece.kind() }
   }))

@@ -80,8 +80,7 @@ test "a contrast's pairs can be heard, have different words, and differ in only 
 }
 
 test "every kinship that the baby has can be heard from someone who talks" {
-  known = specimens()
-  expect all_pairs().filter(pair => not known.has(kinship(pair))) == []
+  expect all_pairs().filter(pair => not specimens.has(kinship(pair))) == []
 }
 
 test "every word has examples, which begin with the closest relatives" {

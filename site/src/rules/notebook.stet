@@ -9,7 +9,7 @@ import ./language { Language, Word }
 import ./verses { Verse }
 
 pub type Notebook {
-  // The pairs that have been asked, with the latest last.
+  // The pairs that have been asked, in the order that they were first heard.
   pub readonly heard: List<Pair> = [],
   pub readonly drafts: Map<Word, Definition> = Map(),
   pub readonly accepted: Map<Word, Definition> = Map(),
@@ -54,9 +54,12 @@ pub fn Notebook.known_term(self, language: Language, pair: Pair) -> Word? {
 }
 
 pub fn Notebook.hear(edit self, pair: Pair) {
-  if not can_be_asked(pair) { return }
-  @heard.retain(other => other != pair)
-  @heard.push(pair)
+  if can_be_asked(pair) and not @heard.has(pair) { @heard.push(pair) }
+}
+
+// The pairs that have been heard to use this word, with the latest first.
+pub fn Notebook.uses_of(self, word: Word) -> List<Pair> {
+  @heard.filter(pair => word.is_used_for(pair)).reversed()
 }
 
 pub fn Notebook.revise(edit self, word: Word, take draft: Definition) { @drafts[word] = draft }

@@ -19,7 +19,7 @@ test "a pair is noted once, however often it's asked, and the baby says nothing"
     notebook.hear(pair)
   }
 
-  expect notebook.heard == [aunt.reversed(), aunt]
+  expect notebook.heard == [aunt, aunt.reversed()]
 }
 
 test "a wrong draft is kept, but isn't accepted" {

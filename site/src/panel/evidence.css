@@ -1,0 +1,21 @@
+/* The list takes whatever room the rest of the page leaves, and scrolls within that. */
+.evidence {
+  flex: 1 0 5.5rem;
+  min-height: 0;
+  overflow-y: auto;
+  border: 1px solid var(--rule);
+  border-radius: var(--radius);
+  background: #fffdf7;
+  font-size: 0.875rem;
+}
+
+.nothing { margin: 0; padding: 0.75rem; color: var(--muted-foreground) }
+
+ul { margin: 0; padding: 0; list-style: none }
+li { margin: 0; border-bottom: 1px solid #f1e9d8; animation: appear 0.4s }
+
+.use { display: flex; align-items: baseline; gap: 0.5rem; width: 100%; padding: 0.25rem 0.6rem; border-radius: 0; text-align: start; outline-offset: -2px }
+.use:hover, .use[aria-current="true"] { background: #f8ecd0 }
+
+.names { flex: 0 0 6rem; font-weight: 600; white-space: nowrap }
+.route { flex: 1; color: var(--muted-foreground) }
