@@ -9,6 +9,8 @@
   --lamplight: #ffd98a;
   --paper: #fbf5e8;
   --rule: #e4d9c2;
+  --right: #2c7a4b;
+  --wrong: #a8352b;
 }
 
 body { background: var(--night) }

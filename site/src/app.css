@@ -8,7 +8,7 @@
 header { display: flex; align-items: center; gap: 0.5rem 1rem; padding: 0.6rem 1.25rem }
 h1 { margin: 0; font-size: 1.6rem; font-style: italic; font-weight: 500; color: var(--lamplight) }
 
-main { display: grid; grid-template: minmax(0, 1fr) / minmax(0, 1fr) 26rem }
+main { display: grid; grid-template: minmax(0, 1fr) / minmax(0, 1fr) 28rem }
 .stage { display: grid; grid-template: minmax(0, 1fr) auto / minmax(0, 1fr) }
 
 .panel {

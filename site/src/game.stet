@@ -1,6 +1,7 @@
 // The player's progress, which is saved in the browser.
 import json { Json }
 import storage
+import ./rules/definition { Definition }
 import ./rules/family { Pair }
 import ./rules/language { Language, Word }
 import ./rules/notebook { Notebook }
@@ -27,3 +28,14 @@ fn write<R: Owned>(change: pure fn(edit Notebook) -> R) -> R {
 }
 
 pub fn hear(pair: Pair) { write(book => book.hear(pair)) }
+
+pub fn revise(word: Word, change: pure fn(edit Definition)) {
+  write(book => {
+    var draft = book.draft(word)
+    change(edit draft)
+    book.revise(word, draft)
+  })
+}
+
+// Returns a pair that the word's draft gets wrong, or none if the draft has been accepted.
+pub fn submit(word: Word) -> Pair? { write(book => book.submit(word)) }

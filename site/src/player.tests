@@ -1,6 +1,8 @@
 // The steps that a player takes, which the page tests share.
 import test_tabs { BrowserTab, css }
+import ./rules/answers { senses_of }
 import ./rules/language { Word }
+import ./wording { piece_label }
 
 pub fn text_of(tab: BrowserTab, selector: Str) -> Text { tab.texts(css(selector)).join(" ") }
 
@@ -12,4 +14,15 @@ pub fn pick(tab: BrowserTab, names: [Str]) {
 
 pub fn open_word(tab: BrowserTab, word: Word) {
   tab.click(css(".words [role=tab]", text: word.name))
+}
+
+// Writes a right definition of the word, and has it checked.
+pub fn define(tab: BrowserTab, word: Word) {
+  open_word(tab, word)
+  for index, pieces in senses_of(word) {
+    if index > 0 { tab.click("Another meaning") }
+    for piece in pieces { tab.click(piece_label(piece)) }
+  }
+
+  tab.click("Check")
 }

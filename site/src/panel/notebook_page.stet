@@ -1,11 +1,16 @@
 // The notebook, which has a page for each word.
+import icons { Icon }
 import widgets/tabs
 import ../game
+import ../rules/definition { Definition }
 import ../rules/language { Word }
 import ../word_views { WordChip }
+import ../wording { definition_in_english, hue }
 import ./desk
+import ./editor { Editor }
 import ./evidence { Evidence }
 import ./hints { Hints }
+import ./verdict { Verdict }
 
 pub view NotebookPage() {
   <tabs.Tabs
@@ -16,7 +21,12 @@ pub view NotebookPage() {
     selected={desk.word}
     on.select={desk.open(value)}
   >
-    view label(word) { <WordChip word={word}/> }
+    view label(word) {
+      <WordChip word={word}/>
+      if game.notebook.knows(word) {
+        <Icon name={icons.check} class="tick" aria-label="defined"/>
+      }
+    }
   </tabs.Tabs>
   <tabs.Panel id="words" class="entry">
     <Entry key={desk.word} word={desk.word}/>
@@ -24,8 +34,35 @@ pub view NotebookPage() {
 }
 
 view Entry(word: Word) {
-  <div class="scroller">
-    <Hints word={word}/>
-    <Evidence word={word}/>
-  </div>
+  if game.notebook.accepted.get(word) is some(definition) {
+    <div class="scroller">
+      <Defined word={word} definition={definition}/>
+      <Evidence word={word}/>
+    </div>
+  } else {
+    <div class="scroller">
+      <Hints word={word}/>
+      <Evidence word={word}/>
+      <Editor word={word}/>
+    </div>
+    <Verdict word={word}/>
+  }
+}
+
+view Defined(word: Word, definition: Definition) {
+  live next = word.language.words().first_where(other => not game.notebook.knows(other))
+
+  <article class="defined" id="defined" tabindex="-1" data-hue={hue(word)}>
+    <h2>{word.name}</h2>
+    <p class="meaning">"{definition_in_english(definition)}."</p>
+    <p class="saying"><q>{word.saying}</q> " — {word.language.keeper.label}"</p>
+    <p class="note">
+      "That’s exactly right. The tree now shows this word wherever the speaker would use it."
+    </p>
+    <div class="row">
+      if @next is some(other) {
+        <button on.click={desk.open(other)}>"Go on to {other.name}"</button>
+      }
+    </div>
+  </article>
 }

@@ -1,0 +1,27 @@
+.editor { display: grid; flex: none; gap: 0.4rem; outline: none }
+
+.senses { display: flex; align-items: center; min-height: 2rem }
+.senses > :first-child { margin: 0 auto 0 0 }
+.senses .ghost { padding-inline: 0.4rem }
+h2 { font: 600 1.2rem var(--font-heading); white-space: nowrap }
+
+.pieces { display: grid; grid-template-columns: 4.3rem minmax(0, 1fr); align-items: baseline }
+.trait { font-size: 0.75rem; color: var(--muted-foreground) }
+.choices { display: flex; flex-wrap: wrap; gap: 0.2rem }
+
+.piece {
+  padding: 0.2rem 0.38rem;
+  border: 1px solid #cdbf9f;
+  border-radius: 7px;
+  background: white;
+  font-size: 0.8rem;
+  white-space: nowrap;
+  cursor: pointer;
+}
+
+.piece:hover { border-color: var(--primary) }
+.piece[aria-pressed="true"] { border-color: var(--primary); background: var(--primary); color: white }
+
+@media (pointer: coarse) {
+  .piece { padding: 0.45rem 0.6rem }
+}

@@ -1,0 +1,72 @@
+// The pieces that a definition is put together from.
+import icons { Icon }
+import ../game
+import ../rules/definition { Piece, Trait, max_senses }
+import ../rules/language { Word }
+import ../wording { piece_label, piece_phrase, trait_label }
+
+pub view Editor(word: Word) {
+  var wanted: Size = 0
+  live senses = game.notebook.draft(word).senses
+
+  // The sense that was open may have been removed, here or in another tab.
+  live index: Size = min(@wanted, @senses.size - 1)
+
+  fn toggle(piece: Piece) {
+    open = @index
+    game.revise(word, draft => draft.toggle(open, piece))
+  }
+
+  fn add_sense() {
+    @wanted = @senses.size
+    game.revise(word, draft => draft.add_sense())
+  }
+
+  fn remove_sense() {
+    open = @index
+    game.revise(word, draft => draft.remove_sense(open))
+  }
+
+  <section class="editor" aria-label="Your definition" tabindex="-1">
+    <div class="senses">
+      if @senses.size == 1 {
+        <h2>"Who is my {word.name}?"</h2>
+      } else {
+        <div class="segmented" role="group" aria-label="Meanings">
+          for i in 0..@senses.size {
+            <button
+              class="small"
+              aria-label="Meaning {i + 1}"
+              aria-pressed={i == @index}
+              on.click={@wanted = i}
+            >
+              if i == @index { "Meaning {i + 1}" } else { "{i + 1}" }
+            </button>
+          }
+        </div>
+      }
+      <button class="small ghost" disabled={@senses.size == max_senses} on.click={add_sense()}>
+        <Icon name={icons.plus}/>"Another meaning"
+      </button>
+      <button class="small ghost" on.click={remove_sense()}>
+        if @senses.size == 1 { "Clear" } else { "Remove" }
+      </button>
+    </div>
+    for kind in Trait.all {
+      <PieceRow kind={kind} chosen={@senses[@index].pieces} on.toggle={toggle(value)}/>
+    }
+  </section>
+}
+
+view PieceRow(kind: Trait, chosen: [Piece], on.toggle: Piece) {
+  <div class="pieces" role="group" aria-label={trait_label(kind)}>
+    <span class="trait">{trait_label(kind)}</span>
+    <div class="choices">
+      for piece in kind.pieces() key piece {
+        <button class="plain piece" aria-pressed={chosen.has(piece)} on.click={on.toggle(piece)}>
+          {piece_label(piece)}
+        </button>
+      }
+    </div>
+  </div>
+}

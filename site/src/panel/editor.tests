@@ -1,0 +1,73 @@
+import test_tabs { css, open_tab }
+import ../player { define, headline, open_word, pick, text_of }
+
+with test_tabs
+
+test "a wrong definition is shown one mistaken pair, until the draft is mended" {
+  tab = open_tab("/")
+  open_word(tab, :nema)
+  expect tab.is_disabled("Check")
+  tab.click("1 above")
+  tab.click("Check")
+  expect text_of(tab, ".mistake")
+    == "Not quite. Runa calls Bram dalo, but your definition makes him nema."
+  expect headline(tab) == "Runa calls Bram dalo"
+
+  pick(tab, ["female", "older"])
+  expect text_of(tab, ".remark") == "That pair is right now. Check again, for all the others."
+  expect text_of(tab, ".sentence")
+    == "nema anyone who is one generation above me, and female, and older than me."
+  tab.click("Check")
+  expect text_of(tab, ".mistake")
+    == "Not quite. Sana calls Runa nema, but your definition leaves her out."
+
+  pick(tab, ["older", "Check"])
+  expect text_of(tab, ".meaning") == "anyone who is one generation above me, and female."
+  expect tab.is_focused(css(".defined"))
+  expect tab.count(css(".tick")) == 1
+  tab.click("Go on to dalo")
+  expect tab.is_visible("Who is my dalo?")
+}
+
+test "once a word is defined, the tree shows it for any speaker but the baby" {
+  tab = open_tab("/")
+  define(tab, :keki)
+  tab.click("Joss")
+  expect tab.texts(css(".relative:has(.tag) .name")) == ["Gus", "Lena", "Nils", "Eve"]
+  pick(tab, ["New speaker", "Una"])
+  expect tab.count(css(".tag")) == 0
+}
+
+test "meanings are edited one at a time, and can be removed" {
+  tab = open_tab("/")
+  open_word(tab, :nema)
+  pick(tab, ["male", "Another meaning", "older", "Another meaning", "siblings"])
+  expect tab.is_disabled("Another meaning")
+  tab.click("Meaning 2")
+  expect tab.texts(css(".piece[aria-pressed=true]")) == ["older"]
+  tab.click("Remove")
+  expect text_of(tab, ".sentence") == "nema anyone who is male; also anyone who is my sibling."
+  pick(tab, ["Remove", "Clear"])
+  expect tab.is_disabled("Check")
+}
+
+test "a half-written draft stays with its word, even after a reload" {
+  tab = open_tab("/")
+  open_word(tab, :umbo)
+  tab.click("older")
+  open_word(tab, :keki)
+  expect tab.count(css(".piece[aria-pressed=true]")) == 0
+  tab.reload()
+  open_word(tab, :umbo)
+  expect tab.texts(css(".piece[aria-pressed=true]")) == ["older"]
+}
+
+test "two tabs that edit one draft both see all of it" {
+  (first, second) = (open_tab("/"), open_tab("/"))
+  for tab in [first, second] { open_word(tab, :nema) }
+  pick(first, ["1 above", "Another meaning"])
+  pick(second, ["Meaning 2", "Remove"])
+  first.click("female")
+  second.click("Check")
+  expect text_of(first, ".meaning") == "anyone who is one generation above me, and female."
+}

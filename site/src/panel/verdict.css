@@ -1,0 +1,16 @@
+.verdict {
+  display: grid;
+  flex: none;
+  grid-template-columns: minmax(0, 1fr) auto;
+  align-items: end;
+  gap: 0 0.75rem;
+  padding: 0.7rem 1rem;
+  border-top: 1px solid var(--rule);
+  background: #f4ebd6;
+}
+
+/* These heights are fixed, so that the pieces above don't move as the words change. */
+.remark { grid-column: 1 / -1; min-height: 2.7rem; margin: 0; font-size: 0.875rem; line-height: 1.35; color: #5a546b }
+.sentence { height: 4.1rem; margin: 0; overflow-y: auto; font: 1rem/1.35 var(--font-heading) }
+
+.mistake { color: var(--wrong); animation: appear 0.3s }

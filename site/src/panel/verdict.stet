@@ -1,0 +1,58 @@
+// A draft in English, the button that checks it, and the pair that it got wrong.
+import ../game
+import ../rules/family { Pair }
+import ../rules/judge { is_mistaken }
+import ../rules/language { Word }
+import ../scene
+import ../word_views { WordChip }
+import ../wording { definition_in_english }
+
+pub view Verdict(word: Word) {
+  var mistake: Pair? = none
+  live draft = game.notebook.draft(word)
+
+  fn check() {
+    @mistake = game.submit(word)
+    if @mistake is some(pair) { scene.ask(pair) } else { Window.focus("defined") }
+  }
+
+  <footer class="verdict">
+    <p class="remark" role="status">
+      match @mistake {
+        some(pair) if is_mistaken(@draft, word, pair) => <Mistake
+          key={pair}
+          word={word}
+          pair={pair}
+        />
+        some(_) => "That pair is right now. Check again, for all the others."
+        none => "Two pieces in one row mean “either”. A row that you leave alone doesn’t matter."
+      }
+    </p>
+    <p class="sentence">
+      <WordChip word={word}/> " "
+      if @draft.is_blank() {
+        <span class="muted">"anyone who is…"</span>
+      } else {
+        "{definition_in_english(@draft)}."
+      }
+    </p>
+    <button class="primary" disabled={@draft.is_blank()} on.click={check()}>"Check"</button>
+  </footer>
+}
+
+view Mistake(word: Word, pair: Pair) {
+  live term = word.language.term(pair)
+
+  <span class="mistake">
+    "Not quite. "
+    <button class="link" on.click={scene.ask(pair)}>
+      "{pair.speaker.label} calls {pair.other.label}"
+    </button>
+    " " <WordChip word={@term}/>
+    if @term == word {
+      ", but your definition leaves {pair.other.sex.object} out."
+    } else {
+      ", but your definition makes {pair.other.sex.object} {word.name}."
+    }
+  </span>
+}
