@@ -1,4 +1,5 @@
 // A puzzle about how an invented family's languages divide up its relatives.
+import widgets/tooltips
 import ./caption { Caption }
 import ./panel/notebook_page { NotebookPage }
 import ./scene
@@ -16,5 +17,6 @@ view Page() {
       </section>
       <aside class="panel light"><NotebookPage/></aside>
     </main>
+    <tooltips.Tooltips delay={600ms}/>
   </div>
 }

@@ -1,5 +1,6 @@
 /* The height is fixed, so that the tree doesn't move under the pointer when the words change. */
 .caption {
+  position: relative;
   display: grid;
   grid-template-columns: minmax(0, 1fr) auto;
   align-content: center;
@@ -22,3 +23,5 @@ p { margin: 0 }
 .traits { grid-column: 1 / -1; display: flex; gap: 0 1.75rem; margin: 0; line-height: 1.25 }
 dt { font-size: 0.68rem; letter-spacing: 0.06em; text-transform: uppercase; color: #a5a1cf }
 dd { margin: 0; font-size: 0.9rem; color: var(--lamplight) }
+
+.legend { position: absolute; inset: auto 0 100%; padding: 0.15rem; font-size: 0.8rem; text-align: center; color: #c9c5e6; pointer-events: none }

@@ -1,6 +1,7 @@
 // The strip under the tree, which says what was just heard and what to do next.
 import icons { Icon }
 import ./game
+import ./panel/desk
 import ./rules/clues { can_be_asked }
 import ./rules/definition { Trait }
 import ./rules/family { Pair, Person, baby }
@@ -22,6 +23,11 @@ pub view Caption() {
         :asked(pair) => <Answer pair={pair}/>
       }
     </div>
+    if scene.speaker is some(speaker) and speaker != baby and desk.draft?.is_blank() == false {
+      <p class="legend">
+        "Dashed rings show whom your {desk.word.name} picks for {speaker.label}."
+      </p>
+    }
     <div class="buttons">
       if scene.asked is some(pair) and can_be_asked(pair.reversed()) {
         <button class="small" on.click={scene.ask(pair.reversed())}>

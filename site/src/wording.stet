@@ -82,3 +82,18 @@ pub fn definition_in_english(definition: Definition) -> Text {
   senses = definition.senses.filter(sense => not sense.pieces.is_empty())
   senses.map(sense_in_english).join("; also ")
 }
+
+// What the less obvious pieces mean.
+pub table piece_help(piece: Piece) -> Str? {
+  :link(:line)       => "Parents, children, grandparents, grandchildren and so on"
+  :link(:sisters)    => "Our branches began with two sisters, as with my mother’s sister’s child. One of us may be one of the two."
+  :link(:brothers)   => "Our branches began with two brothers, as with my father’s brother’s child. One of us may be one of the two."
+  :link(:crossed)    => "Our branches began with a sister and a brother, as with my mother’s brother’s child. One of us may be one of the two."
+  :link(:marriage)   => "We share no blood. This includes a wife or a husband."
+  :side(:mothers)    => "My mother, and everyone whom I reach through her"
+  :side(:fathers)    => "My father, and everyone whom I reach through him"
+  :side(:neither)    => "My siblings, spouse and children, and everyone whom I reach through them"
+  :likeness(:alike)  => "We’re both female, or both male"
+  :likeness(:unlike) => "One of us is female, and the other is male"
+  else               => none
+}

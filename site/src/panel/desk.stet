@@ -1,5 +1,9 @@
 // What's open in the panel beside the tree.
 import ../game
+import ../rules/clues { can_be_asked }
+import ../rules/definition { Definition }
+import ../rules/family { Pair }
+import ../rules/kinship { kinship }
 import ../rules/language { Word }
 
 var chosen: Word? = none
@@ -12,3 +16,16 @@ pub live word: Word = if @chosen is some(it) and it.language == game.language {
 }
 
 pub fn open(wanted: Word) { @chosen = wanted }
+
+// The definition that's being written, if one is.
+pub live draft: Definition? = if game.notebook.knows(@word) {
+  none
+} else {
+  game.notebook.draft(@word)
+}
+
+// Whether the tree should ring this pair. It doesn't for the baby, or it would do the verses' work.
+pub fn is_previewed(pair: Pair) -> Bool {
+  definition = @draft else return false
+  can_be_asked(pair) and definition.picks(kinship(pair))
+}

@@ -3,7 +3,7 @@ import icons { Icon }
 import ../game
 import ../rules/definition { Piece, Trait, max_senses }
 import ../rules/language { Word }
-import ../wording { piece_label, piece_phrase, trait_label }
+import ../wording { piece_help, piece_label, trait_label }
 
 pub view Editor(word: Word) {
   var wanted: Size = 0
@@ -63,7 +63,12 @@ view PieceRow(kind: Trait, chosen: [Piece], on.toggle: Piece) {
     <span class="trait">{trait_label(kind)}</span>
     <div class="choices">
       for piece in kind.pieces() key piece {
-        <button class="plain piece" aria-pressed={chosen.has(piece)} on.click={on.toggle(piece)}>
+        <button
+          class="plain piece"
+          aria-pressed={chosen.has(piece)}
+          data-tip={piece_help(piece)}
+          on.click={on.toggle(piece)}
+        >
           {piece_label(piece)}
         </button>
       }

@@ -71,3 +71,25 @@ test "two tabs that edit one draft both see all of it" {
   second.click("Check")
   expect text_of(first, ".meaning") == "anyone who is one generation above me, and female."
 }
+
+test "the notebook marks each heard pair that the draft gets wrong" {
+  tab = open_tab("/")
+  pick(tab, ["Joss", "Sana", "Zia", "Dov", "Gret"])
+  open_word(tab, :nema)
+  expect tab.count(css(".mark")) == 0
+  pick(tab, ["1 above", "direct line"])
+  expect tab.texts(css(".use:has(.right) .names")) == ["Joss → Sana"]
+  expect tab.texts(css(".use:has(.wrong) .names")) == ["Joss → Zia", "Joss → Dov"]
+  expect tab.texts(css(".wrong")) == ["left out", "picked, but dalo"]
+}
+
+test "the tree rings whom the draft picks for the speaker, but not for the baby" {
+  tab = open_tab("/")
+  pick(tab, ["the same", "two sisters", "Bea"])
+  expect tab.texts(css(".previewed .name")) == ["Una"]
+  expect tab.is_visible("Dashed rings show whom your nema picks for Bea.")
+  pick(tab, ["New speaker", "Cora"])
+  expect tab.texts(css(".previewed .name")) == ["Sana", "Rafe", "Zia", "Mira"]
+  pick(tab, ["New speaker", "Una"])
+  expect tab.count(css(".previewed")) == 0 and tab.count(css(".legend")) == 0
+}

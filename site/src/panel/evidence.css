@@ -19,3 +19,7 @@ li { margin: 0; border-bottom: 1px solid #f1e9d8; animation: appear 0.4s }
 
 .names { flex: 0 0 6rem; font-weight: 600; white-space: nowrap }
 .route { flex: 1; color: var(--muted-foreground) }
+
+.mark { flex: none; font-size: 0.8rem }
+.right { align-self: center; color: var(--right); stroke-width: 3 }
+.wrong { color: var(--wrong) }

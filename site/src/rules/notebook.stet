@@ -62,6 +62,12 @@ pub fn Notebook.uses_of(self, word: Word) -> List<Pair> {
   @heard.filter(pair => word.is_used_for(pair)).reversed()
 }
 
+// The pairs that have been heard to use some other word, but which this word's draft picks.
+pub fn Notebook.overreach_of(self, word: Word) -> List<Pair> {
+  draft = @draft(word)
+  @heard.filter(pair => not word.is_used_for(pair) and is_mistaken(draft, word, pair)).reversed()
+}
+
 pub fn Notebook.revise(edit self, word: Word, take draft: Definition) { @drafts[word] = draft }
 
 // Accepts the word's draft, or else returns one pair that it gets wrong.

@@ -5,6 +5,7 @@
 .relative:focus-visible .reach { stroke: white }
 
 .ring { fill: none; stroke: transparent; stroke-width: 3; transition: stroke 0.15s }
+.previewed .ring { stroke: white; stroke-dasharray: 5 5 }
 @media (hover: hover) {
   .relative:hover .ring { stroke: #ffffff70 }
 }

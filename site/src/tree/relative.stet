@@ -1,5 +1,6 @@
 // One person in the tree, who is also the button that picks them.
 import ../game
+import ../panel/desk
 import ../rules/family { Person, baby, pair_of }
 import ../scene
 import ../wording { hue }
@@ -14,6 +15,7 @@ pub view Relative(person: Person) {
 
   <g
     class="relative"
+    class.previewed={@pair is some(pair) and desk.is_previewed(pair)}
     id="person-{person.name}"
     role="button"
     tabindex="0"
