@@ -1,4 +1,4 @@
-import test_tabs { css, open_tab }
+import test_tabs { css, open_tab, wait }
 import ./player { headline, pick }
 
 with test_tabs
@@ -64,4 +64,13 @@ test "the baby can be asked about, but can't answer" {
   tab.click("Mira")
   expect headline(tab) == "Una has no word for Mira yet."
   expect tab.texts(css(".tag")) == []
+}
+
+test "a double click zooms in on the sky, but not on a person" {
+  tab = open_tab("/")
+  tab.double_click("Joss")
+  expect tab.is_disabled("Zoom out")
+  wait(1s)
+  tab.double_click(css(".band:first-of-type"))
+  expect tab.is_enabled("Zoom out")
 }

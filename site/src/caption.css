@@ -18,6 +18,9 @@ p { margin: 0 }
 .headline { font: 1.5rem/1.3 var(--font-heading); color: #fff6e3 }
 .detail { color: #c9c5e6 }
 
+.objection { color: #ffb4a8 }
+.lyrics { font: italic 1.6rem/1.45 var(--font-heading); text-align: center; color: #fff6e3; animation: appear 0.8s }
+
 .buttons { display: flex; align-items: center; gap: 0.5rem }
 
 .traits { grid-column: 1 / -1; display: flex; gap: 0 1.75rem; margin: 0; line-height: 1.25 }

@@ -5,11 +5,13 @@ import ./panel/desk
 import ./rules/clues { can_be_asked }
 import ./rules/definition { Trait }
 import ./rules/family { Pair, Person, baby }
+import ./rules/guests { Objection }
 import ./rules/kinship { kinship }
 import ./rules/route { in_english }
+import ./rules/verses { Verse }
 import ./scene
 import ./wording { piece_label, trait_label }
-import ./word_views { WordLink }
+import ./word_views { Lines, WordLink }
 
 pub view Caption() {
   <div class="caption" tabindex="-1">
@@ -21,6 +23,8 @@ pub view Caption() {
         }
         :speaking(person) => <Prompt speaker={person}/>
         :asked(pair) => <Answer pair={pair}/>
+        :gathering(verse, objection) => <Summons verse={verse} objection={objection}/>
+        :singing(verse) => <p class="lyrics" key={verse}><Lines verse={verse}/></p>
       }
     </div>
     if scene.speaker is some(speaker) and speaker != baby and desk.draft?.is_blank() == false {
@@ -34,13 +38,23 @@ pub view Caption() {
           <Icon name={icons.arrow_left_right}/>"Ask the other way"
         </button>
       }
+      if scene.gathering is some(verse) {
+        <button class="small" on.click={scene.clear()}>"Not now"</button>
+        <button
+          class="primary"
+          disabled={scene.brought.is_empty()}
+          on.click={scene.try_to_sing(verse)}
+        >
+          <Icon name={icons.music}/>"Sing the verse"
+        </button>
+      }
       if scene.speaker is not none {
         <button class="small" on.click={scene.clear()}>
           <Icon name={icons.users}/>"New speaker"
         </button>
       }
     </div>
-    if scene.asked is some(pair) { <Traits pair={pair}/> }
+    if scene.examined is some(pair) { <Traits pair={pair}/> }
   </div>
 }
 
@@ -66,6 +80,23 @@ view Answer(pair: Pair) {
     }
   </p>
   <p class="detail">"{pair.other.label} is {in_english(pair)}."</p>
+}
+
+view Summons(verse: Verse, objection: Objection?) {
+  <p class="headline">"Bring everyone {baby.label} will call " <WordLink word={verse.word}/></p>
+  <p class="detail" class.objection={objection is not none}>
+    match objection {
+      none
+        if scene.brought.is_empty() => "Pick them in the tree. She can’t tell you, so go by your definition."
+      none => "You’ve chosen {scene.brought.size.with_noun("relative", "relatives")}."
+      some(
+        :missing(count)
+      ) => "Everyone here belongs, but {count.with_noun("more is", "more are")} still to come."
+      some(
+        :uninvited(person)
+      ) => "{person.label} isn’t her {verse.word.name}. Pick {person.sex.object} again to send {person.sex.object} back."
+    }
+  </p>
 }
 
 // The pair as a language sees it, in the same pieces that definitions are made of.

@@ -2,9 +2,10 @@
 import json { Json }
 import storage
 import ./rules/definition { Definition }
-import ./rules/family { Pair }
+import ./rules/family { Pair, Person }
 import ./rules/language { Language, Word }
-import ./rules/notebook { Notebook }
+import ./rules/notebook { Notebook, Refusal }
+import ./rules/verses { Verse }
 
 data Saved { last_language: Language = :nuli, notebooks: Map<Language, Notebook> = Map() }
 Saved is Json
@@ -15,6 +16,8 @@ live store = storage.slot("what-do-i-call-her", Saved {})
 pub var language = @store.value.last_language
 
 pub live notebook = notebook_in(@language)
+
+pub live arrivals = @notebook.arrivals()
 
 pub fn notebook_in(wanted: Language) -> Notebook {
   @store.value.notebooks.get(wanted) else Notebook()
@@ -39,3 +42,8 @@ pub fn revise(word: Word, change: pure fn(edit Definition)) {
 
 // Returns a pair that the word's draft gets wrong, or none if the draft has been accepted.
 pub fn submit(word: Word) -> Pair? { write(book => book.submit(word)) }
+
+// Returns none if the verse has been sung.
+pub fn sing(verse: Verse, brought: [Person]) -> Refusal? {
+  write(book => book.sing(verse, brought))
+}

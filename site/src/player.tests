@@ -12,7 +12,10 @@ pub fn pick(tab: BrowserTab, names: [Str]) {
   for name in names { tab.click(name) }
 }
 
+pub fn turn_to(tab: BrowserTab, leaf: Str) { tab.click(css(".leaves [role=tab]", showing: leaf)) }
+
 pub fn open_word(tab: BrowserTab, word: Word) {
+  turn_to(tab, "Notebook")
   tab.click(css(".words [role=tab]", text: word.name))
 }
 

@@ -1,18 +1,52 @@
 // What's going on in the tree, and what a click on a person does there.
 import ./game
-import ./rules/family { Pair, Person, pair_of }
+import ./rules/family { Pair, Person, baby, pair_of }
+import ./rules/guests { Objection }
+import ./rules/verses { Verse }
 
-pub type Scene = waiting | speaking(Person) | asked(Pair)
+pub type Scene =
+  | waiting
+  | speaking(Person)
+  | asked(Pair)
+  | gathering(verse: Verse, objection: Objection?)
+  | singing(Verse)
 
 pub var current = Scene.waiting
 
+// These outlast the scene, so that a player can break off to ask a question and then come back.
+var chosen = Map<Verse, List<Person>>()
+
 pub live asked: Pair? = if @current is :asked(pair) { pair } else { none }
+pub live gathering: Verse? = if @current is :gathering(verse, _) { verse } else { none }
+pub live singing: Verse? = if @current is :singing(verse) { verse } else { none }
 
 pub live speaker: Person? = match @current {
   :speaking(person) => person
   :asked(pair) => pair.speaker
   else => none
 }
+
+// The pair that the tree traces and the caption describes.
+pub live examined: Pair? = match @current {
+  :asked(pair) => pair
+  :gathering(_, some(:uninvited(person))) => pair_of(baby, person)
+  else => none
+}
+
+// Whose words label the tree. The lullaby speaks for the baby.
+pub live viewpoint: Person? = if @current is :gathering(_, _) | :singing(_) {
+  baby
+} else {
+  @speaker
+}
+
+// Someone who was chosen for this verse may since have come to the cradle with another.
+pub live brought: List<Person> = match @gathering {
+  some(verse) => (@chosen.get(verse) else []).filter(can_be_brought)
+  none => []
+}
+
+pub fn can_be_brought(person: Person) -> Bool { person != baby and not game.arrivals.has(person) }
 
 pub fn clear() { @current = :waiting }
 
@@ -21,13 +55,36 @@ pub fn ask(pair: Pair) {
   @current = :asked(pair)
 }
 
-// The speaker stays until they're picked again, so that it takes one click to ask about each
-// person.
 pub fn pick(person: Person) {
+  if @gathering is some(verse) { return bring_or_send_back(verse, person) }
+
+  // The speaker stays until they're picked again, so each question takes just one click.
   first = @speaker else {
     @current = :speaking(person)
     return
   }
 
   if pair_of(first, person) is some(pair) { ask(pair) } else { clear() }
+}
+
+pub fn gather(verse: Verse) { @current = :gathering(verse, none) }
+
+fn bring_or_send_back(verse: Verse, person: Person) {
+  if not can_be_brought(person) { return }
+  others = @brought.filter(other => other != person)
+  @chosen[verse] = if @brought.has(person) { others } else { others + [person] }
+  gather(verse)
+}
+
+pub fn try_to_sing(verse: Verse) {
+  match game.sing(verse, @brought) {
+    none => {
+      @chosen.swap_remove(verse)
+      @current = :singing(verse)
+    }
+    some(:wrong_guests(objection)) => @current = :gathering(verse, objection)
+
+    // This happens only if another tab has started the language over.
+    some(:words_unknown) => clear()
+  }
 }

@@ -1,6 +1,7 @@
 // The words of a language, wherever they appear in English text.
 import ./panel/desk
 import ./rules/language { Word }
+import ./rules/verses { Verse }
 import ./wording { hue }
 
 pub view WordChip(word: Word) {
@@ -17,4 +18,19 @@ pub view WordLink(word: Word) {
   >
     {word.name}
   </button>
+}
+
+pub view Lines(verse: Verse) {
+  for line in verse.lines() {
+    <span class="line">
+      // Every second part of a line was between asterisks.
+      for i, part in line.split('*').list() key i {
+        if i % 2 == 1 and Word.from_name(part) is some(word) {
+          <WordLink word={word}/>
+        } else {
+          {part}
+        }
+      }
+    </span>
+  }
 }

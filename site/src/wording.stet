@@ -1,6 +1,8 @@
 // How the page names and colors the things in the rules.
+import icons
 import ./rules/definition { Definition, Piece, Sense, Trait }
 import ./rules/language { Word }
+import ./rules/verses { Verse }
 
 // Which of the style sheet's colors a word has.
 pub fn hue(word: Word) -> Text { "{word.language.words().find(word) else 0}" }
@@ -96,4 +98,38 @@ pub table piece_help(piece: Piece) -> Str? {
   :likeness(:alike)  => "We’re both female, or both male"
   :likeness(:unlike) => "One of us is female, and the other is male"
   else               => none
+}
+
+// Joins names as in "Lena, Joss and Bea".
+pub fn listed(names: [Str]) -> Text {
+  last = names.last() else return ""
+  if names.size == 1 { last } else { "{names[..names.size - 1].join(", ")} and {last}" }
+}
+
+pub table gift(verse: Verse) -> icons.Drawing {
+  :lamp    => icons.lamp
+  :shell   => icons.shell
+  :song    => icons.music
+  :boat    => icons.sailboat
+  :star    => icons.star
+  :milk    => icons.milk
+  :plume   => icons.feather
+  :fish    => icons.fish
+  :drum    => icons.drum
+  :willow  => icons.leaf
+  :bell    => icons.bell
+  :lily    => icons.flower
+  :fire    => icons.flame
+  :key     => icons.key_round
+  :apple   => icons.apple
+  :pine    => icons.tree_pine
+  :wool    => icons.cloud
+  :stone   => icons.mountain
+  :bird    => icons.bird
+  :pearl   => icons.gem
+  :anchor  => icons.anchor
+  :compass => icons.compass
+  :breeze  => icons.wind
+  :turtle  => icons.turtle
+  :sun     => icons.sunrise
 }

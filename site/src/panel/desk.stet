@@ -6,6 +6,12 @@ import ../rules/family { Pair }
 import ../rules/kinship { kinship }
 import ../rules/language { Word }
 
+pub table Leaf | label: Str {
+  lullaby      | "Lullaby"
+  notebook     | "Notebook"
+}
+
+pub var leaf = Leaf.lullaby
 var chosen: Word? = none
 
 // The word whose page the notebook is open at.
@@ -15,10 +21,15 @@ pub live word: Word = if @chosen is some(it) and it.language == game.language {
   game.language.words()[0]
 }
 
-pub fn open(wanted: Word) { @chosen = wanted }
+pub fn turn_to(wanted: Leaf) { @leaf = wanted }
+
+pub fn open(wanted: Word) {
+  @chosen = wanted
+  @leaf = :notebook
+}
 
 // The definition that's being written, if one is.
-pub live draft: Definition? = if game.notebook.knows(@word) {
+pub live draft: Definition? = if @leaf != :notebook or game.notebook.knows(@word) {
   none
 } else {
   game.notebook.draft(@word)

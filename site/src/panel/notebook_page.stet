@@ -4,6 +4,8 @@ import widgets/tabs
 import ../game
 import ../rules/definition { Definition }
 import ../rules/language { Word }
+import ../rules/verses { Verse, lullaby }
+import ../scene
 import ../word_views { WordChip }
 import ../wording { definition_in_english, hue }
 import ./desk
@@ -52,6 +54,17 @@ view Entry(word: Word) {
 view Defined(word: Word, definition: Definition) {
   live next = word.language.words().first_where(other => not game.notebook.knows(other))
 
+  live ready = lullaby(word.language).first_where(
+    verse => verse.words().has(word)
+      and game.notebook.knows_words_of(verse)
+      and not game.notebook.sung.has(verse)
+  )
+
+  fn begin_gathering(verse: Verse) {
+    scene.gather(verse)
+    desk.turn_to(:lullaby)
+  }
+
   <article class="defined" id="defined" tabindex="-1" data-hue={hue(word)}>
     <h2>{word.name}</h2>
     <p class="meaning">"{definition_in_english(definition)}."</p>
@@ -60,6 +73,11 @@ view Defined(word: Word, definition: Definition) {
       "That’s exactly right. The tree now shows this word wherever the speaker would use it."
     </p>
     <div class="row">
+      if @ready is some(verse) {
+        <button class="primary" on.click={begin_gathering(verse)}>
+          "Bring her {verse.word.name}"
+        </button>
+      }
       if @next is some(other) {
         <button on.click={desk.open(other)}>"Go on to {other.name}"</button>
       }

@@ -3,7 +3,7 @@ import json { Json }
 import ./clues { can_be_asked }
 import ./definition { Definition }
 import ./family { Pair, Person, baby }
-import ./guests { Objection, is_invited, objection_to }
+import ./guests { Objection, guests, is_invited, objection_to }
 import ./judge { find_mistake, is_mistaken }
 import ./language { Language, Word }
 import ./verses { Verse }
@@ -32,6 +32,9 @@ fn has_words(accepted: Map<Word, Definition>, verse: Verse) -> Bool {
 pub fn Notebook.knows(self, word: Word) -> Bool { @accepted.has(word) }
 
 pub fn Notebook.knows_words_of(self, verse: Verse) -> Bool { has_words(@accepted, verse) }
+
+// Those who have come to the cradle, in the order that they came.
+pub fn Notebook.arrivals(self) -> List<Person> { @sung.flat_map(guests) }
 
 pub fn Notebook.draft(self, word: Word) -> Definition { @drafts.get(word) else Definition {} }
 

@@ -61,6 +61,11 @@ table couplet(verse: Verse) -> Str {
 
 pub fn Verse.lines(self) -> List<Text> { couplet(self).split('/').list().map(line => "{line}") }
 
+// The words that have to be defined before the verse can be sung.
+pub fn Verse.words(self) -> List<Word> {
+  if @reply is some(reply) and reply != @word { [@word, reply] } else { [@word] }
+}
+
 pub fn lullaby(language: Language) -> List<Verse> {
   Verse.all.filter(verse => verse.word.language == language)
 }

@@ -11,6 +11,11 @@
 }
 .relative[aria-pressed="true"] .ring { stroke: var(--lamplight) }
 
+.brought { --backdrop: var(--lamplight) }
+.relative[aria-disabled="true"] { opacity: 1; cursor: default }
+.relative[aria-disabled="true"][data-hue] { opacity: 0.45 }
+.relative[aria-disabled="true"] .ring { stroke: transparent }
+
 .name { font-size: 15px; fill: #ece7f7 }
 .age-badge { fill: #23234a; stroke: #6c6ca3 }
 .age { font-size: 12px; fill: #ece7f7 }

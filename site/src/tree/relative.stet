@@ -9,12 +9,15 @@ import ./portrait { Cradle, Frame, Portrait }
 
 pub view Relative(person: Person) {
   live at = layout.place(person)
-  live pair = if scene.speaker is some(speaker) { pair_of(speaker, person) } else { none }
+  live pair = if scene.viewpoint is some(speaker) { pair_of(speaker, person) } else { none }
   live word = if @pair is some(pair) { game.known_term(pair) } else { none }
-  live is_picked = scene.speaker == person or scene.asked?.other == person
+  live is_picked =
+    scene.speaker == person or scene.asked?.other == person or scene.brought.has(person)
+  live is_barred = scene.gathering is not none and not scene.can_be_brought(person)
 
   <g
     class="relative"
+    class.brought={scene.brought.has(person)}
     class.previewed={@pair is some(pair) and desk.is_previewed(pair)}
     id="person-{person.name}"
     role="button"
@@ -22,6 +25,7 @@ pub view Relative(person: Person) {
     aria-label={person.label}
     aria-description="{person.sex.name}, aged {person.age}{if @word is some(word) { ", called {word.name}" } else { "" }}"
     aria-pressed={@is_picked}
+    aria-disabled={@is_barred}
     data-hue={@word.map(hue)}
     transform="translate({@at.x} {@at.y})"
     on.click={scene.pick(person)}

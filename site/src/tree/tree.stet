@@ -1,5 +1,6 @@
 // The family tree, drawn against the night sky.
 import extra/zoomable { Zoomable }
+import extra/zoomable/zoom { Zoom }
 import ../game
 import ../rules/family { Pair, households }
 import ../scene
@@ -9,7 +10,10 @@ import ./portrait { PortraitClips }
 import ./relative { Relative }
 
 pub view FamilyTree() {
-  <Zoomable label="The family tree" class="tree" fills most={4.0}>
+  var zoom = Zoom.new()
+  var zoom_at_press: Zoom? = none
+
+  <Zoomable label="The family tree" class="tree" zoom={edit @zoom} fills most={4.0}>
     <svg
       width={2.0 * layout.width}
       height={2.0 * layout.height}
@@ -23,10 +27,16 @@ pub view FamilyTree() {
         <path class="branches" d={layout.branches(home)}/>
         <circle class="knot" cx={layout.knot(home).x} cy={layout.knot(home).y} r="3.5"/>
       }
-      if scene.asked is some(pair) {
+      if scene.examined is some(pair) {
         <path class="thread" key={pair} d={layout.thread(pair)} pathLength="1"/>
       }
-      for person in layout.reading_order { <Relative person={person}/> }
+      // The frame zooms at any double click, but two clicks on a person are just a change of mind.
+      <g
+        on.pointerdown={@zoom_at_press = @zoom}
+        on.click={@zoom = @zoom_at_press.take() else @zoom}
+      >
+        for person in layout.reading_order { <Relative person={person}/> }
+      </g>
       if scene.asked is some(pair) { <Bubble key={pair} pair={pair}/> }
     </svg>
   </Zoomable>
@@ -34,7 +44,7 @@ pub view FamilyTree() {
 
 // A faint band behind each generation, which is brighter for the speaker's.
 view Rows() {
-  live speaker_y = scene.speaker.map(person => layout.place(person).y)
+  live speaker_y = scene.viewpoint.map(person => layout.place(person).y)
 
   for row in 0..layout.row_count {
     y = layout.row_y(row)

@@ -1,0 +1,79 @@
+import test_tabs { BrowserTab, css, open_tab }
+import ../player { define, headline, pick, text_of, turn_to }
+
+with test_tabs
+
+const cousins: List<Str> = [
+  "Gus", "Lena", "Joss", "Bea", "Ash", "Tess", "Otto", "Ida", "Suvi", "Nils", "Eve",
+]
+
+fn ready_for_keki() -> BrowserTab {
+  tab = open_tab("/")
+  define(tab, :keki)
+  define(tab, :pimi)
+  tab.click("Bring her keki")
+  tab
+}
+
+test "a verse asks for its words before its guests" {
+  tab = open_tab("/")
+  expect tab.texts(css(".verse:first-child .line"))
+    == ["Your nema come, and bring a light", "to watch their lulo through the night."]
+  define(tab, :nema)
+  turn_to(tab, "Lullaby")
+  expect tab.texts(css(".errand"))
+    == ["Define lulo", "Define dalo", "Define umbo", "Define keki and pimi", "Define lulo"]
+  tab.click("Define dalo")
+  expect tab.is_visible("Who is my dalo?")
+  define(tab, :lulo)
+  turn_to(tab, "Lullaby")
+  expect tab.texts(css(".errand .primary")) == ["Bring her nema", "Bring her lulo"]
+  expect tab.texts(css(".leaves small")) == ["0 of 5 sung", "2 of 6 defined"]
+}
+
+test "a verse is sung only with exactly the right guests" {
+  tab = ready_for_keki()
+  expect tab.is_disabled("Sing the verse")
+  pick(tab, cousins[2..])
+  tab.click("Fia")
+  expect text_of(tab, ".detail") == "You’ve chosen 10 relatives."
+  tab.click("Sing the verse")
+  expect text_of(tab, ".detail") == "Fia isn’t her keki. Pick her again to send her back."
+  expect tab.texts(css(".traits dd")).first() == "1 below"
+
+  pick(tab, ["Fia", "Sing the verse"])
+  expect text_of(tab, ".detail") == "Everyone here belongs, but 2 more are still to come."
+  pick(tab, ["Gus", "Lena", "Sing the verse"])
+  expect text_of(tab, ".lyrics .line")
+    == "Your keki come, and bring a boat to set their pimi’s dreams afloat."
+  expect text_of(tab, ".sung .errand")
+    == "Gus, Lena, Joss, Bea, Ash, Tess, Otto, Ida, Suvi, Nils and Eve came."
+  expect tab.texts(css(".leaves small")).first() == "1 of 5 sung"
+
+  pick(tab, ["Una", "Otto"])
+  expect headline(tab) == "Una will call Otto keki"
+  tab.click("Fia")
+  expect headline(tab) == "Una has no word for Fia yet."
+}
+
+test "a gathering that's broken off for a question keeps its guests" {
+  tab = ready_for_keki()
+  pick(tab, ["Ash", "Ida", "Not now", "Ida", "Otto"])
+  expect headline(tab) == "Ida calls Otto keki"
+  expect tab.count(css(".brought")) == 0
+  tab.click("Bring her keki")
+  expect tab.texts(css(".brought .name")) == ["Ash", "Ida"]
+}
+
+test "someone chosen for one verse, who then comes with another, is no longer in the way" {
+  tab = ready_for_keki()
+  pick(tab, cousins)
+  tab.click("Fia")
+  define(tab, :nema)
+  define(tab, :lulo)
+  turn_to(tab, "Lullaby")
+  pick(tab, ["Bring her lulo", "Fia", "Pip", "Remy", "Lark", "Sing the verse", "Bring her keki"])
+  expect tab.is_disabled("Fia") and tab.is_disabled("Una")
+  tab.click("Sing the verse")
+  expect tab.count(css(".sung")) == 2
+}
