@@ -33,6 +33,7 @@ body { background: var(--night) }
   font-family: var(--font-heading);
   font-style: italic;
   font-weight: 700;
+  line-height: 1.25;
 }
 
 button.word { cursor: pointer }

@@ -1,7 +1,9 @@
 // The steps that a player takes, which the page tests share.
 import test_tabs { BrowserTab, css }
 import ./rules/answers { senses_of }
-import ./rules/language { Word }
+import ./rules/guests { guests }
+import ./rules/language { Language, Word }
+import ./rules/verses { Verse, lullaby }
 import ./wording { piece_label }
 
 pub fn text_of(tab: BrowserTab, selector: Str) -> Text { tab.texts(css(selector)).join(" ") }
@@ -17,6 +19,20 @@ pub fn turn_to(tab: BrowserTab, leaf: Str) { tab.click(css(".leaves [role=tab]",
 pub fn open_word(tab: BrowserTab, word: Word) {
   turn_to(tab, "Notebook")
   tab.click(css(".words [role=tab]", text: word.name))
+}
+
+// Brings the verse's guests, by the keyboard, since the simulated browser is quick and has no
+// pointer.
+pub fn sing(tab: BrowserTab, verse: Verse) {
+  turn_to(tab, "Lullaby")
+  tab.click("Bring her {verse.word.name}")
+  for guest in guests(verse) { tab.press_in(guest.label, "enter") }
+  tab.click("Sing the verse")
+}
+
+pub fn finish(tab: BrowserTab, language: Language) {
+  for word in language.words() { define(tab, word) }
+  for verse in lullaby(language) { sing(tab, verse) }
 }
 
 // Writes a right definition of the word, and has it checked.

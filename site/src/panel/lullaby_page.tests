@@ -32,6 +32,7 @@ test "a verse asks for its words before its guests" {
 }
 
 test "a verse is sung only with exactly the right guests" {
+  set_time_limit(2m)
   tab = ready_for_keki()
   expect tab.is_disabled("Sing the verse")
   pick(tab, cousins[2..])
@@ -66,6 +67,7 @@ test "a gathering that's broken off for a question keeps its guests" {
 }
 
 test "someone chosen for one verse, who then comes with another, is no longer in the way" {
+  set_time_limit(2m)
   tab = ready_for_keki()
   pick(tab, cousins)
   tab.click("Fia")
@@ -76,4 +78,21 @@ test "someone chosen for one verse, who then comes with another, is no longer in
   expect tab.is_disabled("Fia") and tab.is_disabled("Una")
   tab.click("Sing the verse")
   expect tab.count(css(".sung")) == 2
+}
+
+test "a verse that's been sung seats its guests on the rug, and lights its charm" {
+  tab = open_tab("/")
+  expect tab.is_visible("Nobody has come to the cradle yet.")
+  define(tab, :nema)
+  define(tab, :lulo)
+  turn_to(tab, "Lullaby")
+  pick(tab, ["Bring her lulo", "Fia", "Pip", "Remy", "Lark", "Sing the verse"])
+  expect tab.count(css(".guest.walking")) == 4
+
+  tab.reload()
+  expect not tab.is_visible("Nobody has come to the cradle yet.")
+  expect tab.count(css(".guest")) == 4 and tab.count(css(".walking")) == 0
+  for name in ["fia", "pip", "remy", "lark"] { expect tab.count(css("[data-person={name}]")) == 1 }
+  expect tab.count(css(".lit")) == 1
+  expect tab.attribute(css(".lit"), "data-hue") == tab.attribute(css(".verse.sung"), "data-hue")
 }

@@ -83,3 +83,13 @@ pub fn thread(pair: Pair) -> Text {
   start = place(pair.speaker)
   "M {start.x} {start.y} {route(pair).map(follow).join(" ")}"
 }
+
+// Where the guest with this number sits. The rug has three rows, and fills from the middle outward.
+pub fn rug_seat(number: Int) -> Point {
+  (row, rank) = (number % 3, number / 3)
+  column = if rank % 2 == 0 { -rank / 2 } else { (rank + 1) / 2 }
+  across = F64(column) * if row == 1 { 37.0 } else { 33.0 }
+
+  // The outer rows curve in to follow the rug's edge.
+  Point { x: width / 2.0 + across, y: 644.0 + F64(row - 1) * (39.0 - across * across / 7000.0) }
+}

@@ -41,3 +41,10 @@ test "a thread follows the branches up, across and down" {
   expect thread(Pair { speaker: :dov, other: :bea }) == "M 178 364 H 210 V 454 H 242 V 500"
   expect thread(Pair { speaker: :mira, other: :teo }) == "M 498 364 H 562"
 }
+
+test "the rug has a separate seat for every relative" {
+  seats = List.filled_by(45, rug_seat)
+  for i, seat in seats {
+    expect seats[..i].all(other => max((other.x - seat.x).abs(), (other.y - seat.y).abs()) >= 30.0)
+  }
+}

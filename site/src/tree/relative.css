@@ -23,3 +23,7 @@
 .tag { animation: appear 0.3s }
 .tag rect { fill: var(--word) }
 .tag text { font: italic 700 17px var(--font-heading); fill: var(--night) }
+
+.rocking { transform-origin: 0 26px; animation: rock 1.1s ease-in-out infinite alternate }
+
+@keyframes rock { from { rotate: -6deg } to { rotate: 6deg } }

@@ -35,7 +35,7 @@ pub view Relative(person: Person) {
     <rect class="reach" x="-32" y="-32" width="64" height="100" rx="12"/>
     if person == baby {
       <ellipse class="ring" cy="-1" rx="44" ry="35"/>
-      <Cradle/>
+      <g class.rocking={scene.singing is not none}><Cradle/></g>
     } else {
       <Frame sex={person.sex} radius={27.0} class="ring"/>
       <Portrait person={person}/>

@@ -2,7 +2,7 @@
 .tree :global(.zoomable-buttons) { inset: 0 1rem auto auto }
 svg { font-family: var(--font-sans); text-anchor: middle; user-select: none }
 
-.band { fill: white; opacity: 0.025; transition: opacity 0.3s }
+.band { fill: white; opacity: 0.02; transition: opacity 0.3s }
 .band.own { opacity: 0.085 }
 
 .branches { fill: none; stroke: #6c6ca3; stroke-width: 1.8; stroke-linejoin: round }

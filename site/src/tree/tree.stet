@@ -6,6 +6,7 @@ import ../rules/family { Pair, households }
 import ../scene
 import ../wording { hue }
 import ./layout
+import ./nursery { Guests, Mobile, Rug, Sky }
 import ./portrait { PortraitClips }
 import ./relative { Relative }
 
@@ -22,7 +23,10 @@ pub view FamilyTree() {
       aria-label="The family"
     >
       <defs><PortraitClips/></defs>
+      <Sky/>
       <Rows/>
+      <Mobile/>
+      <Rug/>
       for home in households key home.mother {
         <path class="branches" d={layout.branches(home)}/>
         <circle class="knot" cx={layout.knot(home).x} cy={layout.knot(home).y} r="3.5"/>
@@ -37,6 +41,7 @@ pub view FamilyTree() {
       >
         for person in layout.reading_order { <Relative person={person}/> }
       </g>
+      <Guests/>
       if scene.asked is some(pair) { <Bubble key={pair} pair={pair}/> }
     </svg>
   </Zoomable>
