@@ -15,6 +15,12 @@
 
 body { background: var(--night) }
 
+/* Plain buttons take their color from the night sky or the paper that they're on. */
+.stage button:not(.primary, .plain) { background: #ffffff1a }
+.stage button:not(.primary, .plain, :disabled):hover { background: #ffffff30 }
+.panel button:not(.primary, .plain, .link, .ghost, [role="tab"]) { background: #8a6a2a20 }
+.panel button:not(.primary, .plain, .link, .ghost, [role="tab"]):is(:hover, [aria-pressed="true"]) { background: #8a6a2a45 }
+
 /* Each word of a language has a color, which is always shown along with its spelling. */
 [data-hue="0"] { --word: #f7a8b8 }
 [data-hue="1"] { --word: #8fd0f2 }

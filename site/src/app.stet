@@ -1,20 +1,21 @@
 // A puzzle about how an invented family's languages divide up its relatives.
+import widgets/dialog
 import widgets/tooltips
 import ./caption { Caption }
+import ./masthead { Masthead }
 import ./panel/panel { Panel }
 import ./scene
 import ./tree/tree { FamilyTree }
 
 view Page() {
   <main class="dark" on.keydown.escape={scene.clear()}>
-    <header>
-      <h1>"What Do I Call Her"</h1>
-    </header>
+    <Masthead/>
     <section class="stage" aria-label="The family">
       <FamilyTree/>
       <Caption/>
     </section>
     <Panel/>
+    <dialog.ConfirmDialog/>
     <tooltips.Tooltips delay={600ms}/>
   </main>
 }

@@ -25,6 +25,13 @@ pub fn notebook_in(wanted: Language) -> Notebook {
 
 pub fn known_term(pair: Pair) -> Word? { @notebook.known_term(@language, pair) }
 
+pub fn has_finished(wanted: Language) -> Bool { notebook_in(wanted).has_finished(wanted) }
+
+pub fn choose_language(wanted: Language) {
+  @language = wanted
+  @store.change(saved => saved.last_language = wanted)
+}
+
 fn write<R: Owned>(change: pure fn(edit Notebook) -> R) -> R {
   current = @language
   @store.change(saved => change(edit saved.notebooks.get_or_insert(current, Notebook())))
@@ -47,3 +54,5 @@ pub fn submit(word: Word) -> Pair? { write(book => book.submit(word)) }
 pub fn sing(verse: Verse, brought: [Person]) -> Refusal? {
   write(book => book.sing(verse, brought))
 }
+
+pub fn forget_language() { write(book => book = Notebook()) }

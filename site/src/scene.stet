@@ -1,7 +1,9 @@
 // What's going on in the tree, and what a click on a person does there.
 import ./game
+import ./panel/desk
 import ./rules/family { Pair, Person, baby, pair_of }
 import ./rules/guests { Objection }
+import ./rules/language { Language }
 import ./rules/verses { Verse }
 
 pub type Scene =
@@ -87,4 +89,17 @@ pub fn try_to_sing(verse: Verse) {
     // This happens only if another tab has started the language over.
     some(:words_unknown) => clear()
   }
+}
+
+pub fn change_language(language: Language) {
+  if language == game.language { return }
+  clear()
+  game.choose_language(language)
+  desk.turn_to(:lullaby)
+}
+
+pub fn start_over() {
+  clear()
+  @chosen.retain((verse, _) => verse.word.language != game.language)
+  game.forget_language()
 }

@@ -1,7 +1,5 @@
 .lullaby { padding: 0.9rem 0.75rem; overflow-y: auto; outline: none }
 
-.preface { margin: 0 0.5rem 0.5rem; font-size: 0.9rem; color: #4c4660 }
-
 ol { margin: 0; padding: 0; list-style: none }
 
 .verse {
@@ -31,3 +29,5 @@ ol { margin: 0; padding: 0; list-style: none }
 
 .lines { margin: 0; font: 1.1rem/1.4 var(--font-heading) }
 .errand { font-size: 0.82rem; color: #5a546b }
+
+.start-over { display: flex; margin: 0.5rem auto 0; color: #5a546b }

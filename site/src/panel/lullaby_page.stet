@@ -1,24 +1,39 @@
 // The lullaby, with what's left to do for each of its verses.
 import icons { Icon }
+import widgets/dialog
 import ../game
-import ../rules/family { baby }
 import ../rules/guests { guests }
+import ../rules/notebook { Notebook }
 import ../rules/verses { Verse, lullaby }
 import ../scene
 import ../word_views { Lines }
 import ../wording { definition_in_english, gift, hue, listed }
 import ./desk
+import ./prefaces { Farewell, Preface }
+
+action offer_to_start_over() {
+  skip if running
+
+  is_sure = await dialog.confirm(
+    "Start {game.language.label} over?",
+    detail: "All that you’ve heard, defined and sung in this language will be forgotten.",
+    accept: "Forget it all",
+    is_destructive: true,
+  )
+  if is_sure { scene.start_over() }
+}
 
 pub view LullabyPage() {
-  live language = game.language
-
-  <div class="lullaby" tabindex="-1">
-    <p class="preface">
-      "{baby.label} is three days old. Her great-grand{if @language.keeper.sex == :female { "mother" } else { "father" }} {@language.keeper.label} brought this song from {@language.homeland}, and it names everyone who will come to her cradle. But who are they? Ask the family, and define each word."
-    </p>
+  <div class="lullaby" id="lullaby" tabindex="-1">
+    if game.has_finished(game.language) { <Farewell/> } else { <Preface/> }
     <ol>
-      for verse in lullaby(@language) { <VerseCard verse={verse}/> }
+      for verse in lullaby(game.language) { <VerseCard verse={verse}/> }
     </ol>
+    if game.notebook != Notebook() {
+      <button class="ghost small start-over" on.click={offer_to_start_over()}>
+        "Start {game.language.label} over"
+      </button>
+    }
   </div>
 }
 

@@ -6,7 +6,7 @@ import ./family { Pair, Person, baby }
 import ./guests { Objection, guests, is_invited, objection_to }
 import ./judge { find_mistake, is_mistaken }
 import ./language { Language, Word }
-import ./verses { Verse }
+import ./verses { Verse, lullaby }
 
 pub type Notebook {
   // The pairs that have been asked, in the order that they were first heard.
@@ -35,6 +35,10 @@ pub fn Notebook.knows_words_of(self, verse: Verse) -> Bool { has_words(@accepted
 
 // Those who have come to the cradle, in the order that they came.
 pub fn Notebook.arrivals(self) -> List<Person> { @sung.flat_map(guests) }
+
+pub fn Notebook.has_finished(self, language: Language) -> Bool {
+  lullaby(language).all(verse => @sung.has(verse))
+}
 
 pub fn Notebook.draft(self, word: Word) -> Definition { @drafts.get(word) else Definition {} }
 

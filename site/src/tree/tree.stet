@@ -36,6 +36,7 @@ pub view FamilyTree() {
       }
       // The frame zooms at any double click, but two clicks on a person are just a change of mind.
       <g
+        role="presentation"
         on.pointerdown={@zoom_at_press = @zoom}
         on.click={@zoom = @zoom_at_press.take() else @zoom}
       >

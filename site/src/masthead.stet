@@ -1,0 +1,45 @@
+// The title, the choice of language and the help.
+import icons { Icon }
+import ./game
+import ./help { Help }
+import ./rules/language { Language }
+import ./scene
+
+table difficulty(language: Language) -> Str {
+  :nuli   => "The gentlest, and the place to start"
+  :sevani => "A little harder"
+  :torru  => "Harder, and one word has two meanings"
+  :ishka  => "The hardest, and two words have two meanings"
+}
+
+pub view Masthead() {
+  var is_help_open = false
+
+  <header>
+    <h1>"What Do I Call Her"</h1>
+    <div class="languages" role="group" aria-label="Language">
+      for language in Language.all {
+        <button
+          class="plain"
+          aria-pressed={language == game.language}
+          data-tip={difficulty(language)}
+          on.click={scene.change_language(language)}
+        >
+          {language.label}
+          if game.has_finished(language) { <Icon name={icons.moon_star} aria-label="finished"/> }
+        </button>
+      }
+    </div>
+    <div class="tools">
+      <button
+        class="ghost icon"
+        aria-label="How to play"
+        data-tip="How to play"
+        on.click={@is_help_open = true}
+      >
+        <Icon name={icons.circle_question_mark}/>
+      </button>
+    </div>
+    if @is_help_open { <Help on.close={@is_help_open = false}/> }
+  </header>
+}

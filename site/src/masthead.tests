@@ -1,0 +1,71 @@
+import test_tabs { css, open_tab }
+import ./player { define, finish, headline, pick, text_of, turn_to }
+import ./rules/language { Language }
+
+with test_tabs
+
+test "each language has its own words for a pair, and its own notebook" {
+  tab = open_tab("/")
+  pick(tab, ["Otto", "Teo"])
+  expect headline(tab) == "Otto calls Teo dalo"
+  tab.click("Sevani")
+  expect headline(tab) == "Pick someone to speak."
+  tab.click("Otto")
+  expect tab.count(css(".tag")) == 0
+  tab.click("Teo")
+  expect headline(tab) == "Otto calls Teo vetu"
+
+  tab.reload()
+  expect text_of(tab, ".languages [aria-pressed=true]") == "Sevani"
+  pick(tab, ["Nuli", "Otto"])
+  expect tab.texts(css(".tag")) == ["dalo"]
+}
+
+test "changing language in the middle of a verse ends that verse" {
+  tab = open_tab("/")
+  define(tab, :dalo)
+  pick(tab, ["Bring her dalo", "Nuli"])
+  expect tab.is_visible("Sing the verse")
+  tab.click("Ishka")
+  expect not tab.is_visible("Sing the verse")
+  turn_to(tab, "Notebook")
+  expect tab.is_visible("Who is my ena?")
+}
+
+test "a language can be played from start to finish" {
+  set_time_limit(3m)
+  language = each(Language.all)
+  tab = open_tab("/")
+  tab.click(language.label)
+  finish(tab, language)
+  expect tab.is_visible("Everyone has come, and Una is asleep.")
+  expect tab.count(css(".guest")) == 45
+  expect tab.count(css(".languages svg")) == 1
+  tab.click(if language == :nuli { "Learn Sevani" } else { "Learn Nuli" })
+  expect tab.count(css(".guest")) == 0
+}
+
+test "starting over forgets one language, and only once that's confirmed" {
+  tab = open_tab("/")
+  define(tab, :dalo)
+  tab.click("Sevani")
+  define(tab, :gawa)
+  turn_to(tab, "Lullaby")
+  tab.click("Start Sevani over")
+  tab.press("escape")
+  expect tab.texts(css(".leaves small")).last() == "1 of 7 defined"
+  pick(tab, ["Start Sevani over", "Forget it all"])
+  expect tab.texts(css(".leaves small")).last() == "0 of 7 defined"
+  tab.click("Nuli")
+  expect tab.texts(css(".leaves small")).last() == "1 of 6 defined"
+}
+
+test "the help opens and closes, and leaves the speaker as they were" {
+  tab = open_tab("/")
+  tab.press_in("Joss", "enter")
+  tab.click("How to play")
+  expect tab.count(css(".help dt")) == 6
+  tab.press("escape")
+  expect tab.count(css(".help")) == 0
+  expect headline(tab) == "What does Joss call…"
+}
