@@ -4,6 +4,7 @@ import ./game
 import ./help { Help }
 import ./rules/language { Language }
 import ./scene
+import ./sound/sound
 
 table difficulty(language: Language) -> Str {
   :nuli   => "The gentlest, and the place to start"
@@ -31,6 +32,15 @@ pub view Masthead() {
       }
     </div>
     <div class="tools">
+      <button
+        class="ghost icon"
+        aria-label="Mute"
+        data-tip="Mute"
+        aria-pressed={sound.is_muted}
+        on.click={sound.set_muted(not sound.is_muted)}
+      >
+        <Icon name={if sound.is_muted { icons.volume_x } else { icons.volume_2 }}/>
+      </button>
       <button
         class="ghost icon"
         aria-label="How to play"

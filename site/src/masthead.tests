@@ -1,4 +1,4 @@
-import test_tabs { css, open_tab }
+import test_tabs { css, open_tab, wait }
 import ./player { define, finish, headline, pick, text_of, turn_to }
 import ./rules/language { Language }
 
@@ -68,4 +68,30 @@ test "the help opens and closes, and leaves the speaker as they were" {
   tab.press("escape")
   expect tab.count(css(".help")) == 0
   expect headline(tab) == "What does Joss call…"
+}
+
+test "a finished lullaby is sung through a verse at a time, until it's interrupted" {
+  set_time_limit(2m)
+  tab = open_tab("/")
+  finish(tab, :nuli)
+  tab.click("Sing it through")
+  wait(1s)
+  for word in ["nema", "dalo", "umbo"] {
+    expect tab.texts(css(".lyrics .word")).first() == word
+    wait(8s)
+  }
+
+  tab.press_in("Joss", "enter")
+  wait(20s)
+  expect headline(tab) == "What does Joss call…"
+}
+
+test "muting is remembered, and the family still answers" {
+  tab = open_tab("/")
+  tab.click("Mute")
+  tab.reload()
+  expect tab.attribute("Mute", "aria-pressed") == "true"
+  pick(tab, ["Otto", "Teo"])
+  expect headline(tab) == "Otto calls Teo dalo"
+  expect tab.browser_messages() == []
 }

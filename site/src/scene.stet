@@ -5,6 +5,8 @@ import ./rules/family { Pair, Person, baby, pair_of }
 import ./rules/guests { Objection }
 import ./rules/language { Language }
 import ./rules/verses { Verse }
+import ./sound/score { verse_length }
+import ./sound/sound
 
 pub type Scene =
   | waiting
@@ -50,11 +52,15 @@ pub live brought: List<Person> = match @gathering {
 
 pub fn can_be_brought(person: Person) -> Bool { person != baby and not game.arrivals.has(person) }
 
-pub fn clear() { @current = :waiting }
+pub fn clear() {
+  @current = :waiting
+  sound.hush()
+}
 
 pub fn ask(pair: Pair) {
   game.hear(pair)
   @current = :asked(pair)
+  if game.known_term(pair) is some(word) { sound.say(word, pair.speaker) }
 }
 
 pub fn pick(person: Person) {
@@ -82,12 +88,24 @@ pub fn try_to_sing(verse: Verse) {
   match game.sing(verse, @brought) {
     none => {
       @chosen.swap_remove(verse)
-      @current = :singing(verse)
+      perform([verse])
     }
     some(:wrong_guests(objection)) => @current = :gathering(verse, objection)
 
     // This happens only if another tab has started the language over.
     some(:words_unknown) => clear()
+  }
+}
+
+// Sings each verse in turn, unless the player moves on to something else.
+pub action perform(verses: List<Verse>) {
+  restart if running
+
+  for verse in verses {
+    @current = :singing(verse)
+    sound.play_tune(verse.word.language)
+    await sleep(verse_length)
+    if @singing != verse { return }
   }
 }
 

@@ -5,7 +5,7 @@ import ./rules/language { Word }
 import ./rules/verses { Verse }
 
 // Which of the style sheet's colors a word has.
-pub fn hue(word: Word) -> Text { "{word.language.words().find(word) else 0}" }
+pub fn hue(word: Word) -> Text { "{word.place()}" }
 
 pub table trait_label(kind: Trait) -> Str {
   :generation => "Generation"

@@ -1,7 +1,9 @@
 // What's written above a lullaby, before and after it has been sung.
+import icons { Icon }
 import ../game
 import ../rules/family { baby }
 import ../rules/language { Language }
+import ../rules/verses { lullaby }
 import ../scene
 
 pub view Preface() {
@@ -33,6 +35,9 @@ pub view Farewell() {
     </p>
     if @next is none { <p><b>"That was the last of the four. Good night."</b></p> }
     <div class="row">
+      <button on.click={scene.perform(lullaby(game.language))}>
+        <Icon name={icons.music}/>"Sing it through"
+      </button>
       if @next is some(language) {
         <button class="primary" on.click={scene.change_language(language)}>
           "Learn {language.label}"

@@ -44,6 +44,11 @@ pub table Word | language: Language | saying: Str {
 
 pub fn Language.words(self) -> List<Word> { Word.all.filter(word => word.language == self) }
 
+// Where a word comes among its language's words.
+pub fn Word.place(self) -> Size {
+  @language.words().find(self) else panic("a word is in its own language")
+}
+
 // In each of these tables, the first row that fits gives the word. The compiler checks that the
 // rows cover every case, so no pair is ever left without one.
 
