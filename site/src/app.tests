@@ -1,5 +1,5 @@
 import test_tabs { css, open_tab, wait }
-import ./player { headline, pick }
+import ./player { headline, open_word, pick }
 
 with test_tabs
 
@@ -73,4 +73,26 @@ test "a double click zooms in on the sky, but not on a person" {
   wait(1s)
   tab.double_click(css(".band:first-of-type"))
   expect tab.is_enabled("Zoom out")
+}
+
+test "the arrow keys move through the tree, and stop at its edges" {
+  tab = open_tab("/")
+  tab.focus("Mira")
+  for key in ["left", "left", "down", "enter"] { tab.press(key) }
+  expect headline(tab) == "What does Tess call…"
+  for key in ["up", "up", "up", "up", "right", "enter"] { tab.press(key) }
+  expect headline(tab) == "Tess calls Yeva umbo"
+  expect tab.count(css(".relative[tabindex='0']")) == 1
+}
+
+test "a zoomed tree pans to whoever is asked about" {
+  tab = open_tab("/")
+  pick(tab, ["Zoom in", "Zoom in"])
+  wait(1s)
+  expect not tab.bounding_box("Oda").overlaps(tab.bounding_box(css(".tree")))
+  open_word(tab, :nema)
+  tab.click("An example")
+  wait(1s)
+  expect headline(tab) == "Runa calls Oda nema"
+  expect tab.bounding_box("Oda").overlaps(tab.bounding_box(css(".tree")))
 }

@@ -93,3 +93,21 @@ pub fn rug_seat(number: Int) -> Point {
   // The outer rows curve in to follow the rug's edge.
   Point { x: width / 2.0 + across, y: 644.0 + F64(row - 1) * (39.0 - across * across / 7000.0) }
 }
+
+pub type Direction = left | right | up | down
+
+// Who an arrow key leads to. At the edge of the tree, that's the same person.
+pub fn neighbor(person: Person, direction: Direction) -> Person {
+  from = place(person)
+  ahead = reading_order.filter(other => {
+    to = place(other)
+    match direction {
+      :left => to.y == from.y and to.x < from.x
+      :right => to.y == from.y and to.x > from.x
+      :up => to.y == from.y - row_height
+      :down => to.y == from.y + row_height
+    }
+  })
+
+  ahead.min_by(other => (place(other).x - from.x).abs().to_int_clamped(0, 2000)) else person
+}

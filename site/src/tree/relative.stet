@@ -4,6 +4,7 @@ import ../panel/desk
 import ../rules/family { Person, baby, pair_of }
 import ../scene
 import ../wording { hue }
+import ./camera
 import ./layout
 import ./portrait { Cradle, Frame, Portrait }
 
@@ -21,7 +22,7 @@ pub view Relative(person: Person) {
     class.previewed={@pair is some(pair) and desk.is_previewed(pair)}
     id="person-{person.name}"
     role="button"
-    tabindex="0"
+    tabindex={if camera.cursor == person { 0 } else { -1 }}
     aria-label={person.label}
     aria-description="{person.sex.name}, aged {person.age}{if @word is some(word) { ", called {word.name}" } else { "" }}"
     aria-pressed={@is_picked}
@@ -31,6 +32,11 @@ pub view Relative(person: Person) {
     on.click={scene.pick(person)}
     on.keydown.enter={scene.pick(person)}
     on.keydown.space.prevent={scene.pick(person)}
+    on.keydown.left.prevent={camera.move_cursor(event, :left)}
+    on.keydown.right.prevent={camera.move_cursor(event, :right)}
+    on.keydown.up.prevent={camera.move_cursor(event, :up)}
+    on.keydown.down.prevent={camera.move_cursor(event, :down)}
+    on.focus={camera.note_focus(person)}
   >
     <rect class="reach" x="-32" y="-32" width="64" height="100" rx="12"/>
     if person == baby {

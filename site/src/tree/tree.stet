@@ -5,14 +5,27 @@ import ../game
 import ../rules/family { Pair, households }
 import ../scene
 import ../wording { hue }
+import ./camera
 import ./layout
 import ./nursery { Guests, Mobile, Rug, Sky }
 import ./portrait { PortraitClips }
 import ./relative { Relative }
 
 pub view FamilyTree() {
-  var zoom = Zoom.new()
+  var zoom = camera.first_zoom()
   var zoom_at_press: Zoom? = none
+
+  task follow_question {
+    restart on scene.examined
+
+    if scene.examined is some(pair) { @zoom = camera.showing(@zoom, pair.other) }
+  }
+
+  task follow_cursor {
+    restart on camera.cursor
+
+    @zoom = camera.showing(@zoom, camera.cursor)
+  }
 
   <Zoomable label="The family tree" class="tree" zoom={edit @zoom} fills most={4.0}>
     <svg
