@@ -13,22 +13,26 @@
   --wrong: #a8352b;
 }
 
+@media (min-width: 105rem) and (min-height: 55rem) {
+  :root { font-size: 112.5% }
+}
+
 body { background: var(--night) }
 
 /* Plain buttons take their color from the night sky or the paper that they're on. */
 .stage button:not(.primary, .plain) { background: #ffffff1a }
 .stage button:not(.primary, .plain, :disabled):hover { background: #ffffff30 }
-.panel button:not(.primary, .plain, .link, .ghost, [role="tab"]) { background: #8a6a2a20 }
-.panel button:not(.primary, .plain, .link, .ghost, [role="tab"]):is(:hover, [aria-pressed="true"]) { background: #8a6a2a45 }
+.panel button:not(.primary, .plain, .link, .ghost, [role="tab"], .segmented *) { background: #8a6a2a20 }
+.panel button:not(.primary, .plain, .link, .ghost, [role="tab"], .segmented *):is(:hover, [aria-pressed="true"]) { background: #8a6a2a45 }
 
 /* Each word of a language has a color, which is always shown along with its spelling. */
 [data-hue="0"] { --word: #f7a8b8 }
-[data-hue="1"] { --word: #8fd0f2 }
+[data-hue="1"] { --word: #9cc6f7 }
 [data-hue="2"] { --word: #f6cd6b }
-[data-hue="3"] { --word: #9fdca6 }
+[data-hue="3"] { --word: #b3df8c }
 [data-hue="4"] { --word: #d0b2f7 }
 [data-hue="5"] { --word: #faa877 }
-[data-hue="6"] { --word: #dfe6e4 }
+[data-hue="6"] { --word: #7fddd0 }
 
 .word {
   display: inline-block;

@@ -10,7 +10,7 @@ import ./tree/tree { FamilyTree }
 view Page() {
   <main class="dark" on.keydown.escape={scene.clear()}>
     <Masthead/>
-    <section class="stage" aria-label="The family">
+    <section class="stage" id="stage" aria-label="The family">
       <FamilyTree/>
       <Caption/>
     </section>

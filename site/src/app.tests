@@ -17,7 +17,7 @@ test "picking two people says what the first calls the second, and how they're r
   expect headline(tab) == "Lena calls Zia nema"
   expect tab.is_visible("Zia is her mother’s sister.")
   expect tab.texts(css(".traits dd"))
-    == ["1 above", "two sisters", "mother’s", "female", "same sex", "younger"]
+    == ["1 above", "two sisters", "mother’s", "female", "younger", "same sex"]
   expect tab.texts(css(".bubble text")) == ["nema"]
   expect tab.attribute(css(".thread"), "d") == "M 114 500 V 454 H 210 V 364 H 242 V 318 H 434 V 364"
 

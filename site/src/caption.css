@@ -2,9 +2,9 @@
 .caption {
   position: relative;
   display: grid;
-  grid-template-columns: minmax(0, 1fr) auto;
+  grid-template-columns: minmax(0, 1fr);
   align-content: center;
-  gap: 0.35rem 1rem;
+  gap: 0.35rem;
   height: 7.75rem;
   margin: 0 1rem 1rem;
   padding: 0 1.25rem;
@@ -15,16 +15,48 @@
 }
 
 p { margin: 0 }
-.headline { font: 1.5rem/1.3 var(--font-heading); color: #fff6e3 }
+.says, .buttons { grid-area: 1 / 1 }
+
+.headline { font: clamp(1.15rem, 3cqw, 1.5rem) / 2rem var(--font-heading); color: #fff6e3 }
 .detail { color: #c9c5e6 }
-
 .objection { color: #ffb4a8 }
-.lyrics { font: italic 1.6rem/1.45 var(--font-heading); text-align: center; color: #fff6e3; animation: appear 0.8s }
 
-.buttons { display: flex; align-items: center; gap: 0.5rem }
+.lyrics {
+  font: italic clamp(1.15rem, 3.4cqw, 1.6rem) / 1.45 var(--font-heading);
+  text-align: center;
+  color: #fff6e3;
+  animation: appear 0.8s;
+}
 
-.traits { grid-column: 1 / -1; display: flex; gap: 0 1.75rem; margin: 0; line-height: 1.25 }
+.buttons { display: flex; place-self: start end; align-items: center; gap: 0.5rem }
+
+.traits { display: flex; gap: 0 1.6rem; margin: 0; line-height: 1.25 }
 dt { font-size: 0.68rem; letter-spacing: 0.06em; text-transform: uppercase; color: #a5a1cf }
-dd { margin: 0; font-size: 0.9rem; color: var(--lamplight) }
+dd { margin: 0; font-size: 0.9rem; white-space: nowrap; color: var(--lamplight) }
 
-.legend { position: absolute; inset: auto 0 100%; padding: 0.15rem; font-size: 0.8rem; text-align: center; color: #c9c5e6; pointer-events: none }
+.legend {
+  position: absolute;
+  bottom: calc(100% - 0.55rem);
+  left: 50%;
+  translate: -50%;
+  padding: 0 0.7rem;
+  border: 1px dashed #ffffff70;
+  border-radius: 1rem;
+  background: var(--night);
+  font-size: 0.78rem;
+  white-space: nowrap;
+  color: #c9c5e6;
+  pointer-events: none;
+}
+
+@media (max-width: 40rem) {
+  .caption { grid-template-rows: auto 1fr auto; gap: 0.25rem; height: 12rem; margin: 0 0.5rem 0.5rem; padding: 0.6rem 0.75rem }
+  .detail { font-size: 0.85rem; line-height: 1.3 }
+  .caption:not(:has(.buttons button)) { grid-template-rows: none; text-align: center }
+  .caption:not(:has(.buttons button)) .buttons { display: none }
+  .traits { display: grid; grid-template-columns: repeat(3, 1fr); align-content: start; gap: 0.1rem 0.5rem; line-height: 1.15 }
+  .buttons { grid-area: 3 / 1; place-self: end stretch }
+  .buttons button { flex: 1 }
+  dt { font-size: 0.6rem }
+  dd { font-size: 0.82rem }
+}

@@ -20,6 +20,7 @@ pub view Caption() {
         :waiting => {
           <p class="headline">"Pick someone to speak."</p>
           <p class="detail">"Then pick anyone else, and hear what the first calls the second."</p>
+          <p class="detail">"Their answers will tell you who’s who in {baby.label}’s lullaby."</p>
         }
         :speaking(person) => <Prompt speaker={person}/>
         :asked(pair) => <Answer pair={pair}/>

@@ -19,3 +19,10 @@ h1 { margin: 0 auto 0 0; font: italic 500 1.7rem var(--font-heading); white-spac
 .languages button[aria-pressed="true"] { background: var(--lamplight); color: var(--night) }
 
 .tools { display: flex }
+
+@media (max-width: 40rem) {
+  header { flex-wrap: wrap; padding: 0.5rem 0.75rem }
+  h1 { font-size: 1.5rem }
+  .languages { order: 1; width: 100% }
+  .languages button { flex: 1; padding-inline: 0 }
+}

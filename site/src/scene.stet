@@ -7,6 +7,7 @@ import ./rules/language { Language }
 import ./rules/verses { Verse }
 import ./sound/score { verse_length }
 import ./sound/sound
+import ./tree/camera
 
 pub type Scene =
   | waiting
@@ -75,13 +76,17 @@ pub fn pick(person: Person) {
   if pair_of(first, person) is some(pair) { ask(pair) } else { clear() }
 }
 
-pub fn gather(verse: Verse) { @current = :gathering(verse, none) }
+pub fn gather(verse: Verse) {
+  @current = :gathering(verse, none)
+  desk.turn_to(:lullaby)
+  camera.take_focus()
+}
 
 fn bring_or_send_back(verse: Verse, person: Person) {
   if not can_be_brought(person) { return }
   others = @brought.filter(other => other != person)
   @chosen[verse] = if @brought.has(person) { others } else { others + [person] }
-  gather(verse)
+  @current = :gathering(verse, none)
 }
 
 pub fn try_to_sing(verse: Verse) {

@@ -19,7 +19,7 @@ pub table trait_label(kind: Trait) -> Str {
 pub table piece_label(piece: Piece) -> Str {
   :generation(:far_above) => "2+ above"
   :generation(:above)     => "1 above"
-  :generation(:level)     => "the same"
+  :generation(:level)     => "same"
   :generation(:below)     => "1 below"
   :generation(:far_below) => "2+ below"
   :link(:line)            => "direct line"

@@ -26,6 +26,9 @@ pub fn turn_to(wanted: Leaf) { @leaf = wanted }
 pub fn open(wanted: Word) {
   @chosen = wanted
   @leaf = :notebook
+
+  // On a narrow screen the panel is below the tree, and may be out of sight.
+  Window.scroll_to("panel")
 }
 
 // The definition that's being written, if one is.

@@ -1,4 +1,6 @@
-.editor { display: grid; flex: none; gap: 0.4rem; outline: none }
+.editor { display: flex; flex: none; flex-wrap: wrap; gap: 0.4rem 1rem; outline: none }
+
+.senses, .pieces { width: 100% }
 
 .senses { display: flex; align-items: center; min-height: 2rem }
 .senses > :first-child { margin: 0 auto 0 0 }
@@ -9,8 +11,16 @@ h2 { font: 600 1.2rem var(--font-heading); white-space: nowrap }
 .trait { font-size: 0.75rem; color: var(--muted-foreground) }
 .choices { display: flex; flex-wrap: wrap; gap: 0.2rem }
 
+/* The generations are a scale, which reads best on one line. */
+[data-trait="generation"] .choices { flex-wrap: nowrap; gap: 2px }
+[data-trait="generation"] .piece { flex: 1 1 auto; min-width: 0; padding-inline: 0; text-align: center; white-space: normal }
+
+/* These two are short enough to share a line. */
+.pieces[data-trait="sex"] { width: auto }
+.pieces[data-trait="age"] { grid-template-columns: 1.9rem auto; width: auto }
+
 .piece {
-  padding: 0.2rem 0.38rem;
+  padding: 0.2rem 0.36rem;
   border: 1px solid #cdbf9f;
   border-radius: 7px;
   background: white;

@@ -59,7 +59,7 @@ pub view Editor(word: Word) {
 }
 
 view PieceRow(kind: Trait, chosen: [Piece], on.toggle: Piece) {
-  <div class="pieces" role="group" aria-label={trait_label(kind)}>
+  <div class="pieces" data-trait={kind.name} role="group" aria-label={trait_label(kind)}>
     <span class="trait">{trait_label(kind)}</span>
     <div class="choices">
       for piece in kind.pieces() key piece {

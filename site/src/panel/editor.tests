@@ -86,7 +86,7 @@ test "the notebook marks each heard pair that the draft gets wrong" {
 test "the tree rings whom the draft picks for the speaker, but not for the baby" {
   tab = open_tab("/")
   open_word(tab, :nema)
-  pick(tab, ["the same", "two sisters", "Bea"])
+  pick(tab, ["same", "two sisters", "Bea"])
   expect tab.texts(css(".previewed .name")) == ["Una"]
   expect tab.is_visible("Dashed rings show whom your nema picks for Bea.")
   pick(tab, ["New speaker", "Cora"])

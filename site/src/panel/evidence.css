@@ -23,3 +23,7 @@ li { margin: 0; border-bottom: 1px solid #f1e9d8; animation: appear 0.4s }
 .mark { flex: none; font-size: 0.8rem }
 .right { align-self: center; color: var(--right); stroke-width: 3 }
 .wrong { color: var(--wrong) }
+
+@media (max-width: 62rem) {
+  .evidence { flex: none; height: 8.5rem }
+}

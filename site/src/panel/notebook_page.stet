@@ -60,11 +60,6 @@ view Defined(word: Word, definition: Definition) {
       and not game.notebook.sung.has(verse)
   )
 
-  fn begin_gathering(verse: Verse) {
-    scene.gather(verse)
-    desk.turn_to(:lullaby)
-  }
-
   <article class="defined" id="defined" tabindex="-1" data-hue={hue(word)}>
     <h2>{word.name}</h2>
     <p class="meaning">"{definition_in_english(definition)}."</p>
@@ -74,7 +69,7 @@ view Defined(word: Word, definition: Definition) {
     </p>
     <div class="row">
       if @ready is some(verse) {
-        <button class="primary" on.click={begin_gathering(verse)}>
+        <button class="primary" on.click={scene.gather(verse)}>
           "Bring her {verse.word.name}"
         </button>
       }

@@ -28,3 +28,7 @@
 .leaves small { font-size: 0.78rem; font-weight: 400; color: #5a546b }
 
 .leaf { display: flex; flex: 1; flex-direction: column; min-height: 0; margin: 0; padding: 0 }
+
+@media (max-width: 62rem) {
+  .panel { margin: 0 0.5rem 0.5rem }
+}

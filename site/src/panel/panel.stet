@@ -12,7 +12,7 @@ table tally(leaf: Leaf) -> Text {
 }
 
 pub view Panel() {
-  <aside class="panel light" aria-label="Lullaby and notebook">
+  <aside class="panel light" id="panel" aria-label="Lullaby and notebook">
     <tabs.Tabs
       id="leaves"
       class="leaves"

@@ -27,6 +27,13 @@ table real_cousin(language: Language) -> Str {
 pub view Farewell() {
   live next = Language.all.first_where(language => not game.has_finished(language))
 
+  task come_into_view { Window.scroll("lullaby", 0, 0) }
+
+  fn sing_through() {
+    scene.perform(lullaby(game.language))
+    Window.scroll_to("stage")
+  }
+
   <section class="farewell" aria-label="The lullaby is finished">
     <h2>"Everyone has come, and {baby.label} is asleep."</h2>
     <p>
@@ -35,7 +42,7 @@ pub view Farewell() {
     </p>
     if @next is none { <p><b>"That was the last of the four. Good night."</b></p> }
     <div class="row">
-      <button on.click={scene.perform(lullaby(game.language))}>
+      <button on.click={sing_through()}>
         <Icon name={icons.music}/>"Sing it through"
       </button>
       if @next is some(language) {

@@ -3,7 +3,7 @@ import json { Json }
 import ./family { Sex }
 import ./kinship { Age, Generation, Kinship, Likeness, Link, Side }
 
-pub type Trait = generation | link | side | sex | likeness | age
+pub type Trait = generation | link | side | sex | age | likeness
 
 // One answer to one trait, such as "older".
 pub type Piece =

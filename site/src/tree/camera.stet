@@ -14,6 +14,12 @@ pub var cursor = Person.mira
 
 pub fn note_focus(person: Person) { @cursor = person }
 
+// On a narrow screen the panel is below the tree, so this scrolls too.
+pub fn take_focus() {
+  Window.focus("person-{@cursor.name}")
+  Window.scroll_to("stage")
+}
+
 pub fn move_cursor(event: KeyEvent, direction: Direction) {
   // The frame would otherwise pan as well.
   event.stop_propagation()
@@ -21,16 +27,31 @@ pub fn move_cursor(event: KeyEvent, direction: Direction) {
   Window.focus("person-{@cursor.name}")
 }
 
-fn is_in_view(person: Person) -> Bool {
-  frame = page.rect(".tree") else return true
-  box = page.rect("#person-{person.name}") else return true
+fn holds_middle_of(frame: page.Rect, box: page.Rect) -> Bool {
   (x, y) = (box.x + box.width / 2.0, box.y + box.height / 2.0)
   frame.x <= x <= frame.x + frame.width and frame.y <= y <= frame.y + frame.height
 }
 
+// The middle that's nearest to `wanted` and leaves no gap, if this share of the picture is in view.
+fn without_gap(wanted: F64, share: F64) -> F64 {
+  margin = min(share, 1.0) / 2.0
+  wanted.clamp(margin, 1.0 - margin)
+}
+
 // Pans to someone who's out of view, and otherwise leaves the tree where the player put it.
 pub fn showing(current: Zoom, person: Person) -> Zoom {
-  if current.scale == 1.0 or is_in_view(person) { return current }
+  if current.scale == 1.0 { return current }
+  (some(frame), some(picture), some(box)) = (
+    page.rect(".tree"),
+    page.rect("#picture"),
+    page.rect("#person-{person.name}"),
+  ) else return current
+  if holds_middle_of(frame, box) { return current }
+
   at = layout.place(person)
-  Zoom.new(scale: current.scale, x: at.x / layout.width, y: at.y / layout.height)
+  Zoom.new(
+    scale: current.scale,
+    x: without_gap(at.x / layout.width, frame.width / picture.width),
+    y: without_gap(at.y / layout.height, frame.height / picture.height),
+  )
 }

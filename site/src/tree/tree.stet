@@ -29,6 +29,7 @@ pub view FamilyTree() {
 
   <Zoomable label="The family tree" class="tree" zoom={edit @zoom} fills most={4.0}>
     <svg
+      id="picture"
       width={2.0 * layout.width}
       height={2.0 * layout.height}
       viewBox="0 0 {layout.width} {layout.height}"
