@@ -78,9 +78,11 @@ test "the notebook marks each heard pair that the draft gets wrong" {
   open_word(tab, :nema)
   expect tab.count(css(".mark")) == 0
   pick(tab, ["1 above", "direct line"])
+  expect tab.texts(css(".use .names")) == ["Joss → Dov", "Joss → Zia", "Joss → Sana"]
   expect tab.texts(css(".use:has(.right) .names")) == ["Joss → Sana"]
-  expect tab.texts(css(".use:has(.wrong) .names")) == ["Joss → Zia", "Joss → Dov"]
-  expect tab.texts(css(".wrong")) == ["left out", "picked, but dalo"]
+  expect tab.texts(css(".wrong")) == ["picked, but dalo", "left out"]
+  pick(tab, ["direct line", "two sisters"])
+  expect tab.texts(css(".use .names")) == ["Joss → Sana", "Joss → Zia"]
 }
 
 test "the tree rings whom the draft picks for the speaker, but not for the baby" {

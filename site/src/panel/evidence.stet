@@ -9,43 +9,36 @@ import ../scene
 import ../word_views { WordChip }
 
 pub view Evidence(word: Word) {
-  live draft = game.notebook.draft(word)
-  live uses = game.notebook.uses_of(word)
-  live overreach = game.notebook.overreach_of(word)
+  live pairs = game.notebook.evidence(word)
 
   <section class="evidence" aria-label="Heard so far">
     <ul>
-      for pair in @uses key pair {
-        <Use pair={pair}>
-          if not is_mistaken(@draft, word, pair) {
-            <Icon name={icons.check} class="mark right" aria-label="picked"/>
-          } else if not @draft.is_blank() {
-            <span class="mark wrong">"left out"</span>
-          }
-        </Use>
-      }
-      for pair in @overreach key pair {
-        <Use pair={pair}>
-          <span class="mark wrong">"picked, but " <WordChip word={word.language.term(pair)}/></span>
-        </Use>
+      for pair in @pairs key pair {
+        <li>
+          <button class="plain use" aria-current={scene.asked == pair} on.click={scene.ask(pair)}>
+            <span class="names">"{pair.speaker.label} → {pair.other.label}"</span>
+            <span class="route">{in_english(pair)}</span>
+            <Mark word={word} pair={pair}/>
+          </button>
+        </li>
       }
     </ul>
-    if @uses.is_empty() {
+    if not @pairs.any(pair => word.is_used_for(pair)) {
       <p class="nothing">
-        "You haven’t heard anyone say "
-        <i>{word.name}</i>
-        " yet. Ask around the tree, or hear an example."
+        "You haven’t heard anyone say " <i>{word.name}</i> " yet. Ask around the tree, or hear an example."
       </p>
     }
   </section>
 }
 
-view Use(pair: Pair, children: view()) {
-  <li>
-    <button class="plain use" aria-current={scene.asked == pair} on.click={scene.ask(pair)}>
-      <span class="names">"{pair.speaker.label} → {pair.other.label}"</span>
-      <span class="route">{in_english(pair)}</span>
-      children()
-    </button>
-  </li>
+view Mark(word: Word, pair: Pair) {
+  live draft = game.notebook.draft(word)
+
+  if not is_mistaken(@draft, word, pair) {
+    <Icon name={icons.check} class="mark right" aria-label="picked"/>
+  } else if not word.is_used_for(pair) {
+    <span class="mark wrong">"picked, but " <WordChip word={word.language.term(pair)}/></span>
+  } else if not @draft.is_blank() {
+    <span class="mark wrong">"left out"</span>
+  }
 }

@@ -64,15 +64,12 @@ pub fn Notebook.hear(edit self, pair: Pair) {
   if can_be_asked(pair) and not @heard.has(pair) { @heard.push(pair) }
 }
 
-// The pairs that have been heard to use this word, with the latest first.
-pub fn Notebook.uses_of(self, word: Word) -> List<Pair> {
-  @heard.filter(pair => word.is_used_for(pair)).reversed()
-}
-
-// The pairs that have been heard to use some other word, but which this word's draft picks.
-pub fn Notebook.overreach_of(self, word: Word) -> List<Pair> {
+// The heard pairs that use this word, or that its draft wrongly picks. Those that the draft gets
+// wrong come first, and otherwise the latest do.
+pub fn Notebook.evidence(self, word: Word) -> List<Pair> {
   draft = @draft(word)
-  @heard.filter(pair => not word.is_used_for(pair) and is_mistaken(draft, word, pair)).reversed()
+  relevant = @heard.filter(pair => word.is_used_for(pair) or is_mistaken(draft, word, pair))
+  relevant.reversed().sorted_by(pair => not is_mistaken(draft, word, pair))
 }
 
 pub fn Notebook.revise(edit self, word: Word, take draft: Definition) { @drafts[word] = draft }
