@@ -25,7 +25,9 @@ pub view Evidence(word: Word) {
     </ul>
     if not @pairs.any(pair => word.is_used_for(pair)) {
       <p class="nothing">
-        "You haven’t heard anyone say " <i>{word.name}</i> " yet. Ask around the tree, or hear an example."
+        "You haven’t heard anyone say "
+        <i>{word.name}</i>
+        " yet. Ask around the tree, or hear an example."
       </p>
     }
   </section>

@@ -1,5 +1,8 @@
 // Who belongs at the cradle for each verse.
+import ./definition { Definition }
 import ./family { Pair, Person, baby }
+import ./judge { find_mistake }
+import ./kinship { kinship }
 import ./verses { Verse }
 
 pub fn is_invited(verse: Verse, person: Person) -> Bool {
@@ -30,4 +33,11 @@ pub fn objection_to(verse: Verse, brought: [Person]) -> Objection? {
 
   absent = guests(verse).count(person => not brought.has(person))
   if absent > 0 { :missing(absent) } else { none }
+}
+
+// A player who follows a definition that was accepted is never turned away from the cradle.
+pub proof fn definitions_find_the_guests(verse: Verse, definition: Definition, pair: Pair) {
+  claim if find_mistake(definition, verse.word) is none and pair.speaker == baby {
+    definition.picks(kinship(pair)) == is_invited(verse, pair.other)
+  }
 }
