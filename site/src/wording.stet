@@ -1,6 +1,6 @@
 // How the page names and colors the things in the rules.
 import icons
-import ./rules/definition { Definition, Piece, Sense, Trait }
+import ./rules/definition { Piece, Trait }
 import ./rules/language { Word }
 import ./rules/verses { Verse }
 
@@ -37,52 +37,6 @@ pub table piece_label(piece: Piece) -> Str {
   :likeness(:unlike)      => "other sex"
   :age(:older)            => "older"
   :age(:younger)          => "younger"
-}
-
-// What a piece says of a relative, in the speaker's voice. It follows "Anyone who is".
-pub table piece_phrase(piece: Piece) -> Str {
-  :generation(:far_above) => "two or more generations above me"
-  :generation(:above)     => "one generation above me"
-  :generation(:level)     => "in my generation"
-  :generation(:below)     => "one generation below me"
-  :generation(:far_below) => "two or more generations below me"
-  :link(:line)            => "in my direct line"
-  :link(:siblings)        => "my sibling"
-  :link(:sisters)         => "linked by two sisters"
-  :link(:brothers)        => "linked by two brothers"
-  :link(:crossed)         => "linked by a sister and brother"
-  :link(:marriage)        => "linked only by marriage"
-  :side(:mothers)         => "on my mother’s side"
-  :side(:fathers)         => "on my father’s side"
-  :side(:neither)         => "on neither side"
-  :sex(:female)           => "female"
-  :sex(:male)             => "male"
-  :likeness(:alike)       => "of my own sex"
-  :likeness(:unlike)      => "of the other sex"
-  :age(:older)            => "older than me"
-  :age(:younger)          => "younger than me"
-}
-
-// Returns none if the sense doesn't care about this trait.
-fn clause(sense: Sense, kind: Trait) -> Text? {
-  chosen = kind.pieces().filter(piece => sense.pieces.has(piece))
-  if chosen.is_empty() or chosen == kind.pieces() { return none }
-  if kind.pieces().filter(piece => not chosen.has(piece)) == [:link(:marriage)] {
-    return "related by blood"
-  }
-
-  chosen.map(piece_phrase).join(" or ")
-}
-
-fn sense_in_english(sense: Sense) -> Text {
-  clauses = Trait.all.filter_map(kind => clause(sense, kind))
-  if clauses.is_empty() { "anyone at all" } else { "anyone who is {clauses.join(", and ")}" }
-}
-
-// A definition as it would be in a dictionary.
-pub fn definition_in_english(definition: Definition) -> Text {
-  senses = definition.senses.filter(sense => not sense.pieces.is_empty())
-  senses.map(sense_in_english).join("; also ")
 }
 
 // What the less obvious pieces mean.

@@ -1,13 +1,14 @@
 // The lullaby, with what's left to do for each of its verses.
 import icons { Icon }
 import widgets/dialog
+import ../dictionary { definition_in_english }
 import ../game
 import ../rules/guests { guests }
 import ../rules/notebook { Notebook }
 import ../rules/verses { Verse, lullaby }
 import ../scene
 import ../word_views { Lines }
-import ../wording { definition_in_english, gift, hue, listed }
+import ../wording { gift, hue, listed }
 import ./desk
 import ./prefaces { Farewell, Preface }
 

@@ -1,13 +1,14 @@
 // The notebook, which has a page for each word.
 import icons { Icon }
 import widgets/tabs
+import ../dictionary { definition_in_english }
 import ../game
 import ../rules/definition { Definition }
 import ../rules/language { Word }
 import ../rules/verses { Verse, lullaby }
 import ../scene
 import ../word_views { WordChip }
-import ../wording { definition_in_english, hue }
+import ../wording { hue }
 import ./desk
 import ./editor { Editor }
 import ./evidence { Evidence }

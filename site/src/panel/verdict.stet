@@ -1,11 +1,11 @@
 // A draft in English, the button that checks it, and the pair that it got wrong.
+import ../dictionary { definition_in_english }
 import ../game
 import ../rules/family { Pair }
 import ../rules/judge { is_mistaken }
 import ../rules/language { Word }
 import ../scene
 import ../word_views { WordChip }
-import ../wording { definition_in_english }
 
 pub view Verdict(word: Word) {
   var mistake: Pair? = none

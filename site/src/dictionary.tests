@@ -1,0 +1,34 @@
+import ./rules/answers { answer, defined_by }
+
+expect definition_in_english(answer(:amu))
+  == "anyone who is one generation above me, and in my direct line or linked by two sisters"
+
+expect definition_in_english(answer(:nini))
+  == "anyone who is one generation below me, and related by blood"
+
+expect definition_in_english(defined_by([[:age(:older)], [], [:side(:fathers)]]))
+  == "anyone who is older than me; also anyone who is on my father’s side"
+
+expect definition_in_english(defined_by([[:age(:older), :age(:younger)]])) == "anyone at all"
+
+expect definition_in_english(answer(:hoke))
+  == "anyone who is in any generation above me, and of the other sex; also anyone who is in any generation above me, and on neither side"
+
+expect definition_in_english(answer(:mido))
+  == "anyone who is in my generation or two or more generations from mine, and linked only by marriage; also anyone who is in my generation or two or more generations from mine, and linked by a sister and brother, and not on my father’s side"
+
+test "different choices within a trait never read alike" {
+  for kind in Trait.all {
+    var choices: List<List<Piece>> = [[]]
+    for piece in kind.pieces() { choices = choices + choices.map(others => others + [piece]) }
+    clauses = choices.filter_map(pieces => clause(Sense { pieces }, kind))
+
+    // Choosing none and choosing all are the two that have no clause.
+    expect Set.of(clauses).size == choices.size - 2
+  }
+}
+
+test "no two pieces have the same phrase" {
+  pieces = Trait.all.flat_map(kind => kind.pieces())
+  expect Set.of(pieces.map(piece => "{piece_phrase(piece)}")).size == 20
+}
