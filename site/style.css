@@ -25,6 +25,10 @@ body { background: var(--night) }
 .panel button:not(.primary, .plain, .link, .ghost, [role="tab"], .segmented *) { background: #8a6a2a20 }
 .panel button:not(.primary, .plain, .link, .ghost, [role="tab"], .segmented *):is(:hover, [aria-pressed="true"]) { background: #8a6a2a45 }
 
+/* A tip may cover the next row of pieces, so clicks go through it. */
+.tip { pointer-events: none }
+.tip > * { border: 1px solid #6c6ca3; background: #23234a; color: #ece7f7 }
+
 /* Each word of a language has a color, which is always shown along with its spelling. */
 [data-hue="0"] { --word: #f7a8b8 }
 [data-hue="1"] { --word: #9cc6f7 }

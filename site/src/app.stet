@@ -16,6 +16,6 @@ view Page() {
     </section>
     <Panel/>
     <dialog.ConfirmDialog/>
-    <tooltips.Tooltips delay={600ms}/>
+    <tooltips.Tooltips delay={600ms} popup_class="tip"/>
   </main>
 }

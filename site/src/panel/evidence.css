@@ -27,3 +27,9 @@ li { margin: 0; border-bottom: 1px solid #f1e9d8; animation: appear 0.4s }
 @media (max-width: 62rem) {
   .evidence { flex: none; height: 8.5rem }
 }
+
+/* In a short window, the list gives way so that every row of pieces shows. */
+@media (width > 62rem) and (max-height: 45rem) {
+  .evidence { flex-basis: 3.6rem }
+  .nothing { padding-block: 0.4rem }
+}

@@ -43,7 +43,20 @@ view VerseCard(verse: Verse) {
   live is_current = scene.gathering == verse or scene.singing == verse
   live unknown = verse.words().filter(word => not game.notebook.knows(word))
 
-  <li class="verse" class.sung={@is_sung} aria-current={@is_current} data-hue={hue(verse.word)}>
+  // On a narrow screen, this would scroll the whole page away from the tree.
+  task come_into_view {
+    run while @is_current
+
+    if Window.matches_media("(width > 62rem)") { Window.scroll_into_view("verse-{verse.name}") }
+  }
+
+  <li
+    id="verse-{verse.name}"
+    class="verse"
+    class.sung={@is_sung}
+    aria-current={@is_current}
+    data-hue={hue(verse.word)}
+  >
     <Icon name={gift(verse)} class="gift"/>
     <p class="lines"><Lines verse={verse}/></p>
     <div class="errand">

@@ -40,7 +40,7 @@ view Entry(word: Word) {
   if game.notebook.accepted.get(word) is some(definition) {
     <div class="scroller">
       <Defined word={word} definition={definition}/>
-      <Evidence word={word}/>
+      if not game.notebook.evidence(word).is_empty() { <Evidence word={word}/> }
     </div>
   } else {
     <div class="scroller">

@@ -14,3 +14,8 @@
 .sentence { height: 4.1rem; margin: 0; overflow-y: auto; font: 1rem/1.35 var(--font-heading) }
 
 .mistake { color: var(--wrong); animation: appear 0.3s }
+
+@media (width > 62rem) and (max-height: 45rem) {
+  .verdict { padding-block: 0.4rem }
+  .sentence { height: 2.7rem }
+}

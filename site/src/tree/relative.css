@@ -13,8 +13,11 @@
 
 .brought { --backdrop: var(--lamplight) }
 .relative[aria-disabled="true"] { opacity: 1; cursor: default }
-.relative[aria-disabled="true"][data-hue] { opacity: 0.45 }
+.relative[aria-disabled="true"][data-hue] > :global(:not(.backing)) { opacity: 0.45 }
 .relative[aria-disabled="true"] .ring { stroke: transparent }
+
+/* This hides the branches behind a portrait that has been dimmed. */
+.backing { fill: var(--night) }
 
 .name { font-size: 15px; fill: #ece7f7 }
 .age-badge { fill: #23234a; stroke: #6c6ca3 }

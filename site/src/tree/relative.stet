@@ -2,6 +2,7 @@
 import ../game
 import ../panel/desk
 import ../rules/family { Person, baby, pair_of }
+import ../rules/language { Word }
 import ../scene
 import ../wording { hue }
 import ./camera
@@ -24,7 +25,7 @@ pub view Relative(person: Person) {
     role="button"
     tabindex={if camera.cursor == person { 0 } else { -1 }}
     aria-label={person.label}
-    aria-description="{person.sex.name}, aged {person.age}{if @word is some(word) { ", called {word.name}" } else { "" }}"
+    aria-description={describe(person, @word)}
     aria-pressed={@is_picked}
     aria-disabled={@is_barred}
     data-hue={@word.map(hue)}
@@ -39,23 +40,35 @@ pub view Relative(person: Person) {
     on.focus={camera.note_focus(person)}
   >
     <rect class="reach" x="-32" y="-32" width="64" height="100" rx="12"/>
-    if person == baby {
-      <ellipse class="ring" cy="-1" rx="44" ry="35"/>
-      <g class.rocking={scene.singing is not none}><Cradle/></g>
-    } else {
-      <Frame sex={person.sex} radius={27.0} class="ring"/>
-      <Portrait person={person}/>
-      <circle class="age-badge" cx="19" cy="17" r="10"/>
-      <text class="age" x="19" y="21">"{person.age}"</text>
-    }
-    <text class="name" y={if person == baby { 48 } else { 43 }}>
-      {person.label}
-    </text>
-    if @word is some(word) {
-      <g class="tag" key={word} transform="translate(0 {if person == baby { 63 } else { 58 }})">
-        <rect x="-27" y="-10" width="54" height="21" rx="10.5"/>
-        <text y="5.5">{word.name}</text>
-      </g>
-    }
+    if person == baby { <Baby/> } else { <Face person={person}/> }
+    <g transform="translate(0 {if person == baby { 48 } else { 43 }})">
+      <text class="name">{person.label}</text>
+      if @word is some(word) { <Tag key={word} word={word}/> }
+    </g>
+  </g>
+}
+
+fn describe(person: Person, word: Word?) -> Text {
+  about = "{person.sex.name}, aged {person.age}"
+  if word is some(term) { "{about}, called {term.name}" } else { about }
+}
+
+view Baby() {
+  <ellipse class="ring" cy="-1" rx="44" ry="35"/>
+  <g class.rocking={scene.singing is not none}><Cradle/></g>
+}
+
+view Face(person: Person) {
+  <Frame sex={person.sex} radius={27.0} class="ring"/>
+  <Frame sex={person.sex} class="backing"/>
+  <Portrait person={person}/>
+  <circle class="age-badge" cx="19" cy="17" r="10"/>
+  <text class="age" x="19" y="21">"{person.age}"</text>
+}
+
+view Tag(word: Word) {
+  <g class="tag">
+    <rect x="-27" y="5" width="54" height="21" rx="10.5"/>
+    <text y="20.5">{word.name}</text>
   </g>
 }
