@@ -96,3 +96,18 @@ test "a zoomed tree pans to whoever is asked about" {
   expect headline(tab) == "Runa calls Oda nema"
   expect tab.bounding_box("Oda").overlaps(tab.bounding_box(css(".tree")))
 }
+
+test "the tree marks the pair, the speaker's row, and who is speaking" {
+  tab = open_tab("/")
+  pick(tab, ["Lena", "Rafe"])
+  expect tab.texts(css(".relative[aria-pressed=true] .name")) == ["Rafe", "Lena"]
+  expect tab.count(css(".band.own")) == 1
+  expect tab.bounding_box(css(".band.own")).overlaps(tab.bounding_box("Eve"))
+  expect tab.attribute(css("g:has(> .bubble)"), "transform") == "translate(114 470)"
+}
+
+test "women are in circles and men in squares, as the help says" {
+  tab = open_tab("/")
+  expect tab.attribute(css("#person-zia .backdrop"), "rx") == "23"
+  expect tab.attribute(css("#person-kit .backdrop"), "rx") == "6"
+}

@@ -95,3 +95,14 @@ test "muting is remembered, and the family still answers" {
   expect headline(tab) == "Otto calls Teo dalo"
   expect tab.browser_messages() == []
 }
+
+test "starting over also forgets who had been chosen for a verse" {
+  tab = open_tab("/")
+  define(tab, :dalo)
+  pick(tab, ["Bring her dalo", "Teo"])
+  expect tab.count(css(".brought")) == 1
+  pick(tab, ["Start Nuli over", "Forget it all"])
+  define(tab, :dalo)
+  tab.click("Bring her dalo")
+  expect tab.count(css(".brought")) == 0
+}

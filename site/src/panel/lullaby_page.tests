@@ -35,6 +35,8 @@ test "a verse is sung only with exactly the right guests" {
   set_time_limit(2m)
   tab = ready_for_keki()
   expect tab.is_disabled("Sing the verse")
+  expect text_of(tab, ".verse[aria-current=true] .errand")
+    == "keki: anyone who is in my generation, and older than me."
   pick(tab, cousins[2..])
   tab.click("Fia")
   expect text_of(tab, ".detail") == "You’ve chosen 10 relatives."

@@ -19,7 +19,7 @@ svg { font-family: var(--font-sans); text-anchor: middle; user-select: none }
 
 .bubble { pointer-events: none; animation: pop 0.25s ease-out }
 .bubble path { fill: var(--word, #ece7f7); stroke: var(--night); stroke-width: 2 }
-.bubble text { font: italic 700 25px var(--font-heading); fill: var(--night) }
+.bubble text { font: italic 700 23px var(--font-heading); fill: var(--night) }
 
 @keyframes unwind { from { stroke-dashoffset: 1 } }
 @keyframes pop { from { scale: 0.3; opacity: 0 } }

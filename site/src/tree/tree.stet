@@ -86,8 +86,8 @@ view Bubble(pair: Pair) {
 
   <g transform="translate({@at.x} {@at.y - 30.0})" aria-hidden="true">
     <g class="bubble" data-hue={@word.map(hue)}>
-      <path d="M 0 0 L -8 -10 H -28 a 18 18 0 0 1 0 -36 H 28 a 18 18 0 0 1 0 36 H 8 Z"/>
-      <text y="-20">{@word?.name else "z z z"}</text>
+      <path d="M 0 2 L -7 -6 H -24 a 15 15 0 0 1 0 -30 H 24 a 15 15 0 0 1 0 30 H 7 Z"/>
+      <text y="-14">{@word?.name else "z z z"}</text>
     </g>
   </g>
 }
