@@ -106,7 +106,6 @@ pub fn all_pairs() -> List<Pair> {
     invariant every pair: Pair { Int(pair.speaker) >= row or pairs.has(pair) }
 
     for column, other in Person.all {
-      invariant every pair: Pair { Int(pair.speaker) >= row or pairs.has(pair) }
       invariant every pair: Pair {
         pair.speaker != speaker or Int(pair.other) >= column or pairs.has(pair)
       }
