@@ -80,7 +80,15 @@ fn tie(pair: Pair) -> Tie {
   ties[Int(pair.speaker)][Int(pair.other)] else panic("a pair is two different people")
 }
 
-pub fn kinship(pair: Pair) -> Kinship { tie(pair).kinship }
+pub fn kinship(pair: Pair) -> Kinship {
+  // Every pair has a kinship. kinship.tests checks the three traits that depend on the route.
+  claim never panics
+  claim result.sex == pair.other.sex
+  claim (result.likeness == :alike) == (pair.speaker.sex == pair.other.sex)
+  claim (result.age == :older) == (pair.other.age > pair.speaker.age)
+
+  tie(pair).kinship
+}
 
 // How many steps the route between the two has.
 pub fn distance(pair: Pair) -> Int { tie(pair).distance }

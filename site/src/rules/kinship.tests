@@ -1,4 +1,4 @@
-import ./family { Pair, Person, all_pairs, households }
+import ./family { Household, Pair, Person, all_pairs, households }
 
 fn of(speaker: Person, other: Person) -> Kinship { kinship(Pair { speaker, other }) }
 
@@ -30,7 +30,8 @@ test "a side is the parent that the route starts with, even if it ends in a marr
   expect of(:mira, :una).side == :neither
 }
 
-// What follows is a second way to work out a kinship. It uses ancestors, and knows no routes.
+// What follows is a second way to work out a kinship. It uses ancestors and households, and
+// knows no routes.
 
 fn parents_of(person: Person) -> List<Person> {
   home = households.first_where(it => it.children.has(person)) else return []
@@ -64,20 +65,68 @@ fn row_of(person: Person) -> Int {
   [Person.hal, :lev, :gus, :fia].count(first => Int(first) <= Int(person))
 }
 
-test "every pair's link, generation and side agree with their ancestors" {
+fn members(home: Household) -> List<Person> { home.children + [home.mother, home.father] }
+
+// The people, and all who share one of these households with any of them.
+fn widened(people: Set<Person>, homes: [Household]) -> Set<Person> {
+  var wider = people
+  for home in homes {
+    if not members(home).any(member => people.has(member)) { continue }
+    for member in members(home) { wider.add(member) }
+  }
+
+  wider
+}
+
+// Without the household that the speaker was born into, the family falls into parts. A parent's
+// side is the part that has that parent, in-laws and all.
+fn side_of_parent(speaker: Person, parent: Person) -> Set<Person> {
+  other_homes = households.filter(home => not home.children.has(speaker))
+  var part = Set.of([parent])
+  for _ in other_homes { part = widened(part, other_homes) }
+  part
+}
+
+fn side_by_households(speaker: Person, other: Person) -> Side {
+  [mother, father] = parents_of(speaker) else return :neither
+  if side_of_parent(speaker, mother).has(other) { return :mothers }
+  if side_of_parent(speaker, father).has(other) { :fathers } else { :neither }
+}
+
+fn distance_by_households(speaker: Person, other: Person) -> Int {
+  var near = Set.of([speaker])
+  for steps in 1..=households.size {
+    near = widened(near, households)
+    if near.has(other) { return steps }
+  }
+
+  panic("everyone is related")
+}
+
+test "every pair's link and generation agree with their ancestors" {
   for pair in all_pairs() {
     found = kinship(pair)
     expect found.link == link_by_ancestors(pair.speaker, pair.other)
 
     rows_down = (row_of(pair.other) - row_of(pair.speaker)).clamp(-2, 2)
     expect found.generation == Generation.all[rows_down + 2]
+  }
+}
 
-    if found.link == :marriage { continue }
+test "a blood relative is on the side of the one parent who shares their blood" {
+  for pair in all_pairs().filter(it => kinship(it).link != :marriage) {
     through = parents_of(pair.speaker)
       .filter(parent => parent == pair.other or link_by_ancestors(parent, pair.other) != :marriage)
-    expect found.side == match through {
+    expect kinship(pair).side == match through {
       [parent] => if parent.sex == :female { Side.mothers } else { :fathers }
       else => :neither
     }
+  }
+}
+
+test "every pair's side and distance agree with the households, for in-laws too" {
+  for pair in all_pairs() {
+    expect kinship(pair).side == side_by_households(pair.speaker, pair.other)
+    expect distance(pair) == distance_by_households(pair.speaker, pair.other)
   }
 }

@@ -105,7 +105,12 @@ pub fn Language.word_for(self, kin: Kinship) -> Word {
 }
 
 // What the first of the pair calls the second.
-pub fn Language.term(self, pair: Pair) -> Word { @word_for(kinship(pair)) }
+pub fn Language.term(self, pair: Pair) -> Word {
+  claim result.language == self
+  claim never panics
+
+  @word_for(kinship(pair))
+}
 
 pub fn Word.is_used_for(self, pair: Pair) -> Bool { @language.term(pair) == self }
 

@@ -18,6 +18,9 @@ expect terms(:lena, :ash) == "pimi roko yaka mido"   // Her mother's brother's s
 expect terms(:oda, :fia) == "lulo oyo bibi ena"      // Her great-great-granddaughter
 expect terms(:mira, :dela) == "nema gawa hoke sefo"  // Her husband's mother
 expect terms(:mira, :teo) == "keki gawa yaka mido"   // Her husband
+expect terms(:bea, :pia) == "nema gawa maru sefo"    // Her mother's brother's wife
+expect terms(:otto, :cal) == "dalo gawa toba sefo"   // His father's sister's husband
+expect terms(:mira, :vida) == "nema gawa hoke sefo"  // Her husband's father's sister
 
 test "every ordered pair has exactly one word in each language" {
   for language in Language.all {
