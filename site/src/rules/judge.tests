@@ -1,4 +1,5 @@
-import ./answers { answer, defined_by }
+import ./answers { answer, defined_by, senses_of }
+import ./definition { Trait }
 
 test "every word can be defined with the pieces, and no other word's definition will do" {
   for word in Word.all {
@@ -29,4 +30,14 @@ test "a definition that's too wide is shown a pair that it shouldn't pick" {
 
 test "a blank definition is never accepted" {
   for word in Word.all { expect find_mistake(Definition {}, word) is not none }
+}
+
+test "a draft that's wrong about just one of the baby's kinships is shown someone else's pair" {
+  for pair in all_pairs().filter(it => it.speaker == baby) {
+    word = if Word.umbo.is_used_for(pair) { Word.lulo } else { :umbo }
+    only_that_kinship = Trait.all.map(kind => kind.piece_of(kinship(pair)))
+    shown = try find_mistake(defined_by(senses_of(word) + [only_that_kinship]), word)
+    expect shown.speaker != baby
+    expect kinship(shown) == kinship(pair) and distance(shown) <= distance(pair)
+  }
 }
