@@ -23,7 +23,12 @@ pub type Notebook {
 
 pub Notebook is Json
 
-pub fn Notebook.new() -> Notebook { Notebook {} }
+pub fn Notebook.new() -> Notebook {
+  claim result.heard.is_empty() and result.drafts.is_empty()
+  claim result.accepted.is_empty() and result.sung.is_empty()
+
+  Notebook {}
+}
 
 fn has_words(accepted: Map<Word, Definition>, verse: Verse) -> Bool {
   accepted.has(verse.word) and accepted.has(verse.reply else verse.word)
@@ -31,12 +36,18 @@ fn has_words(accepted: Map<Word, Definition>, verse: Verse) -> Bool {
 
 pub fn Notebook.knows(self, word: Word) -> Bool { @accepted.has(word) }
 
-pub fn Notebook.knows_words_of(self, verse: Verse) -> Bool { has_words(@accepted, verse) }
+pub fn Notebook.knows_words_of(self, verse: Verse) -> Bool {
+  claim result == every word in verse.words() { @accepted.has(word) }
+
+  has_words(@accepted, verse)
+}
 
 // Those who have come to the cradle, in the order that they came.
 pub fn Notebook.arrivals(self) -> List<Person> { @sung.flat_map(guests) }
 
 pub fn Notebook.has_finished(self, language: Language) -> Bool {
+  claim result == every verse: Verse { verse.word.language != language or @sung.has(verse) }
+
   lullaby(language).all(verse => @sung.has(verse))
 }
 
@@ -46,8 +57,10 @@ pub fn Notebook.draft(self, word: Word) -> Definition { @drafts.get(word) else D
 // say is the lullaby's puzzle, so that stays hidden until its verse has been sung.
 pub fn Notebook.known_term(self, language: Language, pair: Pair) -> Word? {
   claim if result is some(word) { word == language.term(pair) }
-  claim if pair.speaker == baby and result is some(word) {
-    any verse in @sung { verse.word == word }
+  claim if pair.speaker == baby {
+    (result is not none) == any verse in @sung { verse.word == language.term(pair) }
+  } else {
+    (result is not none) == (@heard.has(pair) or @accepted.has(language.term(pair)))
   }
 
   word = language.term(pair)
@@ -61,6 +74,10 @@ pub fn Notebook.known_term(self, language: Language, pair: Pair) -> Word? {
 }
 
 pub fn Notebook.hear(edit self, pair: Pair) {
+  spec is_new = pair.speaker != baby and not old @heard.has(pair)
+  claim @heard == if is_new { old @heard + [pair] } else { old @heard }
+  claim identical(self, Notebook { ..old self, heard: @heard })
+
   if can_be_asked(pair) and not @heard.has(pair) { @heard.push(pair) }
 }
 
@@ -72,7 +89,16 @@ pub fn Notebook.evidence(self, word: Word) -> List<Pair> {
   relevant.reversed().sorted_by(pair => not is_mistaken(draft, word, pair))
 }
 
-pub fn Notebook.revise(edit self, word: Word, take draft: Definition) { @drafts[word] = draft }
+pub fn Notebook.revise(edit self, word: Word, take draft: Definition) {
+  claim @drafts.get(word) == draft
+  claim every other: Word {
+    other == word or @drafts.get(other) == (old @drafts).get(other)
+  }
+
+  claim identical(self, Notebook { ..old self, drafts: @drafts })
+
+  @drafts[word] = draft
+}
 
 // Accepts the word's draft, or else returns one pair that it gets wrong.
 pub fn Notebook.submit(edit self, word: Word) -> Pair? {
@@ -83,6 +109,12 @@ pub fn Notebook.submit(edit self, word: Word) -> Pair? {
   } else {
     @accepted.get(word) == draft
   }
+
+  claim every other: Word {
+    other == word or @accepted.get(other) == (old @accepted).get(other)
+  }
+
+  claim identical(self, Notebook { ..old self, accepted: @accepted })
 
   definition = @draft(word)
   if find_mistake(definition, word) is some(pair) { return pair }
@@ -97,6 +129,15 @@ pub fn Notebook.sing(edit self, verse: Verse, brought: [Person]) -> Refusal? {
   spec are_right = every person: Person { brought.has(person) == is_invited(verse, person) }
   claim (result is none) == (old @knows_words_of(verse) and are_right)
   claim if result is none { @sung.has(verse) } else { identical(self, old self) }
+
+  // It joins the end of those sung before, and nothing else changes.
+  spec is_new = result is none and not old @sung.has(verse)
+  claim @sung == if is_new { old @sung + [verse] } else { old @sung }
+  claim identical(self, Notebook { ..old self, sung: @sung })
+
+  // The reason that's given is the true one.
+  claim (result == :words_unknown) == not old @knows_words_of(verse)
+  claim if result is some(:wrong_guests(objection)) { objection_to(verse, brought) == objection }
 
   if not @knows_words_of(verse) { return :words_unknown }
   if objection_to(verse, brought) is some(objection) { return :wrong_guests(objection) }

@@ -41,6 +41,17 @@ test "a verse waits for both of its words, and then for the right guests" {
   expect notebook.sung == [:lamp]
 }
 
+test "singing a verse keeps the verses, definitions and pairs from before it" {
+  aunt = Pair { speaker: :bea, other: :zia }
+  var notebook = knowing([:sili, :roko])
+  notebook.hear(aunt)
+  for verse in [Verse.drum, :plume] { expect notebook.sing(verse, guests(verse)) is none }
+  expect notebook.sung == [:drum, :plume]
+  expect notebook.accepted.keys() == [:sili, :roko]
+  expect notebook.heard == [aunt]
+  expect notebook.arrivals() == [:ash, :tess, :otto, :ida, :suvi, :nils, :lena, :joss, :bea]
+}
+
 test "a notebook reads back as it was saved, and one that breaks the rules isn't read" {
   var notebook = knowing([:sili])
   notebook.hear(Pair { speaker: :bea, other: :zia })
