@@ -1,5 +1,5 @@
 import json
-import test_tabs { css, open_tab }
+import test_tabs { BrowserTab, css, open_tab }
 import ./player { define, headline, open_word, pick, text_of, turn_to }
 import ./rules/answers { answer }
 import ./rules/guests { guests }
@@ -41,6 +41,55 @@ test "a save that's damaged, or has a wrong definition in it, gives a fresh game
   expect tab.texts(css(".leaves small")) == ["0 of 5 sung", "0 of 6 defined"]
   define(tab, :dalo)
   expect tab.count(css(".tick")) == 1
+}
+
+// The saves below are written out, so that they stay as the first release wrote them.
+const dalo_defined = `[["dalo",{"senses":[{"pieces":[{"generation":"above"},{"sex":"male"}]}]}]]`
+const otto_to_teo = `{"speaker":"otto","other":"teo"}`
+
+// With no arguments, it's a true save, in which dalo has been heard, defined and sung.
+fn dalo_save(
+  filed_under: Str = "nuli",
+  heard: Str = otto_to_teo,
+  drafts: Str = dalo_defined,
+  accepted: Str = dalo_defined,
+  sung: Str = `"shell"`,
+) -> Text {
+  book = "\{\"heard\":[{heard}],\"drafts\":{drafts},\"accepted\":{accepted},\"sung\":[{sung}]}"
+  "\{\"last_language\":\"{filed_under}\",\"notebooks\":[[\"{filed_under}\",{book}]]}"
+}
+
+fn opened_with(save: Str) -> BrowserTab {
+  tab = open_tab("/")
+  tab.store(:local, save_key, save)
+  tab.reload()
+  tab
+}
+
+fn expect_fresh_game(tab: BrowserTab) {
+  expect text_of(tab, ".languages [aria-pressed=true]") == "Nuli"
+  expect tab.texts(css(".leaves small")) == ["0 of 5 sung", "0 of 6 defined"]
+  expect tab.count(css(".guest")) == 0 and tab.count(css(".start-over")) == 0
+}
+
+test "a save from the first release is taken up" {
+  tab = opened_with(dalo_save())
+  expect tab.texts(css(".leaves small")) == ["1 of 5 sung", "1 of 6 defined"]
+  expect tab.count(css(".guest")) == 8 and tab.count(css(".start-over")) == 1
+  open_word(tab, :dalo)
+  expect tab.texts(css(".use .names")) == ["Otto → Teo"]
+}
+
+test "a save that lists a verse or a pair twice gives a fresh game" {
+  expect_fresh_game(
+    opened_with(
+      each(dalo_save(sung: `"shell","shell"`), dalo_save(heard: "{otto_to_teo},{otto_to_teo}"))
+    )
+  )
+}
+
+test "a save in which the baby was heard to speak gives a fresh game" {
+  expect_fresh_game(opened_with(dalo_save(heard: `{"speaker":"una","other":"mira"}`)))
 }
 
 test "the game goes on when nothing can be saved" {

@@ -21,6 +21,17 @@ pub type Notebook {
   // No verse has been sung before its words were defined.
   claim every verse in @sung { has_words(@accepted, verse) }
 
+  // The baby has never been heard, since that would give a verse away.
+  claim every pair in @heard { pair.speaker != baby }
+
+  // No pair is listed twice.
+  // allow(slow-guard): there are only 2,070 pairs, and the test stops at the first repeat.
+  claim every later in 0..@heard.size { not @heard[..later].has(@heard[later]) }
+
+  // No verse is listed twice.
+  // allow(slow-guard): there are only 25 verses.
+  claim every later in 0..@sung.size { not @sung[..later].has(@sung[later]) }
+
 pub Notebook is Json
 
 pub fn Notebook.new() -> Notebook {

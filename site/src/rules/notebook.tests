@@ -1,5 +1,6 @@
 import json
 import ./answers { answer, defined_by }
+import ./family { all_pairs }
 import ./guests { guests }
 
 fn knowing(words: [Word]) -> Notebook {
@@ -61,4 +62,11 @@ test "a notebook reads back as it was saved, and one that breaks the rules isn't
   expect json.try_decode<Notebook>(saved.replace("sisters", "brothers")) is none
   expect json.try_decode<Notebook>(saved.replace("plume", "drum")) is none
   expect json.try_decode<Notebook>(saved.replace("zia", "bea")) is none
+}
+
+test "a notebook that has heard every pair reads back" {
+  var notebook = Notebook()
+  for pair in all_pairs() { notebook.hear(pair) }
+  expect notebook.heard.size == 45 * 45
+  expect json.try_decode<Notebook>(json.encode(notebook)) == notebook
 }
