@@ -1,16 +1,13 @@
 // The player's progress, which is saved in the browser.
-import json { Json }
 import storage
 import ./rules/definition { Definition }
 import ./rules/family { Pair, Person }
 import ./rules/language { Language, Word }
 import ./rules/notebook { Notebook, Refusal }
+import ./rules/progress { Progress }
 import ./rules/verses { Verse }
 
-data Saved { last_language: Language = :nuli, notebooks: Map<Language, Notebook> = Map() }
-Saved is Json
-
-live store = storage.slot("what-do-i-call-her", Saved {})
+live store = storage.slot("what-do-i-call-her", Progress())
 
 // Each tab has its own, so that another tab can't change the language in the middle of a verse.
 pub var language = @store.value.last_language
@@ -19,9 +16,7 @@ pub live notebook = notebook_in(@language)
 
 pub live arrivals = @notebook.arrivals()
 
-pub fn notebook_in(wanted: Language) -> Notebook {
-  @store.value.notebooks.get(wanted) else Notebook()
-}
+pub fn notebook_in(wanted: Language) -> Notebook { @store.value.notebook(wanted) }
 
 pub fn known_term(pair: Pair) -> Word? { @notebook.known_term(@language, pair) }
 
@@ -29,30 +24,31 @@ pub fn has_finished(wanted: Language) -> Bool { notebook_in(wanted).has_finished
 
 pub fn choose_language(wanted: Language) {
   @language = wanted
-  @store.change(saved => saved.last_language = wanted)
+  @store.change(saved => saved.choose(wanted))
 }
 
-fn write<R: Owned>(change: pure fn(edit Notebook) -> R) -> R {
+pub fn hear(pair: Pair) {
   current = @language
-  @store.change(saved => change(edit saved.notebooks.get_or_insert(current, Notebook())))
+  @store.change(saved => saved.hear(current, pair))
 }
-
-pub fn hear(pair: Pair) { write(book => book.hear(pair)) }
 
 pub fn revise(word: Word, change: pure fn(edit Definition)) {
-  write(book => {
-    var draft = book.draft(word)
+  @store.change(saved => {
+    var draft = saved.notebook(word.language).draft(word)
     change(edit draft)
-    book.revise(word, draft)
+    saved.revise(word, draft)
   })
 }
 
 // Returns a pair that the word's draft gets wrong, or none if the draft has been accepted.
-pub fn submit(word: Word) -> Pair? { write(book => book.submit(word)) }
+pub fn submit(word: Word) -> Pair? { @store.change(saved => saved.submit(word)) }
 
 // Returns none if the verse has been sung.
 pub fn sing(verse: Verse, brought: [Person]) -> Refusal? {
-  write(book => book.sing(verse, brought))
+  @store.change(saved => saved.sing(verse, brought))
 }
 
-pub fn forget_language() { write(book => book = Notebook()) }
+pub fn forget_language() {
+  current = @language
+  @store.change(saved => saved.forget(current))
+}

@@ -11,15 +11,14 @@ const save_key = "what-do-i-call-her"
 
 // Every word is defined, and every verse but the last of each language is sung.
 fn nearly_finished() -> Text {
-  var saved = Saved {}
+  var saved = Progress()
   for tongue in Language.all {
-    edit book = saved.notebooks.get_or_insert(tongue, Notebook())
     for word in tongue.words() {
-      book.revise(word, answer(word))
-      expect book.submit(word) is none
+      saved.revise(word, answer(word))
+      expect saved.submit(word) is none
     }
 
-    for verse in lullaby(tongue).reversed()[1..] { expect book.sing(verse, guests(verse)) is none }
+    for verse in lullaby(tongue).reversed()[1..] { expect saved.sing(verse, guests(verse)) is none }
   }
 
   json.encode(saved)
@@ -90,6 +89,18 @@ test "a save that lists a verse or a pair twice gives a fresh game" {
 
 test "a save in which the baby was heard to speak gives a fresh game" {
   expect_fresh_game(opened_with(dalo_save(heard: `{"speaker":"una","other":"mira"}`)))
+}
+
+test "a save with a notebook filed under another language gives a fresh game" {
+  expect_fresh_game(
+    opened_with(
+      each(
+        dalo_save(filed_under: "sevani"),
+        dalo_save(filed_under: "sevani", drafts: "[]", sung: ""),
+        dalo_save(filed_under: "sevani", accepted: "[]", sung: ""),
+      )
+    )
+  )
 }
 
 test "the game goes on when nothing can be saved" {

@@ -1,0 +1,100 @@
+// All that's saved: a notebook for each language, and which language was chosen last.
+import json { Json }
+import ./definition { Definition }
+import ./family { Pair, Person, baby }
+import ./guests { objection_to }
+import ./judge { find_mistake }
+import ./language { Language, Word }
+import ./notebook { Notebook, Refusal }
+import ./verses { Verse }
+
+pub type Progress {
+  pub readonly last_language: Language = :nuli,
+  notebooks: Map<Language, Notebook> = Map(),
+}
+  // A language's notebook has only that language's words and verses.
+  // allow(slow-guard): there are only four languages.
+  claim every language, notebook in @notebooks { is_written_in(notebook, language) }
+
+pub Progress is Json
+
+fn is_written_in(notebook: Notebook, language: Language) -> Bool {
+  notebook.drafts.all((word, _) => word.language == language)
+    and notebook.accepted.all((word, _) => word.language == language)
+    and notebook.sung.all(verse => verse.word.language == language)
+}
+
+pub fn Progress.new() -> Progress { Progress {} }
+
+pub fn Progress.notebook(self, language: Language) -> Notebook {
+  claim is_written_in(result, language)
+
+  @notebooks.get(language) else Notebook()
+}
+
+// Nothing has changed, except perhaps this language's notebook.
+spec fn differ_only_in(language: Language, before: Progress, after: Progress) -> Bool {
+  after.last_language == before.last_language and every other: Language {
+    other == language or identical(after.notebooks.get(other), before.notebooks.get(other))
+  }
+}
+
+// The notebook still has all that the player had heard, defined and sung.
+spec fn loses_nothing(before: Notebook, after: Notebook) -> Bool {
+  (every pair in before.heard { after.heard.has(pair) })
+    and (every word: Word { not before.knows(word) or after.knows(word) })
+    and (every verse in before.sung { after.sung.has(verse) })
+}
+
+spec fn only_adds_to(language: Language, before: Progress, after: Progress) -> Bool {
+  differ_only_in(language, before, after)
+    and loses_nothing(before.notebook(language), after.notebook(language))
+}
+
+pub fn Progress.choose(edit self, language: Language) {
+  claim identical(self, Progress { ..old self, last_language: language })
+
+  @last_language = language
+}
+
+pub fn Progress.hear(edit self, language: Language, pair: Pair) {
+  claim only_adds_to(language, old self, self)
+  claim @notebook(language).heard.has(pair) == (pair.speaker != baby)
+
+  @notebooks.get_or_insert(language, Notebook()).hear(pair)
+}
+
+// A word or a verse goes in its own language's notebook, whichever language is being played.
+
+pub fn Progress.revise(edit self, word: Word, take draft: Definition) {
+  claim only_adds_to(word.language, old self, self)
+  claim @notebook(word.language).drafts.get(word) == draft
+
+  @notebooks.get_or_insert(word.language, Notebook()).revise(word, draft)
+}
+
+pub fn Progress.submit(edit self, word: Word) -> Pair? {
+  spec before = old @notebook(word.language)
+  claim only_adds_to(word.language, old self, self)
+  claim result == find_mistake(before.draft(word), word)
+  claim @notebook(word.language).knows(word) == (result is none or before.knows(word))
+
+  @notebooks.get_or_insert(word.language, Notebook()).submit(word)
+}
+
+pub fn Progress.sing(edit self, verse: Verse, brought: [Person]) -> Refusal? {
+  spec language = verse.word.language
+  spec before = old @notebook(language)
+  claim only_adds_to(language, old self, self)
+  claim (result is none) == (before.knows_words_of(verse) and objection_to(verse, brought) is none)
+  claim @notebook(language).sung.has(verse) == (result is none or before.sung.has(verse))
+
+  @notebooks.get_or_insert(verse.word.language, Notebook()).sing(verse, brought)
+}
+
+pub fn Progress.forget(edit self, language: Language) {
+  claim differ_only_in(language, old self, self)
+  claim @notebook(language) == Notebook()
+
+  @notebooks[language] = Notebook()
+}
