@@ -103,6 +103,16 @@ test "a save with a notebook filed under another language gives a fresh game" {
   )
 }
 
+// Two tabs can save this, if one changes a piece just as the other has the word accepted.
+test "a defined word goes by its accepted definition, whatever draft was saved with it" {
+  tab = opened_with(dalo_save(drafts: dalo_defined.replace("male", "female"), sung: ""))
+  tab.press_in("Bring her dalo", "enter")
+  expect text_of(tab, ".verse[aria-current=true] .errand")
+    == "dalo: anyone who is one generation above me, and male."
+  open_word(tab, :dalo)
+  expect tab.count(css(".mark.right")) == 1 and tab.count(css(".mark.wrong")) == 0
+}
+
 test "the game goes on when nothing can be saved" {
   tab = open_tab("/")
   tab.set_storage_full(true)

@@ -5,6 +5,7 @@ import ./definition { Definition }
 import ./family { Pair, Person, baby }
 import ./guests { Objection, guests, is_invited, objection_to }
 import ./judge { find_mistake, is_mistaken }
+import ./kinship { kinship }
 import ./language { Language, Word }
 import ./verses { Verse, lullaby }
 
@@ -62,7 +63,19 @@ pub fn Notebook.has_finished(self, language: Language) -> Bool {
   lullaby(language).all(verse => @sung.has(verse))
 }
 
-pub fn Notebook.draft(self, word: Word) -> Definition { @drafts.get(word) else Definition {} }
+// Once a word is defined, that's its draft for good, even if another tab was still revising it.
+pub fn Notebook.draft(self, word: Word) -> Definition {
+  claim if @knows(word) {
+    @accepted.get(word) == result
+  } else {
+    result == (@drafts.get(word) else Definition {})
+  }
+
+  // So the page never gives a wrong meaning for a word that it calls defined.
+  claim if @knows(word) { every pair: Pair { not is_mistaken(result, word, pair) } }
+
+  @accepted.get(word) else (@drafts.get(word) else Definition {})
+}
 
 // The pair's word, if the player has heard it or can tell it from a definition. What the baby would
 // say is the lullaby's puzzle, so that stays hidden until its verse has been sung.
@@ -95,6 +108,13 @@ pub fn Notebook.hear(edit self, pair: Pair) {
 // The heard pairs that use this word, or that its draft wrongly picks. Those that the draft gets
 // wrong come first, and otherwise the latest do.
 pub fn Notebook.evidence(self, word: Word) -> List<Pair> {
+  claim every pair: Pair {
+    result.has(pair) == (@heard.has(pair) and (word.is_used_for(pair) or @draft(word).picks(kinship(pair))))
+  }
+
+  // The page lists each of these under its word, so none may be the baby's.
+  claim every pair in result { pair.speaker != baby }
+
   draft = @draft(word)
   relevant = @heard.filter(pair => word.is_used_for(pair) or is_mistaken(draft, word, pair))
   relevant.reversed().sorted_by(pair => not is_mistaken(draft, word, pair))
