@@ -23,7 +23,22 @@ pub table Piece.kind(self) -> Trait {
   :age(_)        => :age
 }
 
+// What a piece means. This is only for the claims, and shares no code with what they check.
+spec fn is_true_of(piece: Piece, kin: Kinship) -> Bool {
+  match piece {
+    :generation(generation) => kin.generation == generation
+    :link(link) => kin.link == link
+    :side(side) => kin.side == side
+    :sex(sex) => kin.sex == sex
+    :likeness(likeness) => kin.likeness == likeness
+    :age(age) => kin.age == age
+  }
+}
+
 pub fn Trait.pieces(self) -> List<Piece> {
+  // The editor offers every piece, in its own trait's row.
+  claim every piece: Piece { result.has(piece) == (piece.kind() == self) }
+
   match self {
     :generation => Generation.all.map(it => Piece.generation(it))
     :link => Link.all.map(it => Piece.link(it))
@@ -37,6 +52,7 @@ pub fn Trait.pieces(self) -> List<Piece> {
 // The one piece of this trait that's true of `kin`.
 pub fn Trait.piece_of(self, kin: Kinship) -> Piece {
   claim result.kind() == self
+  claim is_true_of(result, kin)
 
   match self {
     :generation => :generation(kin.generation)
@@ -58,6 +74,12 @@ pub fn Sense.allows(self, kind: Trait, kin: Kinship) -> Bool {
 
 // A blank sense picks nobody, so that adding one leaves a definition as it was.
 pub fn Sense.picks(self, kin: Kinship) -> Bool {
+  // Each piece is true of `kin`, or else another in its row is.
+  claim result
+    == (not @pieces.is_empty() and every piece in @pieces {
+      any other in @pieces { other.kind() == piece.kind() and is_true_of(other, kin) }
+    })
+
   not @pieces.is_empty() and Trait.all.all(kind => @allows(kind, kin))
 }
 
@@ -67,13 +89,26 @@ pub const max_senses = 3
 pub data Definition { senses: List<Sense> = [Sense {}] } where 1 <= senses.size <= max_senses
 Definition is Json
 
-pub fn Definition.picks(self, kin: Kinship) -> Bool { @senses.any(sense => sense.picks(kin)) }
+pub fn Definition.picks(self, kin: Kinship) -> Bool {
+  claim result == any sense in @senses { sense.picks(kin) }
+
+  @senses.any(sense => sense.picks(kin))
+}
 
 pub fn Definition.is_blank(self) -> Bool { @senses.all(sense => sense.pieces.is_empty()) }
 
 // Another tab may have changed the senses, so each of these ignores a change that no longer fits.
 
 pub fn Definition.toggle(edit self, index: Size, piece: Piece) {
+  spec before = old @senses
+  claim @senses.size == before.size
+  claim every at in 0..@senses.size {
+    every other: Piece {
+      (@senses[at].pieces.has(other) != before[at].pieces.has(other))
+        == (at == index and other == piece)
+    }
+  }
+
   if index >= @senses.size { return }
   if @senses[index].pieces.has(piece) {
     @senses[index].pieces.retain(other => other != piece)
@@ -83,11 +118,22 @@ pub fn Definition.toggle(edit self, index: Size, piece: Piece) {
 }
 
 pub fn Definition.add_sense(edit self) {
+  claim @senses == if old @senses.size == 3 { old @senses } else { old @senses + [Sense {}] }
+
   if @senses.size < max_senses { @senses.push(Sense {}) }
 }
 
 // The only sense is emptied, since a definition always has one.
 pub fn Definition.remove_sense(edit self, index: Size) {
+  spec before = old @senses
+  claim if index >= before.size {
+    @senses == before
+  } else if before.size == 1 {
+    @senses == [Sense {}]
+  } else {
+    @senses == before[..index] + before[index + 1..]
+  }
+
   if index >= @senses.size { return }
   if @senses.size == 1 { @senses[0] = Sense {} } else { @senses.remove(index) }
 }

@@ -72,7 +72,9 @@ pub fn Notebook.draft(self, word: Word) -> Definition {
   }
 
   // So the page never gives a wrong meaning for a word that it calls defined.
-  claim if @knows(word) { every pair: Pair { not is_mistaken(result, word, pair) } }
+  claim if @knows(word) {
+    every pair: Pair { not is_mistaken(result, word, pair) }
+  }
 
   @accepted.get(word) else (@drafts.get(word) else Definition {})
 }
@@ -109,7 +111,8 @@ pub fn Notebook.hear(edit self, pair: Pair) {
 // wrong come first, and otherwise the latest do.
 pub fn Notebook.evidence(self, word: Word) -> List<Pair> {
   claim every pair: Pair {
-    result.has(pair) == (@heard.has(pair) and (word.is_used_for(pair) or @draft(word).picks(kinship(pair))))
+    result.has(pair)
+      == (@heard.has(pair) and (word.is_used_for(pair) or @draft(word).picks(kinship(pair))))
   }
 
   // The page lists each of these under its word, so none may be the baby's.
