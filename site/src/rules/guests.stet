@@ -3,9 +3,14 @@ import ./definition { Definition }
 import ./family { Pair, Person, baby }
 import ./judge { find_mistake }
 import ./kinship { kinship }
-import ./verses { Verse }
+import ./language { Language }
+import ./verses { Verse, lullaby }
 
 pub fn is_invited(verse: Verse, person: Person) -> Bool {
+  claim result == any pair: Pair {
+    pair.speaker == baby and pair.other == person and verse.word.language.term(pair) == verse.word
+  }
+
   person != baby and verse.word.is_used_for(Pair { speaker: baby, other: person })
 }
 
@@ -27,11 +32,17 @@ pub fn objection_to(verse: Verse, brought: [Person]) -> Objection? {
     brought.has(person) and not is_invited(verse, person)
   }
 
+  // The caption says "Everyone here belongs", and how many more are to come.
+  claim if result is some(:missing(count)) {
+    count == Person.all.count(person => is_invited(verse, person) and not brought.has(person))
+      and every person in brought { is_invited(verse, person) }
+  }
+
   if brought.first_where(person => not is_invited(verse, person)) is some(stranger) {
     return :uninvited(stranger)
   }
 
-  absent = guests(verse).count(person => not brought.has(person))
+  absent = Person.all.count(person => is_invited(verse, person) and not brought.has(person))
   if absent > 0 { :missing(absent) } else { none }
 }
 
@@ -39,5 +50,17 @@ pub fn objection_to(verse: Verse, brought: [Person]) -> Objection? {
 pub proof fn definitions_find_the_guests(verse: Verse, definition: Definition, pair: Pair) {
   claim if find_mistake(definition, verse.word) is none and pair.speaker == baby {
     definition.picks(kinship(pair)) == is_invited(verse, pair.other)
+  }
+}
+
+// A lullaby leaves nobody out.
+pub proof fn every_relative_is_invited(language: Language, person: Person) {
+  claim (person != baby) == any verse in lullaby(language) { is_invited(verse, person) }
+}
+
+// Someone who has come to the cradle can't be brought again, so no later verse may need them.
+pub proof fn nobody_is_invited_twice(first: Verse, second: Verse, person: Person) {
+  claim if first != second and first.word.language == second.word.language {
+    not (is_invited(first, person) and is_invited(second, person))
   }
 }

@@ -55,7 +55,13 @@ pub fn Notebook.knows_words_of(self, verse: Verse) -> Bool {
 }
 
 // Those who have come to the cradle, in the order that they came.
-pub fn Notebook.arrivals(self) -> List<Person> { @sung.flat_map(guests) }
+pub fn Notebook.arrivals(self) -> List<Person> {
+  claim every person: Person {
+    result.has(person) == any verse in @sung { is_invited(verse, person) }
+  }
+
+  @sung.flat_map(guests)
+}
 
 pub fn Notebook.has_finished(self, language: Language) -> Bool {
   claim result == every verse: Verse { verse.word.language != language or @sung.has(verse) }

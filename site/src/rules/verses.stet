@@ -67,5 +67,7 @@ pub fn Verse.words(self) -> List<Word> {
 }
 
 pub fn lullaby(language: Language) -> List<Verse> {
+  claim every verse: Verse { result.has(verse) == (verse.word.language == language) }
+
   Verse.all.filter(verse => verse.word.language == language)
 }
