@@ -4,8 +4,12 @@ import widgets/tooltips
 import ./caption { Caption }
 import ./masthead { Masthead }
 import ./panel/panel { Panel }
+import ./rules/progress { Progress }
 import ./scene
 import ./tree/tree { FamilyTree }
+
+// No handler forgets a notebook unless the player has just agreed to that.
+claim before Progress.forget() { dialog.confirm returned true }
 
 view Page() {
   <main class="dark" on.keydown.escape={scene.clear()}>
