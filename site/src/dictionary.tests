@@ -17,6 +17,27 @@ expect definition_in_english(answer(:hoke))
 expect definition_in_english(answer(:mido))
   == "anyone who is in my generation or two or more generations from mine, and linked only by marriage; also anyone who is in my generation or two or more generations from mine, and linked by a sister and brother, and not on my father’s side"
 
+// The pieces and shorthands that the definitions above leave out.
+fn said(pieces: List<Piece>) -> Text {
+  definition_in_english(defined_by([pieces])).replace("anyone who is ", "")
+}
+
+test said {
+  [:generation(:far_above)]                      => "two or more generations above me"
+  [:generation(:far_below)]                      => "two or more generations below me"
+  [:generation(:below), :generation(:far_below)] => "in any generation below me"
+  [:generation(:above), :generation(:below)]     => "one generation from mine"
+  [:link(:siblings)]                             => "my sibling"
+  [:link(:brothers)]                             => "linked by two brothers"
+  [:link(:sisters), :link(:brothers)]            => "linked by two sisters or two brothers"
+  [:side(:mothers)]                              => "on my mother’s side"
+  [:side(:fathers), :side(:neither)]             => "not on my mother’s side"
+  [:sex(:female)]                                => "female"
+  [:sex(:male)]                                  => "male"
+  [:likeness(:alike)]                            => "of my own sex"
+  [:age(:younger)]                               => "younger than me"
+}
+
 test "different choices within a trait never read alike" {
   for kind in Trait.all {
     var choices: List<List<Piece>> = [[]]
