@@ -132,6 +132,40 @@ test "a verse isn't sung if another tab has started its language over" {
   expect headline(first) == "Pick someone to speak."
 }
 
+test "two tabs in different languages each hear and forget in their own" {
+  (nuli, sevani) = (open_tab("/"), open_tab("/"))
+  sevani.click("Sevani")
+  pick(nuli, ["Otto", "Teo"])
+  pick(sevani, ["Otto", "Hana"])
+  pick(nuli, ["Kit"])
+  expect nuli.texts(css(".relative:has(.tag) .name")) == ["Teo", "Kit"]
+  expect sevani.texts(css(".relative:has(.tag) .name")) == ["Hana"]
+
+  pick(nuli, ["Start Nuli over", "Forget it all", "Otto"])
+  expect nuli.count(css(".tag")) == 0
+  expect sevani.texts(css(".tag")) == ["vetu"]
+}
+
+test "nothing in the tree gives away the baby's word for someone until its verse is sung" {
+  tab = opened_with(nearly_finished())
+  clues = css("#person-fia[data-hue], #person-fia .tag, #person-fia.previewed")
+  pick(tab, ["Una", "Fia"])
+  expect tab.texts(css(".bubble text")) == ["z z z"] and tab.count(css(".bubble[data-hue]")) == 0
+  expect tab.attribute("Fia", "aria-description") == "female, aged 11" and tab.count(clues) == 0
+
+  tab.click("Bring her lulo")
+  expect tab.attribute("Fia", "aria-description") == "female, aged 11" and tab.count(clues) == 0
+
+  pick(tab, ["Fia", "Pip", "Remy", "Lark", "Sing the verse", "Una", "Fia"])
+  expect tab.texts(css(".bubble text")) == ["lulo"] and tab.count(css(".bubble[data-hue]")) == 1
+  expect tab.attribute("Fia", "aria-description") == "female, aged 11, called lulo"
+  expect tab.count(clues) == 2
+
+  // Asking her taught the player nothing, so it isn't counted.
+  pick(tab, ["New speaker", "Otto", "Teo"])
+  expect text_of(tab, ".farewell p").starts_with("You learned Nuli after hearing 1 pair.")
+}
+
 test "random clicking never breaks the page, early or late in a game" {
   set_time_limit(3m)
   tab = open_tab("/")

@@ -29,6 +29,16 @@ test "a wrong definition is shown one mistaken pair, until the draft is mended" 
   expect tab.is_visible("Who is my dalo?")
 }
 
+test "the verdict passes over the baby, even where hers is the first of the closest mistakes" {
+  tab = open_tab("/")
+  open_word(tab, :umbo)
+  pick(tab, ["2+ above", "Another meaning", "1 below", "sister & brother", "father’s", "older"])
+  tab.click("Check")
+  expect text_of(tab, ".mistake")
+    == "Not quite. Ida calls Remy lulo, but your definition makes him umbo."
+  expect headline(tab) == "Ida calls Remy lulo"
+}
+
 test "once a word is defined, the tree shows it for any speaker but the baby" {
   tab = open_tab("/")
   define(tab, :keki)

@@ -43,6 +43,7 @@ test "a near miss names two pairs, and the one thing that parts them" {
   expect text_of(tab, ".hint")
     == "Runa calls Ivo keki, but Vida calls Osk pimi. The only difference is Age."
   expect headline(tab) == "Vida calls Osk pimi"
+  expect tab.texts(css(".use .names")) == ["Runa → Ivo"]
   tab.click("Runa calls Ivo")
   expect headline(tab) == "Runa calls Ivo keki"
 
