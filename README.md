@@ -19,27 +19,35 @@ It's written in Stet, whose pages are experimental. It has been tried only in Ch
 
 | Rule | Proved | Only tested |
 |-|-|-|
-| Each ordered pair gets one term, from fixed rules | A language gives every possible kinship exactly one of its own words. | Working out two people's kinship. For all 2,070 pairs, the generation, link and side are compared with a second method. Each language's choice of word is compared with definitions written by hand. Sex and age are checked on examples. |
-| Every distinction is illustrated in the tree | | Wherever changing one trait turns one word into another, the tree has two pairs with those words that differ in only that trait, and both can be asked. Every kinship that Una has can also be heard from someone else. Both tests try every case. |
-| A definition is accepted when it picks exactly the right pairs, and otherwise one mistaken pair is shown | A draft is accepted if and only if it's right about every pair. Otherwise the pair that's returned is one that it gets wrong. A notebook never holds an accepted definition that's wrong. | What the pieces mean together, that each of the 27 words can be defined with them, and that the page shows the pair. |
-| Each verse needs the right relatives | A verse is sung if and only if its words are defined and exactly its guests are brought. An accepted definition picks exactly those guests for Una. | That a lullaby names each relative exactly once, and the count of those who are missing. |
+| Each ordered pair gets one term, from fixed rules | A language gives every pair exactly one of its own words. A pair's sex, likeness and age are right. | The generation, link, side and distance, which come from the route between the two. For all 2,070 pairs, in-laws included, they're compared with a second method that has no routes, and each language's word with definitions written by hand. |
+| Every distinction is illustrated in the tree | Every kinship that Una has is also had by someone who can talk. | Wherever changing one trait turns one word into another, the tree has two pairs with those words that differ in only that trait, and both can be asked. The test tries every kinship that a rule written by hand calls possible. |
+| A definition is accepted when it picks exactly the right pairs, and otherwise one mistaken pair is shown | Pieces and meanings combine as described below. A draft is accepted if and only if it's right about every pair. Otherwise the pair that's returned is one that it gets wrong, no mistaken pair is at a shorter distance, and its speaker isn't Una. A notebook never holds an accepted definition that's wrong. | That each of the 27 words can be defined, the pieces' labels, and a definition's wording in English. |
+| Each verse needs the right relatives | A verse is sung if and only if its words are defined and exactly its guests are brought. Otherwise the reason that's given is true, as is the count of those who are missing. An accepted definition picks exactly those guests for Una. Each relative is invited by exactly one verse of each lullaby. | That a verse's lines have its words, and that its guests call Una what it says they do. |
+| Una gives no verse away | She's never the speaker of a heard pair. The notebook tells her word for someone if and only if that word's verse has been sung. | That the tree and the caption go by the notebook, and that no hint has her speak. |
+| Progress is kept | Hearing, revising, checking and singing each change only their own part of one notebook, and lose no heard pair, defined word or sung verse. Toggling a piece changes no other. Starting over empties just one notebook, and no handler does it without a yes in a dialog. | That the page makes these changes in the right language, and that a save reads back as it was written. |
+| A notebook makes sense | It has only its own language's words and verses, no pair or verse twice, and no verse whose words aren't defined. | That a save which breaks this gives a fresh game. |
 
-All that the page draws and does is only tested. The tests play each language from start to finish, and try two tabs, damaged saves and small screens. The sounds are played in those tests, but nobody has listened to them.
+The proofs stop at the files in rules/, apart from the one about the dialog, which relies on Stet's experimental model of a page. They take the family and the languages' tables as given. Where they speak of the right pairs or the right guests, they also rely on the generation, link and side, which are only tested.
+
+A save comes from outside, so it's **checked each time that it's read**: its accepted definitions must be right, Una mustn't have been heard, and each notebook must make sense, as above. A save that's edited into one that could have been played is taken up.
+
+All else that the page draws and does is only tested. The tests play each language from start to finish, and try two tabs, damaged and edited saves, and small screens. The sounds are played in those tests, but nobody has listened to them.
 
 ## Where the brief was silent
 
 - Una can be asked about, but can't answer, or the verses would need no thought. Her pairs do have terms, and definitions are judged on them too. Each is shown once its verse has been sung.
 - In-laws are relatives, however distant, and have terms like anyone else.
 - A definition has up to three meanings, and fits whoever any of them picks. Within a meaning, pieces in one row are alternatives, and all the rows must hold. A blank meaning picks nobody.
-- The mistaken pair that's shown is the most closely related one.
-- A save that can't be read, or that breaks a rule above, gives a fresh game.
+- The mistaken pair that's shown is a most closely related one, by the number of steps to a parent, child, sibling or spouse. Its speaker is never Una.
+- Once a word is defined, its definition stays until the language is started over.
+- A save that can't be read, or that breaks a rule above, gives a fresh game in all four languages.
 
 ## The code
 
 | In site/src | What it has |
 |-|-|
-| rules/ | The family, the languages, definitions, the judge, the verses and the notebook, with no page in them. answers.tests has the solutions. |
-| game.stet, scene.stet | What's saved, and what a click on a person does |
+| rules/ | The family, the languages, definitions, the judge, the verses, the notebook and what's saved, with no page in them. answers.tests has the solutions. |
+| game.stet, scene.stet | Saving in the browser, and what a click on a person does |
 | tree/ | The SVG: the layout, the portraits, the mobile and the rug |
 | panel/ | The lullaby, the notebook and the editor |
 | sound/ | The voices and the music box |
