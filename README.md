@@ -24,7 +24,7 @@ It's written in Stet, whose pages are experimental. It has been tried only in Ch
 | A definition is accepted when it picks exactly the right pairs, and otherwise one mistaken pair is shown | Pieces and meanings combine as described below. A draft is accepted if and only if it's right about every pair. Otherwise the pair that's returned is one that it gets wrong, no mistaken pair is at a shorter distance, and its speaker isn't Una. A notebook never holds an accepted definition that's wrong. | That each of the 27 words can be defined, the pieces' labels, and a definition's wording in English. |
 | Each verse needs the right relatives | A verse is sung if and only if its words are defined and exactly its guests are brought. Otherwise the reason that's given is true, as is the count of those who are missing. An accepted definition picks exactly those guests for Una. Each relative is invited by exactly one verse of each lullaby. | That a verse's lines have its words, and that its guests call Una what it says they do. |
 | Una gives no verse away | She's never the speaker of a heard pair. The notebook tells her word for someone if and only if that word's verse has been sung. | That the tree and the caption go by the notebook, and that no hint has her speak. |
-| Progress is kept | Hearing, revising, checking and singing each change only their own part of one notebook, and lose no heard pair, defined word or sung verse. Toggling a piece changes no other. Starting over empties just one notebook, and no handler does it without a yes in a dialog. | That the page makes these changes in the right language, and that a save reads back as it was written. |
+| Progress is kept | Hearing, revising, checking and singing each change just one notebook, and lose no heard pair, defined word or sung verse. Only revising a word changes its draft, and toggling a piece changes no other piece. Starting over empties just one notebook, and no handler does it without a yes in a dialog. | That the page makes these changes in the right language, and that a save reads back as it was written. |
 | A notebook makes sense | It has only its own language's words and verses, no pair or verse twice, and no verse whose words aren't defined. | That a save which breaks this gives a fresh game. |
 
 The proofs stop at the files in rules/, apart from the one about the dialog, which relies on Stet's experimental model of a page. They take the family and the languages' tables as given. Where they speak of the right pairs or the right guests, they also rely on the generation, link and side, which are only tested.

@@ -60,6 +60,7 @@ pub fn Progress.choose(edit self, language: Language) {
 pub fn Progress.hear(edit self, language: Language, pair: Pair) {
   claim only_adds_to(language, old self, self)
   claim @notebook(language).heard.has(pair) == (pair.speaker != baby)
+  claim @notebook(language).drafts == (old @notebook(language)).drafts
 
   @notebooks.get_or_insert(language, Notebook()).hear(pair)
 }
@@ -67,8 +68,12 @@ pub fn Progress.hear(edit self, language: Language, pair: Pair) {
 // A word or a verse goes in its own language's notebook, whichever language is being played.
 
 pub fn Progress.revise(edit self, word: Word, take draft: Definition) {
+  spec before = old @notebook(word.language)
   claim only_adds_to(word.language, old self, self)
   claim @notebook(word.language).drafts.get(word) == draft
+  claim every other: Word {
+    other == word or @notebook(word.language).drafts.get(other) == before.drafts.get(other)
+  }
 
   @notebooks.get_or_insert(word.language, Notebook()).revise(word, draft)
 }
@@ -78,6 +83,7 @@ pub fn Progress.submit(edit self, word: Word) -> Pair? {
   claim only_adds_to(word.language, old self, self)
   claim result == find_mistake(before.draft(word), word)
   claim @notebook(word.language).knows(word) == (result is none or before.knows(word))
+  claim @notebook(word.language).drafts == before.drafts
 
   @notebooks.get_or_insert(word.language, Notebook()).submit(word)
 }
@@ -88,6 +94,9 @@ pub fn Progress.sing(edit self, verse: Verse, brought: [Person]) -> Refusal? {
   claim only_adds_to(language, old self, self)
   claim (result is none) == (before.knows_words_of(verse) and objection_to(verse, brought) is none)
   claim @notebook(language).sung.has(verse) == (result is none or before.sung.has(verse))
+  claim @notebook(language).drafts == before.drafts
+  claim (result == :words_unknown) == not before.knows_words_of(verse)
+  claim if result is some(:wrong_guests(objection)) { objection_to(verse, brought) == objection }
 
   @notebooks.get_or_insert(verse.word.language, Notebook()).sing(verse, brought)
 }
