@@ -1,28 +1,8 @@
-import json
 import test_tabs { BrowserTab, css, open_tab }
 import ./player { define, headline, open_word, pick, text_of, turn_to }
-import ./rules/answers { answer }
-import ./rules/guests { guests }
-import ./rules/verses { lullaby }
+import ./saves { nearly_finished, opened_with, save_key }
 
 with test_tabs
-
-const save_key = "what-do-i-call-her"
-
-// Every word is defined, and every verse but the last of each language is sung.
-fn nearly_finished() -> Text {
-  var saved = Progress()
-  for tongue in Language.all {
-    for word in tongue.words() {
-      saved.revise(word, answer(word))
-      expect saved.submit(word) is none
-    }
-
-    for verse in lullaby(tongue).reversed()[1..] { expect saved.sing(verse, guests(verse)) is none }
-  }
-
-  json.encode(saved)
-}
 
 test "a saved game is taken up where it was left" {
   tab = open_tab("/")
@@ -56,13 +36,6 @@ fn dalo_save(
 ) -> Text {
   book = "\{\"heard\":[{heard}],\"drafts\":{drafts},\"accepted\":{accepted},\"sung\":[{sung}]}"
   "\{\"last_language\":\"{filed_under}\",\"notebooks\":[[\"{filed_under}\",{book}]]}"
-}
-
-fn opened_with(save: Str) -> BrowserTab {
-  tab = open_tab("/")
-  tab.store(:local, save_key, save)
-  tab.reload()
-  tab
 }
 
 fn expect_fresh_game(tab: BrowserTab) {
