@@ -1,5 +1,5 @@
 // The page in windows of different sizes.
-import test_tabs { css, open_tab }
+import test_tabs { BoundingBox, BrowserTab, css, open_tab }
 import ./player { open_word, pick }
 import ./saves { opened_with, played }
 
@@ -24,4 +24,74 @@ test "on a phone, a third meaning leaves room for Remove" {
   open_word(tab, :nema)
   pick(tab, ["Another meaning", "Another meaning"])
   expect not tab.overflows_horizontally(css(".scroller"))
+}
+
+// Phones both ways up, tablets, desktops, and each side of the widths where the layout changes.
+const windows: List<(Int, Int)> = [
+  (320, 568), (360, 740), (390, 844), (568, 320), (640, 900), (641, 900), (667, 375), (768, 1024),
+  (844, 390), (992, 500), (993, 700), (1024, 768), (1100, 400), (1280, 600), (1680, 900),
+]
+
+// Half a pixel is allowed for rounding.
+fn is_within(part: BoundingBox, whole: BoundingBox) -> Bool {
+  part.x >= whole.x - 0.5
+    and part.x + part.width <= whole.x + whole.width + 0.5
+    and part.y >= whole.y - 0.5
+    and part.y + part.height <= whole.y + whole.height + 0.5
+}
+
+fn faults_of(tab: BrowserTab) -> List<Text> {
+  var faults = List<Text>()
+  regions = ["header", ".tree", ".caption", ".panel"]
+  boxes = regions.map(region => tab.bounding_box(css(region)))
+  for later in 0..regions.size {
+    for earlier in 0..later {
+      if boxes[later].overlaps(boxes[earlier]) {
+        faults.push("{regions[later]} covers {regions[earlier]}")
+      }
+    }
+  }
+
+  for region in ["header", ".caption", ".leaves"] {
+    whole = tab.bounding_box(css(region))
+    parts = tab.bounding_boxes(css("{region} :is(button, h1, .says, dd, small)"))
+    if not parts.all(part => is_within(part, whole)) { faults.push("{region} spills over") }
+  }
+
+  for scroller in ["html", ".words", ".scroller", ".lullaby"] {
+    if tab.count(css(scroller)) > 0 and tab.overflows_horizontally(css(scroller)) {
+      faults.push("{scroller} scrolls sideways")
+    }
+  }
+
+  faults
+}
+
+// The moments at which the header, the caption and the notebook have the most in them.
+type Crowding = all_finished | longest_answer | guest_turned_away | three_meanings
+
+test "in any window, no part of the page covers another or is cut off" {
+  set_time_limit(2m)
+  crowding = each(Crowding.all)
+  tab = match crowding {
+    :all_finished => opened_with(played(0))
+    :guest_turned_away => opened_with(played(5))
+    else => open_tab("/")
+  }
+
+  tab.click("Ishka")
+  match crowding {
+    :all_finished => {}
+    :longest_answer => pick(tab, ["Hal", "Wen"])
+    :guest_turned_away => pick(tab, ["Bring her kuma", "Hana", "Sing the verse"])
+    :three_meanings => pick(tab, ["Define mido", "Another meaning", "Another meaning"])
+  }
+
+  var faults = List<Text>()
+  for (width, height) in windows {
+    tab.resize(width, height)
+    for fault in faults_of(tab) { faults.push("{width}×{height}: {fault}") }
+  }
+
+  expect faults == []
 }
