@@ -10,7 +10,8 @@ main {
 .stage { grid-area: stage; container-type: inline-size; display: grid; grid-template: minmax(0, 1fr) auto / minmax(0, 1fr) }
 
 @media (max-width: 62rem) {
-  main { grid-template: "header" auto "stage" min(82dvh, max(68vw + 9rem, 39rem)) "panel" auto / minmax(0, 1fr); height: auto }
+  main { grid-template: "header" auto "stage" auto "panel" auto / minmax(0, 1fr); height: auto }
+  .stage { height: min(82dvh, max(68vw + 9rem, 39rem)) }
 }
 
 /* A phone that's held sideways has little height, so the page scrolls instead of squeezing the tree. */

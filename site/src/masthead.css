@@ -1,4 +1,4 @@
-header { grid-area: header; display: flex; align-items: center; gap: 0.4rem 1rem; padding: 0.9rem 1rem 0.25rem 1.25rem }
+header { grid-area: header; container-type: inline-size; display: flex; align-items: center; gap: 0.4rem 1rem; padding: 0.9rem 1rem 0.25rem 1.25rem }
 
 h1 { margin: 0 auto 0 0; font: italic 500 1.7rem var(--font-heading); white-space: nowrap; color: var(--lamplight) }
 
@@ -20,9 +20,14 @@ h1 { margin: 0 auto 0 0; font: italic 500 1.7rem var(--font-heading); white-spac
 
 .tools { display: flex }
 
+/* Each finished language takes more room, so in a narrow header the title may break in two. */
+@container (max-width: 42rem) {
+  h1 { font-size: 1.2rem; line-height: 1; white-space: normal }
+}
+
 @media (max-width: 40rem) {
   header { flex-wrap: wrap; padding: 0.5rem 0.75rem }
-  h1 { font-size: 1.5rem }
+  h1 { font-size: 1.5rem; line-height: normal }
   .languages { order: 1; width: 100% }
   .languages button { flex: 1; padding-inline: 0 }
 }

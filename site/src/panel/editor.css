@@ -2,7 +2,7 @@
 
 .senses, .pieces { width: 100% }
 
-.senses { display: flex; align-items: center; min-height: 2rem }
+.senses { display: flex; flex-wrap: wrap; align-items: center; min-height: 2rem }
 .senses > :first-child { margin: 0 auto 0 0 }
 .senses .ghost { padding-inline: 0.4rem }
 h2 { font: 600 1.2rem var(--font-heading); white-space: nowrap }

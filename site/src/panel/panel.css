@@ -13,8 +13,10 @@
 
 .leaves :global([role="tab"]) {
   flex: 1;
+  flex-wrap: wrap;
   align-items: baseline;
   justify-content: center;
+  row-gap: 0;
   padding: 0.6rem 0.5rem;
   border: 0;
   border-radius: 0;
