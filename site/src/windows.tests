@@ -26,6 +26,13 @@ test "on a phone, a third meaning leaves room for Remove" {
   expect not tab.overflows_horizontally(css(".scroller"))
 }
 
+test "female and older, which must both hold, aren't drawn in one row" {
+  tab = open_tab("/")
+  tab.resize(1440, 900)
+  open_word(tab, :nema)
+  expect tab.bounding_box("female").y != tab.bounding_box("older").y
+}
+
 // Phones both ways up, tablets, desktops, and each side of the widths where the layout changes.
 const windows: List<(Int, Int)> = [
   (320, 568), (360, 740), (390, 844), (568, 320), (640, 900), (641, 900), (667, 375), (768, 1024),
