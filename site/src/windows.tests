@@ -1,6 +1,7 @@
 // The page in windows of different sizes.
 import test_tabs { BoundingBox, BrowserTab, css, open_tab }
 import ./player { open_word, pick }
+import ./rules/definition { Trait }
 import ./saves { opened_with, played }
 
 with test_tabs
@@ -101,4 +102,23 @@ test "in any window, no part of the page covers another or is cut off" {
   }
 
   expect faults == []
+}
+
+// The notebook tells the player that two pieces in one row mean "either".
+test "in any window, each trait's pieces are below those of the trait before" {
+  tab = open_tab("/")
+  open_word(tab, :nema)
+  for (width, height) in windows {
+    tab.resize(width, height)
+    rows = tab.bounding_boxes(css(".choices"))
+    expect rows.size == Trait.all.size
+    for i in 1..rows.size { expect rows[i].y >= rows[i - 1].y + rows[i - 1].height }
+  }
+}
+
+test "a laptop's short window shows every piece without scrolling" {
+  tab = open_tab("/")
+  tab.resize(1280, 600)
+  open_word(tab, :nema)
+  expect is_within(tab.bounding_box(css(".editor")), tab.bounding_box(css(".scroller")))
 }
