@@ -1,6 +1,4 @@
-.editor { display: flex; flex: none; flex-wrap: wrap; gap: 0.4rem 1rem; outline: none }
-
-.senses, .pieces { width: 100% }
+.editor { display: flex; flex: none; flex-direction: column; gap: 0.4rem; outline: none }
 
 .senses { display: flex; flex-wrap: wrap; align-items: center; min-height: 2rem }
 .senses > :first-child { margin: 0 auto 0 0 }
@@ -14,6 +12,8 @@ h2 { font: 600 1.2rem var(--font-heading); white-space: nowrap }
 /* The generations are a scale, which reads best on one line. */
 [data-trait="generation"] .choices { flex-wrap: nowrap; gap: 2px }
 [data-trait="generation"] .piece { flex: 1 1 auto; min-width: 0; padding-inline: 0; text-align: center; white-space: normal }
+
+.piece { flex: 1 1 auto; min-width: 0; padding-inline: 0; text-align: center; white-space: normal }
 
 /* These two are short enough to share a line. */
 .pieces[data-trait="sex"] { width: auto }
