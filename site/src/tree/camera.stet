@@ -14,6 +14,10 @@ pub var cursor = Person.mira
 
 pub fn note_focus(person: Person) { @cursor = person }
 
+pub fn has_keyboard(person: Person) -> Bool {
+  not Window.find("#person-{person.name}:focus-visible", "id").is_empty()
+}
+
 // On a narrow screen the panel is below the tree, so this scrolls too.
 pub fn take_focus() {
   Window.focus("person-{@cursor.name}")

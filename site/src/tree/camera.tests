@@ -76,7 +76,7 @@ test "however the keyboard comes to someone, and wherever the tree was, they're 
       for _ in 0..12 { tab.press(away) }
       match entrance {
         :tab_forward => tab.press("tab")
-        :tab_back => tab.press_in("Zoom out", "shift+tab")
+        :tab_back => tab.press_in("Zoom in", "shift+tab")
         :bring_guests => tab.press_in("Bring her lulo", "enter")
       }
 

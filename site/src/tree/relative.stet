@@ -9,7 +9,7 @@ import ./camera
 import ./layout
 import ./portrait { Cradle, Frame, Portrait }
 
-pub view Relative(person: Person) {
+pub view Relative(person: Person, on.focus) {
   live at = layout.place(person)
   live pair = if scene.viewpoint is some(speaker) { pair_of(speaker, person) } else { none }
   live word = if @pair is some(pair) { game.known_term(pair) } else { none }
@@ -37,7 +37,7 @@ pub view Relative(person: Person) {
     on.keydown.right.prevent={camera.move_cursor(event, :right)}
     on.keydown.up.prevent={camera.move_cursor(event, :up)}
     on.keydown.down.prevent={camera.move_cursor(event, :down)}
-    on.focus={camera.note_focus(person)}
+    on.focus={on.focus()}
   >
     <rect class="reach" x="-32" y="-32" width="64" height="100" rx="12"/>
     if person == baby { <Baby/> } else { <Face person={person}/> }

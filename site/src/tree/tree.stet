@@ -2,7 +2,7 @@
 import extra/zoomable { Zoomable }
 import extra/zoomable/zoom { Zoom }
 import ../game
-import ../rules/family { Pair, households }
+import ../rules/family { Pair, Person, households }
 import ../scene
 import ../wording { hue }
 import ./camera
@@ -21,10 +21,11 @@ pub view FamilyTree() {
     if scene.examined is some(pair) { @zoom = camera.showing(@zoom, pair.other) }
   }
 
-  task follow_cursor {
-    restart on camera.cursor
+  fn follow_focus(person: Person) {
+    camera.note_focus(person)
 
-    @zoom = camera.showing(@zoom, camera.cursor)
+    // A press gives the focus too, and a pan would take the person from under the pointer.
+    if camera.has_keyboard(person) { @zoom = camera.showing(@zoom, person) }
   }
 
   <Zoomable label="The family tree" class="tree" zoom={edit @zoom} fills most={4.0}>
@@ -54,7 +55,7 @@ pub view FamilyTree() {
         on.pointerdown={@zoom_at_press = @zoom}
         on.click={@zoom = @zoom_at_press.take() else @zoom}
       >
-        for person in layout.reading_order { <Relative person={person}/> }
+        for person in layout.reading_order { <Relative person={person} on.focus={follow_focus(person)}/> }
       </g>
       <Guests/>
       if scene.asked is some(pair) { <Bubble key={pair} pair={pair}/> }
