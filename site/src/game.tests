@@ -22,6 +22,11 @@ test "a save that's damaged, or has a wrong definition in it, gives a fresh game
   expect tab.count(css(".tick")) == 1
 }
 
+test "a verse listed twice in Ishka's notebook doesn't cost the player Nuli's" {
+  tab = opened_with(nearly_finished().replace(`"pearl"`, `"pearl","pearl"`))
+  expect tab.texts(css(".leaves small")) == ["4 of 5 sung", "6 of 6 defined"]
+}
+
 // The saves below are written out, so that they stay as the first release wrote them.
 const dalo_defined = `[["dalo",{"senses":[{"pieces":[{"generation":"above"},{"sex":"male"}]}]}]]`
 const otto_to_teo = `{"speaker":"otto","other":"teo"}`
