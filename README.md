@@ -25,7 +25,7 @@ It's written in Stet, whose pages are experimental. It has been tried only in Ch
 | Each verse needs the right relatives | A verse is sung if and only if its words are defined and exactly its guests are brought. Otherwise the reason that's given is true, as is the count of those who are missing. An accepted definition picks exactly those guests for Una. Each relative is invited by exactly one verse of each lullaby. | That a verse's lines have its words, and that its guests call Una what it says they do. |
 | Una gives no verse away | She's never the speaker of a heard pair. The notebook tells her word for someone if and only if that word's verse has been sung. | That the tree and the caption go by the notebook, and that no hint has her speak. |
 | Progress is kept | Hearing, revising, checking and singing each change just one notebook, and lose no heard pair, defined word or sung verse. Only revising a word changes its draft, and toggling a piece changes no other piece. Starting over empties just one notebook, and no handler does it without a yes in a dialog. | That the page makes these changes in the right language, and that a save reads back as it was written. |
-| A notebook makes sense | It has only its own language's words and verses, no pair or verse twice, and no verse whose words aren't defined. | That a save which breaks this gives a fresh game. |
+| A notebook makes sense | It has only its own language's words and verses, no pair or verse twice, and no verse whose words aren't defined. | That a saved notebook which breaks this starts over, and that the others are kept. |
 
 The proofs stop at the files in rules/, apart from the one about the dialog, which relies on Stet's experimental model of a page. They take the family and the languages' tables as given. Where they speak of the right pairs or the right guests, they also rely on the generation, link and side, which are only tested.
 
@@ -40,7 +40,7 @@ All else that the page draws and does is only tested. The tests play each langua
 - A definition has up to three meanings, and fits whoever any of them picks. Within a meaning, pieces in one row are alternatives, and all the rows must hold. A blank meaning picks nobody.
 - The mistaken pair that's shown is a most closely related one, by the number of steps to a parent, child, sibling or spouse. Its speaker is never Una.
 - Once a word is defined, its definition stays until the language is started over.
-- A save that can't be read, or that breaks a rule above, gives a fresh game in all four languages.
+- A notebook that can't be read, or that breaks a rule above, starts over, and the other languages are kept. A save that can't be read at all gives a fresh game. Either way, the old text stays in the browser's storage under another key.
 
 ## The code
 

@@ -4,10 +4,10 @@ import ./rules/definition { Definition }
 import ./rules/family { Pair, Person }
 import ./rules/language { Language, Word }
 import ./rules/notebook { Notebook, Refusal }
-import ./rules/progress { Progress }
+import ./rules/progress { Progress, read_save }
 import ./rules/verses { Verse }
 
-live store = storage.slot("what-do-i-call-her", Progress())
+live store = storage.slot("what-do-i-call-her", Progress(), from_text: read_save)
 
 // Each tab has its own, so that another tab can't change the language in the middle of a verse.
 pub var language = @store.value.last_language

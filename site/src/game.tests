@@ -111,16 +111,18 @@ test "a save in which the baby was heard to speak gives a fresh game" {
   expect_fresh_game(opened_with(dalo_save(heard: `{"speaker":"una","other":"mira"}`)))
 }
 
-test "a save with a notebook filed under another language gives a fresh game" {
-  expect_fresh_game(
-    opened_with(
-      each(
-        dalo_save(filed_under: "sevani"),
-        dalo_save(filed_under: "sevani", drafts: "[]", sung: ""),
-        dalo_save(filed_under: "sevani", accepted: "[]", sung: ""),
-      )
+test "a notebook that's filed under another language is in neither" {
+  tab = opened_with(
+    each(
+      dalo_save(filed_under: "sevani"),
+      dalo_save(filed_under: "sevani", drafts: "[]", sung: ""),
+      dalo_save(filed_under: "sevani", accepted: "[]", sung: ""),
     )
   )
+  expect tab.texts(css(".leaves small")) == ["0 of 7 sung", "0 of 7 defined"]
+  expect tab.count(css(".guest")) == 0 and tab.count(css(".start-over")) == 0
+  tab.click("Nuli")
+  expect_fresh_game(tab)
 }
 
 // Two tabs can save this, if one changes a piece just as the other has the word accepted.

@@ -26,6 +26,26 @@ fn is_written_in(notebook: Notebook, language: Language) -> Bool {
 
 pub fn Progress.new() -> Progress { Progress {} }
 
+// Returns none if the text isn't a save at all.
+pub fn read_save(text: Str) -> Progress? {
+  json.decode_saved<Progress>(text) catch _ { return salvage(text) }
+}
+
+// Leaves out each notebook that's damaged or breaks a rule, and keeps the others.
+fn salvage(text: Str) -> Progress? {
+  save = json.parse(text) catch _ { return none }
+  var progress = Progress { last_language: language_named(save.at("last_language")) else :nuli }
+  for entry in try save.at("notebooks").as_list() {
+    language = language_named(entry.item(0)) else continue
+    notebook = entry.item(1).decode<Notebook>() catch _ { continue }
+    if is_written_in(notebook, language) { progress.notebooks[language] = notebook }
+  }
+
+  progress
+}
+
+fn language_named(name: json.Node) -> Language? { Language.from_name(try name.as_text()) }
+
 pub fn Progress.notebook(self, language: Language) -> Notebook {
   claim is_written_in(result, language)
 

@@ -50,5 +50,5 @@ test "any play agrees with plain lists, and its save reads back" (steps: List<St
     }
   }
 
-  expect json.try_decode<Progress>(json.encode(progress)) == progress
+  expect read_save(json.encode(progress)) == progress
 }
