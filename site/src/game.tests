@@ -1,6 +1,5 @@
 import test_tabs { BrowserTab, css, open_tab }
 import ./player { define, headline, open_word, pick, text_of, turn_to }
-import ./rules/verses { lullaby }
 import ./saves { nearly_finished, opened_with, save_key }
 
 with test_tabs
@@ -24,49 +23,17 @@ test "a save that's damaged, or has a wrong definition in it, gives a fresh game
 }
 
 test "a verse listed twice in Ishka's notebook doesn't cost the player Nuli's" {
-  tab = opened_with(nearly_finished().replace(`"pearl"`, `"pearl","pearl"`))
-  expect tab.texts(css(".leaves small")) == ["4 of 5 sung", "6 of 6 defined"]
-}
-
-// Each spoils the first notebook in some text, or the name that it's filed under.
-table Damage       | sound: Str       | spoiled: Str {
-  unknown_language | `",{"heard"`     | `ish",{"heard"`
-  unknown_person   | `"heard":[]`     | `"heard":[{"speaker":"nobody","other":"una"}]`
-  baby_heard       | `"heard":[]`     | `"heard":[{"speaker":"una","other":"teo"}]`
-  wrong_shape      | `"heard":[]`     | `"heard":7`
-  wrong_definition | `"accepted":[["` | `"accepted":[["nema",{"senses":[{"pieces":[]}]}]],"was":[["`
-  foreign_draft    | `"drafts":[["`   | `"drafts":[["nema",{}],["amu",{}]],"was":[["`
-}
-
-fn tallies(tab: BrowserTab) -> List<Text> {
-  Language.all.map(tongue => {
-    tab.click(tongue.label)
-    text_of(tab, ".leaves small")
-  })
-}
-
-test "whatever is wrong with one notebook, the others are kept, and so is the old text" {
-  set_time_limit(2m)
-  (spoiled, damage) = (each(Language.all), each(Damage.all))
-  save = nearly_finished()
-  start = save.find_bytes("[\"{spoiled.name}\",") else panic("each language has a notebook")
-  (between, rest) = save[start..].cut_text(damage.sound)
-  damaged = "{save[..start]}{between}{damage.spoiled}{try rest}"
-
-  var wanted: List<Text> = [
-    "4 of 5 sung 6 of 6 defined",
-    "6 of 7 sung 7 of 7 defined",
-    "6 of 7 sung 7 of 7 defined",
-    "5 of 6 sung 7 of 7 defined",
-  ]
-  wanted[Int(spoiled)] = "0 of {lullaby(spoiled).size} sung 0 of {spoiled.words().size} defined"
-
-  // Choosing a language saves the game, so the second look is at what the page wrote.
+  damaged = nearly_finished().replace(`"pearl"`, `"pearl","pearl"`)
   tab = opened_with(damaged)
-  expect tallies(tab) == wanted
-  tab.reload()
-  expect tallies(tab) == wanted
+  expect tab.texts(css(".leaves small")) == ["4 of 5 sung", "6 of 6 defined"]
+
+  // Choosing a language saves the game.
+  tab.click("Ishka")
+  expect tab.texts(css(".leaves small")) == ["0 of 6 sung", "0 of 7 defined"]
   expect tab.stored_keys(:local).any(key => tab.stored(:local, key) == damaged)
+  tab.reload()
+  tab.click("Nuli")
+  expect tab.texts(css(".leaves small")) == ["4 of 5 sung", "6 of 6 defined"]
 }
 
 // The saves below are written out, so that they stay as the first release wrote them.

@@ -1,4 +1,5 @@
 import json
+import ../saves { nearly_finished }
 import ./answers { answer }
 import ./guests { guests }
 
@@ -51,4 +52,33 @@ test "any play agrees with plain lists, and its save reads back" (steps: List<St
   }
 
   expect read_save(json.encode(progress)) == progress
+}
+
+// Each spoils the first notebook in some text, or the name that it's filed under.
+table Damage       | sound: Str       | spoiled: Str {
+  unknown_language | `",{"heard"`     | `ish",{"heard"`
+  unknown_person   | `"heard":[]`     | `"heard":[{"speaker":"nobody","other":"una"}]`
+  baby_heard       | `"heard":[]`     | `"heard":[{"speaker":"una","other":"teo"}]`
+  wrong_shape      | `"heard":[]`     | `"heard":7`
+  wrong_definition | `"accepted":[["` | `"accepted":[["nema",{"senses":[{"pieces":[]}]}]],"was":[["`
+  foreign_draft    | `"drafts":[["`   | `"drafts":[["nema",{}],["amu",{}]],"was":[["`
+}
+
+test "whatever is wrong with one notebook, the others are kept" {
+  save = nearly_finished()
+  whole = json.decode<Progress>(save)
+  for spoiled in Language.all {
+    start = try save.find_bytes("[\"{spoiled.name}\",")
+    var wanted = copy whole
+    wanted.forget(spoiled)
+    for damage in Damage.all {
+      (between, rest) = save[start..].cut_text(damage.sound)
+      found = try read_save("{save[..start]}{between}{damage.spoiled}{try rest}")
+      for language in Language.all { expect found.notebook(language) == wanted.notebook(language) }
+    }
+  }
+}
+
+test "text that isn't a save isn't read" {
+  for text in ["", "\{", "[]", "null", `{"notebooks":7}`] { expect read_save(text) is none }
 }
