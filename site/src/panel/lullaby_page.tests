@@ -68,6 +68,14 @@ test "a gathering that's broken off for a question keeps its guests" {
   expect tab.texts(css(".brought .name")) == ["Ash", "Ida"]
 }
 
+test "the guests who were chosen for a verse are still chosen after a reload" {
+  tab = ready_for_keki()
+  for name in ["Ash", "Ida"] { tab.press_in(name, "enter") }
+  tab.reload()
+  tab.click("Bring her keki")
+  expect tab.texts(css(".brought .name")) == ["Ash", "Ida"]
+}
+
 test "someone chosen for one verse, who then comes with another, is no longer in the way" {
   set_time_limit(2m)
   tab = ready_for_keki()
