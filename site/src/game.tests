@@ -1,6 +1,8 @@
 import test_tabs { BrowserTab, css, open_tab }
 import ./player { define, headline, open_word, pick, text_of, turn_to }
+import ./rules/definition { Piece }
 import ./saves { nearly_finished, opened_with, save_key }
+import ./wording { piece_label }
 
 with test_tabs
 
@@ -100,6 +102,52 @@ test "a defined word goes by its accepted definition, whatever draft was saved w
     == "dalo: anyone who is one generation above me, and male."
   open_word(tab, :dalo)
   expect tab.count(css(".mark.right")) == 1 and tab.count(css(".mark.wrong")) == 0
+}
+
+// Every way that a player makes something, short of having it checked or sung.
+type Work = ask(Pair) | toggle(Piece) | add_meaning | choose_guest(Person)
+type Session = List<Work> where it.size <= 8
+
+fn carry_out(tab: BrowserTab, work: Work) {
+  tab.press("escape")
+  match work {
+    :ask(pair) => for person in [pair.speaker, pair.other] { tab.press_in(person.label, "enter") }
+    :toggle(piece) => {
+      open_word(tab, :nema)
+      tab.click(piece_label(piece))
+    }
+    :add_meaning => {
+      open_word(tab, :nema)
+      if tab.is_enabled("Another meaning") { tab.click("Another meaning") }
+    }
+    :choose_guest(person) => {
+      turn_to(tab, "Lullaby")
+      tab.click("Bring her dalo")
+      if person != :una { tab.press_in(person.label, "enter") }
+    }
+  }
+}
+
+fn all_work_shown(tab: BrowserTab) -> List<Text> {
+  tab.press("escape")
+  pages = Language.nuli.words().map(word => {
+    open_word(tab, word)
+    "{text_of(tab, ".use, .sentence, .meaning")} {tab.count(css(".segmented button"))}"
+  })
+
+  turn_to(tab, "Lullaby")
+  tab.click("Bring her dalo")
+  pages + tab.texts(css(".brought .name"))
+}
+
+test "whatever the player has made is still there after a reload" (session: Session) {
+  set_time_limit(2m)
+  tab = opened_with(dalo_save(sung: ""))
+  tab.click("Mute")
+  for work in session { carry_out(tab, work) }
+  before = all_work_shown(tab)
+  tab.reload()
+  expect all_work_shown(tab) == before
 }
 
 test "the game goes on when nothing can be saved" {
