@@ -43,6 +43,10 @@ pub fn revise(word: Word, change: pure fn(edit Definition)) {
 // Returns a pair that the word's draft gets wrong, or none if the draft has been accepted.
 pub fn submit(word: Word) -> Pair? { @store.change(saved => saved.submit(word)) }
 
+pub fn toggle_guest(verse: Verse, person: Person) {
+  @store.change(saved => saved.toggle_guest(verse, person))
+}
+
 // Returns none if the verse has been sung.
 pub fn sing(verse: Verse, brought: [Person]) -> Refusal? {
   @store.change(saved => saved.sing(verse, brought))

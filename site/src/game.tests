@@ -1,6 +1,8 @@
+import random
 import test_tabs { BrowserTab, css, open_tab }
 import ./player { define, headline, open_word, pick, text_of, turn_to }
-import ./rules/definition { Piece }
+import ./rules/definition { Piece, Trait }
+import ./rules/family { all_pairs }
 import ./saves { nearly_finished, opened_with, save_key }
 import ./wording { piece_label }
 
@@ -106,7 +108,21 @@ test "a defined word goes by its accepted definition, whatever draft was saved w
 
 // Every way that a player makes something, short of having it checked or sung.
 type Work = ask(Pair) | toggle(Piece) | add_meaning | choose_guest(Person)
-type Session = List<Work> where it.size <= 8
+
+// Five of each kind, in any order.
+fn draw_session(seed: u64) -> List<Work> {
+  var rng = random.new(seed), session = List<Work>()
+  (pairs, pieces) = (all_pairs(), Trait.all.flat_map(kind => kind.pieces()))
+  for _ in 0..5 {
+    session.push(:ask(pairs[rng.below(pairs.size)]))
+    session.push(:toggle(pieces[rng.below(pieces.size)]))
+    session.push(:add_meaning)
+    session.push(:choose_guest(Person.all[rng.below(Person.all.size)]))
+  }
+
+  rng.shuffle(edit session)
+  session
+}
 
 fn carry_out(tab: BrowserTab, work: Work) {
   tab.press("escape")
@@ -140,11 +156,11 @@ fn all_work_shown(tab: BrowserTab) -> List<Text> {
   pages + tab.texts(css(".brought .name"))
 }
 
-test "whatever the player has made is still there after a reload" (session: Session) {
+test "whatever the player has made is still there after a reload" {
   set_time_limit(2m)
   tab = opened_with(dalo_save(sung: ""))
   tab.click("Mute")
-  for work in session { carry_out(tab, work) }
+  for work in draw_session(each(1, 2, 3)) { carry_out(tab, work) }
   before = all_work_shown(tab)
   tab.reload()
   expect all_work_shown(tab) == before
@@ -164,9 +180,8 @@ test "a verse isn't sung if another tab has started its language over" {
   define(first, :dalo)
   pick(first, ["Bring her dalo", "Lev", "Dov", "Rafe", "Teo", "Emil", "Kit", "Cal", "Finn"])
   pick(second, ["Start Nuli over", "Forget it all"])
-  first.click("Sing the verse")
+  expect first.is_disabled("Sing the verse") and first.count(css(".brought")) == 0
   expect first.texts(css(".leaves small")) == ["0 of 5 sung", "0 of 6 defined"]
-  expect headline(first) == "Pick someone to speak."
 }
 
 test "two tabs in different languages each hear and forget in their own" {

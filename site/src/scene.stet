@@ -18,9 +18,6 @@ pub type Scene =
 
 pub var current = Scene.waiting
 
-// These outlast the scene, so that a player can break off to ask a question and then come back.
-var chosen = Map<Verse, List<Person>>()
-
 pub live asked: Pair? = if @current is :asked(pair) { pair } else { none }
 pub live gathering: Verse? = if @current is :gathering(verse, _) { verse } else { none }
 pub live singing: Verse? = if @current is :singing(verse) { verse } else { none }
@@ -47,7 +44,9 @@ pub live viewpoint: Person? = if @current is :gathering(_, _) | :singing(_) {
 
 // Someone who was chosen for this verse may since have come to the cradle with another.
 pub live brought: List<Person> = match @gathering {
-  some(verse) => (@chosen.get(verse) else []).filter(can_be_brought)
+  some(verse) => Person.all.filter(
+    person => game.notebook.chosen.has((verse, person)) and can_be_brought(person)
+  )
   none => []
 }
 
@@ -84,17 +83,13 @@ pub fn gather(verse: Verse) {
 
 fn bring_or_send_back(verse: Verse, person: Person) {
   if not can_be_brought(person) { return }
-  others = @brought.filter(other => other != person)
-  @chosen[verse] = if @brought.has(person) { others } else { others + [person] }
+  game.toggle_guest(verse, person)
   @current = :gathering(verse, none)
 }
 
 pub fn try_to_sing(verse: Verse) {
   match game.sing(verse, @brought) {
-    none => {
-      @chosen.swap_remove(verse)
-      perform([verse])
-    }
+    none => perform([verse])
     some(:wrong_guests(objection)) => @current = :gathering(verse, objection)
 
     // This happens only if another tab has started the language over.
@@ -123,6 +118,5 @@ pub fn change_language(language: Language) {
 
 pub fn start_over() {
   clear()
-  @chosen.retain((verse, _) => verse.word.language != game.language)
   game.forget_language()
 }

@@ -1,4 +1,4 @@
-// All that the player has heard, written and sung in one language.
+// All that the player has heard, written, chosen and sung in one language.
 import json { Json }
 import ./clues { can_be_asked }
 import ./definition { Definition }
@@ -14,6 +14,8 @@ pub type Notebook {
   pub readonly heard: List<Pair> = [],
   pub readonly drafts: Map<Word, Definition> = Map(),
   pub readonly accepted: Map<Word, Definition> = Map(),
+  // Whom the player has chosen to bring for each verse, rightly or wrongly.
+  pub readonly chosen: Set<(Verse, Person)> = Set(),
   pub readonly sung: List<Verse> = [],
 }
   // No definition that's been accepted gets any pair wrong.
@@ -37,7 +39,7 @@ pub Notebook is Json
 
 pub fn Notebook.new() -> Notebook {
   claim result.heard.is_empty() and result.drafts.is_empty()
-  claim result.accepted.is_empty() and result.sung.is_empty()
+  claim result.accepted.is_empty() and result.chosen.is_empty() and result.sung.is_empty()
 
   Notebook {}
 }
@@ -160,6 +162,21 @@ pub fn Notebook.submit(edit self, word: Word) -> Pair? {
   if find_mistake(definition, word) is some(pair) { return pair }
   @accepted[word] = definition
   none
+}
+
+// Chooses someone for a verse, or sends them back if they'd been chosen.
+pub fn Notebook.toggle_guest(edit self, verse: Verse, person: Person) {
+  claim every choice: (Verse, Person) {
+    (@chosen.has(choice) != (old @chosen).has(choice)) == (choice == (verse, person))
+  }
+
+  claim identical(self, Notebook { ..old self, chosen: @chosen })
+
+  if @chosen.has((verse, person)) {
+    @chosen.swap_remove((verse, person))
+  } else {
+    @chosen.add((verse, person))
+  }
 }
 
 pub type Refusal = words_unknown | wrong_guests(Objection)

@@ -21,6 +21,7 @@ pub Progress is Json
 fn is_written_in(notebook: Notebook, language: Language) -> Bool {
   notebook.drafts.all((word, _) => word.language == language)
     and notebook.accepted.all((word, _) => word.language == language)
+    and notebook.chosen.all(((verse, _)) => verse.word.language == language)
     and notebook.sung.all(verse => verse.word.language == language)
 }
 
@@ -106,6 +107,19 @@ pub fn Progress.submit(edit self, word: Word) -> Pair? {
   claim @notebook(word.language).drafts == before.drafts
 
   @notebooks.get_or_insert(word.language, Notebook()).submit(word)
+}
+
+pub fn Progress.toggle_guest(edit self, verse: Verse, person: Person) {
+  spec language = verse.word.language
+  spec before = old @notebook(language)
+  claim only_adds_to(language, old self, self)
+  claim @notebook(language).drafts == before.drafts
+  claim every choice: (Verse, Person) {
+    (@notebook(language).chosen.has(choice) != before.chosen.has(choice))
+      == (choice == (verse, person))
+  }
+
+  @notebooks.get_or_insert(verse.word.language, Notebook()).toggle_guest(verse, person)
 }
 
 pub fn Progress.sing(edit self, verse: Verse, brought: [Person]) -> Refusal? {

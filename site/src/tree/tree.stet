@@ -55,7 +55,9 @@ pub view FamilyTree() {
         on.pointerdown={@zoom_at_press = @zoom}
         on.click={@zoom = @zoom_at_press.take() else @zoom}
       >
-        for person in layout.reading_order { <Relative person={person} on.focus={follow_focus(person)}/> }
+        for person in layout.reading_order {
+          <Relative person={person} on.focus={follow_focus(person)}/>
+        }
       </g>
       <Guests/>
       if scene.asked is some(pair) { <Bubble key={pair} pair={pair}/> }
