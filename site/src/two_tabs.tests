@@ -1,7 +1,7 @@
 // What one tab says, after another has changed the notebook that it was speaking of.
-import test_tabs { BrowserTab, open_tab }
-import ./player { headline, pick }
-import ./saves { nearly_finished, opened_with }
+import test_tabs { BrowserTab, css, open_tab }
+import ./player { headline, pick, text_of }
+import ./saves { opened_with, played }
 
 with test_tabs
 
@@ -9,9 +9,10 @@ fn choose(tab: BrowserTab, names: [Str]) {
   for name in names { tab.press_in(name, "enter") }
 }
 
-// In each, only the verse for Fia, Pip, Remy and Lark is left to sing.
+// Two verses are left to sing: one for Una's keki, and one for her lulo, who are Fia, Pip, Remy and
+// Lark.
 fn two_tabs() -> (BrowserTab, BrowserTab) {
-  first = opened_with(nearly_finished())
+  first = opened_with(played(2))
   first.click("Mute")
   (first, open_tab("/"))
 }
@@ -28,4 +29,63 @@ test "a tab doesn't say that Otto has no word for Teo, once another has started 
   choose(first, ["Otto", "Teo"])
   pick(second, ["Start Nuli over", "Forget it all"])
   expect headline(first) == "Pick someone to speak."
+}
+
+type Errand = ask | gather | bring_a_stranger | bring_too_few | sing
+type Meddling = ask | choose_pip | toggle_gus | sing | start_over
+
+const lulo: List<Str> = ["Fia", "Pip", "Remy", "Lark"]
+
+fn sing_for_lulo(tab: BrowserTab) {
+  tab.click("Bring her lulo")
+  brought = tab.texts(css(".brought .name"))
+  for name in lulo + ["Gus"] {
+    if brought.has(name) != lulo.has(name) { choose(tab, [name]) }
+  }
+
+  tab.click("Sing the verse")
+}
+
+// Holds the caption to what the tree and the lullaby show.
+fn expect_true_caption(tab: BrowserTab) {
+  (said, detail) = (headline(tab), text_of(tab, ".detail"))
+  brought = tab.texts(css(".brought .name"))
+  expect not said.contains("has no word")
+  if said.starts_with("Bring everyone") {
+    expect text_of(tab, ".verse[aria-current=true] .errand").starts_with("lulo: anyone who")
+  }
+
+  if detail.starts_with("Gus isn’t") { expect brought.has("Gus") }
+  if detail.starts_with("Everyone here belongs") {
+    expect brought.all(name => lulo.has(name)) and detail.contains("but {4 - brought.size} more")
+  }
+
+  if tab.count(css(".lyrics")) > 0 { expect tab.count(css(".sung[aria-current=true]")) == 1 }
+}
+
+test "whatever two tabs do, the caption stays true" {
+  set_time_limit(2m)
+  (errand, meddling) = (each(Errand.all), each(Meddling.all))
+  (first, second) = two_tabs()
+  match errand {
+    :ask => choose(first, ["Otto", "Teo"])
+    :gather => first.click("Bring her lulo")
+    :bring_a_stranger => choose(first, ["Bring her lulo", "Gus", "Sing the verse"])
+    :bring_too_few => choose(first, ["Bring her lulo", "Fia", "Sing the verse"])
+    :sing => sing_for_lulo(first)
+  }
+
+  before = text_of(first, ".says")
+  match meddling {
+    :ask => choose(second, ["Bea", "Zia"])
+    :choose_pip => if errand != :sing { choose(second, ["Bring her lulo", "Pip"]) }
+    :toggle_gus => if errand != :sing { choose(second, ["Bring her lulo", "Gus"]) }
+    :sing => if errand != :sing { sing_for_lulo(second) }
+    :start_over => pick(second, ["Start Nuli over", "Forget it all"])
+  }
+
+  expect_true_caption(first)
+
+  // What's still true stays, so that one tab doesn't interrupt the other for nothing.
+  if meddling == :ask { expect text_of(first, ".says") == before }
 }
