@@ -180,7 +180,7 @@ test "a verse isn't sung if another tab has started its language over" {
   define(first, :dalo)
   pick(first, ["Bring her dalo", "Lev", "Dov", "Rafe", "Teo", "Emil", "Kit", "Cal", "Finn"])
   pick(second, ["Start Nuli over", "Forget it all"])
-  expect first.is_disabled("Sing the verse") and first.count(css(".brought")) == 0
+  expect headline(first) == "Pick someone to speak." and first.count(css(".brought")) == 0
   expect first.texts(css(".leaves small")) == ["0 of 5 sung", "0 of 6 defined"]
 }
 

@@ -1,8 +1,9 @@
 // What's going on in the tree, and what a click on a person does there.
 import ./game
 import ./panel/desk
+import ./rules/clues { can_be_asked }
 import ./rules/family { Pair, Person, baby, pair_of }
-import ./rules/guests { Objection }
+import ./rules/guests { Objection, objection_to }
 import ./rules/language { Language }
 import ./rules/verses { Verse }
 import ./sound/score { verse_length }
@@ -16,7 +17,17 @@ pub type Scene =
   | gathering(verse: Verse, objection: Objection?)
   | singing(Verse)
 
-pub var current = Scene.waiting
+var begun = Scene.waiting
+
+// Another tab can change the notebook, so a scene goes on only while what it says is true.
+pub live current: Scene = match @begun {
+  :asked(pair) if can_be_asked(pair) and game.known_term(pair) is none => :waiting
+  :gathering(verse, _) if not game.notebook.can_gather(verse) => :waiting
+  :gathering(verse, objection) if objection != objection_to(verse, brought_for(verse)) =>
+    :gathering(verse, none)
+  :singing(verse) if not game.notebook.sung.has(verse) => :waiting
+  else => @begun
+}
 
 pub live asked: Pair? = if @current is :asked(pair) { pair } else { none }
 pub live gathering: Verse? = if @current is :gathering(verse, _) { verse } else { none }
@@ -42,24 +53,23 @@ pub live viewpoint: Person? = if @current is :gathering(_, _) | :singing(_) {
   @speaker
 }
 
+pub live brought: List<Person> = @gathering.map(brought_for) else []
+
 // Someone who was chosen for this verse may since have come to the cradle with another.
-pub live brought: List<Person> = match @gathering {
-  some(verse) => Person.all.filter(
-    person => game.notebook.chosen.has((verse, person)) and can_be_brought(person)
-  )
-  none => []
+fn brought_for(verse: Verse) -> List<Person> {
+  Person.all.filter(person => game.notebook.chosen.has((verse, person)) and can_be_brought(person))
 }
 
 pub fn can_be_brought(person: Person) -> Bool { person != baby and not game.arrivals.has(person) }
 
 pub fn clear() {
-  @current = :waiting
+  @begun = :waiting
   sound.hush()
 }
 
 pub fn ask(pair: Pair) {
   game.hear(pair)
-  @current = :asked(pair)
+  @begun = :asked(pair)
   if game.known_term(pair) is some(word) { sound.say(word, pair.speaker) }
 }
 
@@ -68,7 +78,7 @@ pub fn pick(person: Person) {
 
   // The speaker stays until they're picked again, so each question takes just one click.
   first = @speaker else {
-    @current = :speaking(person)
+    @begun = :speaking(person)
     return
   }
 
@@ -76,7 +86,7 @@ pub fn pick(person: Person) {
 }
 
 pub fn gather(verse: Verse) {
-  @current = :gathering(verse, none)
+  @begun = :gathering(verse, none)
   desk.turn_to(:lullaby)
   camera.take_focus()
 }
@@ -84,15 +94,15 @@ pub fn gather(verse: Verse) {
 fn bring_or_send_back(verse: Verse, person: Person) {
   if not can_be_brought(person) { return }
   game.toggle_guest(verse, person)
-  @current = :gathering(verse, none)
+  @begun = :gathering(verse, none)
 }
 
 pub fn try_to_sing(verse: Verse) {
   match game.sing(verse, @brought) {
     none => perform([verse])
-    some(:wrong_guests(objection)) => @current = :gathering(verse, objection)
+    some(:wrong_guests(objection)) => @begun = :gathering(verse, objection)
 
-    // This happens only if another tab has started the language over.
+    // This happens only if another tab has just started the language over.
     some(:words_unknown) => clear()
   }
 }
@@ -102,7 +112,7 @@ pub action perform(verses: List<Verse>) {
   restart if running
 
   for verse in verses {
-    @current = :singing(verse)
+    @begun = :singing(verse)
     sound.play_tune(verse.word.language)
     await sleep(verse_length)
     if @singing != verse { return }

@@ -55,11 +55,8 @@ view Entry(word: Word) {
 view Defined(word: Word, definition: Definition) {
   live next = word.language.words().first_where(other => not game.notebook.knows(other))
 
-  live ready = lullaby(word.language).first_where(
-    verse => verse.words().has(word)
-      and game.notebook.knows_words_of(verse)
-      and not game.notebook.sung.has(verse)
-  )
+  live ready = lullaby(word.language)
+    .first_where(verse => verse.words().has(word) and game.notebook.can_gather(verse))
 
   <article class="defined" id="defined" tabindex="-1" data-hue={hue(word)}>
     <h2>{word.name}</h2>

@@ -56,6 +56,11 @@ pub fn Notebook.knows_words_of(self, verse: Verse) -> Bool {
   has_words(@accepted, verse)
 }
 
+// Whether all that's left to do for the verse is to bring its guests.
+pub fn Notebook.can_gather(self, verse: Verse) -> Bool {
+  @knows_words_of(verse) and not @sung.has(verse)
+}
+
 // Those who have come to the cradle, in the order that they came.
 pub fn Notebook.arrivals(self) -> List<Person> {
   claim every person: Person {
