@@ -106,3 +106,11 @@ test "the tree rings whom the draft picks for the speaker, but not for the baby"
   pick(tab, ["New speaker", "Una"])
   expect tab.count(css(".previewed")) == 0 and tab.count(css(".legend")) == 0
 }
+
+test "a double click on Remove doesn't also clear the meaning that's left" {
+  tab = open_tab("/")
+  open_word(tab, :nema)
+  pick(tab, ["female", "Another meaning", "older"])
+  tab.double_click("Remove")
+  expect text_of(tab, ".sentence") == "nema anyone who is female."
+}
