@@ -114,3 +114,33 @@ test "a double click on Remove doesn't also clear the meaning that's left" {
   tab.double_click("Remove")
   expect text_of(tab, ".sentence") == "nema anyone who is female."
 }
+
+type Stutter = double_click | held_enter
+
+test "a press that's repeated by accident takes no more from a draft than one press does" {
+  set_time_limit(2m)
+  (meanings, stutter) = (each(1..=3), each(Stutter.all))
+  button = css(each(".senses > .ghost:nth-last-child(2)", ".senses > .ghost:last-child"))
+  (once, repeated) = (open_tab("/", browser: "once"), open_tab("/", browser: "repeated"))
+  for tab in [once, repeated] {
+    open_word(tab, :nema)
+    for i, piece in ["female", "older", "siblings"][..meanings] {
+      if i > 0 { tab.click("Another meaning") }
+      tab.click(piece)
+    }
+  }
+
+  if once.is_disabled(button) { return }
+  once.click(button)
+  match stutter {
+    :double_click => repeated.double_click(button)
+    :held_enter => {
+      repeated.focus(button)
+      repeated.key_down("enter")
+      for _ in 0..3 { repeated.key_repeat("enter") }
+      repeated.key_up("enter")
+    }
+  }
+
+  expect text_of(repeated, ".sentence") == text_of(once, ".sentence")
+}
