@@ -48,7 +48,12 @@ pub view Editor(word: Word) {
       <button class="small ghost" disabled={@senses.size == max_senses} on.click={add_sense()}>
         <Icon name={icons.plus}/>"Another meaning"
       </button>
-      <button class="small ghost" on.click={remove_sense()}>
+      // This can't be undone, so a double click or a held key counts only once.
+      <button
+        class="small ghost"
+        on.click={if event.click_count <= 1 { remove_sense() }}
+        on.keydown.enter={if event.repeat { event.prevent_default() }}
+      >
         if @senses.size == 1 { "Clear" } else { "Remove" }
       </button>
     </div>
