@@ -67,8 +67,20 @@ spec fn loses_nothing(before: Notebook, after: Notebook) -> Bool {
     and (every verse in before.sung { after.sung.has(verse) })
 }
 
-spec fn only_adds_to(language: Language, before: Progress, after: Progress) -> Bool {
+type Part = heard | drafts | accepted | chosen | sung
+
+// Every other part of the notebook is as it was.
+spec fn differs_only_at(part: Part, before: Notebook, after: Notebook) -> Bool {
+  (part == :heard or identical(after.heard, before.heard))
+    and (part == :drafts or identical(after.drafts, before.drafts))
+    and (part == :accepted or identical(after.accepted, before.accepted))
+    and (part == :chosen or identical(after.chosen, before.chosen))
+    and (part == :sung or identical(after.sung, before.sung))
+}
+
+spec fn changes_only(language: Language, part: Part, before: Progress, after: Progress) -> Bool {
   differ_only_in(language, before, after)
+    and differs_only_at(part, before.notebook(language), after.notebook(language))
     and loses_nothing(before.notebook(language), after.notebook(language))
 }
 
@@ -79,9 +91,12 @@ pub fn Progress.choose(edit self, language: Language) {
 }
 
 pub fn Progress.hear(edit self, language: Language, pair: Pair) {
-  claim only_adds_to(language, old self, self)
-  claim @notebook(language).heard.has(pair) == (pair.speaker != baby)
-  claim @notebook(language).drafts == (old @notebook(language)).drafts
+  spec before = old @notebook(language)
+  claim changes_only(language, :heard, old self, self)
+  claim every other: Pair {
+    @notebook(language).heard.has(other)
+      == if other == pair { pair.speaker != baby } else { before.heard.has(other) }
+  }
 
   @notebooks.get_or_insert(language, Notebook()).hear(pair)
 }
@@ -90,7 +105,7 @@ pub fn Progress.hear(edit self, language: Language, pair: Pair) {
 
 pub fn Progress.revise(edit self, word: Word, take draft: Definition) {
   spec before = old @notebook(word.language)
-  claim only_adds_to(word.language, old self, self)
+  claim changes_only(word.language, :drafts, old self, self)
   claim @notebook(word.language).drafts.get(word) == draft
   claim every other: Word {
     other == word or @notebook(word.language).drafts.get(other) == before.drafts.get(other)
@@ -101,10 +116,12 @@ pub fn Progress.revise(edit self, word: Word, take draft: Definition) {
 
 pub fn Progress.submit(edit self, word: Word) -> Pair? {
   spec before = old @notebook(word.language)
-  claim only_adds_to(word.language, old self, self)
+  claim changes_only(word.language, :accepted, old self, self)
   claim result == find_mistake(before.draft(word), word)
-  claim @notebook(word.language).knows(word) == (result is none or before.knows(word))
-  claim @notebook(word.language).drafts == before.drafts
+  claim every other: Word {
+    @notebook(word.language).knows(other)
+      == ((other == word and result is none) or before.knows(other))
+  }
 
   @notebooks.get_or_insert(word.language, Notebook()).submit(word)
 }
@@ -112,8 +129,7 @@ pub fn Progress.submit(edit self, word: Word) -> Pair? {
 pub fn Progress.toggle_guest(edit self, verse: Verse, person: Person) {
   spec language = verse.word.language
   spec before = old @notebook(language)
-  claim only_adds_to(language, old self, self)
-  claim @notebook(language).drafts == before.drafts
+  claim changes_only(language, :chosen, old self, self)
   claim every choice: (Verse, Person) {
     (@notebook(language).chosen.has(choice) != before.chosen.has(choice))
       == (choice == (verse, person))
@@ -125,10 +141,13 @@ pub fn Progress.toggle_guest(edit self, verse: Verse, person: Person) {
 pub fn Progress.sing(edit self, verse: Verse, brought: [Person]) -> Refusal? {
   spec language = verse.word.language
   spec before = old @notebook(language)
-  claim only_adds_to(language, old self, self)
+  claim changes_only(language, :sung, old self, self)
   claim (result is none) == (before.knows_words_of(verse) and objection_to(verse, brought) is none)
-  claim @notebook(language).sung.has(verse) == (result is none or before.sung.has(verse))
-  claim @notebook(language).drafts == before.drafts
+  claim every other: Verse {
+    @notebook(language).sung.has(other)
+      == ((other == verse and result is none) or before.sung.has(other))
+  }
+
   claim (result == :words_unknown) == not before.knows_words_of(verse)
   claim if result is some(:wrong_guests(objection)) { objection_to(verse, brought) == objection }
 
