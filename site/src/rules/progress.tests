@@ -62,6 +62,7 @@ table Damage       | sound: Str       | spoiled: Str {
   wrong_shape      | `"heard":[]`     | `"heard":7`
   wrong_definition | `"accepted":[["` | `"accepted":[["nema",{"senses":[{"pieces":[]}]}]],"was":[["`
   foreign_draft    | `"drafts":[["`   | `"drafts":[["nema",{}],["amu",{}]],"was":[["`
+  foreign_guest    | `"chosen":[]`    | `"chosen":[["shell","teo"],["milk","teo"]]`
 }
 
 test "whatever is wrong with one notebook, the others are kept" {
