@@ -24,14 +24,14 @@ It's written in Stet, whose pages are experimental. It has been tried only in Ch
 | A definition is accepted when it picks exactly the right pairs, and otherwise one mistaken pair is shown | Pieces and meanings combine as described below. A draft is accepted if and only if it's right about every pair. Otherwise the pair that's returned is one that it gets wrong, no mistaken pair is at a shorter distance, and its speaker isn't Una. A notebook never holds an accepted definition that's wrong. | That each of the 27 words can be defined, the pieces' labels, and a definition's wording in English. |
 | Each verse needs the right relatives | A verse is sung if and only if its words are defined and exactly its guests are brought. Otherwise the reason that's given is true, as is the count of those who are missing. An accepted definition picks exactly those guests for Una. Each relative is invited by exactly one verse of each lullaby. | That a verse's lines have its words, and that its guests call Una what it says they do. |
 | Una gives no verse away | She's never the speaker of a heard pair. The notebook tells her word for someone if and only if that word's verse has been sung. | That the tree and the caption go by the notebook, and that no hint has her speak. |
-| Progress is kept | Hearing, revising, checking and singing each change just one notebook, and lose no heard pair, defined word or sung verse. Only revising a word changes its draft, and toggling a piece changes no other piece. Starting over empties just one notebook, and no handler does it without a yes in a dialog. | That the page makes these changes in the right language, and that a save reads back as it was written. |
+| Progress is kept | Hearing, revising, checking, choosing a guest and singing each change just their own pair, word, guest or verse, in one notebook, and lose no heard pair, defined word or sung verse. Toggling a piece changes no other piece. Starting over empties just one notebook, and no handler starts a language over without a yes in a dialog. | That the page makes these changes in the right language, that game.stet replaces the save in no other way, that a save reads back as it was written, and that a reload loses nothing. |
 | A notebook makes sense | It has only its own language's words and verses, no pair or verse twice, and no verse whose words aren't defined. | That a saved notebook which breaks this starts over, and that the others are kept. |
 
 The proofs stop at the files in rules/, apart from the one about the dialog, which relies on Stet's experimental model of a page. They take the family and the languages' tables as given. Where they speak of the right pairs or the right guests, they also rely on the generation, link and side, which are only tested.
 
-A save comes from outside, so it's **checked each time that it's read**: its accepted definitions must be right, Una mustn't have been heard, and each notebook must make sense, as above. A save that's edited into one that could have been played is taken up.
+A save comes from outside, so it's **checked each time that it's read**: its accepted definitions must be right, Una mustn't have been heard, and each notebook must make sense, as above. A save that's edited into one that could have been played is taken up. The compiler lets only game.stet and sound.stet use the browser's storage.
 
-All else that the page draws and does is only tested. The tests play each language from start to finish, and try two tabs, damaged and edited saves, and small screens. The sounds are played in those tests, but nobody has listened to them.
+All else that the page draws and does is only tested. The tests play each language from start to finish, and try two tabs, damaged and edited saves, a zoomed tree by pointer and keyboard, and fifteen sizes of window from 320 pixels wide. The sounds are played in those tests, but nobody has listened to them.
 
 ## Where the brief was silent
 
@@ -39,6 +39,8 @@ All else that the page draws and does is only tested. The tests play each langua
 - In-laws are relatives, however distant, and have terms like anyone else.
 - A definition has up to three meanings, and fits whoever any of them picks. Within a meaning, pieces in one row are alternatives, and all the rows must hold. A blank meaning picks nobody.
 - The mistaken pair that's shown is a most closely related one, by the number of steps to a parent, child, sibling or spouse. Its speaker is never Una.
+- The guests who are chosen for a verse are saved, like a draft. Tabs share them, and a caption that another tab has made untrue goes away.
+- Removing a meaning can't be undone, so a double click or a held Enter removes just one.
 - Once a word is defined, its definition stays until the language is started over.
 - A notebook that can't be read, or that breaks a rule above, starts over, and the other languages are kept. A save that can't be read at all gives a fresh game. Either way, the old text stays in the browser's storage under another key.
 
