@@ -16,7 +16,7 @@ pub type Progress {
   // allow(slow-guard): there are only four languages.
   claim every language, notebook in @notebooks { is_written_in(notebook, language) }
 
-pub Progress is Json
+pub Progress is Json { is_saved = true }
 
 fn is_written_in(notebook: Notebook, language: Language) -> Bool {
   notebook.drafts.all((word, _) => word.language == language)
@@ -29,23 +29,25 @@ pub fn Progress.new() -> Progress { Progress {} }
 
 // Returns none if the text isn't a save at all.
 pub fn read_save(text: Str) -> Progress? {
-  json.decode_saved<Progress>(text) catch _ { return salvage(text) }
+  if json.try_decode<Progress>(text) is some(progress) { progress } else { salvage(text) }
 }
+
+// A save whose notebooks haven't been read yet, each with the name of its language.
+data Shelf { last_language: Language = :nuli, notebooks: List<(Text, json.RawJson)> }
+Shelf is Json
 
 // Leaves out each notebook that's damaged or breaks a rule, and keeps the others.
 fn salvage(text: Str) -> Progress? {
-  save = json.parse(text) catch _ { return none }
-  var progress = Progress { last_language: language_named(save.at("last_language")) else :nuli }
-  for entry in try save.at("notebooks").as_list() {
-    language = language_named(entry.item(0)) else continue
-    notebook = entry.item(1).decode<Notebook>() catch _ { continue }
+  shelf = try json.try_decode<Shelf>(text)
+  var progress = Progress { last_language: shelf.last_language }
+  for (name, unread) in shelf.notebooks {
+    language = Language.from_name(name) else continue
+    notebook = json.try_decode<Notebook>(unread.text()) else continue
     if is_written_in(notebook, language) { progress.notebooks[language] = notebook }
   }
 
   progress
 }
-
-fn language_named(name: json.Node) -> Language? { Language.from_name(try name.as_text()) }
 
 pub fn Progress.notebook(self, language: Language) -> Notebook {
   claim is_written_in(result, language)
