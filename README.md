@@ -40,9 +40,11 @@ All else that the page draws and does is only tested. The tests play each langua
 - A definition has up to three meanings, and fits whoever any of them picks. Within a meaning, pieces in one row are alternatives, and all the rows must hold. A blank meaning picks nobody.
 - The mistaken pair that's shown is a most closely related one, by the number of steps to a parent, child, sibling or spouse. Its speaker is never Una.
 - The guests who are chosen for a verse are saved, like a draft. Tabs share them, and a caption that another tab has made untrue goes away.
-- Removing a meaning can't be undone, so a double click or a held Enter removes just one.
+- Clear and Remove have no undo, so a double click or a held Enter removes just one.
 - Once a word is defined, its definition stays until the language is started over.
 - A notebook that can't be read, or that breaks a rule above, starts over, and the other languages are kept. A save that can't be read at all gives a fresh game. Either way, the old text stays in the browser's storage under another key.
+- The page says what was thrown away, in a notice above the tree: a sentence for each language that started over, and then one for anything else. The notice stays, through play and reloads and in every tab, until its OK is pressed.
+- Wherever the panel is below the tree, the caption gives the player's accepted definition while guests are being picked. It grows downward to hold it, so the tree stays where it is.
 
 ## The code
 
