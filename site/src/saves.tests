@@ -1,11 +1,11 @@
 // Saved games for the page tests to start from.
 import json
-import test_tabs { BrowserTab, open_tab }
+import test_tabs { BrowserTab, open_blank_tab, open_tab }
 import ./rules/answers { answer }
 import ./rules/guests { guests }
 import ./rules/language { Language }
 import ./rules/progress { Progress }
-import ./rules/verses { lullaby }
+import ./rules/verses { Verse, lullaby }
 
 pub const save_key = "what-do-i-call-her"
 
@@ -18,7 +18,8 @@ pub fn played(verses_left: Size) -> Text {
       expect saved.submit(word) is none
     }
 
-    for verse in lullaby(language).reversed()[verses_left..] {
+    verses = lullaby(language).reversed()
+    for verse in verses[min(verses_left, verses.size)..] {
       expect saved.sing(verse, guests(verse)) is none
     }
   }
@@ -28,9 +29,20 @@ pub fn played(verses_left: Size) -> Text {
 
 pub fn nearly_finished() -> Text { played(1) }
 
+pub fn nothing_sung() -> Text { played(Verse.all.size) }
+
 pub fn opened_with(save: Str) -> BrowserTab {
   tab = open_tab("/")
   tab.store(:local, save_key, save)
   tab.reload()
+  tab
+}
+
+// The window has this size from the start, since that decides the tree's first zoom.
+pub fn opened_in(width: Int, height: Int, save: Str) -> BrowserTab {
+  tab = open_blank_tab()
+  tab.resize(width, height)
+  tab.store(:local, save_key, save)
+  tab.visit("/")
   tab
 }

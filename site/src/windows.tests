@@ -1,8 +1,9 @@
 // The page in windows of different sizes.
-import test_tabs { BoundingBox, BrowserTab, css, open_tab }
+import test_tabs { BrowserTab, css, open_tab }
 import ./player { open_word, pick }
 import ./rules/definition { Trait }
 import ./saves { opened_with, played }
+import ./sight { is_within, windows }
 
 with test_tabs
 
@@ -32,20 +33,6 @@ test "female and older, which must both hold, aren't drawn in one row" {
   tab.resize(1440, 900)
   open_word(tab, :nema)
   expect tab.bounding_box("female").y != tab.bounding_box("older").y
-}
-
-// Phones both ways up, tablets, desktops, and each side of the widths where the layout changes.
-const windows: List<(Int, Int)> = [
-  (320, 568), (360, 740), (390, 844), (568, 320), (640, 900), (641, 900), (667, 375), (768, 1024),
-  (844, 390), (992, 500), (993, 700), (1024, 768), (1100, 400), (1280, 600), (1680, 900),
-]
-
-// Half a pixel is allowed for rounding.
-fn is_within(part: BoundingBox, whole: BoundingBox) -> Bool {
-  part.x >= whole.x - 0.5
-    and part.x + part.width <= whole.x + whole.width + 0.5
-    and part.y >= whole.y - 0.5
-    and part.y + part.height <= whole.y + whole.height + 0.5
 }
 
 fn faults_of(tab: BrowserTab) -> List<Text> {
