@@ -1,6 +1,7 @@
-import test_tabs { BrowserTab, css, open_blank_tab, open_tab, wait }
+import test_tabs { BoundingBox, BrowserTab, css, open_blank_tab, open_tab, wait }
 import ../player { headline }
-import ../saves { nearly_finished, opened_with }
+import ../saves { nearly_finished, nothing_sung, opened_in, opened_with }
+import ../sight { is_within }
 import ./layout { reading_order }
 
 with test_tabs
@@ -88,4 +89,42 @@ test "however the keyboard comes to someone, and wherever the tree was, they're 
       tab.press("escape")
     }
   }
+}
+
+// The face and the name of whoever has the keyboard.
+fn looks(tab: BrowserTab) -> List<BoundingBox> {
+  tab.bounding_boxes(css(".relative:focus :is(.backdrop, .cradle, .name)"))
+}
+
+fn is_in_frame(tab: BrowserTab) -> Bool {
+  frame = tab.bounding_box(css(".tree"))
+  looks(tab).all(part => is_within(part, frame))
+}
+
+test "a click on Bring her shows who has the keyboard, and so does Enter after a drag" {
+  tab = opened_in(1366, 768, nothing_sung())
+  zoom_in(tab, 2)
+  tab.focus(css(".zoomable-frame"))
+  for _ in 0..12 { tab.press("up") }
+  width = tab.bounding_box(css("#picture")).width
+  tab.click("Bring her dalo")
+  expect tab.is_focused("Mira") and is_in_frame(tab)
+  expect (tab.bounding_box(css("#picture")).width - width).abs() < 0.5
+
+  tab.point_at("Mira", 50.0, 50.0)
+  tab.pointer_down()
+  tab.point_at(css(".panel"), 300.0, 300.0)
+  tab.pointer_up()
+  wait(2s)
+  expect tab.is_focused("Mira") and not is_in_view(tab, "Mira")
+  tab.press("enter")
+  expect tab.texts(css(".brought .name")) == ["Mira"] and is_in_frame(tab)
+}
+
+test "on a phone, the arrow keys don't stop on Fia with her name cut off" {
+  tab = opened_in(390, 800, nothing_sung())
+  tab.press_in("Bring her dalo", "enter")
+  for _ in 0..7 { tab.press("left") }
+  for _ in 0..2 { tab.press("down") }
+  expect tab.is_focused("Fia") and is_in_frame(tab)
 }
