@@ -1,5 +1,6 @@
+import random
 import test_tabs { BoundingBox, BrowserTab, css, open_blank_tab, open_tab, wait }
-import ../player { headline }
+import ../player { headline, text_of }
 import ../saves { nearly_finished, nothing_sung, opened_in, opened_with }
 import ../sight { is_within }
 import ./layout { reading_order }
@@ -127,4 +128,81 @@ test "on a phone, the arrow keys don't stop on Fia with her name cut off" {
   for _ in 0..7 { tab.press("left") }
   for _ in 0..2 { tab.press("down") }
   expect tab.is_focused("Fia") and is_in_frame(tab)
+}
+
+const reaching_keys: List<Str> = ["left", "right", "up", "down", "enter", "space"]
+
+type Reach = key(Str) | tab_in | click_bring | press_bring
+
+fn carry_out(tab: BrowserTab, reach: Reach) {
+  match reach {
+    :key(key) => tab.press(key)
+    :tab_in => tab.press_in("Zoom in", "shift+tab")
+    :click_bring | :press_bring => {
+      tab.press("escape")
+      if reach == :click_bring {
+        tab.click("Bring her dalo")
+      } else {
+        tab.press_in("Bring her dalo", "enter")
+      }
+    }
+  }
+}
+
+// Where the picture is in its frame, to the pixel, and how wide it is.
+fn placing(tab: BrowserTab) -> (F64, F64, F64) {
+  (frame, picture) = (tab.bounding_box(css(".tree")), tab.bounding_box(css("#picture")))
+  ((picture.x - frame.x).round(), (picture.y - frame.y).round(), picture.width.round())
+}
+
+// Those whose face and name are both inside the box, with a pixel to spare.
+fn all_within(tab: BrowserTab, box: BoundingBox) -> List<Text> {
+  (x, y, width, height) = (box.x + 1.5, box.y + 1.5, box.width - 3.0, box.height - 3.0)
+  parts = tab.bounding_boxes(css(".relative :is(.backdrop, .cradle, .name)"))
+  var names = List<Text>()
+  for i, person in reading_order {
+    if parts[2 * i..2 * i + 2].all(part => is_within(part, BoundingBox { x, y, width, height })) {
+      names.push(person.label)
+    }
+  }
+
+  names
+}
+
+test "wherever the tree and the page were, whoever is reached is in sight, by a pan only if need be" {
+  set_time_limit(3m)
+  (width, height, zooms) = each((1366, 768, 2), (390, 800, 0), (844, 390, 2), (700, 500, 0))
+  window = BoundingBox { x: 0.0, y: 0.0, width: F64(width), height: F64(height) }
+  tab = opened_in(width, height, nothing_sung())
+  tab.set_frame_rate(10)
+  zoom_in(tab, zooms)
+  tab.click("Bring her dalo")
+
+  var rng = random.new(u64(width)), reaches = List<Reach>()
+  for _ in 0..4 { reaches.extend(reaching_keys.map(key => Reach.key(key))) }
+  for _ in 0..2 { reaches.extend([:tab_in, :click_bring, :press_bring]) }
+  rng.shuffle(edit reaches)
+  for reach in reaches {
+    // A drag that starts on someone leaves the keyboard with them.
+    frame = tab.bounding_box(css(".tree"))
+    tab.hover(css(".relative:focus"))
+    tab.pointer_down()
+    tab.point_at(
+      css(".tree"),
+      frame.width * (1.4 * rng.float() - 0.2),
+      frame.height * (1.4 * rng.float() - 0.2),
+    )
+    tab.pointer_up()
+    if rng.below(3) == 0 {
+      tab.scroll_by(css(".caption"), 0.0, F64(rng.below(800) - 200))
+    }
+
+    wait(2s)
+    (before, framed) = (placing(tab), all_within(tab, tab.bounding_box(css(".tree"))))
+
+    carry_out(tab, reach)
+    expect is_in_frame(tab) and looks(tab).all(part => is_within(part, window))
+    expect placing(tab).2 == before.2
+    if framed.has(text_of(tab, ".relative:focus .name")) { expect placing(tab) == before }
+  }
 }
