@@ -139,7 +139,7 @@ fn carry_out(tab: BrowserTab, reach: Reach) {
     :key(key) => tab.press(key)
     :tab_in => tab.press_in("Zoom in", "shift+tab")
     :click_bring | :press_bring => {
-      tab.press("escape")
+      tab.click("Not now")
       if reach == :click_bring {
         tab.click("Bring her dalo")
       } else {
@@ -184,14 +184,11 @@ test "wherever the tree and the page were, whoever is reached is in sight, by a 
   rng.shuffle(edit reaches)
   for reach in reaches {
     // A drag that starts on someone leaves the keyboard with them.
-    frame = tab.bounding_box(css(".tree"))
     tab.hover(css(".relative:focus"))
+    frame = tab.bounding_box(css(".tree"))
     tab.pointer_down()
-    tab.point_at(
-      css(".tree"),
-      frame.width * (1.4 * rng.float() - 0.2),
-      frame.height * (1.4 * rng.float() - 0.2),
-    )
+    (x, y) = (window.width * rng.float(), window.height * rng.float())
+    tab.point_at(css(".tree"), x - frame.x, y - frame.y)
     tab.pointer_up()
     if rng.below(3) == 0 {
       tab.scroll_by(css(".caption"), 0.0, F64(rng.below(800) - 200))

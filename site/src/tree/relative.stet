@@ -9,13 +9,18 @@ import ./camera
 import ./layout
 import ./portrait { Cradle, Frame, Portrait }
 
-pub view Relative(person: Person, on.focus) {
+pub view Relative(person: Person) {
   live at = layout.place(person)
   live pair = if scene.viewpoint is some(speaker) { pair_of(speaker, person) } else { none }
   live word = if @pair is some(pair) { game.known_term(pair) } else { none }
   live is_picked =
     scene.speaker == person or scene.asked?.other == person or scene.brought.has(person)
   live is_barred = scene.gathering is not none and not scene.can_be_brought(person)
+
+  fn pick_by_key() {
+    scene.pick(person)
+    camera.show_cursor()
+  }
 
   <g
     class="relative"
@@ -31,13 +36,13 @@ pub view Relative(person: Person, on.focus) {
     data-hue={@word.map(hue)}
     transform="translate({@at.x} {@at.y})"
     on.click={scene.pick(person)}
-    on.keydown.enter={scene.pick(person)}
-    on.keydown.space.prevent={scene.pick(person)}
+    on.keydown.enter={pick_by_key()}
+    on.keydown.space.prevent={pick_by_key()}
     on.keydown.left.prevent={camera.move_cursor(event, :left)}
     on.keydown.right.prevent={camera.move_cursor(event, :right)}
     on.keydown.up.prevent={camera.move_cursor(event, :up)}
     on.keydown.down.prevent={camera.move_cursor(event, :down)}
-    on.focus={on.focus()}
+    on.focus={camera.note_focus(person)}
   >
     <rect class="reach" x="-32" y="-32" width="64" height="100" rx="12"/>
     if person == baby { <Baby/> } else { <Face person={person}/> }

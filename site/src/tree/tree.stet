@@ -18,17 +18,20 @@ pub view FamilyTree() {
   task follow_question {
     restart on scene.examined
 
-    if scene.examined is some(pair) { @zoom = camera.showing(@zoom, pair.other) }
+    if scene.examined is some(pair) { @zoom = camera.showing_most_of(@zoom, pair.other) }
   }
 
-  fn follow_focus(person: Person) {
-    camera.note_focus(person)
+  task follow_cursor {
+    run while camera.calls > 0
+    restart on camera.calls
 
-    // A press gives the focus too, and a pan would take the person from under the pointer.
-    if camera.has_keyboard(person) { @zoom = camera.showing(@zoom, person) }
+    // Moving the focus may scroll the page, so that comes first.
+    await next_draw()
+    @zoom = camera.showing_cursor(@zoom)
+    camera.scroll_to_cursor(@zoom)
   }
 
-  <Zoomable label="The family tree" class="tree" zoom={edit @zoom} fills most={4.0}>
+  <Zoomable label="The family tree" id="tree" class="tree" zoom={edit @zoom} fills most={4.0}>
     <svg
       id="picture"
       width={2.0 * layout.width}
@@ -56,7 +59,7 @@ pub view FamilyTree() {
         on.click={@zoom = @zoom_at_press.take() else @zoom}
       >
         for person in layout.reading_order {
-          <Relative person={person} on.focus={follow_focus(person)}/>
+          <Relative person={person}/>
         }
       </g>
       <Guests/>
