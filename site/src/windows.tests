@@ -109,3 +109,13 @@ test "a laptop's short window shows every piece without scrolling" {
   open_word(tab, :nema)
   expect is_within(tab.bounding_box(css(".editor")), tab.bounding_box(css(".scroller")))
 }
+
+test "the Age row starts where the others do" {
+  (width, height) = each((1366, 768), (390, 800))
+  tab = open_tab("/")
+  tab.resize(width, height)
+  open_word(tab, :nema)
+  for piece in ["direct line", "mother’s", "female", "older", "same sex"] {
+    expect tab.bounding_box(piece).x == tab.bounding_box("2+ above").x
+  }
+}
