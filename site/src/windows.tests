@@ -103,6 +103,16 @@ test "in any window, each trait's pieces are below those of the trait before" {
   }
 }
 
+test "in any window, every trait's pieces start at the same place" {
+  tab = open_tab("/")
+  open_word(tab, :nema)
+  for (width, height) in windows {
+    tab.resize(width, height)
+    starts = tab.bounding_boxes(css(".piece:first-child")).map(piece => piece.x)
+    expect starts == List.filled(Trait.all.size, starts[0])
+  }
+}
+
 test "a laptop's short window shows every piece without scrolling" {
   tab = open_tab("/")
   tab.resize(1280, 600)
