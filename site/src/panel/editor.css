@@ -15,10 +15,6 @@ h2 { font: 600 1.2rem var(--font-heading); white-space: nowrap }
 
 .piece { flex: 1 1 auto; min-width: 0; padding-inline: 0; text-align: center; white-space: normal }
 
-/* These two are short enough to share a line. */
-.pieces[data-trait="sex"] { width: auto }
-.pieces[data-trait="age"] { grid-template-columns: 1.9rem auto; width: auto }
-
 .piece {
   padding: 0.2rem 0.36rem;
   border: 1px solid #cdbf9f;
