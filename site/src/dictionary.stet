@@ -65,3 +65,14 @@ pub fn definition_in_english(definition: Definition) -> Text {
   senses = definition.senses.filter(sense => not sense.pieces.is_empty())
   senses.map(sense_in_english).join("; also ")
 }
+
+// The same as a sentence, cut into a part for each sense. A blank sense's part is empty.
+pub fn sentence_parts(definition: Definition) -> List<Text> {
+  senses = definition.senses
+  List.filled_by(senses.size, i => {
+    if senses[i].pieces.is_empty() { return "" }
+    start = if senses[..i].all(sense => sense.pieces.is_empty()) { "" } else { "also " }
+    end = if senses[i + 1..].all(sense => sense.pieces.is_empty()) { "." } else { ";" }
+    "{start}{sense_in_english(senses[i])}{end}"
+  })
+}

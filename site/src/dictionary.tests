@@ -17,6 +17,16 @@ expect definition_in_english(answer(:hoke))
 expect definition_in_english(answer(:mido))
   == "anyone who is in my generation or two or more generations from mine, and linked only by marriage; also anyone who is in my generation or two or more generations from mine, and linked by a sister and brother, and not on my father’s side"
 
+expect sentence_parts(defined_by([[], [:sex(:male)], []])) == ["", "anyone who is male.", ""]
+
+test "a sentence's parts say just what the definition does" (definition: Definition) {
+  parts = sentence_parts(definition)
+  expect parts.map(part => part.is_empty()) == definition.senses.map(it => it.pieces.is_empty())
+  if definition.is_blank() { return }
+  expect parts.filter(part => not part.is_empty()).join(" ")
+    == "{definition_in_english(definition)}."
+}
+
 // The pieces and shorthands that the definitions above leave out.
 fn said(pieces: List<Piece>) -> Text {
   definition_in_english(defined_by([pieces])).replace("anyone who is ", "")

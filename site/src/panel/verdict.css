@@ -9,13 +9,11 @@
   background: #f4ebd6;
 }
 
-/* These heights are fixed, so that the pieces above don't move as the words change. */
+/* This height is fixed, so that the pieces above don't move as the words change. */
 .remark { grid-column: 1 / -1; min-height: 2.7rem; margin: 0; font-size: 0.875rem; line-height: 1.35; color: #5a546b }
-.sentence { height: 4.1rem; margin: 0; overflow-y: auto; font: 1rem/1.35 var(--font-heading) }
 
 .mistake { color: var(--wrong); animation: appear 0.3s }
 
 @media (width > 62rem) and (max-height: 45rem) {
   .verdict { padding-block: 0.4rem }
-  .sentence { height: 2.7rem }
 }

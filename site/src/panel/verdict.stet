@@ -1,11 +1,11 @@
 // A draft in English, the button that checks it, and the pair that it got wrong.
-import ../dictionary { definition_in_english }
 import ../game
 import ../rules/family { Pair }
 import ../rules/judge { is_mistaken }
 import ../rules/language { Word }
 import ../scene
 import ../word_views { WordChip }
+import ./sentence { Sentence }
 
 pub view Verdict(word: Word) {
   var mistake: Pair? = none
@@ -28,14 +28,7 @@ pub view Verdict(word: Word) {
         none => "Two pieces in one row mean “either”. A row that you leave alone doesn’t matter."
       }
     </p>
-    <p class="sentence">
-      <WordChip word={word}/> " "
-      if @draft.is_blank() {
-        <span class="muted">"anyone who is…"</span>
-      } else {
-        "{definition_in_english(@draft)}."
-      }
-    </p>
+    <Sentence word={word}/>
     <button class="primary" disabled={@draft.is_blank()} on.click={check()}>"Check"</button>
   </footer>
 }
