@@ -1,6 +1,14 @@
+import json
+import random
 import test_tabs { BrowserTab, css, open_tab }
-import ../player { pick, text_of }
-import ../sight { is_within }
+import ../player { open_word, pick, text_of }
+import ../rules/answers { answer }
+import ../rules/definition { Definition, Sense, Trait }
+import ../rules/language { Language }
+import ../rules/progress { Progress }
+import ../saves { opened_in }
+import ../sight { is_within, windows }
+import ../wording { piece_label }
 
 with test_tabs
 
@@ -23,4 +31,103 @@ test "each of mido's meanings can be read whole while it's open" {
     and is_in_box(tab, "#sense-0")
   tab.click("Check")
   expect tab.count(css(".tick")) == 1
+}
+
+test "every meaning of every right definition can be read whole as it's opened" {
+  set_time_limit(2m)
+  var saved = Progress()
+  for word in Word.all { saved.revise(word, answer(word)) }
+  (width, height) = each((1366, 768), (390, 800))
+  tab = opened_in(width, height, json.encode(saved))
+  for language in Language.all {
+    tab.click(language.label)
+    for word in language.words() {
+      open_word(tab, word)
+      expect is_in_box(tab, "#sense-0")
+      for i in 1..answer(word).senses.size {
+        tab.click("Meaning {i + 1}")
+        expect is_in_box(tab, "#sense-{i}")
+      }
+    }
+  }
+}
+
+// A draft of nema with three long meanings, which no window has room for.
+fn long_draft() -> Text {
+  wordy = answer(:mido).senses[1].pieces + [:sex(:male), :age(:older), :likeness(:unlike)]
+  var saved = Progress()
+  saved.revise(:nema, Definition { senses: List.filled(3, Sense { pieces: wordy }) })
+  json.encode(saved)
+}
+
+fn expect_true_arrows(tab: BrowserTab) {
+  (box, lines) = (tab.bounding_box(css(".sentence")), tab.bounding_boxes(css(".sentence p")))
+  expect tab.is_visible("More above") == lines.any(line => line.y < box.y - 1.0)
+  expect tab.is_visible("More below")
+    == lines.any(line => line.y + line.height > box.y + box.height + 1.0)
+}
+
+test "whatever piece is pressed, the word that it changes is in the box, and no piece moves" {
+  set_time_limit(2m)
+  (width, height) = each((1366, 768), (1280, 600), (320, 568))
+  tab = opened_in(width, height, long_draft())
+  open_word(tab, :nema)
+  var rng = random.new(u64(width))
+  pieces = Trait.all.flat_map(kind => kind.pieces())
+  for open in [2, 0, 1] {
+    tab.click("Meaning {open + 1}")
+    terms = css("#sense-{open} .term")
+    expect is_within(tab.bounding_boxes(terms)[0], tab.bounding_box(css(".sentence")))
+    for _ in 0..6 {
+      label = piece_label(pieces[rng.below(pieces.size)])
+      tab.hover(label)
+      (before, places) = (tab.texts(terms), tab.bounding_boxes(css(".piece")))
+      tab.click(label)
+      expect tab.bounding_boxes(css(".piece")) == places
+
+      (after, box) = (tab.texts(terms), tab.bounding_box(css(".sentence")))
+      var changed = 0
+      while after[changed] == before[changed] { changed += 1 }
+      expect is_within(tab.bounding_boxes(terms)[changed], box)
+      if tab.bounding_box(css("#sense-{open}")).height <= box.height {
+        expect is_in_box(tab, "#sense-{open}")
+      }
+
+      expect_true_arrows(tab)
+    }
+  }
+}
+
+test "in any window, the box shows when it has more, and its arrows lead to every word" {
+  set_time_limit(3m)
+  tab = opened_in(1366, 768, long_draft())
+  open_word(tab, :nema)
+  for (width, height) in windows {
+    tab.resize(width, height)
+    expect_true_arrows(tab)
+    var unseen = Set.of(List.filled_by(tab.count(css(".term")), i => i))
+    for _ in 0..20 {
+      box = tab.bounding_box(css(".sentence"))
+      for i, term in tab.bounding_boxes(css(".term")) {
+        if is_within(term, box) { unseen.swap_remove(i) }
+      }
+
+      if not tab.is_visible("More below") { break }
+      tab.click("More below")
+    }
+
+    expect unseen.is_empty()
+    expect_true_arrows(tab)
+  }
+}
+
+test "the box goes back by its arrow or the wheel, and has no arrows once all of it fits" {
+  tab = opened_in(1366, 768, long_draft())
+  open_word(tab, :nema)
+  pick(tab, ["More below", "More above"])
+  expect is_in_box(tab, "#sense-0 .word") and not tab.is_visible("More above")
+  tab.scroll_by(css(".sentence"), 0.0, 1000.0)
+  expect tab.is_visible("More above") and not tab.is_visible("More below")
+  pick(tab, ["Remove", "Remove", "Clear"])
+  expect not tab.is_visible("More above") and not tab.is_visible("More below")
 }
