@@ -38,6 +38,7 @@ All else that the page draws and does is only tested. The tests play each langua
 - Una can be asked about, but can't answer, or the verses would need no thought. Her pairs do have terms, and definitions are judged on them too. Each is shown once its verse has been sung.
 - In-laws are relatives, however distant, and have terms like anyone else.
 - A definition has up to three meanings, and fits whoever any of them picks. Within a meaning, pieces in one row are alternatives, and all the rows must hold. A blank meaning picks nobody.
+- A draft's box shows the open meaning from its start, and the others are paler. If that meaning is too long for the box, it shows the first word that changed. An arrow appears wherever there's more.
 - The mistaken pair that's shown is a most closely related one, by the number of steps to a parent, child, sibling or spouse. Its speaker is never Una.
 - The guests who are chosen for a verse are saved, like a draft. Tabs share them, and a caption that another tab has made untrue goes away.
 - Any key that reaches or picks someone, and any press of "Bring her…", brings that person's face and name into sight. The tree pans only if they're outside its frame, and the page scrolls back to it only if they're outside the window.

@@ -5,26 +5,23 @@ import ../rules/definition { Piece, Trait, max_senses }
 import ../rules/language { Word }
 import ../wording { piece_help, piece_label, trait_label }
 
-pub view Editor(word: Word) {
-  var wanted: Size = 0
+// `open` is the sense that the pieces belong to.
+pub view Editor(word: Word, open: Size, on.open: Size) {
   live senses = game.notebook.draft(word).senses
 
-  // The sense that was open may have been removed, here or in another tab.
-  live index: Size = min(@wanted, @senses.size - 1)
-
   fn toggle(piece: Piece) {
-    open = @index
-    game.revise(word, draft => draft.toggle(open, piece))
+    index = open
+    game.revise(word, draft => draft.toggle(index, piece))
   }
 
   fn add_sense() {
-    @wanted = @senses.size
+    on.open(@senses.size)
     game.revise(word, draft => draft.add_sense())
   }
 
   fn remove_sense() {
-    open = @index
-    game.revise(word, draft => draft.remove_sense(open))
+    index = open
+    game.revise(word, draft => draft.remove_sense(index))
   }
 
   <section class="editor" aria-label="Your definition" tabindex="-1">
@@ -37,10 +34,10 @@ pub view Editor(word: Word) {
             <button
               class="small"
               aria-label="Meaning {i + 1}"
-              aria-pressed={i == @index}
-              on.click={@wanted = i}
+              aria-pressed={i == open}
+              on.click={on.open(i)}
             >
-              if i == @index { "Meaning {i + 1}" } else { "{i + 1}" }
+              if i == open { "Meaning {i + 1}" } else { "{i + 1}" }
             </button>
           }
         </div>
@@ -58,7 +55,7 @@ pub view Editor(word: Word) {
       </button>
     </div>
     for kind in Trait.all {
-      <PieceRow kind={kind} chosen={@senses[@index].pieces} on.toggle={toggle(value)}/>
+      <PieceRow kind={kind} chosen={@senses[open].pieces} on.toggle={toggle(value)}/>
     }
   </section>
 }

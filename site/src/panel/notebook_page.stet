@@ -37,6 +37,11 @@ pub view NotebookPage() {
 }
 
 view Entry(word: Word) {
+  var wanted: Size = 0
+
+  // The sense that was open may have been removed, here or in another tab.
+  live open: Size = min(@wanted, game.notebook.draft(word).senses.size - 1)
+
   if game.notebook.accepted.get(word) is some(definition) {
     <div class="scroller">
       <Defined word={word} definition={definition}/>
@@ -46,9 +51,9 @@ view Entry(word: Word) {
     <div class="scroller">
       <Hints word={word}/>
       <Evidence word={word}/>
-      <Editor word={word}/>
+      <Editor word={word} open={@open} on.open={@wanted = value}/>
     </div>
-    <Verdict word={word}/>
+    <Verdict word={word} open={@open}/>
   }
 }
 

@@ -3,7 +3,7 @@
   flex: none;
   grid-template-columns: minmax(0, 1fr) auto;
   align-items: end;
-  gap: 0 0.75rem;
+  gap: 0 0.25rem;
   padding: 0.7rem 1rem;
   border-top: 1px solid var(--rule);
   background: #f4ebd6;

@@ -7,7 +7,7 @@ import ../scene
 import ../word_views { WordChip }
 import ./sentence { Sentence }
 
-pub view Verdict(word: Word) {
+pub view Verdict(word: Word, open: Size) {
   var mistake: Pair? = none
   live draft = game.notebook.draft(word)
 
@@ -28,7 +28,7 @@ pub view Verdict(word: Word) {
         none => "Two pieces in one row mean “either”. A row that you leave alone doesn’t matter."
       }
     </p>
-    <Sentence word={word}/>
+    <Sentence word={word} open={open}/>
     <button class="primary" disabled={@draft.is_blank()} on.click={check()}>"Check"</button>
   </footer>
 }
