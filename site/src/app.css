@@ -7,11 +7,27 @@ main {
   background: radial-gradient(90% 80% at 34% 74%, #35306a, #1d1d40 55%, var(--night));
 }
 
-.stage { grid-area: stage; container-type: inline-size; display: grid; grid-template: minmax(0, 1fr) auto / minmax(0, 1fr) }
+.stage {
+  --caption-height: 7.75rem;
+  --caption-margin: 1rem;
+  grid-area: stage;
+  container-type: inline-size;
+  display: grid;
+  grid-template: minmax(0, 1fr) auto / minmax(0, 1fr);
+}
 
 @media (max-width: 62rem) {
   main { grid-template: "header" auto "stage" auto "panel" auto / minmax(0, 1fr); height: auto }
-  .stage { height: min(82dvh, max(68vw + 9rem, 39rem)) }
+
+  /* The tree's height is set, so that it stays still when the caption grows. */
+  .stage {
+    --height: clamp(26rem, 82dvh, max(68vw + 9rem, 39rem));
+    grid-template-rows: calc(var(--height) - var(--caption-height) - var(--caption-margin)) auto;
+  }
+}
+
+@media (max-width: 40rem) {
+  .stage { --caption-height: 12rem; --caption-margin: 0.5rem }
 }
 
 /* A phone that's held sideways has little height, so the page scrolls instead of squeezing the tree. */

@@ -5,8 +5,8 @@
   grid-template-columns: minmax(0, 1fr);
   align-content: center;
   gap: 0.35rem;
-  height: 7.75rem;
-  margin: 0 1rem 1rem;
+  height: var(--caption-height);
+  margin: 0 var(--caption-margin) var(--caption-margin);
   padding: 0 1.25rem;
   border: 1px solid #ffffff1c;
   border-radius: 16px;
@@ -49,13 +49,22 @@ dd { margin: 0; font-size: 0.9rem; white-space: nowrap; color: var(--lamplight) 
   pointer-events: none;
 }
 
+.definition { display: none; margin-bottom: 0.25rem; font: 0.95rem/1.3 var(--font-heading); color: #fff6e3 }
+
+/* The lullaby has the definition too, but here that's far below. The caption grows downward. */
+@media (max-width: 62rem) {
+  .definition { display: block }
+  .caption:has(.definition) { height: auto; min-height: var(--caption-height); padding-block: 0.6rem }
+}
+
 @media (max-width: 40rem) {
-  .caption { grid-template-rows: auto 1fr auto; gap: 0.25rem; height: 12rem; margin: 0 0.5rem 0.5rem; padding: 0.6rem 0.75rem }
+  .caption { grid-template-rows: auto 1fr auto; gap: 0.25rem; padding: 0.6rem 0.75rem }
   .detail { font-size: 0.85rem; line-height: 1.3 }
   .caption:not(:has(.buttons button)) { grid-template-rows: none; text-align: center }
   .caption:not(:has(.buttons button)) .buttons { display: none }
   .traits { display: grid; grid-template-columns: repeat(3, 1fr); align-content: start; gap: 0.1rem 0.5rem; line-height: 1.15 }
-  .buttons { grid-area: 3 / 1; place-self: end stretch }
+  .caption:has(.definition) { grid-template-rows: auto auto 1fr auto }
+  .buttons { grid-area: -2 / 1; place-self: end stretch }
   .buttons button { flex: 1 }
   dt { font-size: 0.6rem }
   dd { font-size: 0.82rem }

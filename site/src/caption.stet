@@ -1,5 +1,6 @@
 // The strip under the tree, which says what was just heard and what to do next.
 import icons { Icon }
+import ./dictionary { definition_in_english }
 import ./game
 import ./panel/desk
 import ./rules/clues { can_be_asked }
@@ -28,6 +29,12 @@ pub view Caption() {
         :singing(verse) => <p class="lyrics" key={verse}><Lines verse={verse}/></p>
       }
     </div>
+    // This is outside the status, or a screen reader would say it again for each guest.
+    if scene.gathering is some(verse) {
+      <p class="definition">
+        <i>{verse.word.name}</i> ": {definition_in_english(game.notebook.draft(verse.word))}."
+      </p>
+    }
     if scene.speaker is some(speaker) and speaker != baby and desk.draft?.is_blank() == false {
       <p class="legend">
         "Dashed rings show whom your {desk.word.name} picks for {speaker.label}."

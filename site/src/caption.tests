@@ -1,5 +1,11 @@
-import test_tabs { css, open_tab }
-import ./player { headline, open_word, text_of }
+import json
+import test_tabs { BoundingBox, BrowserTab, css, open_tab }
+import ./player { headline, open_word, pick, text_of }
+import ./rules/answers { defined_by, senses_of }
+import ./rules/definition { Piece }
+import ./rules/progress { Progress }
+import ./saves { nothing_sung, opened_in }
+import ./sight { is_within, windows }
 
 with test_tabs
 
@@ -42,5 +48,70 @@ test "the caption gives each trait of a pair by its right name" {
     expect text_of(tab, ".traits dt") == "Generation Link Side Sex Age Likeness"
     expect tab.texts(css(".traits dd")).join(", ") == traits
     tab.press("escape")
+  }
+}
+
+// Each part of the caption is inside it, and clear of the others.
+fn expect_tidy_caption(tab: BrowserTab) {
+  caption = tab.bounding_box(css(".caption"))
+  parts = tab.bounding_boxes(css(".caption :is(.word, .detail, .definition, .traits, .buttons)"))
+  definition = tab.bounding_box(css(".definition"))
+  expect parts.all(part => is_within(part, caption))
+  expect parts.count(part => part.overlaps(definition)) == 1
+  expect not caption.overlaps(tab.bounding_box(css(".panel")))
+}
+
+test "on a phone, the caption has the definition for as long as guests are being picked" {
+  tab = opened_in(390, 800, nothing_sung())
+  tab.press_in("Bring her dalo", "enter")
+  expect text_of(tab, ".definition") == "dalo: anyone who is one generation above me, and male."
+  for key in ["left", "left", "enter"] { tab.press(key) }
+  expect text_of(tab, ".definition") == "dalo: anyone who is one generation above me, and male."
+  tab.click("Not now")
+  expect tab.count(css(".definition")) == 0
+}
+
+test "on a phone, both of mido's meanings stay in sight after Mira is turned away" {
+  tab = opened_in(390, 800, nothing_sung())
+  pick(tab, ["Ishka", "Bring her mido", "Mira", "Sing the verse"])
+  expect text_of(tab, ".detail") == "Mira isn’t her mido. Pick her again to send her back."
+  expect text_of(tab, ".definition")
+    == "mido: anyone who is in my generation or two or more generations from mine, and linked only by marriage; also anyone who is in my generation or two or more generations from mine, and linked by a sister and brother, and not on my father’s side."
+  expect_tidy_caption(tab)
+  window = BoundingBox { x: 0.0, y: 0.0, width: 390.0, height: 800.0 }
+  for part in [".tree", ".caption"] { expect is_within(tab.bounding_box(css(part)), window) }
+}
+
+// A right definition of mido that says more than it needs to.
+fn wordy_save() -> Text {
+  senses = senses_of(:mido)
+  spare: List<Piece> = [:sex(:female), :age(:younger), :likeness(:unlike)]
+  var saved = Progress()
+  saved.revise(:mido, defined_by(senses + [senses[1] + spare]))
+  expect saved.submit(:mido) is none
+  saved.choose(:ishka)
+  json.encode(saved)
+}
+
+test "wherever the panel is below the tree, a long definition fits, and doesn't move the tree" {
+  set_time_limit(2m)
+  tab = opened_in(1366, 768, wordy_save())
+  frames = windows.map(((width, height)) => {
+    tab.resize(width, height)
+    tab.bounding_box(css(".tree"))
+  })
+
+  pick(tab, ["Bring her mido", "Mira"])
+  if each(false, true) { tab.click("Sing the verse") }
+  for i, (width, height) in windows {
+    tab.resize(width, height)
+    (frame, panel) = (tab.bounding_box(css(".tree")), tab.bounding_box(css(".panel")))
+    expect (frame.width, frame.height) == (frames[i].width, frames[i].height)
+    is_below = panel.y > frame.y + frame.height
+    expect tab.is_visible(css(".definition")) == is_below
+    if is_below {
+      expect text_of(tab, ".definition").ends_with("and younger than me, and of the other sex.")
+      expect_tidy_caption(tab)
+    }
   }
 }
