@@ -1,4 +1,5 @@
-// All that's saved: a notebook for each language, and which language was chosen last.
+// All that's saved: a notebook for each language, which language was chosen last, and what's been
+// lost.
 import json { Json }
 import ./definition { Definition }
 import ./family { Pair, Person, baby }
@@ -8,9 +9,15 @@ import ./language { Language, Word }
 import ./notebook { Notebook, Refusal }
 import ./verses { Verse }
 
+// Something that was thrown away as a save was read: a language's notebook, or anything else.
+pub type Loss = notebook(Language) | other
+pub Loss is Json
+
 pub type Progress {
   pub readonly last_language: Language = :nuli,
   notebooks: Map<Language, Notebook> = Map(),
+  // These are saved until the player has seen them, since the next save replaces the damaged one.
+  pub readonly losses: Set<Loss> = Set(),
 }
   // A language's notebook has only that language's words and verses.
   // allow(slow-guard): there are only four languages.
@@ -27,26 +34,50 @@ fn is_written_in(notebook: Notebook, language: Language) -> Bool {
 
 pub fn Progress.new() -> Progress { Progress {} }
 
-// Returns none if the text isn't a save at all.
-pub fn read_save(text: Str) -> Progress? {
-  if json.try_decode<Progress>(text) is some(progress) { progress } else { salvage(text) }
+// Any text gives a game, so this is never none. What couldn't be read is among its losses.
+pub fn read_save(text: Str) -> Progress? { json.try_decode<Progress>(text) else salvage(text) }
+
+// A save whose parts haven't been read yet.
+data Shelf {
+  last_language: Language = :nuli,
+  notebooks: List<json.RawJson> = [],
+  losses: json.RawJson?,
 }
 
-// A save whose notebooks haven't been read yet, each with the name of its language.
-data Shelf { last_language: Language = :nuli, notebooks: List<(Text, json.RawJson)> }
 Shelf is Json
 
 // Leaves out each notebook that's damaged or breaks a rule, and keeps the others.
-fn salvage(text: Str) -> Progress? {
-  shelf = try json.try_decode<Shelf>(text)
+fn salvage(text: Str) -> Progress {
+  shelf = json.try_decode<Shelf>(text) else return Progress { losses: Set.of([Loss.other]) }
   var progress = Progress { last_language: shelf.last_language }
-  for (name, unread) in shelf.notebooks {
-    language = Language.from_name(name) else continue
+  if shelf.losses is some(unread) {
+    progress.losses = json.try_decode<Set<Loss>>(unread.text()) else Set()
+  }
+
+  filed = shelf.notebooks.filter_map(entry => read_entry(entry.text()))
+  if filed.size < shelf.notebooks.size { progress.losses.add(:other) }
+  for (language, unread) in filed {
     notebook = json.try_decode<Notebook>(unread.text()) else continue
     if is_written_in(notebook, language) { progress.notebooks[language] = notebook }
   }
 
+  for language in Language.all {
+    count = filed.count(entry => entry.0 == language)
+    if not progress.notebooks.has(language) {
+      if count > 0 { progress.losses.add(:notebook(language)) }
+    } else if count > 1 {
+      // One of them was kept, so the language hasn't started over.
+      progress.losses.add(:other)
+    }
+  }
+
   progress
+}
+
+// Returns none if the notebook isn't filed under a language's name.
+fn read_entry(text: Str) -> (Language, json.RawJson)? {
+  (name, unread) = try json.try_decode<(Text, json.RawJson)>(text)
+  (try Language.from_name(name), unread)
 }
 
 pub fn Progress.notebook(self, language: Language) -> Notebook {
@@ -57,9 +88,11 @@ pub fn Progress.notebook(self, language: Language) -> Notebook {
 
 // Nothing has changed, except perhaps this language's notebook.
 spec fn differ_only_in(language: Language, before: Progress, after: Progress) -> Bool {
-  after.last_language == before.last_language and every other: Language {
-    other == language or identical(after.notebooks.get(other), before.notebooks.get(other))
-  }
+  after.last_language == before.last_language
+    and identical(after.losses, before.losses)
+    and every other: Language {
+      other == language or identical(after.notebooks.get(other), before.notebooks.get(other))
+    }
 }
 
 // The notebook still has all that the player had heard, defined and sung.
@@ -90,6 +123,12 @@ pub fn Progress.choose(edit self, language: Language) {
   claim identical(self, Progress { ..old self, last_language: language })
 
   @last_language = language
+}
+
+pub fn Progress.dismiss_losses(edit self) {
+  claim @losses.is_empty() and identical(self, Progress { ..old self, losses: @losses })
+
+  @losses = Set()
 }
 
 pub fn Progress.hear(edit self, language: Language, pair: Pair) {

@@ -76,10 +76,66 @@ test "whatever is wrong with one notebook, the others are kept" {
       (between, rest) = save[start..].cut_text(damage.sound)
       found = try read_save("{save[..start]}{between}{damage.spoiled}{try rest}")
       for language in Language.all { expect found.notebook(language) == wanted.notebook(language) }
+      loss: Loss = if damage == :unknown_language { :other } else { :notebook(spoiled) }
+      expect found.losses == Set.of([loss])
     }
   }
 }
 
-test "text that isn't a save isn't read" {
-  for text in ["", "\{", "[]", "null", `{"notebooks":7}`] { expect read_save(text) is none }
+test "text that isn't a save gives a fresh game, and one loss" {
+  for text in ["", "\{", "[]", "null", `{"notebooks":7}`] {
+    expect read_save(text) == Progress { losses: Set.of([Loss.other]) }
+  }
+}
+
+const sound_notebook = `{"heard":[{"speaker":"otto","other":"teo"}]}`
+
+// What a save may have under one language's name, and what should come of that.
+table Filing        | notebooks: List<Str>             | is_kept: Bool | is_named_lost: Bool | is_more_lost: Bool {
+  absent            | []                               | false         | false               | false
+  sound             | [sound_notebook]                 | true          | false               | false
+  damaged           | ["7"]                            | false         | true                | false
+  damaged_twice     | ["null", `{"sung":7}`]           | false         | true                | false
+  sound_twice       | [sound_notebook, sound_notebook] | true          | false               | true
+  sound_and_damaged | [sound_notebook, "7"]            | true          | false               | true
+}
+
+// Notebooks that are filed under no language's name.
+table Stray | entry: Str? {
+  nothing   | none
+  misnamed  | `["elvish",{}]`
+  numbered  | `[7,{}]`
+  unnamed   | `{}`
+}
+
+test "a save has a loss for just what was thrown away, and keeps it until that's dismissed" (
+  filings: [Filing; 4],
+  stray: Stray,
+) {
+  var entries = List<Text>()
+  if stray.entry is some(entry) { entries.push(entry) }
+  for i, language in Language.all {
+    for notebook in filings[i].notebooks { entries.push("[\"{language.name}\",{notebook}]") }
+  }
+
+  var found = try read_save("\{\"notebooks\":[{entries.join(",")}]}")
+  expect found.losses.has(:other) == (stray != :nothing or filings.any(it => it.is_more_lost))
+  for i, language in Language.all {
+    expect (found.notebook(language) != Notebook()) == filings[i].is_kept
+    expect found.losses.has(:notebook(language)) == filings[i].is_named_lost
+  }
+
+  expect read_save(json.encode(found)) == found
+  found.dismiss_losses()
+  expect (try read_save(json.encode(found))).losses.is_empty()
+}
+
+test "a new loss joins those that haven't been dismissed" {
+  found = try read_save(`{"notebooks":[["torru",7]],"losses":[{"notebook":"ishka"}]}`)
+  expect found.losses == Set.of([Loss.notebook(:ishka), :notebook(:torru)])
+}
+
+test "a damaged list of losses costs no notebook" {
+  found = try read_save("\{\"notebooks\":[[\"nuli\",{sound_notebook}]],\"losses\":7}")
+  expect found.losses.is_empty() and found.notebook(:nuli).heard.size == 1
 }
