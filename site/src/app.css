@@ -2,6 +2,7 @@ main {
   display: grid;
   grid-template:
     "header panel" auto
+    "losses panel" auto
     "stage  panel" minmax(0, 1fr) / minmax(0, 1fr) clamp(26rem, 34vw, 33rem);
   height: 100dvh;
   background: radial-gradient(90% 80% at 34% 74%, #35306a, #1d1d40 55%, var(--night));
@@ -17,7 +18,7 @@ main {
 }
 
 @media (max-width: 62rem) {
-  main { grid-template: "header" auto "stage" auto "panel" auto / minmax(0, 1fr); height: auto }
+  main { grid-template: "header" auto "losses" auto "stage" auto "panel" auto / minmax(0, 1fr); height: auto }
 
   /* The tree's height is set, so that it stays still when the caption grows. */
   .stage {
@@ -31,5 +32,4 @@ main {
 }
 
 /* A phone that's held sideways has little height, so the page scrolls instead of squeezing the tree. */
-.stage { min-height: 26rem }
 main { min-height: 32rem }

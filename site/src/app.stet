@@ -2,6 +2,8 @@
 import widgets/dialog
 import widgets/tooltips
 import ./caption { Caption }
+import ./game
+import ./losses { Losses }
 import ./masthead { Masthead }
 import ./panel/panel { Panel }
 import ./rules/progress { Progress }
@@ -14,6 +16,7 @@ claim before Progress.forget() { dialog.confirm returned true }
 view Page() {
   <main class="dark" on.keydown.escape={scene.clear()}>
     <Masthead/>
+    if not game.losses.is_empty() { <Losses/> }
     <section class="stage" id="stage" aria-label="The family">
       <FamilyTree/>
       <Caption/>

@@ -34,8 +34,10 @@ fn is_written_in(notebook: Notebook, language: Language) -> Bool {
 
 pub fn Progress.new() -> Progress { Progress {} }
 
-// Any text gives a game, so this is never none. What couldn't be read is among its losses.
-pub fn read_save(text: Str) -> Progress? { json.try_decode<Progress>(text) else salvage(text) }
+// Returns none if the text isn't a save at all.
+pub fn read_save(text: Str) -> Progress? {
+  if json.try_decode<Progress>(text) is some(progress) { progress } else { salvage(text) }
+}
 
 // A save whose parts haven't been read yet.
 data Shelf {
@@ -47,8 +49,8 @@ data Shelf {
 Shelf is Json
 
 // Leaves out each notebook that's damaged or breaks a rule, and keeps the others.
-fn salvage(text: Str) -> Progress {
-  shelf = json.try_decode<Shelf>(text) else return Progress { losses: Set.of([Loss.other]) }
+fn salvage(text: Str) -> Progress? {
+  shelf = try json.try_decode<Shelf>(text)
   var progress = Progress { last_language: shelf.last_language }
   if shelf.losses is some(unread) {
     progress.losses = json.try_decode<Set<Loss>>(unread.text()) else Set()
@@ -123,6 +125,16 @@ pub fn Progress.choose(edit self, language: Language) {
   claim identical(self, Progress { ..old self, last_language: language })
 
   @last_language = language
+}
+
+pub fn Progress.note_loss(edit self, loss: Loss) {
+  claim every other: Loss {
+    @losses.has(other) == (other == loss or (old @losses).has(other))
+  }
+
+  claim identical(self, Progress { ..old self, losses: @losses })
+
+  @losses.add(loss)
 }
 
 pub fn Progress.dismiss_losses(edit self) {

@@ -82,10 +82,8 @@ test "whatever is wrong with one notebook, the others are kept" {
   }
 }
 
-test "text that isn't a save gives a fresh game, and one loss" {
-  for text in ["", "\{", "[]", "null", `{"notebooks":7}`] {
-    expect read_save(text) == Progress { losses: Set.of([Loss.other]) }
-  }
+test "text that isn't a save isn't read" {
+  for text in ["", "\{", "[]", "null", `{"notebooks":7}`] { expect read_save(text) is none }
 }
 
 const sound_notebook = `{"heard":[{"speaker":"otto","other":"teo"}]}`

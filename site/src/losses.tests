@@ -1,0 +1,134 @@
+import test_tabs { BoundingBox, BrowserTab, css, open_tab }
+import ./player { pick }
+import ./saves { nearly_finished, opened_in, opened_with, save_key }
+import ./sight { is_within, windows }
+
+with test_tabs
+
+const ishka_lost = "Your Ishka notebook couldn’t be read, so it has started over."
+const some_lost = "Some saved progress couldn’t be read."
+
+fn notice(tab: BrowserTab) -> List<Text> { tab.texts(css("[role=alert] p")) }
+
+fn tallies(tab: BrowserTab) -> List<Text> { tab.texts(css(".leaves small")) }
+
+fn is_in_storage(tab: BrowserTab, text: Str) -> Bool {
+  tab.stored_keys(:local).any(key => tab.stored(:local, key) == text)
+}
+
+fn verse_twice_in_ishka() -> Text { nearly_finished().replace(`"pearl"`, `"pearl","pearl"`) }
+
+// A save with these notebooks, in each of which Una has been heard to speak.
+fn una_speaks_in(names: [Str]) -> Text {
+  notebook = `{"heard":[{"speaker":"una","other":"teo"}]}`
+  "\{\"notebooks\":[{names.map(name => "[\"{name}\",{notebook}]").join(",")}]}"
+}
+
+test "the page says that Ishka's notebook was lost, until OK is pressed" {
+  tab = opened_with(verse_twice_in_ishka())
+  expect notice(tab) == [ishka_lost] and tallies(tab) == ["4 of 5 sung", "6 of 6 defined"]
+  tab.click("OK")
+  expect notice(tab) == []
+  tab.reload()
+  expect notice(tab) == [] and tallies(tab) == ["4 of 5 sung", "6 of 6 defined"]
+  tab.click("Ishka")
+  expect tallies(tab) == ["0 of 6 sung", "0 of 7 defined"]
+  expect is_in_storage(tab, verse_twice_in_ishka())
+}
+
+test "lost languages are named in their own order, and anything else just once" {
+  expect notice(opened_with(una_speaks_in(["torru", "sevani"]))) == [
+    "Your Sevani notebook couldn’t be read, so it has started over.",
+    "Your Torru notebook couldn’t be read, so it has started over.",
+  ]
+  expect notice(opened_with(una_speaks_in(["elvish", "ishka", "orcish"])))
+    == [ishka_lost, some_lost]
+}
+
+test "a save that can't be read at all gives a fresh game, and says so" {
+  tab = opened_with("\{")
+  expect notice(tab) == [some_lost] and tallies(tab) == ["0 of 5 sung", "0 of 6 defined"]
+}
+
+test "the notice outlasts play and reloads, and the old text outlasts the notice" {
+  damaged = each(
+    verse_twice_in_ishka(),
+    una_speaks_in(["elvish"]),
+    `{"notebooks":[["sevani",null]]}`,
+    `{"notebooks":[["nuli",{}],["nuli",{}]]}`,
+    "\{",
+    "",
+    "[]",
+  )
+  tab = opened_with(damaged)
+  said = notice(tab)
+  expect said.size == 1
+  if each(false, true) {
+    pick(tab, ["Sevani", "Torru"])
+    tab.press("escape")
+    tab.reload()
+    expect notice(tab) == said
+  }
+
+  tab.click("OK")
+  tab.reload()
+  expect notice(tab) == []
+  pick(tab, ["Ishka", "Nuli"])
+  expect is_in_storage(tab, damaged)
+}
+
+test "OK in one tab does for both, and a later loss is told too" {
+  (first, second) = (opened_with(verse_twice_in_ishka()), open_tab("/"))
+  expect notice(second) == [ishka_lost]
+  first.click("OK")
+  expect notice(second) == []
+  second.store(:local, save_key, verse_twice_in_ishka())
+  second.reload()
+  expect notice(second) == [ishka_lost]
+}
+
+test "OK works when nothing can be saved" {
+  tab = opened_with(each(verse_twice_in_ishka(), "\{"))
+  tab.set_storage_full(true)
+  tab.click("OK")
+  tab.click("Sevani")
+  expect tab.count(css(".losses")) == 0
+}
+
+test "there's no notice on a first visit, for an older save, or after starting over" {
+  expect notice(open_tab("/")) == []
+
+  older = nearly_finished().replace(`"chosen":[],`, "").replace(`,"losses":[]`, "")
+  expect not older.contains("chosen") and not older.contains("losses")
+  tab = opened_with(older)
+  expect notice(tab) == [] and tallies(tab) == ["4 of 5 sung", "6 of 6 defined"]
+
+  pick(tab, ["Start Nuli over", "Forget it all"])
+  tab.reload()
+  expect notice(tab) == [] and tallies(tab) == ["0 of 5 sung", "0 of 6 defined"]
+}
+
+test "the notice is in sight after a reload, though the page was scrolled down" {
+  tab = opened_in(390, 800, nearly_finished())
+  tab.scroll_by(css(".caption"), 0.0, 700.0)
+  expect tab.bounding_box(css("header")).y < -300.0
+  tab.store(:local, save_key, "\{", is_heard: false)
+  tab.reload()
+  window = BoundingBox { x: 0.0, y: 0.0, width: 390.0, height: 800.0 }
+  expect is_within(tab.bounding_box(css(".losses")), window)
+}
+
+test "in any window, the longest notice hides nothing" {
+  tab = opened_with(una_speaks_in(["nuli", "sevani", "torru", "ishka", "elvish"]))
+  expect notice(tab).size == 5
+  for (width, height) in windows {
+    tab.resize(width, height)
+    (whole, main) = (tab.bounding_box(css(".losses")), tab.bounding_box(css("main")))
+    expect tab.bounding_boxes(css(".losses :is(p, button)")).all(part => is_within(part, whole))
+    for region in tab.bounding_boxes(css("header, .tree, .caption, .panel")) {
+      expect not region.overlaps(whole) and is_within(region, main)
+    }
+
+    expect not tab.overflows_horizontally(css("html"))
+  }
+}
