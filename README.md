@@ -26,12 +26,13 @@ It's written in Stet, whose pages are experimental. It has been tried only in Ch
 | Una gives no verse away | She's never the speaker of a heard pair. The notebook tells her word for someone if and only if that word's verse has been sung. | That the tree and the caption go by the notebook, and that no hint has her speak. |
 | Progress is kept | Hearing, revising, checking, choosing a guest and singing each change just their own pair, word, guest or verse, in one notebook, and lose no heard pair, defined word or sung verse. Toggling a piece changes no other piece. Starting over empties just one notebook, and no handler starts a language over without a yes in a dialog. | That the page makes these changes in the right language, that game.stet replaces the save in no other way, that a save reads back as it was written, and that a reload loses nothing. |
 | A notebook makes sense | It has only its own language's words and verses, no pair or verse twice, and no verse whose words aren't defined. | That a saved notebook which breaks this starts over, and that the others are kept. |
+| The player is told what was thrown away | No move in the game, nor starting over, adds or removes a recorded loss. Dismissing the losses changes nothing else. | That reading a save records a loss for just what it threw away, that the notice says so until OK is pressed, and that the old text is kept. |
 
 The proofs stop at the files in rules/, apart from the one about the dialog, which relies on Stet's experimental model of a page. They take the family and the languages' tables as given. Where they speak of the right pairs or the right guests, they also rely on the generation, link and side, which are only tested.
 
 A save comes from outside, so it's **checked each time that it's read**: its accepted definitions must be right, Una mustn't have been heard, and each notebook must make sense, as above. A save that's edited into one that could have been played is taken up. The compiler lets only game.stet and sound.stet use the browser's storage.
 
-All else that the page draws and does is only tested. The tests play each language from start to finish, and try two tabs, damaged and edited saves, a zoomed tree by pointer and keyboard, and fifteen sizes of window from 320 pixels wide. The sounds are played in those tests, but nobody has listened to them.
+All else that the page draws and does is only tested. The tests play each language from start to finish, and try two tabs, damaged and edited saves, a zoomed tree by pointer and keyboard, and fifteen sizes of window from 320 pixels wide. They measure that whoever a key reaches, the open meaning and the caption's definition are in sight. The sounds are played in those tests, but nobody has listened to them, or tried a screen reader.
 
 ## Where the brief was silent
 
@@ -53,7 +54,7 @@ All else that the page draws and does is only tested. The tests play each langua
 | In site/src | What it has |
 |-|-|
 | rules/ | The family, the languages, definitions, the judge, the verses, the notebook and what's saved, with no page in them. answers.tests has the solutions. |
-| game.stet, scene.stet | Saving in the browser, and what a click on a person does |
+| game.stet, losses.stet, scene.stet | Saving in the browser, the notice of what couldn't be read, and what a click on a person does |
 | tree/ | The SVG: the layout, the portraits, the mobile and the rug |
 | panel/ | The lullaby, the notebook and the editor |
 | sound/ | The voices and the music box |
@@ -63,4 +64,4 @@ Of Stet's parts, it uses the look, icons, tabs, dialogs, tooltips and extra/zoom
 - extra/tree_view draws an outline in which each item has one parent, and a family tree has two, and marriages.
 - extra/data_table would add a header, sorting and selection to the heard pairs, which are a short list of buttons in an order of their own.
 - extra/panes keeps its panes in one direction, and here the panel moves below the tree on a narrow screen.
-- Toasts go away by themselves, and a verdict has to stay while the player mends the draft.
+- Toasts float over the page's controls, and go away by themselves. A verdict has to stay while the player mends the draft, and the notice of a lost notebook mustn't hide anything.

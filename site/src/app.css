@@ -31,5 +31,5 @@ main {
   .stage { --caption-height: 12rem; --caption-margin: 0.5rem }
 }
 
-/* A phone that's held sideways has little height, so the page scrolls instead of squeezing the tree. */
+/* In a window with little height, the page scrolls instead of squeezing the tree. */
 main { min-height: 32rem }
