@@ -28,6 +28,11 @@ li { margin: 0; border-bottom: 1px solid #f1e9d8; animation: appear 0.4s }
   .evidence { flex: none; height: 8.5rem }
 }
 
+/* Pieces are taller for a finger, so the list gives way to keep the draft on a phone's screen. */
+@media (max-width: 40rem) and (pointer: coarse) {
+  .evidence { height: 5.5rem }
+}
+
 /* In a short window, the list gives way so that every row of pieces shows. */
 @media (width > 62rem) and (max-height: 45rem) {
   .evidence { flex-basis: 3.6rem }

@@ -1,6 +1,6 @@
 import json
 import random
-import test_tabs { BrowserTab, css, open_tab }
+import test_tabs { BrowserTab, css, open_blank_tab, open_tab }
 import ../player { open_word, pick, text_of }
 import ../rules/answers { answer }
 import ../rules/definition { Definition, Sense, Trait }
@@ -50,6 +50,16 @@ test "every meaning of every right definition can be read whole as it's opened" 
       }
     }
   }
+}
+
+test "on a phone with a touch screen, the box is on the screen as a word is opened" {
+  tab = open_blank_tab()
+  tab.add_touch_screen()
+  tab.resize(390, 800)
+  tab.visit("/")
+  pick(tab, ["Ishka", "Define mido", "Another meaning"])
+  box = tab.bounding_box(css(".sentence"))
+  expect box.y + box.height <= 800.0
 }
 
 // A draft of nema with three long meanings, which no window has room for.
