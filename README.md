@@ -34,6 +34,19 @@ A save comes from outside, so it's **checked each time that it's read**: its acc
 
 All else that the page draws and does is only tested. The tests play each language from start to finish, and try two tabs, damaged and edited saves, a zoomed tree by pointer and keyboard, and fifteen sizes of window from 320 pixels wide. They measure that whoever a key reaches, the open meaning and the caption's definition are in sight. The sounds are played in those tests, but nobody has listened to them, or tried a screen reader.
 
+## The invented languages
+
+"More" opens any of 999 further languages, which Una's cousins made up. A number always gives the same words, rules and verses, on any device and in later versions, so you can tell a friend to try 417. The family, the pieces and the judging are the same as in the four.
+
+- A language has six or seven words, which are easy to say and start with different letters. None is rude, English for a relative, or one of the four's 27.
+- Each ordered pair gets one word, by its six traits. At least three traits matter, and every distinction is illustrated in the tree.
+- Each word is used by at least 30 pairs that can be asked, and can be defined in one or two meanings. One or two words need two.
+- A word's saying names just the traits of its near misses, and a right definition needs no others.
+- Each word has one verse, a couplet with a gift of its own, which invites 1 to 18 relatives. Each relative is invited once, and what a verse says its guests call Una is true.
+- No two of the 1,003 languages divide the pairs alike, and each trait matters in at least 50.
+- "Surprise me" opens a random number whose notebook is empty, or any number if none is. So does "Another language", at the end of an invented language, or of one of the four once they're all finished.
+- Each number has its own notebook, and the dialog lists those that have anything in them, lowest first. A notebook under a number outside 1 to 999 is filed under no language.
+
 ## Where the brief was silent
 
 - Una can be asked about, but can't answer, or the verses would need no thought. Her pairs do have terms, and definitions are judged on them too. Each is shown once its verse has been sung.
@@ -46,7 +59,8 @@ All else that the page draws and does is only tested. The tests play each langua
 - Clear and Remove have no undo, so a double click or a held Enter removes just one.
 - Once a word is defined, its definition stays until the language is started over.
 - A notebook that can't be read, or that breaks a rule above, starts over, and the other languages are kept. A save that can't be read at all gives a fresh game. Either way, the old text stays in the browser's storage under another key.
-- The page says what was thrown away, in a notice above the tree: a sentence for each language that started over, and then one for anything else. The notice stays, through play and reloads and in every tab, until its OK is pressed.
+- A save whose last language is unknown opens in Nuli and keeps its notebooks, with no notice for that alone.
+- The page says what was thrown away, in a notice above the tree: a sentence for each language that started over, with the four first and then the numbers from the lowest, and then one for anything else. The notice stays, through play and reloads and in every tab, until its OK is pressed.
 - Wherever the panel is below the tree, the caption gives the player's accepted definition while guests are being picked. It grows downward to hold it, so the tree stays where it is.
 
 ## The code
