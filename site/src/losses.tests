@@ -132,3 +132,16 @@ test "in any window, the longest notice hides nothing" {
     expect not tab.overflows_horizontally(css("html"))
   }
 }
+
+// The four, each with one verse left, as they were saved before there were invented languages.
+const older_save: Str = embed "older_save.json"
+
+test "an older save is as it was, and opens in Nuli if its last language is unknown" {
+  last = each("nuli", "elvish")
+  tab = opened_with(older_save.replace(`"last_language":"nuli"`, "\"last_language\":\"{last}\""))
+  expect tab.texts(css(".languages [aria-pressed=true]")) == ["Nuli"]
+  expect notice(tab) == [] and tallies(tab) == ["4 of 5 sung", "6 of 6 defined"]
+  tab.click("Ishka")
+  tab.reload()
+  expect notice(tab) == [] and tallies(tab) == ["5 of 6 sung", "7 of 7 defined"]
+}

@@ -41,7 +41,7 @@ pub fn read_save(text: Str) -> Progress? {
 
 // A save whose parts haven't been read yet.
 data Shelf {
-  last_language: Language = :nuli,
+  last_language: json.RawJson?,
   notebooks: List<json.RawJson> = [],
   losses: json.RawJson?,
 }
@@ -51,7 +51,11 @@ Shelf is Json
 // Leaves out each notebook that's damaged or breaks a rule, and keeps the others.
 fn salvage(text: Str) -> Progress? {
   shelf = try json.try_decode<Shelf>(text)
-  var progress = Progress { last_language: shelf.last_language }
+  var progress = Progress()
+  if shelf.last_language is some(unread) {
+    progress.last_language = read_language(unread) else :nuli
+  }
+
   if shelf.losses is some(unread) {
     progress.losses = json.try_decode<Set<Loss>>(unread.text()) else Set()
   }
@@ -78,8 +82,12 @@ fn salvage(text: Str) -> Progress? {
 
 // Returns none if the notebook isn't filed under a language's name.
 fn read_entry(text: Str) -> (Language, json.RawJson)? {
-  (name, unread) = try json.try_decode<(Text, json.RawJson)>(text)
-  (try Language.from_name(name), unread)
+  (name, unread) = try json.try_decode<(json.RawJson, json.RawJson)>(text)
+  (try read_language(name), unread)
+}
+
+fn read_language(name: json.RawJson) -> Language? {
+  Language.from_name(try json.try_decode<Text>(name.text()))
 }
 
 pub fn Progress.notebook(self, language: Language) -> Notebook {

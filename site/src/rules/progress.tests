@@ -137,3 +137,15 @@ test "a damaged list of losses costs no notebook" {
   found = try read_save("\{\"notebooks\":[[\"nuli\",{sound_notebook}]],\"losses\":7}")
   expect found.losses.is_empty() and found.notebook(:nuli).heard.size == 1
 }
+
+test "an unknown last language gives Nuli, and is no loss" {
+  last = each(`"elvish"`, `""`, "7", "null", "[]")
+  found = try read_save("\{\"last_language\":{last},\"notebooks\":[[\"torru\",{sound_notebook}]]}")
+  expect found.last_language == :nuli and found.losses.is_empty()
+  expect found.notebook(:torru).heard.size == 1
+}
+
+test "a known last language outlasts a damaged notebook" {
+  found = try read_save(`{"last_language":"torru","notebooks":[["torru",7]]}`)
+  expect found.last_language == :torru
+}
