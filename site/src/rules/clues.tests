@@ -1,44 +1,12 @@
 // These tests hold the tree to its rule, that every distinction a language makes is illustrated in
 // it. The tree and the languages are fixed, so they look at every case and not at a sample.
-import ./family { Pair, Person, Sex, all_pairs, baby }
-import ./kinship { Age, Generation, Likeness, Link, Side }
-
-// Whether two people in some family, which needn't be this one, could be related like this.
-fn is_possible(kin: Kinship) -> Bool {
-  is_below = kin.generation is :below | :far_below
-  speaker_is_female = (kin.sex == :female) == (kin.likeness == :alike)
-  match kin.link {
-    :marriage => true
-    :siblings => kin.generation == :level and kin.side == :neither
-    :line => match kin.generation {
-      :level => false
-      :above => kin.age == :older
-        and kin.side == if kin.sex == :female { :mothers } else { :fathers }
-      :far_above => kin.age == :older and kin.side != :neither
-      else => kin.age == :younger and kin.side == :neither
-    }
-
-    // With no parent on the route, the speaker is one of the two siblings.
-    :sisters => kin.side != :neither or (is_below and speaker_is_female)
-    :brothers => kin.side != :neither or (is_below and not speaker_is_female)
-    :crossed => kin.side != :neither or is_below
-  }
-}
-
-fn possible_kinships() -> List<Kinship> {
-  var all: List<Kinship> = [kinship(Pair { speaker: :una, other: :mira })]
-  for kind in Trait.all {
-    all = all.flat_map(kin => kind.pieces().map(piece => changed(kin, piece)))
-  }
-
-  expect Set.of(all).size == 5 * 6 * 3 * 2 * 2 * 2
-  all.filter(is_possible)
-}
+import ./family { Pair, all_pairs, baby }
+import ./standard { is_possible, possible }
 
 // Each way that changing one trait turns this word into another, going by the rules alone.
 fn distinctions(word: Word) -> Set<(Word, Trait)> {
   var found = Set<(Word, Trait)>()
-  for kin in possible_kinships().filter(it => word.language.word_for(it) == word) {
+  for kin in possible.filter(it => word.language.word_for(it) == word) {
     for piece in Trait.all.flat_map(kind => kind.pieces()) {
       neighbor = changed(kin, piece)
       other = word.language.word_for(neighbor)
