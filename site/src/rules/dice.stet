@@ -26,3 +26,12 @@ pub fn Dice.below(edit self, sides: Int) -> Size {
   @state = @state +% 0x9e3779b9
   Int(scrambled(@state)) % sides
 }
+
+// Deals from a pack of the numbers below `pack`, and returns the one that comes out at `place`.
+pub fn Dice.deal(edit self, pack: Size, place: Size) -> Size {
+  require place < pack
+
+  var left = List.filled_by(pack, card => card)
+  for _ in 0..place { left.remove(@below(left.size)) }
+  left[@below(left.size)]
+}
