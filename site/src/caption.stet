@@ -32,12 +32,13 @@ pub view Caption() {
     // This is outside the status, or a screen reader would say it again for each guest.
     if scene.gathering is some(verse) {
       <p class="definition">
-        <i>{verse.word.name}</i> ": {definition_in_english(game.notebook.draft(verse.word))}."
+        <i>{verse.word().spelling()}</i>
+        ": {definition_in_english(game.notebook.draft(verse.word()))}."
       </p>
     }
     if scene.speaker is some(speaker) and speaker != baby and desk.draft?.is_blank() == false {
       <p class="legend">
-        "Dashed rings show whom your {desk.word.name} picks for {speaker.label}."
+        "Dashed rings show whom your {desk.word.spelling()} picks for {speaker.label}."
       </p>
     }
     <div class="buttons">
@@ -91,7 +92,7 @@ view Answer(pair: Pair) {
 }
 
 view Summons(verse: Verse, objection: Objection?) {
-  <p class="headline">"Bring everyone {baby.label} will call " <WordLink word={verse.word}/></p>
+  <p class="headline">"Bring everyone {baby.label} will call " <WordLink word={verse.word()}/></p>
   <p class="detail" class.objection={objection is not none}>
     match objection {
       none
@@ -102,7 +103,7 @@ view Summons(verse: Verse, objection: Objection?) {
       ) => "Everyone here belongs, but {count.with_noun("more is", "more are")} still to come."
       some(
         :uninvited(person)
-      ) => "{person.label} isn’t her {verse.word.name}. Pick {person.sex.object} again to send {person.sex.object} back."
+      ) => "{person.label} isn’t her {verse.word().spelling()}. Pick {person.sex.object} again to send {person.sex.object} back."
     }
   </p>
 }

@@ -45,7 +45,7 @@ pub fn hear(pair: Pair) {
 
 pub fn revise(word: Word, rewrite: pure fn(edit Definition)) {
   change(saved => {
-    var draft = saved.notebook(word.language).draft(word)
+    var draft = saved.notebook(word.language()).draft(word)
     rewrite(edit draft)
     saved.revise(word, draft)
   })

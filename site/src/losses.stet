@@ -1,7 +1,7 @@
 // The notice that some of a save had to be thrown away.
 import icons { Icon }
 import ./game
-import ./rules/language { Language }
+import ./rules/language { Language, inherited_languages }
 
 pub view Losses() {
   // On a narrow screen, the page may have been left scrolled down to the panel.
@@ -13,9 +13,9 @@ pub view Losses() {
   <div class="losses" id="losses">
     <Icon name={icons.triangle_alert}/>
     <div role="alert">
-      for language in Language.all {
+      for language in inherited_languages {
         if game.losses.has(:notebook(language)) {
-          <p>"Your {language.label} notebook couldn’t be read, so it has started over."</p>
+          <p>"Your {language.label()} notebook couldn’t be read, so it has started over."</p>
         }
       }
       if game.losses.has(:other) { <p>"Some saved progress couldn’t be read."</p> }

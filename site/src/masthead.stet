@@ -2,7 +2,7 @@
 import icons { Icon }
 import ./game
 import ./help { Help }
-import ./rules/language { Language }
+import ./rules/language { Language, inherited_languages }
 import ./scene
 import ./sound/sound
 
@@ -19,14 +19,14 @@ pub view Masthead() {
   <header>
     <h1>"What Do I Call Her"</h1>
     <div class="languages" role="group" aria-label="Language">
-      for language in Language.all {
+      for language in inherited_languages {
         <button
           class="plain"
           aria-pressed={language == game.language}
           data-tip={difficulty(language)}
           on.click={scene.change_language(language)}
         >
-          {language.label}
+          {language.label()}
           if game.has_finished(language) { <Icon name={icons.moon_star} aria-label="finished"/> }
         </button>
       }

@@ -34,9 +34,9 @@ test "changing language in the middle of a verse ends that verse" {
 
 test "a language can be played from start to finish" {
   set_time_limit(3m)
-  language = each(Language.all)
+  language = each(inherited_languages)
   tab = open_tab("/")
-  tab.click(language.label)
+  tab.click(language.label())
   finish(tab, language)
   expect tab.is_visible("Everyone has come, and Una is asleep.")
   expect tab.count(css(".guest")) == 45

@@ -18,14 +18,14 @@ pub fn turn_to(tab: BrowserTab, leaf: Str) { tab.click(css(".leaves [role=tab]",
 
 pub fn open_word(tab: BrowserTab, word: Word) {
   turn_to(tab, "Notebook")
-  tab.click(css(".words [role=tab]", text: word.name))
+  tab.click(css(".words [role=tab]", text: word.spelling()))
 }
 
 // Brings the verse's guests, by the keyboard, since the simulated browser is quick and has no
 // pointer.
 pub fn sing(tab: BrowserTab, verse: Verse) {
   turn_to(tab, "Lullaby")
-  tab.click("Bring her {verse.word.name}")
+  tab.click("Bring her {verse.word().spelling()}")
   for guest in guests(verse) { tab.press_in(guest.label, "enter") }
   tab.click("Sing the verse")
 }

@@ -1,9 +1,9 @@
 // Saved games for the page tests to start from.
 import json
 import test_tabs { BrowserTab, open_blank_tab, open_tab }
-import ./rules/answers { answer }
+import ./rules/answers { answer, inherited_verses }
 import ./rules/guests { guests }
-import ./rules/language { Language }
+import ./rules/language { Language, inherited_languages }
 import ./rules/progress { Progress }
 import ./rules/verses { Verse, lullaby }
 
@@ -12,7 +12,7 @@ pub const save_key = "what-do-i-call-her"
 // Every word is defined, and every verse is sung but the last few of each language.
 pub fn played(verses_left: Size) -> Text {
   var saved = Progress()
-  for language in Language.all {
+  for language in inherited_languages {
     for word in language.words() {
       saved.revise(word, answer(word))
       expect saved.submit(word) is none
@@ -29,7 +29,7 @@ pub fn played(verses_left: Size) -> Text {
 
 pub fn nearly_finished() -> Text { played(1) }
 
-pub fn nothing_sung() -> Text { played(Verse.all.size) }
+pub fn nothing_sung() -> Text { played(inherited_verses.size) }
 
 pub fn opened_with(save: Str) -> BrowserTab {
   tab = open_tab("/")

@@ -113,7 +113,7 @@ pub action perform(verses: List<Verse>) {
 
   for verse in verses {
     @begun = :singing(verse)
-    sound.play_tune(verse.word.language)
+    sound.play_tune(verse.language())
     await sleep(verse_length)
     if @singing != verse { return }
   }

@@ -5,7 +5,7 @@ import ./rules/verses { Verse }
 import ./wording { hue }
 
 pub view WordChip(word: Word) {
-  <span class="word" data-hue={hue(word)}>{word.name}</span>
+  <span class="word" data-hue={hue(word)}>{word.spelling()}</span>
 }
 
 // A word that opens its page of the notebook.
@@ -16,7 +16,7 @@ pub view WordLink(word: Word) {
     aria-description="Opens it in the notebook"
     on.click={desk.open(word)}
   >
-    {word.name}
+    {word.spelling()}
   </button>
 }
 
@@ -25,7 +25,7 @@ pub view Lines(verse: Verse) {
     <span class="line">
       // Every second part of a line was between asterisks.
       for i, part in line.split('*').list() key i {
-        if i % 2 == 1 and Word.from_name(part) is some(word) {
+        if i % 2 == 1 and verse.words().first_where(it => it.spelling() == part) is some(word) {
           <WordLink word={word}/>
         } else {
           {part}

@@ -1,11 +1,13 @@
+import ./rules/answers { inherited_words }
+
 test "no two pieces have the same label" {
   pieces = Trait.all.flat_map(kind => kind.pieces())
   expect Set.of(pieces.map(piece => "{piece_label(piece)}")).size == 20
 }
 
 test "each word of a language has a color of its own, out of the style sheet's seven" {
-  for word in Word.all {
+  for word in inherited_words {
     expect "0123456".contains(hue(word))
-    expect word.language.words().count(other => hue(other) == hue(word)) == 1
+    expect word.language().words().count(other => hue(other) == hue(word)) == 1
   }
 }

@@ -15,7 +15,7 @@ pub var leaf = Leaf.lullaby
 var chosen: Word? = none
 
 // The word whose page the notebook is open at.
-pub live word: Word = if @chosen is some(it) and it.language == game.language {
+pub live word: Word = if @chosen is some(it) and it.language() == game.language {
   it
 } else {
   game.language.words()[0]

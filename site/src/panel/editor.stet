@@ -27,7 +27,7 @@ pub view Editor(word: Word, open: Size, on.open: Size) {
   <section class="editor" aria-label="Your definition" tabindex="-1">
     <div class="senses">
       if @senses.size == 1 {
-        <h2>"Who is my {word.name}?"</h2>
+        <h2>"Who is my {word.spelling()}?"</h2>
       } else {
         <div class="segmented" role="group" aria-label="Meanings">
           for i in 0..@senses.size {

@@ -26,7 +26,7 @@ pub view Evidence(word: Word) {
     if not @pairs.any(pair => word.is_used_for(pair)) {
       <p class="nothing">
         "You haven’t heard anyone say "
-        <i>{word.name}</i>
+        <i>{word.spelling()}</i>
         " yet. Ask around the tree, or hear an example."
       </p>
     }
@@ -39,7 +39,7 @@ view Mark(word: Word, pair: Pair) {
   if not is_mistaken(@draft, word, pair) {
     <Icon name={icons.check} class="mark right" aria-label="picked"/>
   } else if not word.is_used_for(pair) {
-    <span class="mark wrong">"picked, but " <WordChip word={word.language.term(pair)}/></span>
+    <span class="mark wrong">"picked, but " <WordChip word={word.language().term(pair)}/></span>
   } else if not @draft.is_blank() {
     <span class="mark wrong">"left out"</span>
   }

@@ -16,7 +16,7 @@ action offer_to_start_over() {
   skip if running
 
   is_sure = await dialog.confirm(
-    "Start {game.language.label} over?",
+    "Start {game.language.label()} over?",
     detail: "All that you’ve heard, defined and sung in this language will be forgotten.",
     accept: "Forget it all",
     is_destructive: true,
@@ -32,7 +32,7 @@ pub view LullabyPage() {
     </ol>
     if game.notebook != Notebook() {
       <button class="ghost small start-over" on.click={offer_to_start_over()}>
-        "Start {game.language.label} over"
+        "Start {game.language.label()} over"
       </button>
     }
   </div>
@@ -47,15 +47,17 @@ view VerseCard(verse: Verse) {
   task come_into_view {
     run while @is_current
 
-    if Window.matches_media("(width > 62rem)") { Window.scroll_into_view("verse-{verse.name}") }
+    if Window.matches_media("(width > 62rem)") {
+      Window.scroll_into_view("verse-{verse.word().place()}")
+    }
   }
 
   <li
-    id="verse-{verse.name}"
+    id="verse-{verse.word().place()}"
     class="verse"
     class.sung={@is_sung}
     aria-current={@is_current}
-    data-hue={hue(verse.word)}
+    data-hue={hue(verse.word())}
   >
     <Icon name={gift(verse)} class="gift"/>
     <p class="lines"><Lines verse={verse}/></p>
@@ -64,13 +66,14 @@ view VerseCard(verse: Verse) {
         "{listed(guests(verse).map(person => person.label))} came."
       } else if @unknown.first() is some(word) {
         <button class="link" on.click={desk.open(word)}>
-          "Define {listed(@unknown.map(it => it.name))}"
+          "Define {listed(@unknown.map(it => it.spelling()))}"
         </button>
       } else if scene.gathering == verse {
-        <i>{verse.word.name}</i> ": {definition_in_english(game.notebook.draft(verse.word))}."
+        <i>{verse.word().spelling()}</i>
+        ": {definition_in_english(game.notebook.draft(verse.word()))}."
       } else {
         <button class="primary small" on.click={scene.gather(verse)}>
-          "Bring her {verse.word.name}"
+          "Bring her {verse.word().spelling()}"
         </button>
       }
     </div>

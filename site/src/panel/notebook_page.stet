@@ -6,6 +6,7 @@ import ../game
 import ../rules/definition { Definition }
 import ../rules/language { Word }
 import ../rules/verses { Verse, lullaby }
+import ../sayings { saying }
 import ../scene
 import ../word_views { WordChip }
 import ../wording { hue }
@@ -58,26 +59,26 @@ view Entry(word: Word) {
 }
 
 view Defined(word: Word, definition: Definition) {
-  live next = word.language.words().first_where(other => not game.notebook.knows(other))
+  live next = word.language().words().first_where(other => not game.notebook.knows(other))
 
-  live ready = lullaby(word.language)
+  live ready = lullaby(word.language())
     .first_where(verse => verse.words().has(word) and game.notebook.can_gather(verse))
 
   <article class="defined" id="defined" tabindex="-1" data-hue={hue(word)}>
-    <h2>{word.name}</h2>
+    <h2>{word.spelling()}</h2>
     <p class="meaning">"{definition_in_english(definition)}."</p>
-    <p class="saying"><q>{word.saying}</q> " — {word.language.keeper.label}"</p>
+    <p class="saying"><q>{saying(word)}</q> " — {word.language().origin().keeper.label}"</p>
     <p class="note">
       "That’s exactly right. The tree now shows this word wherever the speaker would use it."
     </p>
     <div class="row">
       if @ready is some(verse) {
         <button class="primary" on.click={scene.gather(verse)}>
-          "Bring her {verse.word.name}"
+          "Bring her {verse.word().spelling()}"
         </button>
       }
       if @next is some(other) {
-        <button on.click={desk.open(other)}>"Go on to {other.name}"</button>
+        <button on.click={desk.open(other)}>"Go on to {other.spelling()}"</button>
       }
     </div>
   </article>

@@ -2,16 +2,16 @@
 import icons { Icon }
 import ../game
 import ../rules/family { baby }
-import ../rules/language { Language }
+import ../rules/language { Language, inherited_languages }
 import ../rules/verses { lullaby }
 import ../scene
 
 pub view Preface() {
-  live keeper = game.language.keeper
+  live keeper = game.language.origin().keeper
   live title = if @keeper.sex == :female { "great-grandmother" } else { "great-grandfather" }
 
   <p class="preface">
-    "{baby.label} is three days old. Her {@title} {@keeper.label} brought this song from {game.language.homeland}, in the language called {game.language.label}. "
+    "{baby.label} is three days old. Her {@title} {@keeper.label} brought this song from {game.language.origin().homeland}, in the language called {game.language.label()}. "
     "It names everyone who will come to her cradle, in words that fit no English ones. "
     <b>"Ask the family, define each word, and bring the right relatives for every verse."</b>
   </p>
@@ -25,7 +25,7 @@ table real_cousin(language: Language) -> Str {
 }
 
 pub view Farewell() {
-  live next = Language.all.first_where(language => not game.has_finished(language))
+  live next = inherited_languages.first_where(language => not game.has_finished(language))
 
   task come_into_view { Window.scroll("lullaby", 0, 0) }
 
@@ -37,7 +37,7 @@ pub view Farewell() {
   <section class="farewell" aria-label="The lullaby is finished">
     <h2>"Everyone has come, and {baby.label} is asleep."</h2>
     <p>
-      "You learned {game.language.label} after hearing {game.notebook.heard.size.with_noun("pair", "pairs")}. "
+      "You learned {game.language.label()} after hearing {game.notebook.heard.size.with_noun("pair", "pairs")}. "
       "It’s invented, but {real_cousin(game.language)}"
     </p>
     if @next is none { <p><b>"That was the last of the four. Good night."</b></p> }
@@ -47,7 +47,7 @@ pub view Farewell() {
       </button>
       if @next is some(language) {
         <button class="primary" on.click={scene.change_language(language)}>
-          "Learn {language.label}"
+          "Learn {language.label()}"
         </button>
       }
     </div>

@@ -2,9 +2,9 @@ import json
 import random
 import test_tabs { BrowserTab, css, open_blank_tab, open_tab }
 import ../player { open_word, pick, text_of }
-import ../rules/answers { answer }
+import ../rules/answers { answer, inherited_words }
 import ../rules/definition { Definition, Sense, Trait }
-import ../rules/language { Language }
+import ../rules/language { Language, inherited_languages }
 import ../rules/progress { Progress }
 import ../saves { opened_in }
 import ../sight { is_within, windows }
@@ -36,11 +36,11 @@ test "each of mido's meanings can be read whole while it's open" {
 test "every meaning of every right definition can be read whole as it's opened" {
   set_time_limit(2m)
   var saved = Progress()
-  for word in Word.all { saved.revise(word, answer(word)) }
+  for word in inherited_words { saved.revise(word, answer(word)) }
   (width, height) = each((1366, 768), (390, 800))
   tab = opened_in(width, height, json.encode(saved))
-  for language in Language.all {
-    tab.click(language.label)
+  for language in inherited_languages {
+    tab.click(language.label())
     for word in language.words() {
       open_word(tab, word)
       expect is_in_box(tab, "#sense-0")

@@ -34,7 +34,7 @@ pub view Verdict(word: Word, open: Size) {
 }
 
 view Mistake(word: Word, pair: Pair) {
-  live term = word.language.term(pair)
+  live term = word.language().term(pair)
 
   <span class="mistake">
     "Not quite. "
@@ -45,7 +45,7 @@ view Mistake(word: Word, pair: Pair) {
     if @term == word {
       ", but your definition leaves {pair.other.sex.object} out."
     } else {
-      ", but your definition makes {pair.other.sex.object} {word.name}."
+      ", but your definition makes {pair.other.sex.object} {word.spelling()}."
     }
   </span>
 }

@@ -1,7 +1,13 @@
 // A right definition of every word, written by hand without the languages' tables. The page has no
 // such list, and judges a definition only by the pairs that it picks.
 import ./definition { Definition, Piece, Sense }
-import ./language { Word }
+import ./language { Word, inherited_languages }
+import ./verses { lullaby }
+
+pub const inherited_words = inherited_languages.flat_map(language => language.words())
+pub const inherited_verses = inherited_languages.flat_map(lullaby)
+
+expect inherited_words.size == 27 and inherited_verses.size == 25
 
 const above: List<Piece> = [:generation(:far_above), :generation(:above)]
 const below: List<Piece> = [:generation(:below), :generation(:far_below)]

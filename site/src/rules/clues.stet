@@ -51,7 +51,7 @@ fn all_contrasts(word: Word) -> List<Contrast> {
 pub fn contrasts(word: Word) -> List<Contrast> {
   var plainest = Map<(Word, Trait), Contrast>()
   for contrast in all_contrasts(word).sorted_by(it => distance(it.inside) + distance(it.outside)) {
-    border = (word.language.term(contrast.outside), contrast.differs_in)
+    border = (word.language().term(contrast.outside), contrast.differs_in)
     if not plainest.has(border) { plainest[border] = contrast }
   }
 

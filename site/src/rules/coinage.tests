@@ -1,7 +1,8 @@
 import codec
 import sha256
+import ./answers { inherited_words }
 import ./family { Person }
-import ./language { Language, Word }
+import ./language { Language, Word, inherited_languages }
 
 const all_spellings: List<Str> = spellings.flat_map(row => row.map(it => it))
 
@@ -27,9 +28,9 @@ const for_relatives =
 const rude = "dik fani fap fuk homo kak kok kum kun lez nazi nip paki pedo pis pub put rap tit yid"
 
 test "no spelling is rude, English for a relative, or a word or a name that's in use" {
-  in_use = Word.all.map(word => "{word.name}")
+  in_use = inherited_words.map(word => "{word.spelling()}")
     + Person.all.map(person => "{person.name}")
-    + Language.all.map(language => "{language.name}")
+    + inherited_languages.map(language => "{language.name}")
   for word in all_spellings {
     expect not in_use.has(word)
     for banned in "{for_relatives} {rude}".words() { expect not word.starts_with(banned) }

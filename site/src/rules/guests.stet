@@ -8,10 +8,10 @@ import ./verses { Verse, lullaby }
 
 pub fn is_invited(verse: Verse, person: Person) -> Bool {
   claim result == any pair: Pair {
-    pair.speaker == baby and pair.other == person and verse.word.language.term(pair) == verse.word
+    pair.speaker == baby and pair.other == person and verse.language().term(pair) == verse.word()
   }
 
-  person != baby and verse.word.is_used_for(Pair { speaker: baby, other: person })
+  person != baby and verse.word().is_used_for(Pair { speaker: baby, other: person })
 }
 
 pub fn guests(verse: Verse) -> List<Person> {
@@ -48,7 +48,7 @@ pub fn objection_to(verse: Verse, brought: [Person]) -> Objection? {
 
 // A player who follows a definition that was accepted is never turned away from the cradle.
 pub proof fn definitions_find_the_guests(verse: Verse, definition: Definition, pair: Pair) {
-  claim if find_mistake(definition, verse.word) is none and pair.speaker == baby {
+  claim if find_mistake(definition, verse.word()) is none and pair.speaker == baby {
     definition.picks(kinship(pair)) == is_invited(verse, pair.other)
   }
 }
@@ -60,7 +60,7 @@ pub proof fn every_relative_is_invited(language: Language, person: Person) {
 
 // Someone who has come to the cradle can't be brought again, so no later verse may need them.
 pub proof fn nobody_is_invited_twice(first: Verse, second: Verse, person: Person) {
-  claim if first != second and first.word.language == second.word.language {
+  claim if first != second and first.language() == second.language() {
     not (is_invited(first, person) and is_invited(second, person))
   }
 }

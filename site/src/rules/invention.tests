@@ -1,11 +1,11 @@
 import codec
 import sha256
 import ./definition { Trait }
-import ./language { Language }
+import ./language { Language, inherited_languages }
 import ./standard { Flaw, find_flaw, possible, shape, traits_that_matter }
 
 fn shapes_of_the_four() -> Set<List<Size>> {
-  Set.of(Language.all.map(language => shape(kin => language.word_for(kin).place())))
+  Set.of(inherited_languages.map(language => shape(kin => language.word_for(kin).place())))
 }
 
 // For each number in turn, the first attempt that meets the standard and isn't taken already.

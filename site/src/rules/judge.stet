@@ -13,11 +13,11 @@ pub fn is_mistaken(definition: Definition, word: Word, pair: Pair) -> Bool {
 // Returns one pair that the definition gets wrong, or none if it picks exactly the right pairs.
 pub fn find_mistake(definition: Definition, word: Word) -> Pair? {
   claim (result is none) == every pair: Pair {
-    definition.picks(kinship(pair)) == (word.language.term(pair) == word)
+    definition.picks(kinship(pair)) == (word.language().term(pair) == word)
   }
 
   claim if result is some(pair) {
-    definition.picks(kinship(pair)) != (word.language.term(pair) == word)
+    definition.picks(kinship(pair)) != (word.language().term(pair) == word)
   }
 
   // The closest relatives are the easiest to think about, so no mistaken pair is closer.

@@ -1,9 +1,9 @@
-import ./answers { answer, defined_by, senses_of }
+import ./answers { answer, defined_by, inherited_words, senses_of }
 import ./definition { Trait }
 
 test "every word can be defined with the pieces, and no other word's definition will do" {
-  for word in Word.all {
-    for other in word.language.words() {
+  for word in inherited_words {
+    for other in word.language().words() {
       expect (find_mistake(answer(other), word) is none) == (other == word)
     }
   }
@@ -29,7 +29,7 @@ test "a definition that's too wide is shown a pair that it shouldn't pick" {
 }
 
 test "a blank definition is never accepted" {
-  for word in Word.all { expect find_mistake(Definition {}, word) is not none }
+  for word in inherited_words { expect find_mistake(Definition {}, word) is not none }
 }
 
 test "a draft that's wrong about just one of the baby's kinships is shown someone else's pair" {

@@ -2,7 +2,7 @@ import ./family { Pair, Person, all_pairs }
 
 // The pair's word in each of the four languages.
 fn terms(speaker: Person, other: Person) -> Text {
-  Language.all.map(language => language.term(Pair { speaker, other }).name).join(" ")
+  inherited_languages.map(language => language.term(Pair { speaker, other }).spelling()).join(" ")
 }
 
 expect terms(:joss, :sana) == "nema amu hoke osha"   // His mother
@@ -23,7 +23,7 @@ expect terms(:otto, :cal) == "dalo gawa toba sefo"   // His father's sister's hu
 expect terms(:mira, :vida) == "nema gawa hoke sefo"  // Her husband's father's sister
 
 test "every ordered pair has exactly one word in each language" {
-  for language in Language.all {
+  for language in inherited_languages {
     for pair in all_pairs() {
       expect language.words().count(word => word.is_used_for(pair)) == 1
     }

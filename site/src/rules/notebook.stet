@@ -45,7 +45,7 @@ pub fn Notebook.new() -> Notebook {
 }
 
 fn has_words(accepted: Map<Word, Definition>, verse: Verse) -> Bool {
-  accepted.has(verse.word) and accepted.has(verse.reply else verse.word)
+  accepted.has(verse.word()) and accepted.has(verse.reply() else verse.word())
 }
 
 pub fn Notebook.knows(self, word: Word) -> Bool { @accepted.has(word) }
@@ -71,7 +71,7 @@ pub fn Notebook.arrivals(self) -> List<Person> {
 }
 
 pub fn Notebook.has_finished(self, language: Language) -> Bool {
-  claim result == every verse: Verse { verse.word.language != language or @sung.has(verse) }
+  claim result == every verse: Verse { verse.language() != language or @sung.has(verse) }
 
   lullaby(language).all(verse => @sung.has(verse))
 }
@@ -97,7 +97,7 @@ pub fn Notebook.draft(self, word: Word) -> Definition {
 pub fn Notebook.known_term(self, language: Language, pair: Pair) -> Word? {
   claim if result is some(word) { word == language.term(pair) }
   claim if pair.speaker == baby {
-    (result is not none) == any verse in @sung { verse.word == language.term(pair) }
+    (result is not none) == any verse in @sung { verse.word() == language.term(pair) }
   } else {
     (result is not none) == (@heard.has(pair) or @accepted.has(language.term(pair)))
   }
@@ -106,7 +106,7 @@ pub fn Notebook.known_term(self, language: Language, pair: Pair) -> Word? {
   is_known = if can_be_asked(pair) {
     @knows(word) or @heard.has(pair)
   } else {
-    @sung.any(verse => verse.word == word)
+    @sung.any(verse => verse.word() == word)
   }
 
   if is_known { word } else { none }

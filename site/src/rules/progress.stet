@@ -5,7 +5,7 @@ import ./definition { Definition }
 import ./family { Pair, Person, baby }
 import ./guests { objection_to }
 import ./judge { find_mistake }
-import ./language { Language, Word }
+import ./language { Language, Word, inherited_languages }
 import ./notebook { Notebook, Refusal }
 import ./verses { Verse }
 
@@ -26,10 +26,10 @@ pub type Progress {
 pub Progress is Json { is_saved = true }
 
 fn is_written_in(notebook: Notebook, language: Language) -> Bool {
-  notebook.drafts.all((word, _) => word.language == language)
-    and notebook.accepted.all((word, _) => word.language == language)
-    and notebook.chosen.all(((verse, _)) => verse.word.language == language)
-    and notebook.sung.all(verse => verse.word.language == language)
+  notebook.drafts.all((word, _) => word.language() == language)
+    and notebook.accepted.all((word, _) => word.language() == language)
+    and notebook.chosen.all(((verse, _)) => verse.language() == language)
+    and notebook.sung.all(verse => verse.language() == language)
 }
 
 pub fn Progress.new() -> Progress { Progress {} }
@@ -67,7 +67,7 @@ fn salvage(text: Str) -> Progress? {
     if is_written_in(notebook, language) { progress.notebooks[language] = notebook }
   }
 
-  for language in Language.all {
+  for language in inherited_languages {
     count = filed.count(entry => entry.0 == language)
     if not progress.notebooks.has(language) {
       if count > 0 { progress.losses.add(:notebook(language)) }
@@ -165,30 +165,30 @@ pub fn Progress.hear(edit self, language: Language, pair: Pair) {
 // A word or a verse goes in its own language's notebook, whichever language is being played.
 
 pub fn Progress.revise(edit self, word: Word, take draft: Definition) {
-  spec before = old @notebook(word.language)
-  claim changes_only(word.language, :drafts, old self, self)
-  claim @notebook(word.language).drafts.get(word) == draft
+  spec before = old @notebook(word.language())
+  claim changes_only(word.language(), :drafts, old self, self)
+  claim @notebook(word.language()).drafts.get(word) == draft
   claim every other: Word {
-    other == word or @notebook(word.language).drafts.get(other) == before.drafts.get(other)
+    other == word or @notebook(word.language()).drafts.get(other) == before.drafts.get(other)
   }
 
-  @notebooks.get_or_insert(word.language, Notebook()).revise(word, draft)
+  @notebooks.get_or_insert(word.language(), Notebook()).revise(word, draft)
 }
 
 pub fn Progress.submit(edit self, word: Word) -> Pair? {
-  spec before = old @notebook(word.language)
-  claim changes_only(word.language, :accepted, old self, self)
+  spec before = old @notebook(word.language())
+  claim changes_only(word.language(), :accepted, old self, self)
   claim result == find_mistake(before.draft(word), word)
   claim every other: Word {
-    @notebook(word.language).knows(other)
+    @notebook(word.language()).knows(other)
       == ((other == word and result is none) or before.knows(other))
   }
 
-  @notebooks.get_or_insert(word.language, Notebook()).submit(word)
+  @notebooks.get_or_insert(word.language(), Notebook()).submit(word)
 }
 
 pub fn Progress.toggle_guest(edit self, verse: Verse, person: Person) {
-  spec language = verse.word.language
+  spec language = verse.language()
   spec before = old @notebook(language)
   claim changes_only(language, :chosen, old self, self)
   claim every choice: (Verse, Person) {
@@ -196,11 +196,11 @@ pub fn Progress.toggle_guest(edit self, verse: Verse, person: Person) {
       == (choice == (verse, person))
   }
 
-  @notebooks.get_or_insert(verse.word.language, Notebook()).toggle_guest(verse, person)
+  @notebooks.get_or_insert(verse.language(), Notebook()).toggle_guest(verse, person)
 }
 
 pub fn Progress.sing(edit self, verse: Verse, brought: [Person]) -> Refusal? {
-  spec language = verse.word.language
+  spec language = verse.language()
   spec before = old @notebook(language)
   claim changes_only(language, :sung, old self, self)
   claim (result is none) == (before.knows_words_of(verse) and objection_to(verse, brought) is none)
@@ -212,7 +212,7 @@ pub fn Progress.sing(edit self, verse: Verse, brought: [Person]) -> Refusal? {
   claim (result == :words_unknown) == not before.knows_words_of(verse)
   claim if result is some(:wrong_guests(objection)) { objection_to(verse, brought) == objection }
 
-  @notebooks.get_or_insert(verse.word.language, Notebook()).sing(verse, brought)
+  @notebooks.get_or_insert(verse.language(), Notebook()).sing(verse, brought)
 }
 
 pub fn Progress.forget(edit self, language: Language) {

@@ -1,6 +1,6 @@
 import json
 import ../saves { nearly_finished }
-import ./answers { answer }
+import ./answers { answer, inherited_words }
 import ./guests { guests }
 
 // Three verses that need one word each, and two of them share a notebook.
@@ -18,35 +18,35 @@ test "any play agrees with plain lists, and its save reads back" (steps: List<St
   for step in steps {
     match step {
       :hear(goal, pair) => {
-        language = goal.verse.word.language
+        language = goal.verse.language()
         progress.hear(language, pair)
         if pair.speaker != :una and not heard.has((language, pair)) { heard.push((language, pair)) }
       }
-      :scribble(goal, draft) => progress.revise(goal.verse.word, draft)
+      :scribble(goal, draft) => progress.revise(goal.verse.word(), draft)
       :define(goal) => {
-        progress.revise(goal.verse.word, answer(goal.verse.word))
-        expect progress.submit(goal.verse.word) is none
-        defined.add(goal.verse.word)
+        progress.revise(goal.verse.word(), answer(goal.verse.word()))
+        expect progress.submit(goal.verse.word()) is none
+        defined.add(goal.verse.word())
       }
       :sing(goal) => {
         is_sung = progress.sing(goal.verse, guests(goal.verse)) is none
-        expect is_sung == defined.has(goal.verse.word)
+        expect is_sung == defined.has(goal.verse.word())
         if is_sung and not sung.has(goal.verse) { sung.push(goal.verse) }
       }
       :forget(goal) => {
-        language = goal.verse.word.language
+        language = goal.verse.language()
         progress.forget(language)
         heard.retain(it => it.0 != language)
-        defined.retain(word => word.language != language)
-        sung.retain(verse => verse.word.language != language)
+        defined.retain(word => word.language() != language)
+        sung.retain(verse => verse.language() != language)
       }
     }
 
-    for language in Language.all {
+    for language in inherited_languages {
       notebook = progress.notebook(language)
       expect notebook.heard == heard.filter(it => it.0 == language).map(it => it.1)
-      expect notebook.sung == sung.filter(verse => verse.word.language == language)
-      expect Word.all.filter(word => notebook.knows(word))
+      expect notebook.sung == sung.filter(verse => verse.language() == language)
+      expect inherited_words.filter(word => notebook.knows(word))
         == language.words().filter(word => defined.has(word))
     }
   }
@@ -68,14 +68,17 @@ table Damage       | sound: Str       | spoiled: Str {
 test "whatever is wrong with one notebook, the others are kept" {
   save = nearly_finished()
   whole = json.decode<Progress>(save)
-  for spoiled in Language.all {
+  for spoiled in inherited_languages {
     start = try save.find_bytes("[\"{spoiled.name}\",")
     var wanted = copy whole
     wanted.forget(spoiled)
     for damage in Damage.all {
       (between, rest) = save[start..].cut_text(damage.sound)
       found = try read_save("{save[..start]}{between}{damage.spoiled}{try rest}")
-      for language in Language.all { expect found.notebook(language) == wanted.notebook(language) }
+      for language in inherited_languages {
+        expect found.notebook(language) == wanted.notebook(language)
+      }
+
       loss: Loss = if damage == :unknown_language { :other } else { :notebook(spoiled) }
       expect found.losses == Set.of([loss])
     }
@@ -112,13 +115,13 @@ test "a save has a loss for just what was thrown away, and keeps it until that's
 ) {
   var entries = List<Text>()
   if stray.entry is some(entry) { entries.push(entry) }
-  for i, language in Language.all {
+  for i, language in inherited_languages {
     for notebook in filings[i].notebooks { entries.push("[\"{language.name}\",{notebook}]") }
   }
 
   var found = try read_save("\{\"notebooks\":[{entries.join(",")}]}")
   expect found.losses.has(:other) == (stray != :nothing or filings.any(it => it.is_more_lost))
-  for i, language in Language.all {
+  for i, language in inherited_languages {
     expect (found.notebook(language) != Notebook()) == filings[i].is_kept
     expect found.losses.has(:notebook(language)) == filings[i].is_named_lost
   }

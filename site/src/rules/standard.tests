@@ -89,8 +89,8 @@ fn bits_of(kin: Kinship, traits: [Trait]) -> Bits {
 
 // Tries every way of widening the meanings to pick all that's `inside`, and nothing `outside`.
 fn cover(meanings: [Bits], inside: [Bits], outside: [Bits]) -> List<Bits>? {
-  left_out = inside.first_where(kin => meanings.all(meaning => (kin & meaning) != kin))
-    else return meanings
+  left_out =
+    inside.first_where(kin => meanings.all(meaning => (kin & meaning) != kin)) else return meanings
   for at, meaning in meanings {
     wider = meaning | left_out
     if outside.any(kin => (kin & wider) == kin) { continue }
@@ -111,9 +111,12 @@ pub fn solve(heard: Division, place: Size, traits: [Trait]) -> List<List<Piece>>
   }
 
   meanings = try (cover([0], inside, outside) else cover([0, 0], inside, outside))
-  meanings.map(bits => List.filled_by(pieces.size, at => at)
-    .filter(at => (bits & (1 << at)) != 0)
-    .map(at => pieces[at]))
+  meanings.map(
+    bits => List
+      .filled_by(pieces.size, at => at)
+      .filter(at => (bits & (1 << at)) != 0)
+      .map(at => pieces[at])
+  )
 }
 
 pub type Flaw =

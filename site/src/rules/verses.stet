@@ -1,34 +1,77 @@
 // The words of the four lullabies. A word of the language is written between asterisks.
 import ./language { Language, Word }
 
-// A verse is named for the gift in it. It invites everyone whom the baby calls `word`, and some
-// verses also give the `reply` that those guests call her.
-pub table Verse | word: Word | reply: Word? {
-  lamp          | :nema      | :lulo
-  shell         | :dalo      | none
-  song          | :umbo      | none
-  boat          | :keki      | :pimi
-  star          | :lulo      | :nema
-  milk          | :amu       | none
-  plume         | :sili      | none
-  fish          | :vetu      | :nini
-  drum          | :roko      | none
-  willow        | :oyo       | :oyo
-  bell          | :gawa      | none
-  lily          | :nini      | none
-  fire          | :maru      | :bibi
-  key           | :toba      | none
-  apple         | :zuzu      | :zuzu
-  pine          | :peli      | none
-  wool          | :yaka      | none
-  stone         | :hoke      | none
-  bird          | :bibi      | none
-  pearl         | :ena       | :ena
-  anchor        | :osha      | none
-  compass       | :kuma      | :wiwi
-  breeze        | :tuhe      | none
-  turtle        | :sefo      | none
-  sun           | :mido      | none
+// A verse is named for the gift in it.
+pub type Verse =
+  | lamp
+  | shell
+  | song
+  | boat
+  | star
+  | milk
+  | plume
+  | fish
+  | drum
+  | willow
+  | bell
+  | lily
+  | fire
+  | key
+  | apple
+  | pine
+  | wool
+  | stone
+  | bird
+  | pearl
+  | anchor
+  | compass
+  | breeze
+  | turtle
+  | sun
+
+// A verse invites everyone whom the baby calls by this word.
+pub table Verse.word(self) -> Word {
+  :lamp    => :nema
+  :shell   => :dalo
+  :song    => :umbo
+  :boat    => :keki
+  :star    => :lulo
+  :milk    => :amu
+  :plume   => :sili
+  :fish    => :vetu
+  :drum    => :roko
+  :willow  => :oyo
+  :bell    => :gawa
+  :lily    => :nini
+  :fire    => :maru
+  :key     => :toba
+  :apple   => :zuzu
+  :pine    => :peli
+  :wool    => :yaka
+  :stone   => :hoke
+  :bird    => :bibi
+  :pearl   => :ena
+  :anchor  => :osha
+  :compass => :kuma
+  :breeze  => :tuhe
+  :turtle  => :sefo
+  :sun     => :mido
+}
+
+pub fn Verse.language(self) -> Language { @word().language() }
+
+// Some verses also say what their guests call her.
+pub table Verse.reply(self) -> Word? {
+  :lamp    => :lulo
+  :boat    => :pimi
+  :star    => :nema
+  :fish    => :nini
+  :willow  => :oyo
+  :fire    => :bibi
+  :apple   => :zuzu
+  :pearl   => :ena
+  :compass => :wiwi
+  else     => none
 }
 
 table couplet(verse: Verse) -> Str {
@@ -63,11 +106,16 @@ pub fn Verse.lines(self) -> List<Text> { couplet(self).split('/').list().map(lin
 
 // The words that have to be defined before the verse can be sung.
 pub fn Verse.words(self) -> List<Word> {
-  if @reply is some(reply) and reply != @word { [@word, reply] } else { [@word] }
+  if @reply() is some(reply) and reply != @word() { [@word(), reply] } else { [@word()] }
 }
 
 pub fn lullaby(language: Language) -> List<Verse> {
-  claim every verse: Verse { result.has(verse) == (verse.word.language == language) }
+  claim every verse: Verse { result.has(verse) == (verse.language() == language) }
 
-  Verse.all.filter(verse => verse.word.language == language)
+  match language {
+    :nuli => [:lamp, :shell, :song, :boat, :star]
+    :sevani => [:milk, :plume, :fish, :drum, :willow, :bell, :lily]
+    :torru => [:fire, :key, :apple, :pine, :wool, :stone, :bird]
+    :ishka => [:pearl, :anchor, :compass, :breeze, :turtle, :sun]
+  }
 }

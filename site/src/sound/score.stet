@@ -1,7 +1,7 @@
 // What's played for a verse or a word, as plain numbers. Times are in seconds, and pitches in
 // hertz.
 import ../rules/family { Person }
-import ../rules/language { Language, Word }
+import ../rules/language { Language, Word, inherited_languages }
 
 pub const verse_length = 8s
 
@@ -56,7 +56,7 @@ fn voice_pitch(person: Person) -> F64 {
 pub fn pronounce(word: Word, speaker: Person) -> List<Syllable> {
   interval = [-3, 4, -5, 2, 7, -2, 5][word.place()]
   var syllables = List<Syllable>()
-  for letter in word.name.chars {
+  for letter in word.spelling().chars {
     vowel = Vowel.from_name("{letter}") else continue
     before = syllables.size
     pitch = raised(voice_pitch(speaker), before * interval)
@@ -67,7 +67,7 @@ pub fn pronounce(word: Word, speaker: Person) -> List<Syllable> {
 }
 
 test "a tune ends on its keynote, before its verse does" {
-  for language in Language.all {
+  for language in inherited_languages {
     expect melody(language).size == 16 and melody(language).last() == 0
     expect tune(language).all(note => note.start * 1000.0 < F64(verse_length.ms() - 1000))
   }
@@ -76,5 +76,7 @@ test "a tune ends on its keynote, before its verse does" {
 test "a word is said by its vowels, and higher by a child than by a man" {
   expect pronounce(:umbo, :ida).map(syllable => syllable.vowel) == [:u, :o]
   expect pronounce(:umbo, :ida)[0].pitch > 2.0 * pronounce(:umbo, :tor)[0].pitch
-  for word in Word.all { expect pronounce(word, :mira).size == 2 }
+  for word in inherited_languages.flat_map(it => it.words()) {
+    expect pronounce(word, :mira).size == 2
+  }
 }

@@ -53,7 +53,7 @@ pub view Mobile() {
 // `across` goes from -1 at the left end of the mobile's bow to 1 at the right.
 view Charm(verse: Verse, across: F64, drop: F64) {
   <g transform="translate({168.0 * across} {62.0 + 20.0 * across * across})">
-    <g class="charm" class.lit={game.notebook.sung.has(verse)} data-hue={hue(verse.word)}>
+    <g class="charm" class.lit={game.notebook.sung.has(verse)} data-hue={hue(verse.word())}>
       <path class="string" d="M 0 0 V {drop - 19.0}"/>
       <circle cy={drop} r="19"/>
       <Icon name={gift(verse)} x="-11" y={drop - 11.0} width="22" height="22"/>

@@ -55,7 +55,7 @@ pub view Relative(person: Person) {
 
 fn describe(person: Person, word: Word?) -> Text {
   about = "{person.sex.name}, aged {person.age}"
-  if word is some(term) { "{about}, called {term.name}" } else { about }
+  if word is some(term) { "{about}, called {term.spelling()}" } else { about }
 }
 
 view Baby() {
@@ -74,6 +74,6 @@ view Face(person: Person) {
 view Tag(word: Word) {
   <g class="tag">
     <rect x="-27" y="5" width="54" height="21" rx="10.5"/>
-    <text y="20.5">{word.name}</text>
+    <text y="20.5">{word.spelling()}</text>
   </g>
 }

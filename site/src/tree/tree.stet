@@ -93,7 +93,7 @@ view Bubble(pair: Pair) {
   <g transform="translate({@at.x} {@at.y - 30.0})" aria-hidden="true">
     <g class="bubble" data-hue={@word.map(hue)}>
       <path d="M 0 2 L -7 -6 H -24 a 15 15 0 0 1 0 -30 H 24 a 15 15 0 0 1 0 30 H 7 Z"/>
-      <text y="-14">{@word?.name else "z z z"}</text>
+      <text y="-14">{@word?.spelling() else "z z z"}</text>
     </g>
   </g>
 }
