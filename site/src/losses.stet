@@ -13,7 +13,7 @@ pub view Losses() {
   <div class="losses" id="losses">
     <Icon name={icons.triangle_alert}/>
     <div role="alert">
-      for language in inherited_languages {
+      for language in inherited_languages key language {
         if game.losses.has(:notebook(language)) {
           <p>"Your {language.label()} notebook couldn’t be read, so it has started over."</p>
         }

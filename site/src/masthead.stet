@@ -6,11 +6,12 @@ import ./rules/language { Language, inherited_languages }
 import ./scene
 import ./sound/sound
 
-table difficulty(language: Language) -> Str {
-  :nuli   => "The gentlest, and the place to start"
-  :sevani => "A little harder"
-  :torru  => "Harder, and one word has two meanings"
-  :ishka  => "The hardest, and two words have two meanings"
+table difficulty(language: Language) -> Str? {
+  :nuli        => "The gentlest, and the place to start"
+  :sevani      => "A little harder"
+  :torru       => "Harder, and one word has two meanings"
+  :ishka       => "The hardest, and two words have two meanings"
+  :invented(_) => none
 }
 
 pub view Masthead() {
@@ -19,7 +20,7 @@ pub view Masthead() {
   <header>
     <h1>"What Do I Call Her"</h1>
     <div class="languages" role="group" aria-label="Language">
-      for language in inherited_languages {
+      for language in inherited_languages key language {
         <button
           class="plain"
           aria-pressed={language == game.language}

@@ -1,5 +1,6 @@
 // How the page names and colors the things in the rules.
 import icons
+import ./rules/coinage { Gift }
 import ./rules/definition { Piece, Trait }
 import ./rules/language { Word }
 import ./rules/verses { Verse }
@@ -61,29 +62,55 @@ pub fn listed(names: [Str]) -> Text {
 }
 
 pub table gift(verse: Verse) -> icons.Drawing {
-  :lamp    => icons.lamp
-  :shell   => icons.shell
-  :song    => icons.music
-  :boat    => icons.sailboat
-  :star    => icons.star
-  :milk    => icons.milk
-  :plume   => icons.feather
-  :fish    => icons.fish
-  :drum    => icons.drum
-  :willow  => icons.leaf
-  :bell    => icons.bell
-  :lily    => icons.flower
-  :fire    => icons.flame
-  :key     => icons.key_round
-  :apple   => icons.apple
-  :pine    => icons.tree_pine
-  :wool    => icons.cloud
-  :stone   => icons.mountain
-  :bird    => icons.bird
-  :pearl   => icons.gem
-  :anchor  => icons.anchor
-  :compass => icons.compass
-  :breeze  => icons.wind
-  :turtle  => icons.turtle
-  :sun     => icons.sunrise
+  :lamp              => icons.lamp
+  :shell             => icons.shell
+  :song              => icons.music
+  :boat              => icons.sailboat
+  :star              => icons.star
+  :milk              => icons.milk
+  :plume             => icons.feather
+  :fish              => icons.fish
+  :drum              => icons.drum
+  :willow            => icons.leaf
+  :bell              => icons.bell
+  :lily              => icons.flower
+  :fire              => icons.flame
+  :key               => icons.key_round
+  :apple             => icons.apple
+  :pine              => icons.tree_pine
+  :wool              => icons.cloud
+  :stone             => icons.mountain
+  :bird              => icons.bird
+  :pearl             => icons.gem
+  :anchor            => icons.anchor
+  :compass           => icons.compass
+  :breeze            => icons.wind
+  :turtle            => icons.turtle
+  :sun               => icons.sunrise
+  :invented(coinage) => drawing_of(coinage.gift())
+}
+
+table drawing_of(thing: Gift) -> icons.Drawing {
+  :snail     => icons.snail
+  :hare      => icons.rabbit
+  :cat       => icons.cat
+  :cherry    => icons.cherry
+  :vine      => icons.grape
+  :corn      => icons.wheat
+  :umbrella  => icons.umbrella
+  :rainbow   => icons.rainbow
+  :snowflake => icons.snowflake
+  :crown     => icons.crown
+  :book      => icons.book_open
+  :guitar    => icons.guitar
+  :cake      => icons.cake_slice
+  :clover    => icons.clover
+  :seed      => icons.sprout
+  :nut       => icons.nut
+  :map       => icons.map
+  :clock     => icons.clock
+  :castle    => icons.castle
+  :train     => icons.train_front
+  :balloon   => icons.balloon
+  :rose      => icons.rose
 }

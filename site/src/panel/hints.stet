@@ -4,7 +4,7 @@ import ../game
 import ../rules/clues { Contrast, contrasts, examples }
 import ../rules/family { Pair }
 import ../rules/language { Word }
-import ../sayings { saying }
+import ../sayings { saying, source_of }
 import ../scene
 import ../word_views { WordChip }
 import ../wording { trait_label }
@@ -50,7 +50,7 @@ pub view Hints(word: Word) {
       match hint {
         :near_miss(contrast) => <NearMiss contrast={contrast}/>
         :saying => {
-          "{word.language().origin().keeper.label} says, " <q>{saying(word)}</q>
+          "{source_of(word)} says, " <q>{saying(word)}</q>
         }
       }
     </p>

@@ -28,7 +28,7 @@ pub view LullabyPage() {
   <div class="lullaby" id="lullaby" tabindex="-1">
     if game.has_finished(game.language) { <Farewell/> } else { <Preface/> }
     <ol>
-      for verse in lullaby(game.language) { <VerseCard verse={verse}/> }
+      for verse in lullaby(game.language) key verse { <VerseCard verse={verse}/> }
     </ol>
     if game.notebook != Notebook() {
       <button class="ghost small start-over" on.click={offer_to_start_over()}>

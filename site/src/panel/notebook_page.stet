@@ -6,7 +6,7 @@ import ../game
 import ../rules/definition { Definition }
 import ../rules/language { Word }
 import ../rules/verses { Verse, lullaby }
-import ../sayings { saying }
+import ../sayings { saying, source_of }
 import ../scene
 import ../word_views { WordChip }
 import ../wording { hue }
@@ -67,7 +67,7 @@ view Defined(word: Word, definition: Definition) {
   <article class="defined" id="defined" tabindex="-1" data-hue={hue(word)}>
     <h2>{word.spelling()}</h2>
     <p class="meaning">"{definition_in_english(definition)}."</p>
-    <p class="saying"><q>{saying(word)}</q> " — {word.language().origin().keeper.label}"</p>
+    <p class="saying"><q>{saying(word)}</q> " — {source_of(word)}"</p>
     <p class="note">
       "That’s exactly right. The tree now shows this word wherever the speaker would use it."
     </p>

@@ -7,21 +7,27 @@ import ../rules/verses { lullaby }
 import ../scene
 
 pub view Preface() {
-  live keeper = game.language.origin().keeper
-  live title = if @keeper.sex == :female { "great-grandmother" } else { "great-grandfather" }
+  live label = game.language.label()
 
   <p class="preface">
-    "{baby.label} is three days old. Her {@title} {@keeper.label} brought this song from {game.language.origin().homeland}, in the language called {game.language.label()}. "
+    "{baby.label} is three days old. "
+    if game.language.origin() is some(origin) {
+      title = if origin.keeper.sex == :female { "great-grandmother" } else { "great-grandfather" }
+      "Her {title} {origin.keeper.label} brought this song from {origin.homeland}, in the language called {@label}. "
+    } else {
+      "{baby.label}’s cousins made this language up, called it {@label}, and wrote her a song in it. "
+    }
     "It names everyone who will come to her cradle, in words that fit no English ones. "
     <b>"Ask the family, define each word, and bring the right relatives for every verse."</b>
   </p>
 }
 
-table real_cousin(language: Language) -> Str {
-  :nuli   => "Hawaiian also counts by generation. It has one word for a mother and an aunt, and calls cousins by the words for siblings."
-  :sevani => "Seneca also calls a mother’s sister “mother”, and her children “sister” and “brother”."
-  :torru  => "Tamil also counts the children of two sisters or two brothers as siblings, and groups the other cousins with in-laws."
-  :ishka  => "Crow also lets a link outweigh a generation. It calls a father’s sister’s son “father”."
+table real_cousin(language: Language) -> Str? {
+  :nuli        => "Hawaiian also counts by generation. It has one word for a mother and an aunt, and calls cousins by the words for siblings."
+  :sevani      => "Seneca also calls a mother’s sister “mother”, and her children “sister” and “brother”."
+  :torru       => "Tamil also counts the children of two sisters or two brothers as siblings, and groups the other cousins with in-laws."
+  :ishka       => "Crow also lets a link outweigh a generation. It calls a father’s sister’s son “father”."
+  :invented(_) => none
 }
 
 pub view Farewell() {
@@ -38,7 +44,7 @@ pub view Farewell() {
     <h2>"Everyone has come, and {baby.label} is asleep."</h2>
     <p>
       "You learned {game.language.label()} after hearing {game.notebook.heard.size.with_noun("pair", "pairs")}. "
-      "It’s invented, but {real_cousin(game.language)}"
+      if real_cousin(game.language) is some(remark) { "It’s invented, but {remark}" }
     </p>
     if @next is none { <p><b>"That was the last of the four. Good night."</b></p> }
     <div class="row">

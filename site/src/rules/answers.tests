@@ -1,7 +1,9 @@
-// A right definition of every word, written by hand without the languages' tables. The page has no
-// such list, and judges a definition only by the pairs that it picks.
-import ./definition { Definition, Piece, Sense }
+// A right definition of every word, written by hand without the languages' tables. An invented
+// word's is worked out from what can be heard. The page has no such list, and judges a definition
+// only by the pairs that it picks.
+import ./definition { Definition, Piece, Sense, Trait }
 import ./language { Word, inherited_languages }
+import ./standard { heard_by, solve }
 import ./verses { lullaby }
 
 pub const inherited_words = inherited_languages.flat_map(language => language.words())
@@ -49,7 +51,13 @@ pub fn senses_of(word: Word) -> List<List<Piece>> {
       far_away + [:generation(:level), :link(:marriage)],
       far_away + crossed_elsewhere + [:generation(:level)],
     ]
+    :invented(_) => work_out(word, Trait.all) else panic("every word can be defined")
   }
+}
+
+// Returns none if it would take other traits, or more than two meanings.
+pub fn work_out(word: Word, traits: [Trait]) -> List<List<Piece>>? {
+  solve(heard_by(kin => if word.language().word_for(kin) == word { 0 } else { 1 }), 0, traits)
 }
 
 pub fn defined_by(senses: [List<Piece>]) -> Definition {

@@ -1,27 +1,38 @@
-// The four languages, their words, and the fixed rules that choose a word for each pair.
+// The languages, their words, and the fixed rules that choose a word for each pair.
+import json { Json }
+import ./coinage { Coinage, coinages }
 import ./family { Pair, Person }
+import ./invention { Number, last_number, place_for }
 import ./kinship { Age, Generation, Kinship, Likeness, Link, Side, kinship }
 
-pub type Language = nuli | sevani | torru | ishka
+pub type Language = nuli | sevani | torru | ishka | invented(Number)
+pub Language is Json
 
 // The four, from the easiest to the hardest.
 pub const inherited_languages: List<Language> = [:nuli, :sevani, :torru, :ishka]
 
+// From the lowest number to the highest.
+pub fn invented_languages() -> List<Language> {
+  List.filled_by(last_number, at => Language.invented(at + 1))
+}
+
 pub table Language.label(self) -> Text {
-  :nuli   => "Nuli"
-  :sevani => "Sevani"
-  :torru  => "Torru"
-  :ishka  => "Ishka"
+  :nuli             => "Nuli"
+  :sevani           => "Sevani"
+  :torru            => "Torru"
+  :ishka            => "Ishka"
+  :invented(number) => "No. {number}"
 }
 
 // Each of the baby's great-grandparents, its `keeper`, brought one language to the family.
 pub data Origin { keeper: Person, homeland: Text }
 
-pub table Language.origin(self) -> Origin {
-  :nuli   => Origin { keeper: :oda, homeland: "the shore" }
-  :sevani => Origin { keeper: :yeva, homeland: "the river" }
-  :torru  => Origin { keeper: :tor, homeland: "the hills" }
-  :ishka  => Origin { keeper: :bram, homeland: "the islands" }
+pub table Language.origin(self) -> Origin? {
+  :nuli        => Origin { keeper: :oda, homeland: "the shore" }
+  :sevani      => Origin { keeper: :yeva, homeland: "the river" }
+  :torru       => Origin { keeper: :tor, homeland: "the hills" }
+  :ishka       => Origin { keeper: :bram, homeland: "the islands" }
+  :invented(_) => none
 }
 
 pub type Word =
@@ -52,18 +63,20 @@ pub type Word =
   | tuhe
   | sefo
   | mido
+  | invented(Coinage)
 
 pub fn Word.spelling(self) -> Str {
   from constants
 
-  @name
+  if self is :invented(coinage) { coinage.spelling() } else { @name }
 }
 
 pub table Word.language(self) -> Language {
-  :nema or :dalo or :umbo or :keki or :pimi or :lulo          => :nuli
-  :amu or :sili or :vetu or :roko or :oyo or :gawa or :nini   => :sevani
+  :nema or :dalo or :umbo or :keki or :pimi or :lulo         => :nuli
+  :amu or :sili or :vetu or :roko or :oyo or :gawa or :nini  => :sevani
   :maru or :toba or :zuzu or :peli or :yaka or :hoke or :bibi => :torru
-  :ena or :osha or :kuma or :wiwi or :tuhe or :sefo or :mido  => :ishka
+  :ena or :osha or :kuma or :wiwi or :tuhe or :sefo or :mido => :ishka
+  :invented(coinage)                                         => :invented(coinage.number)
 }
 
 pub fn Language.words(self) -> List<Word> {
@@ -74,6 +87,7 @@ pub fn Language.words(self) -> List<Word> {
     :sevani => [:amu, :sili, :vetu, :roko, :oyo, :gawa, :nini]
     :torru => [:maru, :toba, :zuzu, :peli, :yaka, :hoke, :bibi]
     :ishka => [:ena, :osha, :kuma, :wiwi, :tuhe, :sefo, :mido]
+    :invented(number) => coinages(number).map(coinage => Word.invented(coinage))
   }
 }
 
@@ -134,6 +148,7 @@ pub fn Language.word_for(self, kin: Kinship) -> Word {
     :sevani => sevani(kin.generation, kin.link)
     :torru => torru(kin.generation, kin.link, kin.side, kin.likeness)
     :ishka => ishka(kin.generation, kin.link, kin.side, kin.likeness, kin.age)
+    :invented(number) => :invented(Coinage { number, place: place_for(number, kin) })
   }
 }
 

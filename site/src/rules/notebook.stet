@@ -32,7 +32,7 @@ pub type Notebook {
   claim every later in 0..@heard.size { not @heard[..later].has(@heard[later]) }
 
   // No verse is listed twice.
-  // allow(slow-guard): there are only 25 verses.
+  // allow(slow-guard): a lullaby has at most seven verses.
   claim every later in 0..@sung.size { not @sung[..later].has(@sung[later]) }
 
 pub Notebook is Json

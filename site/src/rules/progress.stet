@@ -5,7 +5,7 @@ import ./definition { Definition }
 import ./family { Pair, Person, baby }
 import ./guests { objection_to }
 import ./judge { find_mistake }
-import ./language { Language, Word, inherited_languages }
+import ./language { Language, Word }
 import ./notebook { Notebook, Refusal }
 import ./verses { Verse }
 
@@ -20,7 +20,7 @@ pub type Progress {
   pub readonly losses: Set<Loss> = Set(),
 }
   // A language's notebook has only that language's words and verses.
-  // allow(slow-guard): there are only four languages.
+  // allow(slow-guard): it looks at each word and verse in the save just once.
   claim every language, notebook in @notebooks { is_written_in(notebook, language) }
 
 pub Progress is Json { is_saved = true }
@@ -53,41 +53,31 @@ fn salvage(text: Str) -> Progress? {
   shelf = try json.try_decode<Shelf>(text)
   var progress = Progress()
   if shelf.last_language is some(unread) {
-    progress.last_language = read_language(unread) else :nuli
+    progress.last_language = json.try_decode<Language>(unread.text()) else :nuli
   }
 
   if shelf.losses is some(unread) {
     progress.losses = json.try_decode<Set<Loss>>(unread.text()) else Set()
   }
 
-  filed = shelf.notebooks.filter_map(entry => read_entry(entry.text()))
+  filed =
+    shelf.notebooks.filter_map(entry => json.try_decode<(Language, json.RawJson)>(entry.text()))
   if filed.size < shelf.notebooks.size { progress.losses.add(:other) }
   for (language, unread) in filed {
     notebook = json.try_decode<Notebook>(unread.text()) else continue
     if is_written_in(notebook, language) { progress.notebooks[language] = notebook }
   }
 
-  for language in inherited_languages {
-    count = filed.count(entry => entry.0 == language)
+  for (language, _) in filed {
     if not progress.notebooks.has(language) {
-      if count > 0 { progress.losses.add(:notebook(language)) }
-    } else if count > 1 {
+      progress.losses.add(:notebook(language))
+    } else if filed.count(entry => entry.0 == language) > 1 {
       // One of them was kept, so the language hasn't started over.
       progress.losses.add(:other)
     }
   }
 
   progress
-}
-
-// Returns none if the notebook isn't filed under a language's name.
-fn read_entry(text: Str) -> (Language, json.RawJson)? {
-  (name, unread) = try json.try_decode<(json.RawJson, json.RawJson)>(text)
-  (try read_language(name), unread)
-}
-
-fn read_language(name: json.RawJson) -> Language? {
-  Language.from_name(try json.try_decode<Text>(name.text()))
 }
 
 pub fn Progress.notebook(self, language: Language) -> Notebook {

@@ -2,6 +2,7 @@ import json
 import ../saves { nearly_finished }
 import ./answers { answer, inherited_words }
 import ./guests { guests }
+import ./language { inherited_languages }
 
 // Three verses that need one word each, and two of them share a notebook.
 table Goal | verse: Verse {

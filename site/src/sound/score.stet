@@ -9,10 +9,11 @@ pub data Note { start: F64, pitch: F64 }
 
 // A note for each syllable of a couplet, in semitones above the keynote.
 table melody(language: Language) -> List<Int> {
-  :nuli   => [7, 4, 7, 9, 7, 4, 2, 4, 4, 2, 4, 7, 4, 2, 2, 0]
-  :sevani => [0, 3, 5, 7, 10, 7, 5, 7, 7, 5, 3, 5, 3, 2, -2, 0]
-  :torru  => [-5, 0, 2, 4, 2, 7, 4, 2, 4, 9, 7, 4, 2, 4, 2, 0]
-  :ishka  => [7, 12, 11, 7, 9, 7, 4, 7, 4, 9, 7, 4, 2, -1, 2, 0]
+  :nuli             => [7, 4, 7, 9, 7, 4, 2, 4, 4, 2, 4, 7, 4, 2, 2, 0]
+  :sevani           => [0, 3, 5, 7, 10, 7, 5, 7, 7, 5, 3, 5, 3, 2, -2, 0]
+  :torru            => [-5, 0, 2, 4, 2, 7, 4, 2, 4, 9, 7, 4, 2, 4, 2, 0]
+  :ishka            => [7, 12, 11, 7, 9, 7, 4, 7, 4, 9, 7, 4, 2, -1, 2, 0]
+  :invented(number) => melody(inherited_languages[number % 4])
 }
 
 const keynote = 523.25
