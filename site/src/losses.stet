@@ -1,9 +1,18 @@
 // The notice that some of a save had to be thrown away.
 import icons { Icon }
 import ./game
-import ./rules/language { Language, inherited_languages }
+import ./rules/language { Language, inherited_languages, invented_languages }
+
+table notebook_name(language: Language) -> Text {
+  :invented(_) => "notebook for {language.label()}"
+  else         => "{language.label()} notebook"
+}
 
 pub view Losses() {
+  live lost = (inherited_languages + invented_languages()).filter(
+    language => game.losses.has(:notebook(language))
+  )
+
   // On a narrow screen, the page may have been left scrolled down to the panel.
   task come_into_view {
     _ = await Window.next_frame()
@@ -13,10 +22,8 @@ pub view Losses() {
   <div class="losses" id="losses">
     <Icon name={icons.triangle_alert}/>
     <div role="alert">
-      for language in inherited_languages key language {
-        if game.losses.has(:notebook(language)) {
-          <p>"Your {language.label()} notebook couldn’t be read, so it has started over."</p>
-        }
+      for language in @lost key language {
+        <p>"Your {notebook_name(language)} couldn’t be read, so it has started over."</p>
       }
       if game.losses.has(:other) { <p>"Some saved progress couldn’t be read."</p> }
     </div>

@@ -45,6 +45,31 @@ test "lost languages are named in their own order, and anything else just once" 
     == [ishka_lost, some_lost]
 }
 
+test "lost numbers are named after the four, lowest first, and a sound one is kept" {
+  una_speaks = `{"heard":[{"speaker":"una","other":"teo"}]}`
+  otto_speaks = `{"heard":[{"speaker":"otto","other":"teo"}]}`
+  entries = [
+    "[\{\"invented\":417},{una_speaks}]",
+    "[\{\"invented\":1000},{otto_speaks}]",
+    "[\{\"invented\":12},{una_speaks}]",
+    "[\{\"invented\":5},{otto_speaks}]",
+    "[\"ishka\",{una_speaks}]",
+  ]
+  tab = opened_with("\{\"last_language\":\{\"invented\":5},\"notebooks\":[{entries.join(",")}]}")
+  said: List<Text> = [
+    ishka_lost,
+    "Your notebook for No. 12 couldn’t be read, so it has started over.",
+    "Your notebook for No. 417 couldn’t be read, so it has started over.",
+    some_lost,
+  ]
+  expect notice(tab) == said
+  pick(tab, ["Otto", "Kit"])
+  tab.reload()
+  expect notice(tab) == said and tab.is_visible("Start No. 5 over")
+  tab.click("Otto")
+  expect tab.texts(css(".relative:has(.tag) .name")) == ["Teo", "Kit"]
+}
+
 test "a save that can't be read at all gives a fresh game, and says so" {
   tab = opened_with("\{")
   expect notice(tab) == [some_lost] and tallies(tab) == ["0 of 5 sung", "0 of 6 defined"]

@@ -10,9 +10,14 @@ import ./rules/verses { Verse, lullaby }
 pub const save_key = "what-do-i-call-her"
 
 // Every word is defined, and every verse is sung but the last few of each language.
-pub fn played(verses_left: Size) -> Text {
+pub fn played(
+  verses_left: Size,
+  languages: [Language] = inherited_languages,
+  last: Language = :nuli,
+) -> Text {
   var saved = Progress()
-  for language in inherited_languages {
+  saved.choose(last)
+  for language in languages {
     for word in language.words() {
       saved.revise(word, answer(word))
       expect saved.submit(word) is none

@@ -1,15 +1,21 @@
 import json
-import ../saves { nearly_finished }
-import ./answers { answer, inherited_words }
+import ../saves { played }
+import ./answers { answer }
+import ./coinage { Coinage }
 import ./guests { guests }
 import ./language { inherited_languages }
 
-// Three verses that need one word each, and two of them share a notebook.
+// Verses that need one word each. Some share a notebook, and two have the same place in theirs.
 table Goal | verse: Verse {
   dalo     | :shell
   umbo     | :song
   sili     | :plume
+  badu     | :invented(Coinage { number: 417, place: 0 })
+  sadu     | :invented(Coinage { number: 417, place: 5 })
+  yoma     | :invented(Coinage { number: 12, place: 0 })
 }
+
+const tried: List<Language> = inherited_languages + [:invented(12), :invented(417)]
 
 type Step = hear(Goal, Pair) | scribble(Goal, Definition) | define(Goal) | sing(Goal) | forget(Goal)
 
@@ -43,11 +49,11 @@ test "any play agrees with plain lists, and its save reads back" (steps: List<St
       }
     }
 
-    for language in inherited_languages {
+    for language in tried {
       notebook = progress.notebook(language)
       expect notebook.heard == heard.filter(it => it.0 == language).map(it => it.1)
       expect notebook.sung == sung.filter(verse => verse.language() == language)
-      expect inherited_words.filter(word => notebook.knows(word))
+      expect tried.flat_map(it => it.words()).filter(word => notebook.knows(word))
         == language.words().filter(word => defined.has(word))
     }
   }
@@ -56,31 +62,37 @@ test "any play agrees with plain lists, and its save reads back" (steps: List<St
 }
 
 // Each spoils the first notebook in some text, or the name that it's filed under.
-table Damage       | sound: Str       | spoiled: Str {
-  unknown_language | `",{"heard"`     | `ish",{"heard"`
-  unknown_person   | `"heard":[]`     | `"heard":[{"speaker":"nobody","other":"una"}]`
-  baby_heard       | `"heard":[]`     | `"heard":[{"speaker":"una","other":"teo"}]`
-  wrong_shape      | `"heard":[]`     | `"heard":7`
-  wrong_definition | `"accepted":[["` | `"accepted":[["nema",{"senses":[{"pieces":[]}]}]],"was":[["`
-  foreign_draft    | `"drafts":[["`   | `"drafts":[["nema",{}],["amu",{}]],"was":[["`
-  foreign_guest    | `"chosen":[]`    | `"chosen":[["shell","teo"],["milk","teo"]]`
+table Damage       | sound: Str      | spoiled: Str {
+  unknown_language | `",{"heard"`    | `ish",{"heard"`
+  unknown_number   | `},{"heard"`    | `000},{"heard"`
+  unknown_person   | `"heard":[]`    | `"heard":[{"speaker":"nobody","other":"una"}]`
+  baby_heard       | `"heard":[]`    | `"heard":[{"speaker":"una","other":"teo"}]`
+  wrong_shape      | `"heard":[]`    | `"heard":7`
+  wrong_definition | `"accepted":[[` | `"accepted":[["nema",{"senses":[{"pieces":[]}]}]],"was":[[`
+  foreign_draft    | `"drafts":[[`   | `"drafts":[["nema",{}],["amu",{}]],"was":[[`
+  foreign_guest    | `"chosen":[]`   | `"chosen":[["shell","teo"],["milk","teo"]]`
 }
 
 test "whatever is wrong with one notebook, the others are kept" {
-  save = nearly_finished()
+  save = played(1, languages: tried)
   whole = json.decode<Progress>(save)
-  for spoiled in inherited_languages {
-    start = try save.find_bytes("[\"{spoiled.name}\",")
+  for spoiled in tried {
+    start = try save.find_bytes("[{json.encode(spoiled)},\{\"heard")
     var wanted = copy whole
     wanted.forget(spoiled)
-    for damage in Damage.all {
+    not_for_this_name = if spoiled is :invented(_) {
+      Damage.unknown_language
+    } else {
+      :unknown_number
+    }
+
+    for damage in Damage.all.filter(it => it != not_for_this_name) {
       (between, rest) = save[start..].cut_text(damage.sound)
       found = try read_save("{save[..start]}{between}{damage.spoiled}{try rest}")
-      for language in inherited_languages {
-        expect found.notebook(language) == wanted.notebook(language)
-      }
+      for language in tried { expect found.notebook(language) == wanted.notebook(language) }
 
-      loss: Loss = if damage == :unknown_language { :other } else { :notebook(spoiled) }
+      is_misfiled = damage is :unknown_language | :unknown_number
+      loss: Loss = if is_misfiled { :other } else { :notebook(spoiled) }
       expect found.losses == Set.of([loss])
     }
   }
@@ -107,22 +119,24 @@ table Stray | entry: Str? {
   nothing   | none
   misnamed  | `["elvish",{}]`
   numbered  | `[7,{}]`
+  too_low   | `[{"invented":0},{}]`
+  too_high  | `[{"invented":1000},{}]`
   unnamed   | `{}`
 }
 
 test "a save has a loss for just what was thrown away, and keeps it until that's dismissed" (
-  filings: [Filing; 4],
+  filings: [Filing; 6],
   stray: Stray,
 ) {
   var entries = List<Text>()
   if stray.entry is some(entry) { entries.push(entry) }
-  for i, language in inherited_languages {
-    for notebook in filings[i].notebooks { entries.push("[\"{language.name}\",{notebook}]") }
+  for i, language in tried {
+    for notebook in filings[i].notebooks { entries.push("[{json.encode(language)},{notebook}]") }
   }
 
   var found = try read_save("\{\"notebooks\":[{entries.join(",")}]}")
   expect found.losses.has(:other) == (stray != :nothing or filings.any(it => it.is_more_lost))
-  for i, language in inherited_languages {
+  for i, language in tried {
     expect (found.notebook(language) != Notebook()) == filings[i].is_kept
     expect found.losses.has(:notebook(language)) == filings[i].is_named_lost
   }
@@ -143,7 +157,7 @@ test "a damaged list of losses costs no notebook" {
 }
 
 test "an unknown last language gives Nuli, and is no loss" {
-  last = each(`"elvish"`, `""`, "7", "null", "[]")
+  last = each(`"elvish"`, `""`, "7", "null", "[]", `{"invented":1000}`)
   found = try read_save("\{\"last_language\":{last},\"notebooks\":[[\"torru\",{sound_notebook}]]}")
   expect found.last_language == :nuli and found.losses.is_empty()
   expect found.notebook(:torru).heard.size == 1
@@ -152,4 +166,13 @@ test "an unknown last language gives Nuli, and is no loss" {
 test "a known last language outlasts a damaged notebook" {
   found = try read_save(`{"last_language":"torru","notebooks":[["torru",7]]}`)
   expect found.last_language == :torru
+}
+
+test "a number's notebook starts over if it has another's word, or one more than the number has" {
+  stray = each(`{"number":12,"place":0}`, `{"number":417,"place":6}`, `{"number":417,"place":-1}`)
+  save =
+    `{"notebooks":[[{"invented":417},{"drafts":[[{"invented":{"number":417,"place":5}},{}]]}]]}`
+  expect (try read_save(save)).losses.is_empty()
+  found = try read_save(save.replace(`{"number":417,"place":5}`, stray))
+  expect found.losses == Set.of([Loss.notebook(:invented(417))])
 }
