@@ -29,6 +29,13 @@ fn change<R: Owned>(make_change: pure fn(edit Progress) -> R) -> R {
 
 pub fn notebook_in(wanted: Language) -> Notebook { @store.value.notebook(wanted) }
 
+pub fn begun() -> List<Language> { @store.value.begun() }
+
+pub fn pick_surprise() -> Language {
+  choices = @store.value.surprises()
+  choices[Random.below(choices.size)]
+}
+
 pub fn known_term(pair: Pair) -> Word? { @notebook.known_term(@language, pair) }
 
 pub fn has_finished(wanted: Language) -> Bool { notebook_in(wanted).has_finished(wanted) }

@@ -1,5 +1,6 @@
 // The title, the choice of language and the help.
 import icons { Icon }
+import ./chooser { Chooser }
 import ./game
 import ./help { Help }
 import ./rules/language { Language, inherited_languages }
@@ -16,6 +17,13 @@ table difficulty(language: Language) -> Str? {
 
 pub view Masthead() {
   var is_help_open = false
+  var is_chooser_open = false
+  live is_invented = game.language is :invented(_)
+
+  fn choose(language: Language) {
+    @is_chooser_open = false
+    scene.change_language(language)
+  }
 
   <header>
     <h1>"What Do I Call Her"</h1>
@@ -31,6 +39,15 @@ pub view Masthead() {
           if game.has_finished(language) { <Icon name={icons.moon_star} aria-label="finished"/> }
         </button>
       }
+      <button
+        class="plain"
+        aria-haspopup="dialog"
+        aria-pressed={@is_invented}
+        data-tip="999 more, each invented from its number"
+        on.click={@is_chooser_open = true}
+      >
+        if @is_invented { {game.language.label()} } else { "More" }
+      </button>
     </div>
     <div class="tools">
       <button
@@ -52,5 +69,8 @@ pub view Masthead() {
       </button>
     </div>
     if @is_help_open { <Help on.close={@is_help_open = false}/> }
+    if @is_chooser_open {
+      <Chooser on.choose={choose(value)} on.close={@is_chooser_open = false}/>
+    }
   </header>
 }

@@ -16,6 +16,15 @@ pub fn pick(tab: BrowserTab, names: [Str]) {
 
 pub fn turn_to(tab: BrowserTab, leaf: Str) { tab.click(css(".leaves [role=tab]", showing: leaf)) }
 
+// The last of the language buttons, which reads "More" or the number that's showing.
+pub const more = ".languages [aria-haspopup]"
+
+pub fn open_number(tab: BrowserTab, typed: Str) {
+  tab.click(css(more))
+  tab.type("Number", typed)
+  tab.click("Play")
+}
+
 pub fn open_word(tab: BrowserTab, word: Word) {
   turn_to(tab, "Notebook")
   tab.click(css(".words [role=tab]", text: word.spelling()))

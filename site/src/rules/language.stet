@@ -13,6 +13,8 @@ pub const inherited_languages: List<Language> = [:nuli, :sevani, :torru, :ishka]
 
 // From the lowest number to the highest.
 pub fn invented_languages() -> List<Language> {
+  claim every language: Language { result.has(language) == (language is :invented(_)) }
+
   List.filled_by(last_number, at => Language.invented(at + 1))
 }
 

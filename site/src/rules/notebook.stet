@@ -44,6 +44,15 @@ pub fn Notebook.new() -> Notebook {
   Notebook {}
 }
 
+// A draft whose pieces have all been taken off again is as good as none.
+pub fn Notebook.is_empty(self) -> Bool {
+  @heard.is_empty()
+    and @drafts.all((_, draft) => draft == Definition {})
+    and @accepted.is_empty()
+    and @chosen.is_empty()
+    and @sung.is_empty()
+}
+
 fn has_words(accepted: Map<Word, Definition>, verse: Verse) -> Bool {
   accepted.has(verse.word()) and accepted.has(verse.reply() else verse.word())
 }

@@ -4,8 +4,9 @@ import json { Json }
 import ./definition { Definition }
 import ./family { Pair, Person, baby }
 import ./guests { objection_to }
+import ./invention { Number }
 import ./judge { find_mistake }
-import ./language { Language, Word }
+import ./language { Language, Word, invented_languages }
 import ./notebook { Notebook, Refusal }
 import ./verses { Verse }
 
@@ -84,6 +85,28 @@ pub fn Progress.notebook(self, language: Language) -> Notebook {
   claim is_written_in(result, language)
 
   @notebooks.get(language) else Notebook()
+}
+
+// The numbers that have anything in their notebooks.
+pub fn Progress.begun(self) -> List<Language> {
+  claim every language: Language {
+    result.has(language) == (language is :invented(_) and not @notebook(language).is_empty())
+  }
+
+  invented_languages().filter(language => not @notebook(language).is_empty())
+}
+
+// What "Surprise me" picks from: the numbers whose notebooks are empty, or all of them if none is.
+pub fn Progress.surprises(self) -> List<Language> {
+  spec is_all_begun = every number: Number { not @notebook(:invented(number)).is_empty() }
+  claim not result.is_empty()
+  claim every language: Language {
+    result.has(language)
+      == (language is :invented(_) and (is_all_begun or @notebook(language).is_empty()))
+  }
+
+  untouched = invented_languages().filter(language => @notebook(language).is_empty())
+  if untouched.is_empty() { invented_languages() } else { untouched }
 }
 
 // Nothing has changed, except perhaps this language's notebook.
