@@ -36,6 +36,10 @@ pub view Help(on.close) {
         <dd>{explanation(kind)}</dd>
       }
     </dl>
+    <h3>"More languages"</h3>
+    <p>
+      "Press More for 999 others, which Una’s cousins made up. A number always gives the same language, so you can tell a friend to try 417. Each has its own notebook, and its sayings name just the rows of pieces that a word needs."
+    </p>
     <button class="primary" on.click={on.close()}>"Back to the family"</button>
   </dialog.Dialog>
 }

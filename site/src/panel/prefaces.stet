@@ -31,6 +31,7 @@ table real_cousin(language: Language) -> Str? {
 }
 
 pub view Farewell() {
+  live is_invented = game.language is :invented(_)
   live next = inherited_languages.first_where(language => not game.has_finished(language))
 
   task come_into_view { Window.scroll("lullaby", 0, 0) }
@@ -46,14 +47,18 @@ pub view Farewell() {
       "You learned {game.language.label()} after hearing {game.notebook.heard.size.with_noun("pair", "pairs")}. "
       if real_cousin(game.language) is some(remark) { "It’s invented, but {remark}" }
     </p>
-    if @next is none { <p><b>"That was the last of the four. Good night."</b></p> }
+    if @next is none and not @is_invented { <p><b>"That was the last of the four. Good night."</b></p> }
     <div class="row">
       <button on.click={sing_through()}>
         <Icon name={icons.music}/>"Sing it through"
       </button>
-      if @next is some(language) {
+      if not @is_invented and @next is some(language) {
         <button class="primary" on.click={scene.change_language(language)}>
           "Learn {language.label()}"
+        </button>
+      } else {
+        <button class="primary" on.click={scene.change_language(game.pick_surprise())}>
+          "Another language"
         </button>
       }
     </div>
