@@ -13,6 +13,7 @@ h1 { margin: 0 auto 0 0; font: italic 500 1.7rem var(--font-heading); white-spac
   border-radius: 2rem;
   font: 1.05rem var(--font-heading);
   color: #c9c5e6;
+  white-space: nowrap;
 }
 
 .languages button:hover { color: white }
@@ -20,8 +21,25 @@ h1 { margin: 0 auto 0 0; font: italic 500 1.7rem var(--font-heading); white-spac
 
 .tools { display: flex }
 
-/* Each finished language takes more room, so in a narrow header the title may break in two. */
-@container (max-width: 42rem) {
+/* Five buttons leave no room for moons beside the names, so each moves up to its corner. */
+@container (max-width: 49rem) {
+  .languages button { position: relative; padding-inline: 0.7rem }
+
+  .languages button :global(svg) {
+    position: absolute;
+    top: -0.4rem;
+    right: -0.1rem;
+    width: 1rem;
+    height: 1rem;
+    padding: 1px;
+    border-radius: 50%;
+    background: var(--night);
+    color: var(--lamplight);
+  }
+}
+
+/* In a header that's narrower still, the title may break in two. */
+@container (max-width: 45rem) {
   h1 { font-size: 1.2rem; line-height: 1; white-space: normal }
 }
 
@@ -29,5 +47,5 @@ h1 { margin: 0 auto 0 0; font: italic 500 1.7rem var(--font-heading); white-spac
   header { flex-wrap: wrap; padding: 0.5rem 0.75rem }
   h1 { font-size: 1.5rem; line-height: normal }
   .languages { order: 1; width: 100% }
-  .languages button { flex: 1; padding-inline: 0 }
+  .languages button { flex: auto; padding-inline: 0 }
 }

@@ -3,7 +3,7 @@ import json
 import test_tabs { BrowserTab, open_blank_tab, open_tab }
 import ./rules/answers { answer, inherited_verses }
 import ./rules/guests { guests }
-import ./rules/language { Language, inherited_languages }
+import ./rules/language { Language, inherited_languages, invented_languages }
 import ./rules/progress { Progress }
 import ./rules/verses { Verse, lullaby }
 
@@ -35,6 +35,11 @@ pub fn played(
 pub fn nearly_finished() -> Text { played(1) }
 
 pub fn nothing_sung() -> Text { played(inherited_verses.size) }
+
+// The four are finished too, and No. 999 is showing.
+pub fn twenty_finished() -> Text {
+  played(0, languages: inherited_languages + invented_languages()[979..], last: :invented(999))
+}
 
 pub fn opened_with(save: Str) -> BrowserTab {
   tab = open_tab("/")

@@ -1,8 +1,9 @@
 // The page in windows of different sizes.
-import test_tabs { BrowserTab, css, open_tab }
-import ./player { open_word, pick }
+import test_tabs { BoundingBox, BrowserTab, css, open_tab }
+import ./player { open_number, open_word, pick }
 import ./rules/definition { Trait }
-import ./saves { opened_with, played }
+import ./rules/language { invented_languages }
+import ./saves { opened_in, opened_with, played, twenty_finished }
 import ./sight { is_within, windows }
 
 with test_tabs
@@ -63,7 +64,7 @@ fn faults_of(tab: BrowserTab) -> List<Text> {
 }
 
 // The moments at which the header, the caption and the notebook have the most in them.
-type Crowding = all_finished | longest_answer | guest_turned_away | three_meanings
+type Crowding = all_finished | longest_answer | guest_turned_away | three_meanings | number_finished
 
 test "in any window, no part of the page covers another or is cut off" {
   set_time_limit(2m)
@@ -71,12 +72,14 @@ test "in any window, no part of the page covers another or is cut off" {
   tab = match crowding {
     :all_finished => opened_with(played(0))
     :guest_turned_away => opened_with(played(5))
+    :number_finished => opened_with(twenty_finished())
     else => open_tab("/")
   }
 
   tab.click("Ishka")
   match crowding {
     :all_finished => {}
+    :number_finished => open_number(tab, "999")
     :longest_answer => pick(tab, ["Hal", "Wen"])
     :guest_turned_away => pick(tab, ["Bring her kuma", "Hana", "Sing the verse"])
     :three_meanings => pick(tab, ["Define mido", "Another meaning", "Another meaning"])
@@ -127,5 +130,74 @@ test "the Age row starts where the others do" {
   open_word(tab, :nema)
   for piece in ["direct line", "mother’s", "female", "older", "same sex"] {
     expect tab.bounding_box(piece).x == tab.bounding_box("2+ above").x
+  }
+}
+
+test "in any window, the five language buttons are apart, and each has room for its name" {
+  tab = opened_in(320, 568, twenty_finished())
+  expect tab.texts(css(".languages button")) == ["Nuli", "Sevani", "Torru", "Ishka", "No. 999"]
+
+  // The header changes its layout near each of these widths too.
+  for (width, height) in windows + [(757, 900), (821, 900), (1173, 700), (1244, 700)] {
+    tab.resize(width, height)
+    row = tab.bounding_box(css(".languages"))
+    expect not tab.bounding_boxes(css("h1, .tools")).any(other => other.overlaps(row))
+    expect not tab.overflows_horizontally(css("html"))
+    buttons = tab.bounding_boxes(css(".languages button"))
+    for i, button in buttons {
+      expect is_within(button, row) and button.width >= 44.0 and button.height == buttons[0].height
+      expect i == 0 or button.x >= buttons[i - 1].x + buttons[i - 1].width - 0.5
+    }
+
+    expect not tab.overflows_horizontally(css(".languages [aria-haspopup]"))
+  }
+
+  tab.resize(320, 568)
+  for name in ["Nuli", "Sevani", "Torru", "Ishka"] {
+    tab.click(css(".languages button", showing: name))
+    expect tab.texts(css(".languages [aria-pressed=true]")) == [name]
+  }
+
+  tab.click("More")
+  expect tab.is_visible("Surprise me")
+}
+
+test "on the smallest phone, the keyboard brings each of twenty numbers into sight" {
+  (width, height) = each((320, 568), (568, 320))
+  window = BoundingBox { x: 0.0, y: 0.0, width: F64(width), height: F64(height) }
+  tab = opened_in(width, height, twenty_finished())
+  tab.press_in("No. 999", "enter")
+  expect not tab.overflows_horizontally(css(".chooser"))
+  numbers = tab.texts(css(".chooser li"))
+  expect numbers.size == 20
+  for name in ["Play", "Surprise me", "Close"].map(it => "{it}") + numbers {
+    tab.press("tab")
+    expect tab.is_focused(name)
+      and is_within(tab.bounding_box(name), tab.bounding_box(css(".chooser")))
+  }
+
+  expect is_within(tab.bounding_box(css(".chooser")), window)
+  for key in ["shift+tab", "enter"] { tab.press(key) }
+  expect tab.texts(css(".languages [aria-pressed=true]")) == ["No. 998"]
+}
+
+// In thousandths of an em, in the bold italic of the font that the tests' browser uses.
+table letter_width(letter: u8) -> Int {
+  'm'                      => 778
+  'h' or 'n' or 'u'        => 556
+  'e' or 'v' or 'y'        => 444
+  'r' or 's' or 'z'        => 389
+  'f' or 'i' or 'l' or 't' => 278
+  else                     => 500
+}
+
+test "the widest invented words fit in the notebook, in any window" {
+  widest = try invented_languages()
+    .max_by(it => it.words().sum(word => word.spelling().bytes.sum(letter_width)))
+  tab = opened_in(320, 568, played(7, languages: [widest], last: widest))
+  open_word(tab, widest.words()[6])
+  for (width, height) in windows + [(361, 740), (432, 900)] {
+    tab.resize(width, height)
+    expect faults_of(tab) == []
   }
 }

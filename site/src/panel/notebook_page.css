@@ -32,3 +32,10 @@
 .meaning { font: 1.2rem/1.35 var(--font-heading) }
 .saying q { font: italic 1rem var(--font-heading) }
 .saying, .note { font-size: 0.875rem; color: #4c4660 }
+
+/* Seven invented words can be wider than any of the four's. */
+@media (max-width: 22.5rem) {
+  .words { padding-inline: 0.3rem }
+  .words :global(.word) { padding-inline: 0.25em }
+  .tick { top: 0; width: 0.8rem; height: 0.8rem }
+}
