@@ -47,7 +47,9 @@ pub view Farewell() {
       "You learned {game.language.label()} after hearing {game.notebook.heard.size.with_noun("pair", "pairs")}. "
       if real_cousin(game.language) is some(remark) { "It’s invented, but {remark}" }
     </p>
-    if @next is none and not @is_invented { <p><b>"That was the last of the four. Good night."</b></p> }
+    if @next is none and not @is_invented {
+      <p><b>"That was the last of the four. Good night."</b></p>
+    }
     <div class="row">
       <button on.click={sing_through()}>
         <Icon name={icons.music}/>"Sing it through"

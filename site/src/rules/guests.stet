@@ -17,7 +17,25 @@ pub fn is_invited(verse: Verse, person: Person) -> Bool {
 pub fn guests(verse: Verse) -> List<Person> {
   claim every person: Person { result.has(person) == is_invited(verse, person) }
 
-  Person.all.filter(person => is_invited(verse, person))
+  invited_among(Person.all, verse)
+}
+
+// This and `count_absent` take any list, or the prover would work out all 46 people's words.
+fn invited_among(people: [Person], verse: Verse) -> List<Person> {
+  claim every person: Person {
+    result.has(person) == (people.has(person) and is_invited(verse, person))
+  }
+
+  people.filter(person => is_invited(verse, person))
+}
+
+fn count_absent(people: [Person], verse: Verse, brought: [Person]) -> Size {
+  claim result == people.count(person => is_invited(verse, person) and not brought.has(person))
+  claim (result == 0) == every person: Person {
+    not people.has(person) or not is_invited(verse, person) or brought.has(person)
+  }
+
+  people.count(person => is_invited(verse, person) and not brought.has(person))
 }
 
 // A verse names one person who shouldn't be there, but only counts those who are missing, since
@@ -42,7 +60,7 @@ pub fn objection_to(verse: Verse, brought: [Person]) -> Objection? {
     return :uninvited(stranger)
   }
 
-  absent = Person.all.count(person => is_invited(verse, person) and not brought.has(person))
+  absent = count_absent(Person.all, verse, brought)
   if absent > 0 { :missing(absent) } else { none }
 }
 
@@ -62,5 +80,14 @@ pub proof fn every_relative_is_invited(language: Language, person: Person) {
 pub proof fn nobody_is_invited_twice(first: Verse, second: Verse, person: Person) {
   claim if first != second and first.language() == second.language() {
     not (is_invited(first, person) and is_invited(second, person))
+  }
+}
+
+// If an invented verse says what its guests call the baby, they all do.
+pub proof fn invented_replies_are_true(verse: Verse, pair: Pair) {
+  claim if verse is :invented(_) and verse.reply() is some(reply) {
+    if pair.speaker == baby and is_invited(verse, pair.other) {
+      verse.language().term(pair.reversed()) == reply
+    }
   }
 }

@@ -15,7 +15,9 @@ pub const inherited_languages: List<Language> = [:nuli, :sevani, :torru, :ishka]
 pub fn invented_languages() -> List<Language> {
   claim every language: Language { result.has(language) == (language is :invented(_)) }
 
-  List.filled_by(last_number, at => Language.invented(at + 1))
+  all = List.filled_by(last_number, at => Language.invented(at + 1))
+  prove every number: Number { all[number - 1] == :invented(number) }
+  all
 }
 
 pub table Language.label(self) -> Text {

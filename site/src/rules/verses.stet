@@ -79,6 +79,12 @@ pub table Verse.reply(self) -> Word? {
   else               => none
 }
 
+fn babys_pairs() -> List<Pair> {
+  claim every pair: Pair { result.has(pair) == (pair.speaker == baby) }
+
+  Person.all.filter_map(person => pair_of(baby, person))
+}
+
 // What all those whom the baby calls by this word call her, if they agree.
 fn shared_reply(word: Word) -> Word? {
   claim if result is some(reply) {
@@ -87,7 +93,7 @@ fn shared_reply(word: Word) -> Word? {
     }
   }
 
-  hers = Person.all.filter_map(person => pair_of(baby, person)).filter(it => word.is_used_for(it))
+  hers = babys_pairs().filter(pair => word.is_used_for(pair))
   reply = word.language().term((try hers.first()).reversed())
   if hers.all(pair => reply.is_used_for(pair.reversed())) { reply } else { none }
 }
