@@ -1,6 +1,6 @@
 # What Do I Call Her
 
-A puzzle about how languages divide up relatives. Una is three days old, and her lullaby names everyone who will come to her cradle, in words that fit no English ones. Her family of 46 has four such languages, one from each great-grandparent, and each is harder than the last.
+A puzzle about how languages divide up relatives. Una is three days old, and her lullaby names everyone who will come to her cradle, in words that fit no English ones. Her family of 46 has four such languages, one from each great-grandparent, and each is harder than the last. Her cousins have [invented 999 more](#the-invented-languages).
 
 1. **Ask.** Pick two people in the tree, and hear what the first calls the second.
 2. **Define.** In the notebook, build each word's meaning from pieces, such as "1 above" and "two sisters". If you're stuck, ask for an example, a near miss or a saying.
@@ -17,35 +17,43 @@ It's written in Stet, whose pages are experimental. It has been tried only in Ch
 
 ## The rules that it keeps
 
+These hold for all 1,003 languages.
+
 | Rule | Proved | Only tested |
 |-|-|-|
-| Each ordered pair gets one term, from fixed rules | A language gives every pair exactly one of its own words. A pair's sex, likeness and age are right. | The generation, link, side and distance, which come from the route between the two. For all 2,070 pairs, in-laws included, they're compared with a second method that has no routes, and each language's word with definitions written by hand. |
+| Each ordered pair gets one term, from fixed rules | A language gives every pair exactly one of its own words. A pair's sex, likeness and age are right. | The generation, link, side and distance, which come from the route between the two. For all 2,070 pairs, in-laws included, they're compared with a second method that has no routes, and each of the four's words with definitions written by hand. |
 | Every distinction is illustrated in the tree | Every kinship that Una has is also had by someone who can talk. | Wherever changing one trait turns one word into another, the tree has two pairs with those words that differ in only that trait, and both can be asked. The test tries every kinship that a rule written by hand calls possible. |
-| A definition is accepted when it picks exactly the right pairs, and otherwise one mistaken pair is shown | Pieces and meanings combine as described below. A draft is accepted if and only if it's right about every pair. Otherwise the pair that's returned is one that it gets wrong, no mistaken pair is at a shorter distance, and its speaker isn't Una. A notebook never holds an accepted definition that's wrong. | That each of the 27 words can be defined, the pieces' labels, and a definition's wording in English. |
-| Each verse needs the right relatives | A verse is sung if and only if its words are defined and exactly its guests are brought. Otherwise the reason that's given is true, as is the count of those who are missing. An accepted definition picks exactly those guests for Una. Each relative is invited by exactly one verse of each lullaby. | That a verse's lines have its words, and that its guests call Una what it says they do. |
+| A definition is accepted when it picks exactly the right pairs, and otherwise one mistaken pair is shown | Pieces and meanings combine as described below. A draft is accepted if and only if it's right about every pair. Otherwise the pair that's returned is one that it gets wrong, no mistaken pair is at a shorter distance, and its speaker isn't Una. A notebook never holds an accepted definition that's wrong. | That every word can be defined, the pieces' labels, and a definition's wording in English. |
+| Each verse needs the right relatives | A verse is sung if and only if its words are defined and exactly its guests are brought. Otherwise the reason that's given is true, as is the count of those who are missing. An accepted definition picks exactly those guests for Una. Each relative is invited by exactly one verse of each lullaby. If an invented verse has a word for Una, all its guests call her that. | That a verse's lines have its words, and that in the four, its guests call Una what it says they do. |
 | Una gives no verse away | She's never the speaker of a heard pair. The notebook tells her word for someone if and only if that word's verse has been sung. | That the tree and the caption go by the notebook, and that no hint has her speak. |
 | Progress is kept | Hearing, revising, checking, choosing a guest and singing each change just their own pair, word, guest or verse, in one notebook, and lose no heard pair, defined word or sung verse. Toggling a piece changes no other piece. Starting over empties just one notebook, and no handler starts a language over without a yes in a dialog. | That the page makes these changes in the right language, that game.stet replaces the save in no other way, that a save reads back as it was written, and that a reload loses nothing. |
 | A notebook makes sense | It has only its own language's words and verses, no pair or verse twice, and no verse whose words aren't defined. | That a saved notebook which breaks this starts over, and that the others are kept. |
 | The player is told what was thrown away | No move in the game, nor starting over, adds or removes a recorded loss. Dismissing the losses changes nothing else. | That reading a save records a loss for just what it threw away, that the notice says so until OK is pressed, and that the old text is kept. |
+| The dialog offers the right numbers | It's given just the numbers whose notebooks aren't empty. A surprise is drawn from just the others, or from all if there are none. | What counts as an empty notebook, the list's order and wording, the draw itself, and reading a typed number. |
+| Every number gives a fair language, and always the same one | Only what the rows above say. | All the rest of [what a number gives](#the-invented-languages), for each of the 999. Each word is defined from the traits in its saying, and checked by the real judge. Fingerprints hold every number's rules, words, gifts and verses. |
 
-The proofs stop at the files in rules/, apart from the one about the dialog, which relies on Stet's experimental model of a page. They take the family and the languages' tables as given. Where they speak of the right pairs or the right guests, they also rely on the generation, link and side, which are only tested.
+The proofs stop at the files in rules/, apart from the one about the dialog, which relies on Stet's experimental model of a page. They take the family, the four's tables and the numbers' rules as given. Where they speak of the right pairs or the right guests, they also rely on the generation, link and side, which are only tested.
 
 A save comes from outside, so it's **checked each time that it's read**: its accepted definitions must be right, Una mustn't have been heard, and each notebook must make sense, as above. A save that's edited into one that could have been played is taken up. The compiler lets only game.stet and sound.stet use the browser's storage.
 
-All else that the page draws and does is only tested. The tests play each language from start to finish, and try two tabs, damaged and edited saves, a zoomed tree by pointer and keyboard, and fifteen sizes of window from 320 pixels wide. They measure that whoever a key reaches, the open meaning and the caption's definition are in sight. The sounds are played in those tests, but nobody has listened to them, or tried a screen reader.
+All else that the page draws and does is only tested. The tests play the four and three of the numbers from start to finish, and try two tabs, damaged and edited saves, a zoomed tree by pointer and keyboard, and fifteen sizes of window from 320 pixels wide. They measure that whoever a key reaches, the open meaning and the caption's definition are in sight. The sounds are played in those tests, but nobody has listened to them, or tried a screen reader. Whether a word is rude or easy to say, and whether a couplet rhymes, was judged by reading the 180 spellings and 22 gifts in coinage.stet.
+
+Speed was measured by hand, in Chromium on a desktop. With the four and twenty numbers finished, the page opens in about 0.3 s, and answers a click in under 0.1 s. With all 999 finished it takes about 4 s and 0.2 s, and the save is near the browser's limit of about 5 MB.
 
 ## The invented languages
 
 "More" opens any of 999 further languages, which Una's cousins made up. A number always gives the same words, rules and verses, on any device and in later versions, so you can tell a friend to try 417. The family, the pieces and the judging are the same as in the four.
 
-- A language has six or seven words, which are easy to say and start with different letters. None is rude, English for a relative, or one of the four's 27.
+- An odd number has six words and an even one has seven, which are easy to say and start with different letters. None is rude, English for a relative, or one of the four's 27.
 - Each ordered pair gets one word, by its six traits. At least three traits matter, and every distinction is illustrated in the tree.
 - Each word is used by at least 30 pairs that can be asked, and can be defined in one or two meanings. One or two words need two.
-- A word's saying names just the traits of its near misses, and a right definition needs no others.
+- A word's saying names just the traits of its near misses, which are never more than four, and a right definition needs no others.
 - Each word has one verse, a couplet with a gift of its own, which invites 1 to 18 relatives. Each relative is invited once, and what a verse says its guests call Una is true.
 - No two of the 1,003 languages divide the pairs alike, and each trait matters in at least 50.
 - "Surprise me" opens a random number whose notebook is empty, or any number if none is. So does "Another language", at the end of an invented language, or of one of the four once they're all finished.
-- Each number has its own notebook, and the dialog lists those that have anything in them, lowest first. A notebook under a number outside 1 to 999 is filed under no language.
+- Each number has its own notebook, and the dialog lists those that have anything in them, lowest first. A draft whose pieces have all been taken off again doesn't count. A notebook under a number outside 1 to 999 is filed under no language.
+
+A number rolls a tree of yes-or-no questions about a pair, and each leaf belongs to a word. Most rolls break one of the rules above, so attempts.stet lists each number's first one that doesn't. **Nothing in dice.stet, invention.stet, attempts.stet or coinage.stet may change what a number gives,** or saved notebooks would start over. If a fingerprint's test fails, mend the code.
 
 ## Where the brief was silent
 
@@ -67,8 +75,9 @@ All else that the page draws and does is only tested. The tests play each langua
 
 | In site/src | What it has |
 |-|-|
-| rules/ | The family, the languages, definitions, the judge, the verses, the notebook and what's saved, with no page in them. answers.tests has the solutions. |
+| rules/ | The family, the languages, definitions, the judge, the verses, the notebook and what's saved, with no page in them. answers.tests has the solutions, and standard.tests what an invented language has to meet. |
 | game.stet, losses.stet, scene.stet | Saving in the browser, the notice of what couldn't be read, and what a click on a person does |
+| chooser.stet, sayings.stet | The dialog behind "More", and each word's saying |
 | tree/ | The SVG: the layout, the portraits, the mobile and the rug |
 | panel/ | The lullaby, the notebook and the editor |
 | sound/ | The voices and the music box |
@@ -76,6 +85,7 @@ All else that the page draws and does is only tested. The tests play each langua
 Of Stet's parts, it uses the look, icons, tabs, dialogs, tooltips and extra/zoomable. It leaves these:
 
 - extra/tree_view draws an outline in which each item has one parent, and a family tree has two, and marriages.
-- extra/data_table would add a header, sorting and selection to the heard pairs, which are a short list of buttons in an order of their own.
+- extra/data_table would add a header, sorting and selection to the heard pairs, which are a short list of buttons in an order of their own, as are the numbers to go back to.
+- The combobox suggests options as someone types, and here the field takes any number, whatever the list below it has.
 - extra/panes keeps its panes in one direction, and here the panel moves below the tree on a narrow screen.
 - Toasts float over the page's controls, and go away by themselves. A verdict has to stay while the player mends the draft, and the notice of a lost notebook mustn't hide anything.
