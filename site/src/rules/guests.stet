@@ -74,6 +74,12 @@ pub proof fn definitions_find_the_guests(verse: Verse, definition: Definition, p
 // A lullaby leaves nobody out.
 pub proof fn every_relative_is_invited(language: Language, person: Person) {
   claim (person != baby) == any verse in lullaby(language) { is_invited(verse, person) }
+
+  if person != baby and language is :invented(_) {
+    if language.term(Pair { speaker: baby, other: person }) is :invented(coinage) {
+      prove lullaby(language).has(:invented(coinage)) and is_invited(:invented(coinage), person)
+    }
+  }
 }
 
 // Someone who has come to the cradle can't be brought again, so no later verse may need them.
