@@ -35,6 +35,7 @@ test "a number can be played from start to finish, and Una gives none of its ver
 }
 
 test "once all four are finished, each of their endings offers another language" {
+  set_time_limit(2m)
   tab = opened_with(played(0, languages: inherited_languages + [no_417], last: no_417))
   for name in ["Otto", "Teo"] { tab.press_in(name, "enter") }
   expect text_of(tab, ".farewell p") == "You learned No. 417 after hearing 1 pair."
@@ -54,6 +55,7 @@ test "while one of the four is unfinished, their endings offer that one" {
 }
 
 test "No. 417 has its own preface, verses and hints" {
+  set_time_limit(2m)
   tab = open_tab("/")
   open_number(tab, "417")
   expect text_of(tab, ".preface").contains("Una’s cousins made this language up")

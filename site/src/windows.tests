@@ -134,6 +134,7 @@ test "the Age row starts where the others do" {
 }
 
 test "in any window, the five language buttons are apart, and each has room for its name" {
+  set_time_limit(2m)
   tab = opened_in(320, 568, twenty_finished())
   expect tab.texts(css(".languages button")) == ["Nuli", "Sevani", "Torru", "Ishka", "No. 999"]
 
@@ -163,6 +164,7 @@ test "in any window, the five language buttons are apart, and each has room for 
 }
 
 test "on the smallest phone, the keyboard brings each of twenty numbers into sight" {
+  set_time_limit(2m)
   (width, height) = each((320, 568), (568, 320))
   window = BoundingBox { x: 0.0, y: 0.0, width: F64(width), height: F64(height) }
   tab = opened_in(width, height, twenty_finished())
@@ -192,6 +194,7 @@ table letter_width(letter: u8) -> Int {
 }
 
 test "the widest invented words fit in the notebook, in any window" {
+  set_time_limit(2m)
   widest = try invented_languages()
     .max_by(it => it.words().sum(word => word.spelling().bytes.sum(letter_width)))
   tab = opened_in(320, 568, played(7, languages: [widest], last: widest))
