@@ -6,6 +6,8 @@ A puzzle about how languages divide up relatives. Una is three days old, and her
 2. **Define.** In the notebook, build each word's meaning from pieces, such as "1 above" and "two sisters". If you're stuck, ask for an example, a near miss or a saying.
 3. **Bring.** For each verse, bring everyone whom Una will call by its word.
 
+Once you've defined a pair's word, "Who else calls her that?" turns the tree round, and tags and names everyone who calls the second person by it.
+
 It works with a mouse, a finger or the keyboard: the arrows move through the tree, Enter picks, and Escape lets go. Progress is saved in the browser.
 
     stet run --watch    # serves it at http://127.0.0.1:8080
@@ -70,6 +72,9 @@ A number rolls a tree of yes-or-no questions about a pair, and each leaf belongs
 - A save whose last language is unknown opens in Nuli and keeps its notebooks, with no notice for that alone.
 - The page says what was thrown away, in a notice above the tree: a sentence for each language that started over, with the four first and then the numbers from the lowest, and then one for anything else. The notice stays, through play and reloads and in every tab, until its OK is pressed.
 - Wherever the panel is below the tree, the caption gives the player's accepted definition while guests are being picked. It grows downward to hold it, so the tree stays where it is.
+- "Who else calls her that?" is only a look, which is neither heard nor saved. Its names go from the top row down, and left to right. Picking anyone ends it and makes them the speaker. Escape, "New speaker", changing language and starting over end it with nobody picked.
+- Una is tagged, counted and named in a look only once the verse for its word has been sung. Until then she's left out even if she will use the word, or the look would give the verse away.
+- Starting the language over in another tab ends a look for good. Changing language there doesn't end it, since each tab has its own language.
 
 ## The code
 
