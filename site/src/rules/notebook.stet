@@ -2,7 +2,7 @@
 import json { Json }
 import ./clues { can_be_asked }
 import ./definition { Definition }
-import ./family { Pair, Person, baby }
+import ./family { Pair, Person, baby, pair_of }
 import ./guests { Objection, guests, is_invited, objection_to }
 import ./judge { find_mistake, is_mistaken }
 import ./kinship { kinship }
@@ -119,6 +119,32 @@ pub fn Notebook.known_term(self, language: Language, pair: Pair) -> Word? {
   }
 
   if is_known { word } else { none }
+}
+
+// Those of `people` whom the player knows to call `other` by this word, in the same order.
+pub fn Notebook.callers(self, word: Word, other: Person, people: [Person]) -> List<Person> {
+  // Whoever is listed does call them that.
+  claim every person in result {
+    people.has(person) and person != other and word.is_used_for(Pair { speaker: person, other })
+  }
+
+  // Once the word is defined, only the baby can be left out, and only until its verse is sung.
+  spec is_sung = any verse in @sung { verse.word() == word }
+  claim every pair: Pair {
+    if pair.other == other and people.has(pair.speaker) and word.is_used_for(pair) {
+      if @knows(word) and (pair.speaker != baby or is_sung) { result.has(pair.speaker) }
+    }
+  }
+
+  // They keep their order, and nobody is counted more often than they were given.
+  claim result == people.filter(person => result.has(person))
+
+  // The list gives no verse away.
+  claim if result.has(baby) { is_sung }
+
+  people.filter(person => {
+    pair_of(person, other) is some(pair) and @known_term(word.language(), pair) == word
+  })
 }
 
 pub fn Notebook.hear(edit self, pair: Pair) {

@@ -2,6 +2,7 @@ import json
 import ./answers { answer, defined_by }
 import ./family { all_pairs }
 import ./guests { guests }
+import ./language { inherited_languages, invented_languages }
 
 fn knowing(words: [Word]) -> Notebook {
   var notebook = Notebook()
@@ -69,4 +70,29 @@ test "a notebook that has heard every pair reads back" {
   for pair in all_pairs() { notebook.hear(pair) }
   expect notebook.heard.size == 45 * 45
   expect json.try_decode<Notebook>(json.encode(notebook)) == notebook
+}
+
+test "those who call someone by a word are listed in the order that they were given" {
+  notebook = knowing([:keki, :umbo])
+  expect notebook.callers(:keki, :oda, Person.all) == [:yeva]
+  expect notebook.callers(:keki, :bram, [:tor, :bram, :hal, :oda]) == [:tor, :oda]
+  expect notebook.callers(:umbo, :pip, Person.all) == []
+}
+
+test "the baby is among the callers only once that word's verse has been sung" {
+  var notebook = knowing([:nema, :dalo, :lulo])
+  expect notebook.sing(:lamp, guests(:lamp)) is none
+  expect notebook.callers(:nema, :mira, [:bea, baby]) == [:bea, baby]
+  expect notebook.callers(:dalo, :teo, [:bea, baby]) == [:bea]
+}
+
+test "in every language, a defined word's callers are just those who use it and can talk" {
+  set_time_limit(2m)
+  for i, language in inherited_languages + invented_languages() {
+    other = Person.all[i % Person.all.size]
+    word = language.term(Pair { speaker: if other == :bea { :ash } else { :bea }, other })
+    users = all_pairs().filter(pair => pair.other == other and language.term(pair) == word)
+    expect knowing([word]).callers(word, other, Person.all)
+      == users.map(pair => pair.speaker).filter(speaker => speaker != baby)
+  }
 }
