@@ -10,8 +10,8 @@ import ./rules/guests { Objection }
 import ./rules/kinship { kinship }
 import ./rules/route { in_english }
 import ./rules/verses { Verse }
-import ./scene
-import ./wording { piece_label, trait_label }
+import ./scene { Look }
+import ./wording { listed, piece_label, trait_label }
 import ./word_views { Lines, WordLink }
 
 pub view Caption() {
@@ -25,6 +25,7 @@ pub view Caption() {
         }
         :speaking(person) => <Prompt speaker={person}/>
         :asked(pair) => <Answer pair={pair}/>
+        :looking(look) => <Callers look={look}/>
         :gathering(verse, objection) => <Summons verse={verse} objection={objection}/>
         :singing(verse) => <p class="lyrics" key={verse}><Lines verse={verse}/></p>
       }
@@ -57,9 +58,14 @@ pub view Caption() {
           <Icon name={icons.music}/>"Sing the verse"
         </button>
       }
-      if scene.speaker is not none {
+      if scene.speaker is not none or scene.looking is not none {
         <button class="small" on.click={scene.clear()}>
           <Icon name={icons.users}/>"New speaker"
+        </button>
+      }
+      if scene.offered_look is some(look) {
+        <button class="small who-else" on.click={scene.turn_round(look)}>
+          <Icon name={icons.tags}/>"Who else calls {look.other.sex.object} that?"
         </button>
       }
     </div>
@@ -89,6 +95,14 @@ view Answer(pair: Pair) {
     }
   </p>
   <p class="detail">"{pair.other.label} is {in_english(pair)}."</p>
+}
+
+view Callers(look: Look) {
+  <p class="headline">
+    "{scene.callers.size.with_noun("relative calls", "relatives call")} {look.other.label} "
+    <WordLink word={look.word}/>
+  </p>
+  <p class="detail callers">{listed(scene.callers.map(person => person.label))}</p>
 }
 
 view Summons(verse: Verse, objection: Objection?) {

@@ -4,16 +4,21 @@ import ./panel/desk
 import ./rules/clues { can_be_asked }
 import ./rules/family { Pair, Person, baby, pair_of }
 import ./rules/guests { Objection, objection_to }
-import ./rules/language { Language }
+import ./rules/language { Language, Word }
 import ./rules/verses { Verse }
 import ./sound/score { verse_length }
 import ./sound/sound
 import ./tree/camera
+import ./tree/layout
+
+// The tree turned round, to show everyone who calls `other` by this word.
+pub data Look { other: Person, word: Word }
 
 pub type Scene =
   | waiting
   | speaking(Person)
   | asked(Pair)
+  | looking(Look)
   | gathering(verse: Verse, objection: Objection?)
   | singing(Verse)
 
@@ -22,6 +27,7 @@ var begun = Scene.waiting
 // Another tab can change the notebook, so a scene goes on only while what it says is true.
 pub live current: Scene = match @begun {
   :asked(pair) if can_be_asked(pair) and game.known_term(pair) is none => :waiting
+  :looking(look) if not game.notebook.knows(look.word) => :waiting
   :gathering(verse, _) if not game.notebook.can_gather(verse) => :waiting
   :gathering(verse, objection) if objection != objection_to(verse, brought_for(verse)) =>
     :gathering(verse, none)
@@ -30,6 +36,7 @@ pub live current: Scene = match @begun {
 }
 
 pub live asked: Pair? = if @current is :asked(pair) { pair } else { none }
+pub live looking: Look? = if @current is :looking(look) { look } else { none }
 pub live gathering: Verse? = if @current is :gathering(verse, _) { verse } else { none }
 pub live singing: Verse? = if @current is :singing(verse) { verse } else { none }
 
@@ -53,6 +60,19 @@ pub live viewpoint: Person? = if @current is :gathering(_, _) | :singing(_) {
   @speaker
 }
 
+// The look that the caption offers, if it gives a word that the player has defined.
+pub live offered_look: Look? = if @asked is some(pair)
+    and game.known_term(pair) is some(word)
+    and game.notebook.knows(word) {
+  Look { other: pair.other, word }
+} else {
+  none
+}
+
+// Those whom the look tags in the tree, and names in the caption.
+pub live callers: List<Person> =
+  @looking.map(look => game.notebook.callers(look.word, look.other, layout.reading_order)) else []
+
 pub live brought: List<Person> = @gathering.map(brought_for) else []
 
 // Someone who was chosen for this verse may since have come to the cradle with another.
@@ -71,6 +91,13 @@ pub fn ask(pair: Pair) {
   game.hear(pair)
   @begun = :asked(pair)
   if game.known_term(pair) is some(word) { sound.say(word, pair.speaker) }
+}
+
+pub fn turn_round(look: Look) {
+  // It's only a look, so no notebook changes.
+  claim never uses Storage
+
+  @begun = :looking(look)
 }
 
 pub fn pick(person: Person) {

@@ -12,9 +12,18 @@ import ./portrait { Cradle, Frame, Portrait }
 pub view Relative(person: Person) {
   live at = layout.place(person)
   live pair = if scene.viewpoint is some(speaker) { pair_of(speaker, person) } else { none }
-  live word = if @pair is some(pair) { game.known_term(pair) } else { none }
-  live is_picked =
-    scene.speaker == person or scene.asked?.other == person or scene.brought.has(person)
+  live word = if scene.callers.has(person) {
+    scene.looking?.word
+  } else if @pair is some(pair) {
+    game.known_term(pair)
+  } else {
+    none
+  }
+
+  live is_picked = scene.speaker == person
+    or scene.asked?.other == person
+    or scene.looking?.other == person
+    or scene.brought.has(person)
   live is_barred = scene.gathering is not none and not scene.can_be_brought(person)
 
   fn pick_by_key() {
@@ -30,7 +39,7 @@ pub view Relative(person: Person) {
     role="button"
     tabindex={if camera.cursor == person { 0 } else { -1 }}
     aria-label={person.label}
-    aria-description={describe(person, @word)}
+    aria-description={describe(person, @word, scene.looking?.other)}
     aria-pressed={@is_picked}
     aria-disabled={@is_barred}
     data-hue={@word.map(hue)}
@@ -53,9 +62,12 @@ pub view Relative(person: Person) {
   </g>
 }
 
-fn describe(person: Person, word: Word?) -> Text {
+// A tag is what the person is called, unless the tree has been turned round toward someone.
+fn describe(person: Person, word: Word?, toward: Person?) -> Text {
   about = "{person.sex.name}, aged {person.age}"
-  if word is some(term) { "{about}, called {term.spelling()}" } else { about }
+  term = word else return about
+  verb = if toward is some(other) { "calls {other.label}" } else { "called" }
+  "{about}, {verb} {term.spelling()}"
 }
 
 view Baby() {

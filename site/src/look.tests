@@ -1,0 +1,140 @@
+// Turning the tree round, to see who else calls someone by a word.
+import test_tabs { BrowserTab, css, open_tab }
+import ./player { define, headline, open_number, open_word, pick, sing, text_of, turn_to }
+import ./rules/language { Language }
+import ./saves { nothing_sung, opened_with, played, save_key }
+import ./wording { listed }
+
+with test_tabs
+
+const who_else_her = "Who else calls her that?"
+const who_else_him = "Who else calls him that?"
+
+fn choose(tab: BrowserTab, names: [Str]) {
+  for name in names { tab.press_in(name, "enter") }
+}
+
+fn picked(tab: BrowserTab) -> List<Text> { tab.texts(css(".relative[aria-pressed=true] .name")) }
+
+// The caption, the tags and what a screen reader is told all have just these names.
+fn expect_look(tab: BrowserTab, said: Str, names: Str) {
+  [count, _, _, other, word] = said.words().list() else panic("a headline has five words")
+  expect tab.texts(css(".says[role=status] p")) == [said, names]
+  expect picked(tab) == [other]
+
+  tagged = tab.texts(css(".relative:has(.tag) .name"))
+  expect listed(tagged.map(name => name[..])) == names and "{tagged.size}" == count
+  expect tab.texts(css(".tag")).all(tag => tag == word)
+  expect tab.texts(css(".relative[aria-description$=', calls {other} {word}'] .name")) == tagged
+  expect tab.count(css(".relative[aria-description*=call]")) == tagged.size
+  expect tab.count(css(".thread, .bubble, .previewed, .legend, .traits")) == 0
+}
+
+fn expect_nobody_picked(tab: BrowserTab) {
+  expect headline(tab) == "Pick someone to speak."
+  expect picked(tab) == [] and tab.count(css(".tag")) == 0
+}
+
+test "a defined word can be seen from the other end, and one that's only heard can't" {
+  tab = open_tab("/")
+  choose(tab, ["Lev", "Runa"])
+  expect headline(tab) == "Lev calls Runa nema" and not tab.is_visible(who_else_her)
+
+  define(tab, :nema)
+  tab.press("escape")
+  choose(tab, ["Lev", "Runa"])
+  expect tab.count(css(".thread, .bubble")) == 2
+  tab.click(who_else_her)
+  expect_look(
+    tab,
+    "16 relatives call Runa nema",
+    "Lev, Cora, Dov, Sana, Pia, Rafe, Zia, Mira, Teo, Emil, Noor, Kit, Hana, Cal, Edda and Finn",
+  )
+  expect tab.texts(css(".caption .buttons button")) == ["New speaker"]
+}
+
+test "picking someone ends a look and makes them the speaker, and nothing has been saved" {
+  tab = open_tab("/")
+  define(tab, :nema)
+  choose(tab, ["Lev", "Runa"])
+  saved = tab.stored(:local, save_key)
+  choose(tab, [who_else_her, "Teo"])
+  expect headline(tab) == "What does Teo call…" and picked(tab) == ["Teo"]
+  expect tab.texts(css(".relative:has(.tag) .name")) == ["Runa", "Gret", "Dela", "Vida", "Wen"]
+  expect tab.attribute("Runa", "aria-description") == "female, aged 52, called nema"
+  expect tab.stored(:local, save_key) == saved
+
+  tab.reload()
+  open_word(tab, :nema)
+  expect tab.texts(css(".evidence .names")) == ["Lev → Runa"]
+}
+
+test "the person who's looked at, and the one who was asked, become the speaker like anyone else" {
+  name = each("Runa", "Lev")
+  tab = opened_with(nothing_sung())
+  choose(tab, ["Lev", "Runa", who_else_her, name])
+  expect headline(tab) == "What does {name} call…"
+}
+
+type Ending = escape | new_speaker | change_language | start_over | reload
+
+test "one relative calls Oda keki, until the look is ended with nobody picked" {
+  tab = open_tab("/")
+  define(tab, :keki)
+  choose(tab, ["Yeva", "Oda", who_else_her])
+  expect_look(tab, "1 relative calls Oda keki", "Yeva")
+  match each(Ending.all) {
+    :escape => tab.press("escape")
+    :new_speaker => tab.click("New speaker")
+    :change_language => pick(tab, ["Sevani", "Nuli"])
+    :start_over => {
+      turn_to(tab, "Lullaby")
+      pick(tab, ["Start Nuli over", "Forget it all"])
+    }
+    :reload => tab.reload()
+  }
+
+  expect_nobody_picked(tab)
+}
+
+test "in No. 417, the keyboard turns the tree round, the rings go, and the focus is kept" {
+  tab = open_tab("/")
+  words = Language.invented(417).words()
+  open_number(tab, "417")
+  define(tab, words[1])
+  open_word(tab, words[2])
+  tab.click("female")
+  choose(tab, ["Runa", "Bram"])
+  expect text_of(tab, ".legend") == "Dashed rings show whom your yeso picks for Runa."
+  expect tab.count(css(".previewed")) > 0
+
+  for _ in 0..10 {
+    if not tab.is_focused(who_else_him) { tab.press("tab") }
+  }
+
+  tab.press("enter")
+  expect_look(tab, "3 relatives call Bram vanu", "Runa, Ivo and Gret")
+  expect tab.is_focused(css(".caption"))
+  for key in ["tab", "tab"] { tab.press(key) }
+  expect tab.is_focused("New speaker")
+  tab.press("enter")
+  expect_nobody_picked(tab)
+}
+
+test "a look leaves Una out, and can't start from her, until that word's verse has been sung" {
+  tab = opened_with(played(7, languages: [:sevani], last: :sevani))
+  choose(tab, ["Una", "Lena"])
+  expect headline(tab) == "Una has no word for Lena yet." and not tab.is_visible(who_else_her)
+  choose(tab, ["New speaker", "Bea", "Lena", who_else_her])
+  expect_look(tab, "2 relatives call Lena sili", "Joss and Bea")
+
+  sing(tab, :plume)
+  choose(tab, [each("Una", "Bea"), "Lena", who_else_her])
+  expect_look(tab, "3 relatives call Lena sili", "Joss, Bea and Una")
+}
+
+test "Una can be the one who's looked at" {
+  tab = opened_with(played(7, languages: [:ishka], last: :ishka))
+  choose(tab, ["Mira", "Una", who_else_her])
+  expect_look(tab, "5 relatives call Una ena", "Oda, Yeva, Gret, Dela and Mira")
+}
