@@ -138,3 +138,31 @@ test "Una can be the one who's looked at" {
   choose(tab, ["Mira", "Una", who_else_her])
   expect_look(tab, "5 relatives call Una ena", "Oda, Yeva, Gret, Dela and Mira")
 }
+
+test "starting over in another tab ends a look, even once the word is defined again" {
+  set_time_limit(2m)
+  first = open_tab("/")
+  choose(first, ["Torru"])
+  define(first, :toba)
+  choose(first, ["Kit", "Osk", who_else_him])
+  expect_look(first, "7 relatives call Osk toba", "Teo, Emil, Kit, Finn, Ash, Otto and Remy")
+
+  second = open_tab("/")
+  pick(second, ["Start Torru over", "Forget it all"])
+  expect_nobody_picked(first)
+  define(second, :toba)
+  expect first.texts(css(".leaves small")).last() == "1 of 7 defined"
+  expect_nobody_picked(first)
+}
+
+test "a look goes on, and stays true, while another tab sings its verse and leaves its language" {
+  set_time_limit(2m)
+  first = opened_with(played(7, languages: [:sevani, :nuli], last: :sevani))
+  choose(first, ["Bea", "Lena", who_else_her])
+
+  second = open_tab("/")
+  sing(second, :plume)
+  expect_look(first, "3 relatives call Lena sili", "Joss, Bea and Una")
+  pick(second, ["Nuli", "Start Nuli over", "Forget it all"])
+  expect_look(first, "3 relatives call Lena sili", "Joss, Bea and Una")
+}

@@ -35,6 +35,13 @@ pub live current: Scene = match @begun {
   else => @begun
 }
 
+// Otherwise a look would come back when the other tab defined its word again.
+task drop_ended_look {
+  run while @begun is :looking(_) and @current == :waiting
+
+  @begun = :waiting
+}
+
 pub live asked: Pair? = if @current is :asked(pair) { pair } else { none }
 pub live looking: Look? = if @current is :looking(look) { look } else { none }
 pub live gathering: Verse? = if @current is :gathering(verse, _) { verse } else { none }
