@@ -30,6 +30,15 @@ p { margin: 0 }
 
 .buttons { display: flex; place-self: start end; align-items: center; gap: 0.5rem }
 
+/* There's no room for a third button beside the headline, so it has a row of its own. */
+.buttons:has(.who-else) { display: grid; grid-template-columns: auto auto; gap: 0.25rem 0.5rem }
+.who-else { grid-column: 1 / -1 }
+
+/* A look may name all 45 relatives. On a phone, the caption grows downward for them or the button. */
+.callers { font-size: 0.85rem; line-height: 1.3 }
+.caption:has(.callers, .who-else) { height: auto; min-height: var(--caption-height) }
+.caption:has(.callers):focus-visible { border-color: white }
+
 .traits { display: flex; gap: 0 1.6rem; margin: 0; line-height: 1.25 }
 dt { font-size: 0.68rem; letter-spacing: 0.06em; text-transform: uppercase; color: #a5a1cf }
 dd { margin: 0; font-size: 0.9rem; white-space: nowrap; color: var(--lamplight) }
@@ -57,6 +66,13 @@ dd { margin: 0; font-size: 0.9rem; white-space: nowrap; color: var(--lamplight) 
   .caption:has(.definition) { height: auto; min-height: var(--caption-height); padding-block: 0.6rem }
 }
 
+/* The words keep clear of the buttons beside them, which are larger for a finger. */
+@media (width > 40rem) {
+  .who-else { justify-self: end }
+  .callers { margin-top: 0.25rem }
+  .caption:has(.who-else) .detail { margin: 0.25rem 13rem 0 0; line-height: 1.3 }
+}
+
 @media (max-width: 40rem) {
   .caption { grid-template-rows: auto 1fr auto; gap: 0.25rem; padding: 0.6rem 0.75rem }
   .detail { font-size: 0.85rem; line-height: 1.3 }
@@ -66,6 +82,7 @@ dd { margin: 0; font-size: 0.9rem; white-space: nowrap; color: var(--lamplight) 
   .caption:has(.definition) { grid-template-rows: auto auto 1fr auto }
   .buttons { grid-area: -2 / 1; place-self: end stretch }
   .buttons button { flex: 1 }
+  .buttons:has(.who-else) button { padding-inline: 0.25rem }
   dt { font-size: 0.6rem }
   dd { font-size: 0.82rem }
 }

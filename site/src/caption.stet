@@ -59,7 +59,8 @@ pub view Caption() {
         </button>
       }
       if scene.speaker is not none or scene.looking is not none {
-        <button class="small" on.click={scene.clear()}>
+        // This may take the place of "Who else…" between the two halves of a double click.
+        <button class="small" on.click={if event.click_count <= 1 { scene.clear() }}>
           <Icon name={icons.users}/>"New speaker"
         </button>
       }

@@ -1,8 +1,9 @@
 // Turning the tree round, to see who else calls someone by a word.
-import test_tabs { BrowserTab, css, open_tab }
+import test_tabs { BoundingBox, BrowserTab, css, open_blank_tab, open_tab }
 import ./player { define, headline, open_number, open_word, pick, sing, text_of, turn_to }
 import ./rules/language { Language }
 import ./saves { nothing_sung, opened_with, played, save_key }
+import ./sight { is_within, windows }
 import ./wording { listed }
 
 with test_tabs
@@ -165,4 +166,88 @@ test "a look goes on, and stays true, while another tab sings its verse and leav
   expect_look(first, "3 relatives call Lena sili", "Joss, Bea and Una")
   pick(second, ["Nuli", "Start Nuli over", "Forget it all"])
   expect_look(first, "3 relatives call Lena sili", "Joss, Bea and Una")
+}
+
+type Pointer = mouse | finger
+
+fn on_smallest_phone(pointer: Pointer, language: Language, verses_left: Size) -> BrowserTab {
+  tab = open_blank_tab()
+  if pointer == :finger { tab.add_touch_screen() }
+  tab.resize(320, 568)
+  tab.store(:local, save_key, played(verses_left, languages: [language], last: language))
+  tab.visit("/")
+  tab
+}
+
+// Each part is inside the caption, whole, and clear of the others.
+fn expect_legible(tab: BrowserTab) {
+  caption = tab.bounding_box(css(".caption"))
+  parts = tab.bounding_boxes(css(".caption :is(.word, .detail, .traits, .buttons button)"))
+  for i, part in parts {
+    expect is_within(part, caption) and not parts[..i].any(other => other.overlaps(part))
+  }
+
+  expect not caption.overlaps(tab.bounding_box(css(".panel")))
+  for whole in [
+    "html",
+    ".detail",
+    ".buttons",
+    ".buttons > :first-child",
+    ".buttons > :last-child",
+  ] {
+    expect not tab.overflows_horizontally(css(whole))
+  }
+}
+
+test "on the smallest phone, the buttons and then all 34 names are in sight" {
+  set_time_limit(2m)
+  window = BoundingBox { x: 0.0, y: 0.0, width: 320.0, height: 568.0 }
+  tab = on_smallest_phone(each(Pointer.all), :sevani, 7)
+  choose(tab, ["Osk", "Dela"])
+  expect_legible(tab)
+  for name in ["Ask the other way", "New speaker", who_else_her] {
+    expect is_within(tab.bounding_box(name), window)
+  }
+
+  tab.click(who_else_her)
+  expect_look(
+    tab,
+    "34 relatives call Dela gawa",
+    "Bram, Oda, Yeva, Tor, Hal, Runa, Ivo, Gret, Anso, Osk, Vida, Jory, Wen, Lev, Cora, Dov, Sana, Pia, Rafe, Zia, Mira, Noor, Cal, Edda, Finn, Gus, Lena, Joss, Bea, Ash, Tess, Eve, Fia and Pip",
+  )
+  expect_legible(tab)
+  expect is_within(tab.bounding_box(css(".callers")), window)
+}
+
+test "in any window, the longest answer and the longest list fit, and don't move the tree" {
+  set_time_limit(3m)
+  tab = on_smallest_phone(each(Pointer.all), :invented(58), 0)
+  frames = windows.map(((width, height)) => {
+    tab.resize(width, height)
+    tab.bounding_box(css(".tree")).height
+  })
+
+  choose(tab, ["Cora", "Edda"])
+  expect tab.is_visible(who_else_her)
+  expect text_of(tab, ".detail")
+    == "Edda is her mother’s sister’s daughter’s husband’s father’s brother’s daughter."
+  if each(false, true) {
+    choose(tab, ["Wen", who_else_her])
+    expect headline(tab) == "45 relatives call Wen kimo"
+  }
+
+  for i, (width, height) in windows {
+    tab.resize(width, height)
+    expect_legible(tab)
+    expect tab.bounding_box(css(".tree")).height == frames[i]
+  }
+}
+
+test "a double click starts a look, and doesn't end it" {
+  set_time_limit(2m)
+  tab = on_smallest_phone(:mouse, :nuli, 7)
+  if each(false, true) { tab.resize(1366, 768) }
+  choose(tab, ["Yeva", "Oda"])
+  tab.double_click(who_else_her)
+  expect headline(tab) == "1 relative calls Oda keki"
 }
