@@ -22,7 +22,7 @@ pub view Help(on.close) {
       </li>
       <li>
         <b>"Define."</b>
-        " In the notebook, build each word’s meaning from pieces. It’s accepted when it picks exactly the right pairs in the whole family. If it doesn’t, you’re shown one that it gets wrong."
+        " In the notebook, build each word’s meaning from pieces. It’s accepted when it picks exactly the right pairs in the whole family. If it doesn’t, you’re shown one that it gets wrong. Once a pair’s word is defined, press “Who else calls her that?” to see everyone who calls the second person by it."
       </li>
       <li>
         <b>"Bring."</b>

@@ -65,6 +65,7 @@ test "the help opens and closes, and leaves the speaker as they were" {
   tab.press_in("Joss", "enter")
   tab.click("How to play")
   expect tab.count(css(".help dt")) == 6
+  expect text_of(tab, ".help ol").contains("press “Who else calls her that?” to see everyone")
   expect text_of(tab, ".help p").starts_with("Press More for 999 others")
   tab.press("escape")
   expect tab.count(css(".help")) == 0
