@@ -28,6 +28,7 @@ These hold for all 1,003 languages.
 | A definition is accepted when it picks exactly the right pairs, and otherwise one mistaken pair is shown | Pieces and meanings combine as described below. A draft is accepted if and only if it's right about every pair. Otherwise the pair that's returned is one that it gets wrong, no mistaken pair is at a shorter distance, and its speaker isn't Una. A notebook never holds an accepted definition that's wrong. | That every word can be defined, the pieces' labels, and a definition's wording in English. |
 | Each verse needs the right relatives | A verse is sung if and only if its words are defined and exactly its guests are brought. Otherwise the reason that's given is true, as is the count of those who are missing. An accepted definition picks exactly those guests for Una. Each relative is invited by exactly one verse of each lullaby. If an invented verse has a word for Una, all its guests call her that. | That a verse's lines have its words, and that in the four, its guests call Una what it says they do. |
 | Una gives no verse away | She's never the speaker of a heard pair. The notebook tells her word for someone if and only if that word's verse has been sung. | That the tree and the caption go by the notebook, and that no hint has her speak. |
+| A look shows just those who call someone by a word | Whoever is on its list does call that person by that word. Once the word is defined, nobody who does is left out, except Una, who's listed only once that word's verse has been sung. The list keeps the order of the people that it's given, and repeats nobody. The compiler checks that the function which starts a look uses no storage. | That the page asks about the right person and word, in the tree's order, and that the tags, the count, the names and a screen reader's text go by that list. When the button shows, what ends a look, and that the save is the same afterward. |
 | Progress is kept | Hearing, revising, checking, choosing a guest and singing each change just their own pair, word, guest or verse, in one notebook, and lose no heard pair, defined word or sung verse. Toggling a piece changes no other piece. Starting over empties just one notebook, and no handler starts a language over without a yes in a dialog. | That the page makes these changes in the right language, that game.stet replaces the save in no other way, that a save reads back as it was written, and that a reload loses nothing. |
 | A notebook makes sense | It has only its own language's words and verses, no pair or verse twice, and no verse whose words aren't defined. | That a saved notebook which breaks this starts over, and that the others are kept. |
 | The player is told what was thrown away | No move in the game, nor starting over, adds or removes a recorded loss. Dismissing the losses changes nothing else. | That reading a save records a loss for just what it threw away, that the notice says so until OK is pressed, and that the old text is kept. |
@@ -38,7 +39,7 @@ The proofs stop at the files in rules/, apart from the one about the dialog, whi
 
 A save comes from outside, so it's **checked each time that it's read**: its accepted definitions must be right, Una mustn't have been heard, and each notebook must make sense, as above. A save that's edited into one that could have been played is taken up. The compiler lets only game.stet and sound.stet use the browser's storage.
 
-All else that the page draws and does is only tested. The tests play the four and three of the numbers from start to finish, and try two tabs, damaged and edited saves, a zoomed tree by pointer and keyboard, and fifteen sizes of window from 320 pixels wide. They measure that whoever a key reaches, the open meaning and the caption's definition are in sight. The sounds are played in those tests, but nobody has listened to them, or tried a screen reader. Whether a word is rude or easy to say, and whether a couplet rhymes, was judged by reading the 180 spellings and 22 gifts in coinage.stet.
+All else that the page draws and does is only tested. The tests play the four and three of the numbers from start to finish, and try two tabs, damaged and edited saves, a zoomed tree by pointer and keyboard, and fifteen sizes of window from 320 pixels wide. They measure that whoever a key reaches, the open meaning and the caption's definition are in sight, and that a look's longest list, of 45 names, fits the caption. The sounds are played in those tests, but nobody has listened to them, or tried a screen reader. Whether a word is rude or easy to say, and whether a couplet rhymes, was judged by reading the 180 spellings and 22 gifts in coinage.stet.
 
 Speed was measured by hand, in Chromium on a desktop. With the four and twenty numbers finished, the page opens in about 0.3 s, and answers a click in under 0.1 s. With all 999 finished it takes about 4 s and 0.2 s, and the save is near the browser's limit of about 5 MB.
 
@@ -73,6 +74,7 @@ A number rolls a tree of yes-or-no questions about a pair, and each leaf belongs
 - The page says what was thrown away, in a notice above the tree: a sentence for each language that started over, with the four first and then the numbers from the lowest, and then one for anything else. The notice stays, through play and reloads and in every tab, until its OK is pressed.
 - Wherever the panel is below the tree, the caption gives the player's accepted definition while guests are being picked. It grows downward to hold it, so the tree stays where it is.
 - "Who else calls her that?" is only a look, which is neither heard nor saved. Its names go from the top row down, and left to right. Picking anyone ends it and makes them the speaker. Escape, "New speaker", changing language and starting over end it with nobody picked.
+- On a phone, the caption grows downward if it needs room for that button or the names, so the tree stays where it is.
 - Una is tagged, counted and named in a look only once the verse for its word has been sung. Until then she's left out even if she will use the word, or the look would give the verse away.
 - Starting the language over in another tab ends a look for good. Changing language there doesn't end it, since each tab has its own language.
 
