@@ -19,23 +19,25 @@ It's written in Stet, whose pages are experimental. It has been tried only in Ch
 
 ## The rules that it keeps
 
-These hold for all 1,003 languages.
+These rules are for all 1,003 languages. A pair's six traits are its generation, link, side, sex, age and likeness, which the page's help explains.
 
 | Rule | Proved | Only tested |
 |-|-|-|
-| Each ordered pair gets one term, from fixed rules | A language gives every pair exactly one of its own words. A pair's sex, likeness and age are right. | The generation, link, side and distance, which come from the route between the two. For all 2,070 pairs, in-laws included, they're compared with a second method that has no routes, and each of the four's words with definitions written by hand. |
-| Every distinction is illustrated in the tree | Every kinship that Una has is also had by someone who can talk. | Wherever changing one trait turns one word into another, the tree has two pairs with those words that differ in only that trait, and both can be asked. The test tries every kinship that a rule written by hand calls possible. |
-| A definition is accepted when it picks exactly the right pairs, and otherwise one mistaken pair is shown | Pieces and meanings combine as described below. A draft is accepted if and only if it's right about every pair. Otherwise the pair that's returned is one that it gets wrong, no mistaken pair is at a shorter distance, and its speaker isn't Una. A notebook never holds an accepted definition that's wrong. | That every word can be defined, the pieces' labels, and a definition's wording in English. |
+| Each ordered pair gets one term, from fixed rules | A language gives every pair exactly one of its own words. A pair's sex, likeness and age are right. | A pair's generation, link and side, and how closely the two are related. These are compared with a second method for all 2,070 pairs, in-laws included. The 27 words of the four family languages are compared with definitions written by hand. |
+| Every distinction is illustrated in the tree | However Una is related to someone, a person who can talk is related to someone in the same way, by all six traits. | Wherever changing one trait turns one word into another, the tree has two pairs with those words that differ in only that trait, and both can be asked. The test tries every kinship that a rule written by hand calls possible. |
+| A definition is accepted when it picks exactly the right pairs, and otherwise one mistaken pair is shown | Pieces and meanings combine as described below. A draft is accepted if and only if it's right about every pair. Otherwise the judge names a pair that it gets wrong. No mistaken pair is more closely related, and the speaker isn't Una. A notebook never holds an accepted definition that's wrong. | That every word can be defined, the pieces' labels, and a definition's wording in English. |
 | Each verse needs the right relatives | A verse is sung if and only if its words are defined and exactly its guests are brought. Otherwise the reason that's given is true, as is the count of those who are missing. An accepted definition picks exactly those guests for Una. Each relative is invited by exactly one verse of each lullaby. If an invented verse has a word for Una, all its guests call her that. | That a verse's lines have its words, and that in the four, its guests call Una what it says they do. |
 | Una gives no verse away | She's never the speaker of a heard pair. The notebook tells her word for someone if and only if that word's verse has been sung. | That the tree and the caption go by the notebook, and that no hint has her speak. |
-| A look shows just those who call someone by a word | Whoever is on its list does call that person by that word. Once the word is defined, nobody who does is left out, except Una, who's listed only once that word's verse has been sung. The list keeps the order of the people that it's given, and repeats nobody. The compiler checks that the function which starts a look uses no storage. | That the page asks about the right person and word, in the tree's order, and that the tags, the count, the names and a screen reader's text go by that list. When the button shows, what ends a look, and that the save is the same afterward. |
-| Progress is kept | Hearing, revising, checking, choosing a guest and singing each change just their own pair, word, guest or verse, in one notebook, and lose no heard pair, defined word or sung verse. Toggling a piece changes no other piece. Starting over empties just one notebook, and no handler starts a language over without a yes in a dialog. | That the page makes these changes in the right language, that game.stet replaces the save in no other way, that a save reads back as it was written, and that a reload loses nothing. |
-| A notebook makes sense | It has only its own language's words and verses, no pair or verse twice, and no verse whose words aren't defined. | That a saved notebook which breaks this starts over, and that the others are kept. |
-| The player is told what was thrown away | No move in the game, nor starting over, adds or removes a recorded loss. Dismissing the losses changes nothing else. | That reading a save records a loss for just what it threw away, that the notice says so until OK is pressed, and that the old text is kept. |
-| The dialog offers the right numbers | It's given just the numbers whose notebooks aren't empty. A surprise is drawn from just the others, or from all if there are none. | What counts as an empty notebook, the list's order and wording, the draw itself, and reading a typed number. |
+| A look shows just those who call someone by a word | Whoever "Who else calls her that?" lists does call that person by that word. It picks them from a list of relatives, and keeps their order. Once the word is defined, it misses nobody on that list but Una, who's listed only once that word's verse has been sung. Starting a look saves nothing. | That the list has the whole family, once each and in the tree's order, and that the person and word are the right ones. That the tags, the count, the names and a screen reader's text agree with those it picks. When the button shows, what ends a look, and that the save is the same afterward. |
+| Progress is kept | Hearing, revising, checking, choosing a guest and singing each change just their own pair, word, guest or verse, in one notebook, and lose no heard pair, defined word or sung verse. Toggling a piece changes no other piece. Starting over empties just one notebook, and needs a yes in a dialog, unless the notebook was damaged. | That the page makes these changes in the right language and no other changes to the save, that a save reads back as it was written, and that a reload loses nothing. |
+| A notebook makes sense | It has only its own language's words and verses, no pair or verse twice, and no sung verse whose words aren't defined. | That a saved notebook which breaks this starts over, and that the others are kept. |
+| The player is told what was thrown away | Playing and starting over don't change the record of what was lost. Pressing OK clears that record, and changes nothing else. | That a loss is noticed in the first place, that the notice stays until OK is pressed, and that the old text is kept. Some damage gets no notice, and the old text is lost if there's no room for it: see [REVIEWS.md](REVIEWS.md). |
+| "More" offers the right numbers | The numbers to go back to are just those whose notebooks aren't empty. A surprise has just the others to choose from, or all 999 if there are no others. | What counts as an empty notebook, the list's order and wording, the draw itself, and reading a typed number. |
 | Every number gives a fair language, and always the same one | Only what the rows above say. | All the rest of [what a number gives](#the-invented-languages), for each of the 999. Each word is defined from the traits in its saying, and checked by the real judge. Fingerprints hold every number's rules, words, gifts and verses. |
 
-The proofs stop at the files in rules/, apart from the one about the dialog, which relies on Stet's experimental model of a page. They take the family, the four's tables and the numbers' rules as given. Where they speak of the right pairs or the right guests, they also rely on the generation, link and side, which are only tested.
+The proofs cover the game's rules, in rules/, and not what the page gives them or shows of their answers. Two are about the page itself: that starting over needs a yes, and that starting a look saves nothing. Those rely on Stet's experimental model of a page.
+
+The proofs take the family and each language's rules as given. Wherever they speak of the right word, pairs or guests, or of the closest pair, they rely on how two people are related, which is partly only tested, as the first row says.
 
 A save comes from outside, so it's **checked each time that it's read**: its accepted definitions must be right, Una mustn't have been heard, and each notebook must make sense, as above. A save that's edited into one that could have been played is taken up. The compiler lets only game.stet and sound.stet use the browser's storage.
 
