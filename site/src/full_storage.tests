@@ -1,7 +1,8 @@
 // What becomes of play that there was no room to save.
-import test_tabs { BrowserTab, css, open_tab, role }
-import ./player { define, open_word, pick, sing }
-import ./saves { opened_with, played }
+import test_tabs { BrowserTab, css, open_tab, role, wait }
+import ./player { define, open_word, pick, sing, turn_to }
+import ./rules/verses { Verse }
+import ./saves { nothing_sung, opened_with, played }
 import ./rules/language { Word }
 
 with test_tabs
@@ -10,15 +11,16 @@ const warning = "Your changes couldn't be saved on this device. Dismiss"
 
 fn tallies(tab: BrowserTab) -> List<Text> { tab.texts(css(".leaves small")) }
 
+// A real click or key would need Chromium, which is much slower.
 fn ask(tab: BrowserTab, speaker: Str, other: Str) {
   tab.press("escape")
-  for name in [speaker, other] { tab.press_in(name, "enter") }
+  for name in [speaker, other] { tab.fire_event(name, "click") }
 }
 
 // Those for whom the tree gives this speaker's word.
 fn tagged_for(tab: BrowserTab, speaker: Str) -> List<Text> {
   tab.press("escape")
-  tab.press_in(speaker, "enter")
+  tab.fire_event(speaker, "click")
   tab.texts(css(".relative:has(.tag) .name"))
 }
 
@@ -67,4 +69,90 @@ test "saving again doesn't bring back the language that another tab started over
   expect tallies(first) == ["1 of 5 sung", "2 of 6 defined"]
   first.click("Ishka")
   expect tallies(first) == ["0 of 6 sung", "0 of 7 defined"]
+}
+
+type Play = ask | sing | start_over | visit_sevani
+
+// Two tabs each have their own relative and verse, so that their play can be told apart.
+fn carry_out(tab: BrowserTab, play: Play, relative: Str, verse: Verse) {
+  match play {
+    :ask => ask(tab, "Lev", relative)
+    :sing => sing(tab, verse)
+    :start_over => pick(tab, ["Start Nuli over", "Forget it all"])
+    :visit_sevani => {
+      tab.click("Sevani")
+      ask(tab, "Lev", relative)
+      tab.click("Nuli")
+    }
+  }
+}
+
+// Each verse and pair that the tab shows. Finding them saves nothing.
+fn progress_shown(tab: BrowserTab) -> List<Text> {
+  if tallies(tab) == ["0 of 5 sung", "0 of 6 defined"] { return [] }
+  sung = tab.texts(css(".sung .errand"))
+  turn_to(tab, "Notebook")
+  heard = tab.texts(css(".use .names"))
+  turn_to(tab, "Lullaby")
+  sung + heard
+}
+
+// Whatever came or went between `before` and `after` has come or gone in `end` too.
+fn has_outcome(end: [Text], before: [Text], after: [Text]) -> Bool {
+  after.all(it => before.has(it) or end.has(it))
+    and before.all(it => after.has(it) or not end.has(it))
+}
+
+test "whatever two tabs play, nothing saved is undone, and nothing unsaved goes untold" {
+  set_time_limit(2m)
+  (unsaved, saved) = (each(Play.all), each(Play.all))
+  first = opened_with(nothing_sung())
+  first.click("Mute")
+  ask(first, "Lev", "Runa")
+  start = progress_shown(first)
+  expect start == ["Lev → Runa"]
+
+  first.set_storage_full(true)
+  carry_out(first, unsaved, "Dela", :star)
+  played_first = progress_shown(first)
+  first.click("Dismiss")
+  first.set_storage_full(false)
+
+  second = open_tab("/")
+  carry_out(second, saved, "Gret", :boat)
+  played_second = progress_shown(second)
+
+  // The first tab already shows just what a reload will.
+  end = progress_shown(first)
+  first.reload()
+  expect progress_shown(first) == end and progress_shown(second) == end
+  expect has_outcome(end, start, played_second)
+
+  // Only starting over can't be joined to other play in the same notebook.
+  can_be_joined =
+    (unsaved == :start_over) == (saved == :start_over) or [unsaved, saved].has(:visit_sevani)
+  expect first.is_visible(css(".losses")) != can_be_joined
+  expect if can_be_joined { has_outcome(end, start, played_first) } else { end == played_second }
+}
+
+// What the player does once there's room.
+type Sequel = plays_on | waits | reloads | closes
+
+test "once there's room, play is saved whatever comes next, and the next failure is told" {
+  set_time_limit(2m)
+  first = open_tab("/")
+  first.click("Mute")
+  ask_without_room(first, "Lev", "Runa")
+  second = open_tab("/")
+  if each(false, true) { ask(second, "Otto", "Teo") }
+  sequel = each(Sequel.all)
+  match sequel {
+    :plays_on => ask(first, "Bea", "Zia")
+    :waits => wait(5s)
+    :reloads => first.reload()
+    :closes => first.close()
+  }
+
+  expect tagged_for(second, "Lev") == ["Runa"]
+  if sequel != :closes { ask_without_room(first, "Lev", "Oda") }
 }
