@@ -30,6 +30,7 @@ These rules are for all 1,003 languages. A pair's six traits are its generation,
 | Una gives no verse away | She's never the speaker of a heard pair. The notebook tells her word for someone if and only if that word's verse has been sung. | That the tree and the caption go by the notebook, and that no hint has her speak. |
 | A look shows just those who call someone by a word | Whoever "Who else calls her that?" lists does call that person by that word. It picks them from a list of relatives, and keeps their order. Once the word is defined, it misses nobody on that list but Una, who's listed only once that word's verse has been sung. Starting a look saves nothing. | That the list has the whole family, once each and in the tree's order, and that the person and word are the right ones. That the tags, the count, the names and a screen reader's text agree with those it picks. When the button shows, what ends a look, and that the save is the same afterward. |
 | Progress is kept | Hearing, revising, checking, choosing a guest and singing each change just their own pair, word, guest or verse, in one notebook, and lose no heard pair, defined word or sung verse. Toggling a piece changes no other piece. Starting over empties just one notebook, and needs a yes in a dialog, unless the notebook was damaged. | That the page makes these changes in the right language and no other changes to the save, that a save reads back as it was written, and that a reload loses nothing. |
+| Play that there was no room to save is joined to other tabs' work | A join undoes no pair, definition, guest or verse that another tab has saved or forgotten. It keeps all of those that were unsaved, or else records that some have gone from that language. In one notebook, the same holds for drafts, and play goes only if both tabs changed it, and one started it over or both worked on one word. | That the page joins the right saves, shows the outcome, and saves again once there's room. |
 | A notebook makes sense | It has only its own language's words and verses, no pair or verse twice, and no sung verse whose words aren't defined. | That a saved notebook which breaks this starts over, and that the others are kept. |
 | The player is told what was thrown away | Playing and starting over don't change the record of what was lost. Pressing OK clears that record, and changes nothing else. | That a loss is noticed in the first place, that the notice stays until OK is pressed, and that the old text is kept. Some damage gets no notice, and the old text is lost if there's no room for it: see [REVIEWS.md](REVIEWS.md). |
 | "More" offers the right numbers | The numbers to go back to are just those whose notebooks aren't empty. A surprise has just the others to choose from, or all 999 if there are no others. | What counts as an empty notebook, the list's order and wording, the draw itself, and reading a typed number. |
@@ -73,7 +74,9 @@ A number rolls a tree of yes-or-no questions about a pair, and each leaf belongs
 - Once a word is defined, its definition stays until the language is started over.
 - A notebook that can't be read, or that breaks a rule above, starts over, and the other languages are kept. A save that can't be read at all gives a fresh game. Either way, the old text stays in the browser's storage under another key.
 - A save whose last language is unknown opens in Nuli and keeps its notebooks, with no notice for that alone.
-- The page says what was thrown away, in a notice above the tree: a sentence for each language that started over, with the four first and then the numbers from the lowest, and then one for anything else. The notice stays, through play and reloads and in every tab, until its OK is pressed.
+- If there's no room to save, the page warns once, and the game goes on. It tries again at each change, every three seconds while it's showing, and as it's closed or reloaded. What's still unsaved then is lost.
+- Unsaved play is joined to whatever other tabs save meanwhile, and **where they clash, what was saved wins.** If one tab starts a language over and the other plays in it, the unsaved play in that language goes, even if it was the starting over. If both change one word's draft or definition, the unsaved one goes, unless only it has been accepted. Either way the page stops showing it, and says so. A browser has no lock on its storage, so if two tabs save at the same instant, one's change can still be lost.
+- The page says what was thrown away, in a notice above the tree: a sentence for each language that started over, with the four first and then the numbers from the lowest, then one for each that lost unsaved play, and then one for anything else. The notice stays, through play and reloads and in every tab, until its OK is pressed.
 - Wherever the panel is below the tree, the caption gives the player's accepted definition while guests are being picked. It grows downward to hold it, so the tree stays where it is.
 - "Who else calls her that?" is only a look, which is neither heard nor saved. Its names go from the top row down, and left to right. Picking anyone ends it and makes them the speaker. Escape, "New speaker", changing language and starting over end it with nobody picked.
 - On a phone, the caption grows downward if it needs room for that button or the names, so the tree stays where it is.
@@ -84,7 +87,7 @@ A number rolls a tree of yes-or-no questions about a pair, and each leaf belongs
 
 | In site/src | What it has |
 |-|-|
-| rules/ | The family, the languages, definitions, the judge, the verses, the notebook and what's saved, with no page in them. answers.tests has the solutions, and standard.tests what an invented language has to meet. |
+| rules/ | The family, the languages, definitions, the judge, the verses, the notebook, what's saved and how two saves are joined, with no page in them. answers.tests has the solutions, and standard.tests what an invented language has to meet. |
 | game.stet, losses.stet, scene.stet | Saving in the browser, the notice of what couldn't be read, and what a click on a person does |
 | chooser.stet, sayings.stet | The dialog behind "More", and each word's saying |
 | tree/ | The SVG: the layout, the portraits, the mobile and the rug |

@@ -1,8 +1,8 @@
 // What becomes of play that there was no room to save.
 import test_tabs { BrowserTab, css, open_tab, role, wait }
-import ./player { define, open_word, pick, sing, turn_to }
+import ./player { define, headline, open_word, pick, sing, turn_to }
 import ./rules/verses { Verse }
-import ./saves { nothing_sung, opened_with, played }
+import ./saves { nothing_sung, opened_with, played, save_key }
 import ./rules/language { Word }
 
 with test_tabs
@@ -155,4 +155,52 @@ test "once there's room, play is saved whatever comes next, and the next failure
 
   expect tagged_for(second, "Lev") == ["Runa"]
   if sequel != :closes { ask_without_room(first, "Lev", "Oda") }
+}
+
+test "play that can't be joined goes from the page, and every tab says so until OK is pressed" {
+  set_time_limit(2m)
+  first = open_tab("/")
+  ask(first, "Lev", "Oda")
+  ask_without_room(first, "Lev", "Runa")
+  second = open_tab("/")
+  pick(second, ["Start Nuli over", "Forget it all"])
+
+  gone = "Some of your play in Nuli couldn’t be saved, and has gone, since another tab changed that notebook."
+  expect headline(first) == "Pick someone to speak." and tagged_for(first, "Lev") == []
+  expect first.texts(css(".losses p")) == [gone]
+  first.reload()
+  for tab in [first, second] { expect tab.texts(css(".losses p")) == [gone] }
+  first.click("OK")
+  for tab in [first, second] { expect tab.count(role(:alert)) == 0 }
+}
+
+test "two tabs that both had no room keep each other's play" {
+  set_time_limit(2m)
+  (first, second) = (open_tab("/"), open_tab("/"))
+  for tab in [first, second] { tab.set_storage_full(true) }
+  ask(first, "Lev", "Oda")
+  ask(second, "Lev", "Runa")
+  for tab in [first, second] { tab.set_storage_full(false) }
+  ask(first, "Lev", "Teo")
+  ask(second, "Lev", "Kit")
+  first.reload()
+  expect tagged_for(first, "Lev") == ["Oda", "Runa", "Teo", "Kit"]
+}
+
+test "a tab that missed another's save joins it all the same, and keeps its game if that's cleared" {
+  set_time_limit(2m)
+  tab = opened_with(played(0, languages: [:ishka]))
+  ask_without_room(tab, "Lev", "Runa")
+  is_cleared = each(false, true)
+  tab.store(
+    :local,
+    save_key,
+    if is_cleared { none } else { played(0, languages: [:torru]) },
+    is_heard: false,
+  )
+  ask(tab, "Lev", "Oda")
+  tab.reload()
+  expect tagged_for(tab, "Lev") == ["Oda", "Runa"]
+  expect tab.texts(css(".languages button:has(svg)"))
+    == [if is_cleared { "Ishka" } else { "Torru" }]
 }

@@ -1,4 +1,4 @@
-// The notice that some of a save had to be thrown away.
+// The notice that some progress had to be thrown away.
 import icons { Icon }
 import ./game
 import ./rules/language { Language, inherited_languages, invented_languages }
@@ -9,9 +9,9 @@ table notebook_name(language: Language) -> Text {
 }
 
 pub view Losses() {
-  live lost = (inherited_languages + invented_languages()).filter(
-    language => game.losses.has(:notebook(language))
-  )
+  live languages = inherited_languages + invented_languages()
+  live lost = @languages.filter(language => game.losses.has(:notebook(language)))
+  live unsaved = @languages.filter(language => game.losses.has(:unsaved(language)))
 
   // On a narrow screen, the page may have been left scrolled down to the panel.
   task come_into_view {
@@ -24,6 +24,11 @@ pub view Losses() {
     <div role="alert">
       for language in @lost key language {
         <p>"Your {notebook_name(language)} couldn’t be read, so it has started over."</p>
+      }
+      for language in @unsaved key language {
+        <p>
+          "Some of your play in {language.label()} couldn’t be saved, and has gone, since another tab changed that notebook."
+        </p>
       }
       if game.losses.has(:other) { <p>"Some saved progress couldn’t be read."</p> }
     </div>

@@ -96,3 +96,20 @@ test "in every language, a defined word's callers are just those who use it and 
       == users.map(pair => pair.speaker).filter(speaker => speaker != baby)
   }
 }
+
+test "two tabs' drafts and guests are joined, but of two drafts of one word the saved one stays" {
+  (female, male) = (defined_by([[:sex(:female)]]), defined_by([[:sex(:male)]]))
+  var base = knowing([:dalo])
+  for person in [Person.lev, :dov] { base.toggle_guest(:shell, person) }
+
+  var saved = copy base, unsaved = copy base
+  saved.revise(:nema, female)
+  for person in [Person.lev, :teo] { saved.toggle_guest(:shell, person) }
+  word = each(Word.keki, :nema)
+  unsaved.revise(word, male)
+  for person in [Person.dov, :kit] { unsaved.toggle_guest(:shell, person) }
+
+  expect saved.join(base, unsaved) == (word == :keki)
+  expect saved.draft(:nema) == female and (saved.draft(:keki) == male) == (word == :keki)
+  expect saved.chosen == Set.of([(Verse.shell, Person.teo), (:shell, :kit)])
+}
