@@ -103,7 +103,16 @@ def expect_rings(tab, moment, dashed, solid):
         faults.append(f"{moment}: the rings that show are {seen}")
 
 
-def open_game(open_tab, theme, save=""):
+def expect_focus_to_show(tab, moment, selector):
+    for index in range(len(boxes(tab, selector))):
+        tab.run(f"document.querySelectorAll({json.dumps(selector)})[{index}].focus({{ focusVisible: true }})")
+        [(name, _)] = boxes(tab, ":focus")
+        if not marks_seen(tab, ":focus", "* { outline: none !important } .reach { stroke: none !important }"):
+            faults.append(f"{moment}: can't see that {name} has the focus")
+    tab.run("document.activeElement.blur()")
+
+
+def open_game(open_tab, theme, save):
     tab = open_tab()
     tab.resize(1280, 800, pixel_ratio=2)
     tab.call("Emulation.setFocusEmulationEnabled", enabled=True)
@@ -124,8 +133,54 @@ def try_a_draft(open_tab, theme):
     expect_rings(tab, f"{theme}, badu's draft", dashed=["Runa", "Gret", "Dela", "Vida", "Wen"], solid=["Lev"])
 
 
+# Between them, these presses bring up every kind of text that the page has.
+FIRST_STEPS = {
+    "the first screen": [],
+    "the help": ["How to play"],
+    "a blank page": ["Back to the family", "Notebook"],
+    "a near miss": ["A near miss"],
+    "a saying and two meanings": ["A saying", "female", "Another meaning", "younger"],
+    "a mistake": ["Check"],
+    "a number that's refused": ["More", "Play"],
+}
+LAST_STEPS = {
+    "a notice": [],
+    "a look": ["OK", "Lev", "Runa", "Who else"],
+    "a defined word": ["Lev", "Oda", "umbo"],
+    "a guest turned away": ["Lullaby", "Bring her lulo", "Fia", "Pip", "Sing the verse"],
+    "the ending": ["Remy", "Lark", "Sing the verse"],
+    "starting over": ["Start Nuli over"],
+}
+CHOSEN = "button:is([aria-pressed=true], [aria-selected=true], [aria-current=true])"
+
+
+def walk_through(tab, theme, steps):
+    for moment, labels in steps.items():
+        tab.click(*labels)
+        expect_legible(tab, f"{theme}, {moment}")
+        if moment == "a saying and two meanings":
+            expect_focus_to_show(tab, f"{theme}, {moment}", CHOSEN + ", .primary, #person-lev")
+        if moment == "a guest turned away":
+            expect_rings(tab, f"{theme}, {moment}", dashed=[], solid=["Fia", "Pip"])
+            expect_focus_to_show(tab, f"{theme}, {moment}", "#person-mira, #person-una, #person-fia")
+
+
+def try_a_number_without_room(open_tab, theme):
+    tab = open_game(open_tab, theme, '{"last_language":{"invented":5}}')
+    tab.resize(390, 800, pixel_ratio=2)
+    tab.run("Storage.prototype.setItem = () => { throw new DOMException('', 'QuotaExceededError') }")
+    walk_through(tab, theme, {"a phone's warning": ["Lev", "Runa"], "numbers to go back to": ["Dismiss", "No. 5"]})
+
+
+# Nuli has one verse left, and Ishka's notebook is damaged.
+with open("site/src/older_save.json") as file:
+    late_save = file.read().replace('"pearl"', '"pearl","pearl"')
+
 with served(os.environ["SITE"]) as open_tab:
     for theme in ["light", "dark"]:
         try_a_draft(open_tab, theme)
+        walk_through(open_game(open_tab, theme, "{}"), theme, FIRST_STEPS)
+        walk_through(open_game(open_tab, theme, late_save), theme, LAST_STEPS)
+        try_a_number_without_room(open_tab, theme)
 
 sys.exit("\n".join(faults) or 0)
