@@ -13,6 +13,7 @@ It works with a mouse, a finger or the keyboard: the arrows move through the tre
     stet run --watch    # serves it at http://127.0.0.1:8080
     stet prove          # proves the claims
     stet test           # runs the tests, some of them in Chromium
+    stet test --scripts # also runs those in test/, which need Python
     stet release        # writes the site to site/dist
 
 It's written in Stet, whose pages are experimental. It has been tried only in Chromium.
@@ -42,7 +43,7 @@ The proofs take the family and each language's rules as given. Wherever they spe
 
 A save comes from outside, so it's **checked each time that it's read**: its accepted definitions must be right, Una mustn't have been heard, and each notebook must make sense, as above. A save that's edited into one that could have been played is taken up. The compiler lets only game.stet and sound.stet use the browser's storage.
 
-All else that the page draws and does is only tested. The tests play the four and three of the numbers from start to finish, and try two tabs, damaged and edited saves, a zoomed tree by pointer and keyboard, and fifteen sizes of window from 320 pixels wide. They measure that whoever a key reaches, the open meaning and the caption's definition are in sight, and that a look's longest list, of 45 names, fits the caption. The sounds are played in those tests, but nobody has listened to them, or tried a screen reader. Whether a word is rude or easy to say, and whether a couplet rhymes, was judged by reading the 180 spellings and 22 gifts in coinage.stet.
+All else that the page draws and does is only tested. The tests play the four and three of the numbers from start to finish, and try two tabs, damaged and edited saves, a zoomed tree by pointer and keyboard, and fifteen sizes of window from 320 pixels wide. They measure that whoever a key reaches, the open meaning and the caption's definition are in sight, and that a look's longest list, of 45 names, fits the caption. In a light and a dark high-contrast theme, both emulated, a script measures pictures of the page: every word in sight at sixteen moments must have a contrast of 4.5, and the rings and the focus one of 3. The sounds are played in the tests, but nobody has listened to them, or tried a screen reader. Whether a word is rude or easy to say, and whether a couplet rhymes, was judged by reading the 180 spellings and 22 gifts in coinage.stet.
 
 Speed was measured by hand, in Chromium on a desktop. With the four and twenty numbers finished, the page opens in about 0.3 s, and answers a click in under 0.1 s. With all 999 finished it takes about 4 s and 0.2 s, and the save is near the browser's limit of about 5 MB.
 
@@ -70,6 +71,7 @@ A number rolls a tree of yes-or-no questions about a pair, and each leaf belongs
 - The mistaken pair that's shown is a most closely related one, by the number of steps to a parent, child, sibling or spouse. Its speaker is never Una.
 - The guests who are chosen for a verse are saved, like a draft. Tabs share them, and a caption that another tab has made untrue goes away.
 - Any key that reaches or picks someone, and any press of "Bring her…", brings that person's face and name into sight. The tree pans only if they're outside its frame, and the page scrolls back to it only if they're outside the window.
+- In a high-contrast theme, text, lines and rings take the theme's colors, and whatever is picked or chosen takes its highlight. The portraits and gifts keep their own. Those who've already come have only their portraits dimmed.
 - Clear and Remove have no undo, so a double click or a held Enter removes just one.
 - Once a word is defined, its definition stays until the language is started over.
 - A notebook that can't be read, or that breaks a rule above, starts over, and the other languages are kept. A save that can't be read at all gives a fresh game. Either way, the old text stays in the browser's storage under another key.

@@ -58,3 +58,20 @@ button.word:hover { filter: brightness(1.08); text-decoration: underline }
 @media (prefers-reduced-motion: reduce) {
   *, ::before, ::after { animation: none !important; transition: none !important }
 }
+
+/* A high-contrast theme leaves the colors of a chosen button alone, so all of it takes the theme's here. */
+@media (forced-colors: active) {
+  button:is([aria-pressed="true"], [aria-selected="true"], [aria-current="true"]) {
+    background: Highlight !important;
+    color: HighlightText !important;
+    outline-color: HighlightText !important;
+    outline-offset: -4px !important;
+  }
+
+  button:is([aria-pressed="true"], [aria-selected="true"], [aria-current="true"]) :is(span, small) {
+    background: none !important;
+    color: inherit !important;
+  }
+
+  button:disabled { opacity: 1; color: GrayText }
+}

@@ -112,9 +112,9 @@ def expect_focus_to_show(tab, moment, selector):
     tab.run("document.activeElement.blur()")
 
 
-def open_game(open_tab, theme, save):
+def open_game(open_tab, theme, save, width=1280):
     tab = open_tab()
-    tab.resize(1280, 800, pixel_ratio=2)
+    tab.resize(width, 800, pixel_ratio=2)
     tab.call("Emulation.setFocusEmulationEnabled", enabled=True)
     media = {"forced-colors": "active", "prefers-color-scheme": theme}
     tab.call("Emulation.setEmulatedMedia", features=[{"name": name, "value": value} for name, value in media.items()])
@@ -160,14 +160,15 @@ def walk_through(tab, theme, steps):
         expect_legible(tab, f"{theme}, {moment}")
         if moment == "a saying and two meanings":
             expect_focus_to_show(tab, f"{theme}, {moment}", CHOSEN + ", .primary, #person-lev")
+        if moment == "a look":
+            expect_focus_to_show(tab, f"{theme}, {moment}", ".caption")
         if moment == "a guest turned away":
             expect_rings(tab, f"{theme}, {moment}", dashed=[], solid=["Fia", "Pip"])
             expect_focus_to_show(tab, f"{theme}, {moment}", "#person-mira, #person-una, #person-fia")
 
 
 def try_a_number_without_room(open_tab, theme):
-    tab = open_game(open_tab, theme, '{"last_language":{"invented":5}}')
-    tab.resize(390, 800, pixel_ratio=2)
+    tab = open_game(open_tab, theme, '{"last_language":{"invented":5}}', width=390)
     tab.run("Storage.prototype.setItem = () => { throw new DOMException('', 'QuotaExceededError') }")
     walk_through(tab, theme, {"a phone's warning": ["Lev", "Runa"], "numbers to go back to": ["Dismiss", "No. 5"]})
 

@@ -38,6 +38,9 @@ p { margin: 0 }
 .callers { font-size: 0.85rem; line-height: 1.3 }
 .caption:has(.callers, .who-else) { height: auto; min-height: var(--caption-height) }
 .caption:has(.callers):focus-visible { border-color: white }
+@media (forced-colors: active) {
+  .caption:has(.callers):focus-visible { outline: 2px solid }
+}
 
 .traits { display: flex; gap: 0 1.6rem; margin: 0; line-height: 1.25 }
 dt { font-size: 0.68rem; letter-spacing: 0.06em; text-transform: uppercase; color: #a5a1cf }

@@ -38,3 +38,7 @@ li { margin: 0; border-bottom: 1px solid #f1e9d8; animation: appear 0.4s }
   .evidence { flex-basis: 3.6rem }
   .nothing { padding-block: 0.4rem }
 }
+
+@media (forced-colors: active) {
+  .right { color: inherit }
+}

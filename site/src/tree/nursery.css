@@ -17,6 +17,12 @@
 .guest { --backdrop: var(--word); scale: 0.64; pointer-events: none }
 .walking { animation-name: walk; animation-timing-function: ease-in-out }
 
+@media (forced-colors: active) {
+  .star, .glow { display: none }
+  .rug { fill: Canvas; stroke: CanvasText }
+  .vacant { fill: CanvasText }
+}
+
 @keyframes twinkle { to { opacity: 0.1 } }
 @keyframes sway { from { rotate: -1.5deg } to { rotate: 1.5deg } }
 @keyframes walk { from { translate: var(--home); scale: 1 } }

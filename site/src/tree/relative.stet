@@ -55,7 +55,7 @@ pub view Relative(person: Person) {
   >
     <rect class="reach" x="-32" y="-32" width="64" height="100" rx="12"/>
     if person == baby { <Baby/> } else { <Face person={person}/> }
-    <g transform="translate(0 {if person == baby { 48 } else { 43 }})">
+    <g class="label" transform="translate(0 {if person == baby { 48 } else { 43 }})">
       <text class="name">{person.label}</text>
       if @word is some(word) { <Tag key={word} word={word}/> }
     </g>

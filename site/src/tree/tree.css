@@ -21,5 +21,14 @@ svg { font-family: var(--font-sans); text-anchor: middle; user-select: none }
 .bubble path { fill: var(--word, #ece7f7); stroke: var(--night); stroke-width: 2 }
 .bubble text { font: italic 700 23px var(--font-heading); fill: var(--night) }
 
+@media (forced-colors: active) {
+  .band { fill: CanvasText }
+  .branches { stroke: CanvasText }
+  .knot { fill: CanvasText }
+  .thread { stroke: Highlight; stroke-width: 6 }
+  .bubble path { fill: Canvas; stroke: CanvasText }
+  .bubble text { fill: CanvasText }
+}
+
 @keyframes unwind { from { stroke-dashoffset: 1 } }
 @keyframes pop { from { scale: 0.3; opacity: 0 } }
