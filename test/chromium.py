@@ -1,4 +1,4 @@
-"""Drives the built site in Chromium, for what Stet's page tests can't emulate."""
+"""Drives the built site in Chromium, for what Stet's page tests can't emulate or measure."""
 import contextlib
 import functools
 import http.server
@@ -65,6 +65,11 @@ class Tab:
         self.call("Page.navigate", url=self.address)
         while not self.run("!window.isOld && !!document.querySelector('main')"):
             time.sleep(0.05)
+
+    def load_save(self, save):
+        self.load()
+        self.run(f"localStorage['what-do-i-call-her'] = {json.dumps(save)}")
+        self.load()
 
     def click(self, *labels):
         """Clicks the last control whose label is, or else starts with, each of these."""

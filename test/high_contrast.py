@@ -118,9 +118,7 @@ def open_game(open_tab, theme, save, width=1280):
     tab.call("Emulation.setFocusEmulationEnabled", enabled=True)
     media = {"forced-colors": "active", "prefers-color-scheme": theme}
     tab.call("Emulation.setEmulatedMedia", features=[{"name": name, "value": value} for name, value in media.items()])
-    tab.load()
-    tab.run(f"localStorage['what-do-i-call-her'] = {json.dumps(save)}")
-    tab.load()
+    tab.load_save(save)
     return tab
 
 
