@@ -43,7 +43,7 @@ The proofs take the family and each language's rules as given. Wherever they spe
 
 A save comes from outside, so it's **checked each time that it's read**: its accepted definitions must be right, Una mustn't have been heard, and each notebook must make sense, as above. A save that's edited into one that could have been played is taken up. The compiler lets only game.stet and sound.stet use the browser's storage.
 
-All else that the page draws and does is only tested. The tests play the four and three of the numbers from start to finish, and try two tabs, damaged and edited saves, a zoomed tree by pointer and keyboard, and fifteen sizes of window from 320 pixels wide. They measure that whoever a key reaches, the open meaning and the caption's definition are in sight, and that a look's longest list, of 45 names, fits the caption. In a light and a dark high-contrast theme, both emulated, a script measures pictures of the page: every word in sight at sixteen moments must have a contrast of 4.5, and the rings and the focus one of 3. The sounds are played in the tests, but nobody has listened to them, or tried a screen reader. Whether a word is rude or easy to say, and whether a couplet rhymes, was judged by reading the 180 spellings and 22 gifts in coinage.stet.
+All else that the page draws and does is only tested. The tests play the four and three of the numbers from start to finish, and try two tabs, damaged and edited saves, a zoomed tree by pointer and keyboard, and fifteen sizes of window from 320 pixels wide. They measure that whoever a key reaches, the open meaning and the caption's definition are in sight, and that a look's longest list, of 45 names, fits the caption. A script tries eleven kinds of caption at 49 widths, by mouse and by finger, for a button over a word or a tree that moves. In a light and a dark high-contrast theme, both emulated, another measures pictures of the page: every word in sight at sixteen moments must have a contrast of 4.5, and the rings and the focus one of 3. The sounds are played in the tests, but nobody has listened to them, or tried a screen reader. Whether a word is rude or easy to say, and whether a couplet rhymes, was judged by reading the 180 spellings and 22 gifts in coinage.stet.
 
 Speed was measured by hand, in Chromium on a desktop. With the four and twenty numbers finished, the page opens in about 0.3 s, and answers a click in under 0.1 s. With all 999 finished it takes about 4 s and 0.2 s, and the save is near the browser's limit of about 5 MB.
 
@@ -81,7 +81,7 @@ A number rolls a tree of yes-or-no questions about a pair, and each leaf belongs
 - The page says what was thrown away, in a notice above the tree: a sentence for each language that started over, with the four first and then the numbers from the lowest, then one for each that lost unsaved play, and then one for anything else. The notice stays, through play and reloads and in every tab, until its OK is pressed.
 - Wherever the panel is below the tree, the caption gives the player's accepted definition while guests are being picked. It grows downward to hold it, so the tree stays where it is.
 - "Who else calls her that?" is only a look, which is neither heard nor saved. Its names go from the top row down, and left to right. Picking anyone ends it and makes them the speaker. Escape, "New speaker", changing language and starting over end it with nobody picked.
-- On a phone, the caption grows downward if it needs room for that button or the names, so the tree stays where it is.
+- No button covers any of the caption's words, which wrap beside the buttons or go below them. The caption is a little taller on a touch screen, and grows downward if it needs more room, so the tree stays where it is.
 - Una is tagged, counted and named in a look only once the verse for its word has been sung. Until then she's left out even if she will use the word, or the look would give the verse away.
 - Starting the language over in another tab ends a look for good. Changing language there doesn't end it, since each tab has its own language.
 

@@ -12,8 +12,7 @@ from chromium import served
 
 COVERED = """(() => {
   const caption = document.querySelector('.caption'), covered = new Set()
-  // A word of the language is a button too, but it's in the line of text.
-  const buttons = [...document.querySelectorAll('.stage button')].filter(it => !it.matches('.word'))
+  const buttons = [...document.querySelectorAll('.stage button')]
   const walker = document.createTreeWalker(caption, NodeFilter.SHOW_TEXT)
   while (walker.nextNode()) {
     const node = walker.currentNode, range = new Range()
@@ -23,7 +22,7 @@ COVERED = """(() => {
         const box = button.getBoundingClientRect()
         const across = Math.min(box.right, words.right) - Math.max(box.left, words.left)
         const down = Math.min(box.bottom, words.bottom) - Math.max(box.top, words.top)
-        if (across > 0 && down > 0) covered.add(`${button.textContent} covers "${node.data}"`)
+        if (across > 0.1 && down > 0.1) covered.add(`${button.textContent} covers "${node.data}"`)
       }
     }
   }
@@ -74,6 +73,7 @@ CAPTIONS = {
     "a defined word": ["Sevani", "Hal", "Wen"],
     "a look": ["New speaker", "Osk", "Dela", "Who else"],
     "an answer with a legend": ["Torru", "Notebook", "female", "Hal", "Wen"],
+    "a third button and a legend": ["Sevani", "Notebook", "nini", "male", "Cora", "Edda"],
     "a summons": ["Ishka", "Bring her mido"],
     "a guest turned away": ["Mira", "Sing the verse"],
     "too few guests": ["Nuli", "Bring her lulo", "Fia", "Sing the verse"],
@@ -90,10 +90,11 @@ def at_each_width(tab):
 
 
 def try_every_caption(open_tab, pointer):
-    # Nuli and Sevani have a verse left, Torru is untouched, and Ishka is defined but not sung.
+    # Nuli has a verse left and Sevani a word, Torru is untouched, and Ishka is defined but not sung.
     with open("site/src/older_save.json") as file:
         notebooks = dict(json.load(file)["notebooks"])
-    notebooks["torru"], notebooks["ishka"]["sung"] = {}, []
+    notebooks["torru"], notebooks["ishka"]["sung"], notebooks["sevani"]["sung"] = {}, [], []
+    notebooks["sevani"]["accepted"] = [entry for entry in notebooks["sevani"]["accepted"] if entry[0] != "nini"]
     tab = open_game(open_tab, pointer, json.dumps({"notebooks": list(notebooks.items())}))
     trees = {width: tree for width, _, tree, _ in at_each_width(tab)}
     for caption, labels in CAPTIONS.items():

@@ -9,22 +9,25 @@ main {
 }
 
 .stage {
+  --height: 100%;
   --caption-height: 7.75rem;
   --caption-margin: 1rem;
   grid-area: stage;
   container-type: inline-size;
   display: grid;
-  grid-template: minmax(0, 1fr) auto / minmax(0, 1fr);
+
+  /* The tree's height is set, so that it stays still when the caption grows. */
+  grid-template: calc(var(--height) - var(--caption-height) - var(--caption-margin)) auto / minmax(0, 1fr);
+}
+
+/* Buttons and words are larger for a finger. */
+@media (pointer: coarse) {
+  .stage { --caption-height: 8.5rem }
 }
 
 @media (max-width: 62rem) {
   main { grid-template: "header" auto "losses" auto "stage" auto "panel" auto / minmax(0, 1fr); height: auto }
-
-  /* The tree's height is set, so that it stays still when the caption grows. */
-  .stage {
-    --height: clamp(26rem, 82dvh, max(68vw + 9rem, 39rem));
-    grid-template-rows: calc(var(--height) - var(--caption-height) - var(--caption-margin)) auto;
-  }
+  .stage { --height: clamp(26rem, 82dvh, max(68vw + 9rem, 39rem)) }
 }
 
 @media (max-width: 40rem) {
