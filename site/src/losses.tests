@@ -1,6 +1,6 @@
 import test_tabs { BoundingBox, BrowserTab, css, open_tab }
 import ./player { pick }
-import ./saves { nearly_finished, opened_in, opened_with, save_key }
+import ./saves { nearly_finished, opened_in, opened_with, played, save_key }
 import ./sight { is_within, windows }
 
 with test_tabs
@@ -169,4 +169,32 @@ test "an older save is as it was, and opens in Nuli if its last language is unkn
   tab.click("Ishka")
   tab.reload()
   expect notice(tab) == [] and tallies(tab) == ["5 of 6 sung", "7 of 7 defined"]
+}
+
+test "a misspelled part is told until OK is pressed, and the rest and the old text are kept" {
+  set_time_limit(2m)
+  tab = opened_with(played(0, languages: [:nuli]))
+  pick(tab, ["Sevani", "Otto", "Teo", "Nuli"])
+  (before, after) = (try tab.stored(:local, save_key)).cut_text(`"sung"`)
+  damaged = "{before}\"sunz\"{try after}"
+  tab.store(:local, save_key, damaged)
+  tab.reload()
+  expect notice(tab) == [some_lost] and tallies(tab) == ["0 of 5 sung", "6 of 6 defined"]
+
+  pick(tab, ["Sevani", "Otto"])
+  expect tab.texts(css(".relative:has(.tag) .name")) == ["Teo"]
+  tab.click("Kit")
+  tab.reload()
+  expect notice(tab) == [some_lost]
+  tab.click("OK")
+  tab.reload()
+  expect notice(tab) == [] and is_in_storage(tab, damaged)
+}
+
+test "misspelled or null notebooks give a fresh game, and say so" {
+  damaged = each(nearly_finished().replace("notebooks", "notebookz"), `{"notebooks":null}`)
+  tab = opened_with(damaged)
+  expect notice(tab) == [some_lost] and tallies(tab) == ["0 of 5 sung", "0 of 6 defined"]
+  tab.click("OK")
+  expect notice(tab) == [] and is_in_storage(tab, damaged)
 }
