@@ -190,3 +190,78 @@ test "a join keeps an unsaved OK and choice of language, unless another was save
   saved.join(base, unsaved)
   expect saved.last_language == wanted and saved.losses == Set.of([Loss.notebook(:torru)])
 }
+
+const earlier_loss = Loss.notebook(:invented(12))
+
+// It has every kind of part that a save can have.
+fn full_save() -> Text {
+  var progress = json.decode<Progress>(played(0, languages: [:nuli], last: :invented(417)))
+  badu = Goal.badu.verse
+  for language in [Language.nuli, :invented(417)] {
+    progress.hear(language, Pair { speaker: :otto, other: :teo })
+  }
+
+  progress.revise(badu.word(), answer(badu.word()))
+  progress.toggle_guest(badu, :teo)
+  progress.note_loss(earlier_loss)
+  json.encode(progress)
+}
+
+fn new_losses(progress: Progress) -> List<Loss> {
+  var found = List<Loss>()
+  for loss in progress.losses {
+    if loss != earlier_loss { found.push(loss) }
+  }
+
+  found
+}
+
+// Where the value that starts here ends. No text in a save has a bracket or a comma in it.
+fn end_of_value(save: Str, start: Size) -> Size {
+  var depth = 0
+  for at in start..save.size {
+    if depth == 0 and save[at] is ',' | ']' | '}' { return at }
+    if save[at] is '[' | '{' { depth += 1 }
+    if save[at] is ']' | '}' { depth -= 1 }
+  }
+
+  save.size
+}
+
+test "any part that's misnamed or null costs no more than leaving it out, and is told just once" {
+  set_time_limit(2m)
+  save = full_save()
+  expect new_losses(try read_save(save)) == []
+  last_language_end = try save.find_bytes(`,"notebooks"`)
+  for colon in 0..save.size {
+    if save[colon] != ':' { continue }
+    (start, end) = (try save[..colon - 1].find_last('"'), end_of_value(save, colon + 1))
+    text = "{save[..start]}{save[end..]}".replace(",,", ",").replace("\{,", "\{").replace(",}", "}")
+    without = try read_save(text)
+    started_over = new_losses(without).filter(loss => loss is :notebook(_))
+
+    misnamed = "{save[..colon - 1]}z{save[colon - 1..]}"
+    for damaged in [misnamed, "{save[..colon + 1]}null{save[end..]}"] {
+      found = try read_save(damaged)
+      told = new_losses(found)
+      if end <= last_language_end and damaged.starts_with(`{"last_language":`) {
+        expect told == []
+      } else if damaged.contains(`"senses":null`) {
+        // Unlike a list that may be empty, this has never been read as a part that's missing.
+        expect told is [:notebook(_)]
+        continue
+      } else {
+        expect told == if started_over.is_empty() { [Loss.other] } else { started_over }
+      }
+
+      for language in tried {
+        expect found.notebook(language) == without.notebook(language)
+      }
+    }
+  }
+}
+
+test "a part that's simply missing is no loss" {
+  save = `{"notebooks":[["nuli",{"drafts":[["nema",{}],["dalo",{"senses":[{}]}]]}],["ishka",{}]]}`
+  expect (try read_save(each("\{}", save))).losses.is_empty()
+}
