@@ -33,7 +33,7 @@ These rules are for all 1,003 languages. A pair's six traits are its generation,
 | Progress is kept | Hearing, revising, checking, choosing a guest and singing each change just their own pair, word, guest or verse, in one notebook, and lose no heard pair, defined word or sung verse. Toggling a piece changes no other piece. Starting over empties just one notebook, and needs a yes in a dialog, unless the notebook was damaged. | That the page makes these changes in the right language and no other changes to the save, that a save reads back as it was written, and that a reload loses nothing. |
 | Play that there was no room to save is joined to other tabs' work | A join undoes no pair, definition, guest or verse that another tab has saved or forgotten. It keeps all of those that were unsaved, or else records that some have gone from that language. In one notebook, the same holds for drafts, and play goes only if both tabs changed it, and one started it over or both worked on one word. | That the page joins the right saves, shows the outcome, and saves again once there's room. |
 | A notebook makes sense | It has only its own language's words and verses, no pair or verse twice, and no sung verse whose words aren't defined. | That a saved notebook which breaks this starts over, and that the others are kept. |
-| The player is told what was thrown away | Playing and starting over don't change the record of what was lost. Pressing OK clears that record, and changes nothing else. | That a loss is noticed in the first place, that the notice stays until OK is pressed, and that the old text is kept. Some damage gets no notice, and the old text is lost if there's no room for it: see [REVIEWS.md](REVIEWS.md). |
+| The player is told what was thrown away | Playing and starting over don't change the record of what was lost. Pressing OK clears that record, and changes nothing else. | That a loss is noticed in the first place, that the notice stays until OK is pressed, and that the old text is kept. Each name in a full save is misspelled in turn, and each part made null. The old text is lost if there's no room for it: see [REVIEWS.md](REVIEWS.md). |
 | "More" offers the right numbers | The numbers to go back to are just those whose notebooks aren't empty. A surprise has just the others to choose from, or all 999 if there are no others. | What counts as an empty notebook, the list's order and wording, the draw itself, and reading a typed number. |
 | Every number gives a fair language, and always the same one | Only what the rows above say. | All the rest of [what a number gives](#the-invented-languages), for each of the 999. Each word is defined from the traits in its saying, and checked by the real judge. Fingerprints hold every number's rules, words, gifts and verses. |
 
@@ -75,7 +75,9 @@ A number rolls a tree of yes-or-no questions about a pair, and each leaf belongs
 - Clear and Remove have no undo, so a double click or a held Enter removes just one.
 - Once a word is defined, its definition stays until the language is started over.
 - A notebook that can't be read, or that breaks a rule above, starts over, and the other languages are kept. A save that can't be read at all gives a fresh game. Either way, the old text stays in the browser's storage under another key.
-- A save whose last language is unknown opens in Nuli and keeps its notebooks, with no notice for that alone.
+- A part of a save that's under a name that the game doesn't know, or is null, is left out, and the notice says "Some saved progress couldn’t be read." The rest is kept, and so is the old text. If that makes a notebook start over, it gets just its own sentence.
+- A part that's simply missing may be from an older version, so it gets no notice.
+- A save whose last language is unknown or null opens in Nuli and keeps its notebooks, with no notice for that alone.
 - If there's no room to save, the page warns once, and the game goes on. It tries again at each change, every three seconds while it's showing, and as it's closed or reloaded. What's still unsaved then is lost.
 - Unsaved play is joined to whatever other tabs save meanwhile, and **where they clash, what was saved wins.** If one tab starts a language over and the other plays in it, the unsaved play in that language goes, even if it was the starting over. If both change one word's draft or definition, the unsaved one goes, unless only it has been accepted. Either way the page stops showing it, and says so. A browser has no lock on its storage, so if two tabs save at the same instant, one's change can still be lost.
 - The page says what was thrown away, in a notice above the tree: a sentence for each language that started over, with the four first and then the numbers from the lowest, then one for each that lost unsaved play, and then one for anything else. The notice stays, through play and reloads and in every tab, until its OK is pressed.

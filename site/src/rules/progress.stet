@@ -39,7 +39,12 @@ pub fn Progress.new() -> Progress { Progress {} }
 
 // Returns none if the text isn't a save at all.
 pub fn read_save(text: Str) -> Progress? {
-  if json.try_decode<Progress>(text) is some(progress) { progress } else { salvage(text) }
+  if read_whole<Progress>(text) is some(progress) { progress } else { salvage(text) }
+}
+
+// Unlike `json.try_decode`, this doesn't skip an unknown name, or take null for an empty list.
+fn read_whole<T: Json + Owned>(text: Str) -> T? {
+  json.decode_strict<T>(text) catch _ { return none }
 }
 
 // A save whose parts haven't been read yet.
@@ -51,24 +56,32 @@ data Shelf {
 
 Shelf is Json
 
-// Leaves out each notebook that's damaged or breaks a rule, and keeps the others.
+// Leaves out each notebook that's damaged or breaks a rule, and each part that's misnamed or null.
+// It keeps the rest, and notes what was lost.
 fn salvage(text: Str) -> Progress? {
   shelf = try json.try_decode<Shelf>(text)
   var progress = Progress()
+  if read_whole<Shelf>(text) is none { progress.losses.add(:other) }
   if shelf.last_language is some(unread) {
     progress.last_language = json.try_decode<Language>(unread.text()) else :nuli
   }
 
   if shelf.losses is some(unread) {
-    progress.losses = json.try_decode<Set<Loss>>(unread.text()) else Set()
+    if unread.text() == "null" { progress.losses.add(:other) }
+    for entry in json.try_decode<List<json.RawJson>>(unread.text()) else [] {
+      progress.losses.add(json.try_decode<Loss>(entry.text()) else :other)
+    }
   }
 
   filed =
     shelf.notebooks.filter_map(entry => json.try_decode<(Language, json.RawJson)>(entry.text()))
   if filed.size < shelf.notebooks.size { progress.losses.add(:other) }
   for (language, unread) in filed {
-    notebook = json.try_decode<Notebook>(unread.text()) else continue
-    if is_written_in(notebook, language) { progress.notebooks[language] = notebook }
+    whole = read_whole<Notebook>(unread.text())
+    notebook = whole else (json.try_decode<Notebook>(unread.text()) else continue)
+    if not is_written_in(notebook, language) { continue }
+    progress.notebooks[language] = notebook
+    if whole is none { progress.losses.add(:other) }
   }
 
   for (language, _) in filed {
