@@ -1,0 +1,58 @@
+// The number of pairs that the ending gives.
+import test_tabs { BrowserTab, css, open_tab }
+import ./player { finish, pick, text_of }
+import ./saves { opened_with, save_key }
+
+with test_tabs
+
+fn ending(tab: BrowserTab) -> Text { text_of(tab, ".farewell p").cut('.').0 }
+
+fn ask_lev(tab: BrowserTab, others: [Str]) {
+  tab.press("escape")
+  tab.press_in("Lev", "enter")
+  for name in others { tab.press_in(name, "enter") }
+}
+
+fn pairs_saved(tab: BrowserTab) -> Int {
+  (tab.stored(:local, save_key) else "").split_text(`"speaker"`).size - 1
+}
+
+test "the ending gives the pairs heard before it, until the language is started over" {
+  set_time_limit(3m)
+  tab = open_tab("/")
+  ask_lev(tab, ["Runa", "Oda"])
+  finish(tab, :nuli)
+  ask_lev(tab, ["Teo", "Kit", "Mira"])
+  expect ending(tab) == "You learned Nuli after hearing 2 pairs"
+  tab.reload()
+  for it in [tab, open_tab("/")] {
+    expect ending(it) == "You learned Nuli after hearing 2 pairs"
+  }
+
+  expect pairs_saved(tab) == 5
+
+  pick(tab, ["Start Nuli over", "Forget it all"])
+  ask_lev(tab, ["Runa"])
+  finish(tab, :nuli)
+  expect ending(tab) == "You learned Nuli after hearing 1 pair"
+}
+
+// Nuli has one verse left, and nothing has been heard.
+const older_save: Str = embed "older_save.json"
+
+test "a language that was finished before the number was saved keeps the one that it showed" {
+  set_time_limit(2m)
+  heard =
+    ["runa", "oda", "teo", "kit", "mira"].map(it => "\{\"speaker\":\"lev\",\"other\":\"{it}\"}")
+  tab = opened_with(
+    older_save
+      .replace(`"nuli",{"heard":[]`, "\"nuli\",\{\"heard\":[{heard.join(",")}]")
+      .replace(`"lamp"]`, `"lamp","star"]`)
+  )
+  expect ending(tab) == "You learned Nuli after hearing 5 pairs"
+  ask_lev(tab, ["Gret", "Dela"])
+  expect ending(tab) == "You learned Nuli after hearing 5 pairs"
+  tab.reload()
+  expect ending(tab) == "You learned Nuli after hearing 5 pairs"
+  expect pairs_saved(tab) == 7 and tab.count(css(".losses")) == 0
+}
