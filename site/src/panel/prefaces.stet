@@ -44,7 +44,7 @@ pub view Farewell() {
   <section class="farewell" aria-label="The lullaby is finished">
     <h2>"Everyone has come, and {baby.label} is asleep."</h2>
     <p>
-      "You learned {game.language.label()} after hearing {game.notebook.heard.size.with_noun("pair", "pairs")}. "
+      "You learned {game.language.label()} after hearing {game.notebook.heard_by_last_verse().with_noun("pair", "pairs")}. "
       if real_cousin(game.language) is some(remark) { "It’s invented, but {remark}" }
     </p>
     if @next is none and not @is_invented {

@@ -86,6 +86,11 @@ pub fn Notebook.has_finished(self, language: Language) -> Bool {
   lullaby(language).all(verse => @sung.has(verse))
 }
 
+// How many pairs had been heard when the latest verse was sung, which the ending gives.
+pub fn Notebook.heard_by_last_verse(self) -> Size {
+  if @sung.is_empty() { 0 } else { @heard.size }
+}
+
 // Once a word is defined, that's its draft for good, even if another tab was still revising it.
 pub fn Notebook.draft(self, word: Word) -> Definition {
   claim if @knows(word) {
@@ -151,6 +156,7 @@ pub fn Notebook.callers(self, word: Word, other: Person, people: [Person]) -> Li
 pub fn Notebook.hear(edit self, pair: Pair) {
   spec is_new = pair.speaker != baby and not old @heard.has(pair)
   claim @heard == if is_new { old @heard + [pair] } else { old @heard }
+  claim @heard_by_last_verse() == old @heard_by_last_verse()
   claim identical(self, Notebook { ..old self, heard: @heard })
 
   if can_be_asked(pair) and not @heard.has(pair) { @heard.push(pair) }
@@ -231,6 +237,7 @@ pub fn Notebook.sing(edit self, verse: Verse, brought: [Person]) -> Refusal? {
   // It joins the end of those sung before, and nothing else changes.
   spec is_new = result is none and not old @sung.has(verse)
   claim @sung == if is_new { old @sung + [verse] } else { old @sung }
+  claim @heard_by_last_verse() == if is_new { @heard.size } else { old @heard_by_last_verse() }
   claim identical(self, Notebook { ..old self, sung: @sung })
 
   // The reason that's given is the true one.
@@ -303,6 +310,11 @@ pub fn Notebook.join(edit self, base: Notebook, unsaved: Notebook) -> Bool {
       unsaved.draft(word) != base.draft(word)
         and (saved.drafts.get(word) != base.drafts.get(word) or saved.knows(word))
     }
+  }
+
+  // Only a verse, or starting over, changes the ending's number.
+  claim if @sung == saved.sung and unsaved.sung == base.sung and saved != base {
+    @heard_by_last_verse() == saved.heard_by_last_verse()
   }
 
   // Nothing is made up.

@@ -149,6 +149,7 @@ spec fn differs_only_at(part: Part, before: Notebook, after: Notebook) -> Bool {
     and (part == :accepted or identical(after.accepted, before.accepted))
     and (part == :chosen or identical(after.chosen, before.chosen))
     and (part == :sung or identical(after.sung, before.sung))
+    and (part == :sung or after.heard_by_last_verse() == before.heard_by_last_verse())
 }
 
 spec fn changes_only(language: Language, part: Part, before: Progress, after: Progress) -> Bool {
@@ -236,6 +237,13 @@ pub fn Progress.sing(edit self, verse: Verse, brought: [Person]) -> Refusal? {
     @notebook(language).sung.has(other)
       == ((other == verse and result is none) or before.sung.has(other))
   }
+
+  claim @notebook(language).heard_by_last_verse()
+    == if result is none and not before.sung.has(verse) {
+      before.heard.size
+    } else {
+      before.heard_by_last_verse()
+    }
 
   claim (result == :words_unknown) == not before.knows_words_of(verse)
   claim if result is some(:wrong_guests(objection)) { objection_to(verse, brought) == objection }
