@@ -32,6 +32,7 @@ These rules are for all 1,003 languages. A pair's six traits are its generation,
 | A look shows just those who call someone by a word | Whoever "Who else calls her that?" lists does call that person by that word. It picks them from a list of relatives, and keeps their order. Once the word is defined, it misses nobody on that list but Una, who's listed only once that word's verse has been sung. Starting a look saves nothing. | That the list has the whole family, once each and in the tree's order, and that the person and word are the right ones. That the tags, the count, the names and a screen reader's text agree with those it picks. When the button shows, what ends a look, and that the save is the same afterward. |
 | Progress is kept | Hearing, revising, checking, choosing a guest and singing each change just their own pair, word, guest or verse, in one notebook, and lose no heard pair, defined word or sung verse. Toggling a piece changes no other piece. Starting over empties just one notebook, and needs a yes in a dialog, unless the notebook was damaged. | That the page makes these changes in the right language and no other changes to the save, that a save reads back as it was written, and that a reload loses nothing. |
 | Play that there was no room to save is joined to other tabs' work | A join undoes no pair, definition, guest or verse that another tab has saved or forgotten. It keeps all of those that were unsaved, or else records that some have gone from that language. In one notebook, the same holds for drafts, and play goes only if both tabs changed it, and one started it over or both worked on one word. | That the page joins the right saves, shows the outcome, and saves again once there's room. |
+| The ending gives the pairs that had been heard by the last verse | Singing a new verse sets the number to the pairs heard so far. Hearing, revising, checking and choosing a guest leave it alone. | That the ending shows that number, that it's saved, and what it is after unsaved play is joined to another tab's. |
 | A notebook makes sense | It has only its own language's words and verses, no pair or verse twice, and no sung verse whose words aren't defined. | That a saved notebook which breaks this starts over, and that the others are kept. |
 | The player is told what was thrown away | Playing and starting over don't change the record of what was lost. Pressing OK clears that record, and changes nothing else. | That a loss is noticed in the first place, that the notice stays until OK is pressed, and that the old text is kept. Each name in a full save is misspelled in turn, and each part made null. The old text is lost if there's no room for it: see [REVIEWS.md](REVIEWS.md). |
 | "More" offers the right numbers | The numbers to go back to are just those whose notebooks aren't empty. A surprise has just the others to choose from, or all 999 if there are no others. | What counts as an empty notebook, the list's order and wording, the draw itself, and reading a typed number. |
@@ -73,6 +74,7 @@ A number rolls a tree of yes-or-no questions about a pair, and each leaf belongs
 - Any key that reaches or picks someone, and any press of "Bring her…", brings that person's face and name into sight. The tree pans only if they're outside its frame, and the page scrolls back to it only if they're outside the window.
 - In a high-contrast theme, text, lines and rings take the theme's colors, and whatever is picked or chosen takes its highlight. The portraits and gifts keep their own. Those who've already come have only their portraits dimmed.
 - Clear and Remove have no undo, so a double click or a held Enter removes just one.
+- The ending's number of pairs stays as it was at the last verse, until the language is started over. Later pairs are still heard and saved. A language that was finished before this number was saved keeps the one that it showed.
 - Once a word is defined, its definition stays until the language is started over.
 - A notebook that can't be read, or that breaks a rule above, starts over, and the other languages are kept. A save that can't be read at all gives a fresh game. Either way, the old text stays in the browser's storage under another key.
 - A part of a save that's under a name that the game doesn't know, or is null, is left out, and the notice says "Some saved progress couldn’t be read." The rest is kept, and so is the old text. If that makes a notebook start over, it gets just its own sentence.

@@ -208,13 +208,13 @@ test "nothing in the tree gives away the baby's word for someone until its verse
   tab.click("Bring her lulo")
   expect tab.attribute("Fia", "aria-description") == "female, aged 11" and tab.count(clues) == 0
 
+  pick(tab, ["Not now", "Otto", "Teo", "Bring her lulo"])
   pick(tab, ["Fia", "Pip", "Remy", "Lark", "Sing the verse", "Una", "Fia"])
   expect tab.texts(css(".bubble text")) == ["lulo"] and tab.count(css(".bubble[data-hue]")) == 1
   expect tab.attribute("Fia", "aria-description") == "female, aged 11, called lulo"
   expect tab.count(clues) == 2
 
   // Asking her taught the player nothing, so it isn't counted.
-  pick(tab, ["New speaker", "Otto", "Teo"])
   expect text_of(tab, ".farewell p").starts_with("You learned Nuli after hearing 1 pair.")
 }
 

@@ -38,7 +38,7 @@ test "once all four are finished, each of their endings offers another language"
   set_time_limit(2m)
   tab = opened_with(played(0, languages: inherited_languages + [no_417], last: no_417))
   for name in ["Otto", "Teo"] { tab.press_in(name, "enter") }
-  expect text_of(tab, ".farewell p") == "You learned No. 417 after hearing 1 pair."
+  expect text_of(tab, ".farewell p") == "You learned No. 417 after hearing 0 pairs."
   for language in inherited_languages {
     tab.click(language.label())
     expect tab.is_visible("That was the last of the four. Good night.")

@@ -18,6 +18,8 @@ pub type Notebook {
   // Whom the player has chosen to bring for each verse, rightly or wrongly.
   pub readonly chosen: Set<(Verse, Person)> = Set(),
   pub readonly sung: List<Verse> = [],
+  // The size of `heard` when the latest verse was sung. An older save doesn't have it.
+  heard_when_sung: Size? = none,
 }
   // No definition that's been accepted gets any pair wrong.
   claim every word, definition in @accepted { find_mistake(definition, word) is none }
@@ -88,7 +90,7 @@ pub fn Notebook.has_finished(self, language: Language) -> Bool {
 
 // How many pairs had been heard when the latest verse was sung, which the ending gives.
 pub fn Notebook.heard_by_last_verse(self) -> Size {
-  if @sung.is_empty() { 0 } else { @heard.size }
+  if @sung.is_empty() { 0 } else { @heard_when_sung else @heard.size }
 }
 
 // Once a word is defined, that's its draft for good, even if another tab was still revising it.
@@ -157,9 +159,13 @@ pub fn Notebook.hear(edit self, pair: Pair) {
   spec is_new = pair.speaker != baby and not old @heard.has(pair)
   claim @heard == if is_new { old @heard + [pair] } else { old @heard }
   claim @heard_by_last_verse() == old @heard_by_last_verse()
-  claim identical(self, Notebook { ..old self, heard: @heard })
+  claim identical(self, Notebook { ..old self, heard: @heard, heard_when_sung: @heard_when_sung })
 
-  if can_be_asked(pair) and not @heard.has(pair) { @heard.push(pair) }
+  if not can_be_asked(pair) or @heard.has(pair) { return }
+
+  // An older save keeps the number that it has given until now.
+  if not @sung.is_empty() { @heard_when_sung = @heard_by_last_verse() }
+  @heard.push(pair)
 }
 
 // The heard pairs that use this word, or that its draft wrongly picks. Those that the draft gets
@@ -238,7 +244,7 @@ pub fn Notebook.sing(edit self, verse: Verse, brought: [Person]) -> Refusal? {
   spec is_new = result is none and not old @sung.has(verse)
   claim @sung == if is_new { old @sung + [verse] } else { old @sung }
   claim @heard_by_last_verse() == if is_new { @heard.size } else { old @heard_by_last_verse() }
-  claim identical(self, Notebook { ..old self, sung: @sung })
+  claim identical(self, Notebook { ..old self, sung: @sung, heard_when_sung: @heard_when_sung })
 
   // The reason that's given is the true one.
   claim (result == :words_unknown) == not old @knows_words_of(verse)
@@ -246,7 +252,9 @@ pub fn Notebook.sing(edit self, verse: Verse, brought: [Person]) -> Refusal? {
 
   if not @knows_words_of(verse) { return :words_unknown }
   if objection_to(verse, brought) is some(objection) { return :wrong_guests(objection) }
-  if not @sung.has(verse) { @sung.push(verse) }
+  if @sung.has(verse) { return none }
+  @sung.push(verse)
+  @heard_when_sung = @heard.size
   none
 }
 
@@ -318,6 +326,8 @@ pub fn Notebook.join(edit self, base: Notebook, unsaved: Notebook) -> Bool {
   }
 
   // Nothing is made up.
+  claim every word, _ in @accepted { saved.accepted.has(word) or unsaved.accepted.has(word) }
+  claim every verse in @sung { saved.sung.has(verse) or unsaved.sung.has(verse) }
   claim every choice in @chosen { saved.chosen.has(choice) or unsaved.chosen.has(choice) }
   claim every word: Word {
     not @drafts.has(word) or saved.drafts.has(word) or unsaved.drafts.has(word)
@@ -330,6 +340,14 @@ pub fn Notebook.join(edit self, base: Notebook, unsaved: Notebook) -> Bool {
   }
 
   if not (@goes_on_from(base) and unsaved.goes_on_from(base)) { return false }
+
+  // If both tabs sang, the one that had heard more is taken to have sung last.
+  @heard_when_sung = if unsaved.sung.all(verse => @sung.has(verse)) {
+    @heard_by_last_verse()
+  } else {
+    max(@heard_by_last_verse(), unsaved.heard_by_last_verse())
+  }
+
   join_list(edit @heard, unsaved.heard)
   join_map(edit @drafts, base.drafts, unsaved.drafts)
   join_map(edit @accepted, base.accepted, unsaved.accepted)

@@ -113,3 +113,15 @@ test "two tabs' drafts and guests are joined, but of two drafts of one word the 
   expect saved.draft(:nema) == female and (saved.draft(:keki) == male) == (word == :keki)
   expect saved.chosen == Set.of([(Verse.shell, Person.teo), (:shell, :kit)])
 }
+
+test "a join keeps the number of pairs that had been heard by the verse, whichever tab sang it" {
+  base = knowing([:dalo])
+  var singer = copy base, asker = copy base
+  singer.hear(Pair { speaker: :lev, other: :runa })
+  expect singer.sing(:shell, guests(:shell)) is none
+  for other in [Person.oda, :teo, :kit] { asker.hear(Pair { speaker: :lev, other }) }
+
+  (saved, unsaved) = each((singer, asker), (asker, singer))
+  var joined = saved
+  expect joined.join(base, unsaved) and joined.heard.size == 4 and joined.heard_by_last_verse() == 1
+}

@@ -43,8 +43,13 @@ pub fn read_save(text: Str) -> Progress? {
 }
 
 // Unlike `json.try_decode`, this doesn't skip an unknown name, or take null for an empty list.
-fn read_whole<T: Json + Owned>(text: Str) -> T? {
+fn read_strictly<T: Json + Owned>(text: Str) -> T? {
   json.decode_strict<T>(text) catch _ { return none }
+}
+
+// Even the strict reader takes null for an optional. No name in a save has that word in it.
+fn read_whole<T: Json + Owned>(text: Str) -> T? {
+  if text.contains("null") { none } else { read_strictly<T>(text) }
 }
 
 // A save whose parts haven't been read yet.
@@ -61,7 +66,7 @@ Shelf is Json
 fn salvage(text: Str) -> Progress? {
   shelf = try json.try_decode<Shelf>(text)
   var progress = Progress()
-  if read_whole<Shelf>(text) is none { progress.losses.add(:other) }
+  if read_strictly<Shelf>(text) is none { progress.losses.add(:other) }
   if shelf.last_language is some(unread) {
     progress.last_language = json.try_decode<Language>(unread.text()) else :nuli
   }

@@ -4,6 +4,7 @@ import ./answers { answer }
 import ./coinage { Coinage }
 import ./guests { guests }
 import ./language { inherited_languages }
+import ./verses { lullaby }
 
 // Verses that need one word each. Some share a notebook, and two have the same place in theirs.
 table Goal | verse: Verse {
@@ -264,4 +265,18 @@ test "any part that's misnamed or null costs no more than leaving it out, and is
 test "a part that's simply missing is no loss" {
   save = `{"notebooks":[["nuli",{"drafts":[["nema",{}],["dalo",{"senses":[{}]}]]}],["ishka",{}]]}`
   expect (try read_save(each("\{}", save))).losses.is_empty()
+}
+
+test "a damaged list of verses or pairs doesn't spoil the ending's number" {
+  var progress = json.decode<Progress>(played(1, languages: [:nuli]))
+  progress.hear(:nuli, Pair { speaker: :lev, other: :runa })
+  expect progress.sing(:star, guests(:star)) is none
+  save = json.encode(progress)
+  unheard = try read_save(save.replace(`"heard"`, `"hearz"`))
+  expect unheard.notebook(:nuli).heard_by_last_verse() == 1
+
+  var unsung = try read_save(save.replace(`"sung"`, `"sunz"`))
+  unsung.hear(:nuli, Pair { speaker: :lev, other: :oda })
+  for verse in lullaby(:nuli) { expect unsung.sing(verse, guests(verse)) is none }
+  expect unsung.notebook(:nuli).heard_by_last_verse() == 2
 }
