@@ -63,7 +63,9 @@ class Tab:
     def load(self):
         self.run("window.isOld = true")
         self.call("Page.navigate", url=self.address)
+        deadline = time.monotonic() + 60
         while not self.run("!window.isOld && !!document.querySelector('main')"):
+            assert time.monotonic() < deadline, "the page didn't load"
             time.sleep(0.05)
 
     def load_save(self, save):
