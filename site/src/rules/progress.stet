@@ -39,17 +39,23 @@ pub fn Progress.new() -> Progress { Progress {} }
 
 // Returns none if the text isn't a save at all.
 pub fn read_save(text: Str) -> Progress? {
-  if read_whole<Progress>(text) is some(progress) { progress } else { salvage(text) }
+  if json.try_decode<Progress>(text) is some(progress) and json.encode(progress) == text {
+    progress
+  } else {
+    salvage(text)
+  }
 }
 
 // Unlike `json.try_decode`, this doesn't skip an unknown name, or take null for an empty list.
-fn read_strictly<T: Json + Owned>(text: Str) -> T? {
-  json.decode_strict<T>(text) catch _ { return none }
+fn is_strictly<T: Json + Owned>(text: Str) -> Bool {
+  _ = json.decode_strict<T>(text) catch _ { return false }
+  true
 }
 
-// Even the strict reader takes null for an optional. No name in a save has that word in it.
-fn read_whole<T: Json + Owned>(text: Str) -> T? {
-  if text.contains("null") { none } else { read_strictly<T>(text) }
+// Whether all of the text went into the notebook. The strict reader is slow, so it comes last. It
+// takes null for an optional, but no name in a save has that word in it.
+fn is_all_of(text: Str, notebook: Notebook) -> Bool {
+  json.encode(notebook) == text or (not text.contains("null") and is_strictly<Notebook>(text))
 }
 
 // A save whose parts haven't been read yet.
@@ -66,7 +72,7 @@ Shelf is Json
 fn salvage(text: Str) -> Progress? {
   shelf = try json.try_decode<Shelf>(text)
   var progress = Progress()
-  if read_strictly<Shelf>(text) is none { progress.losses.add(:other) }
+  if not is_strictly<Shelf>(text) { progress.losses.add(:other) }
   if shelf.last_language is some(unread) {
     progress.last_language = json.try_decode<Language>(unread.text()) else :nuli
   }
@@ -82,11 +88,10 @@ fn salvage(text: Str) -> Progress? {
     shelf.notebooks.filter_map(entry => json.try_decode<(Language, json.RawJson)>(entry.text()))
   if filed.size < shelf.notebooks.size { progress.losses.add(:other) }
   for (language, unread) in filed {
-    whole = read_whole<Notebook>(unread.text())
-    notebook = whole else (json.try_decode<Notebook>(unread.text()) else continue)
+    notebook = json.try_decode<Notebook>(unread.text()) else continue
     if not is_written_in(notebook, language) { continue }
     progress.notebooks[language] = notebook
-    if whole is none { progress.losses.add(:other) }
+    if not is_all_of(unread.text(), notebook) { progress.losses.add(:other) }
   }
 
   for (language, _) in filed {
