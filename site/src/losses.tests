@@ -198,3 +198,14 @@ test "misspelled or null notebooks give a fresh game, and say so" {
   tab.click("OK")
   expect notice(tab) == [] and is_in_storage(tab, damaged)
 }
+
+test "the old text is kept though a name only lacks a letter, and nothing under it was lost" {
+  set_time_limit(2m)
+  name = each("last_language", "chosen", "losses")
+  damaged = nearly_finished().replace(name, name[1..])
+  tab = opened_with(damaged)
+  pick(tab, ["Sevani", "Torru"])
+  expect notice(tab) == [some_lost]
+  tab.click("OK")
+  expect is_in_storage(tab, damaged)
+}
