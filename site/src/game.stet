@@ -1,5 +1,6 @@
 // The player's progress, which is saved in the browser.
 import browser
+import json
 import storage
 import tab
 import ./rules/definition { Definition }
@@ -43,13 +44,27 @@ fn change<R: Owned>(make_change: pure fn(edit Progress) -> R) -> R {
   }
 
   // The first change replaces a save that can't be read at all, so it has to record that loss.
-  if @is_all_lost { @store.change(saved => saved.note_loss(:other)) }
+  if @is_all_lost {
+    @store.change(saved => saved.note_loss(:other))
+  } else if @losses.has(:other) {
+    keep_damaged_text()
+  }
+
   outcome = @store.change(make_change)
   if @store.has_failed {
     @unsaved = Unsaved { progress: @store.value, base: Storage.get(:local, slot_key) }
   }
 
   outcome
+}
+
+// The slot keeps the old text under this key too, but misses a name that only lacks some letters.
+fn keep_damaged_text() {
+  @store.read_again()
+  text = Storage.get(:local, slot_key) else return
+  if @store.found is some(found) and json.encode(found) != text {
+    _ = Storage.set(:local, "{slot_key}.replaced", text)
+  }
 }
 
 // This doesn't save, since the other tab may be about to save again, and a browser has no lock.
