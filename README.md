@@ -31,7 +31,7 @@ These rules are for all 1,003 languages. A pair's six traits are its generation,
 | Una gives no verse away | She's never the speaker of a heard pair. The notebook tells her word for someone if and only if that word's verse has been sung. | That the tree and the caption go by the notebook, and that no hint has her speak. |
 | A look shows just those who call someone by a word | Whoever "Who else calls her that?" lists does call that person by that word. It picks them from a list of relatives, and keeps their order. Once the word is defined, it misses nobody on that list but Una, who's listed only once that word's verse has been sung. Starting a look saves nothing. | That the list has the whole family, once each and in the tree's order, and that the person and word are the right ones. That the tags, the count, the names and a screen reader's text agree with those it picks. When the button shows, what ends a look, and that the save is the same afterward. |
 | Progress is kept | Hearing, revising, checking, choosing a guest and singing each change just their own pair, word, guest or verse, in one notebook, and lose no heard pair, defined word or sung verse. Toggling a piece changes no other piece. Starting over empties just one notebook, and needs a yes in a dialog, unless the notebook was damaged. | That the page makes these changes in the right language and no other changes to the save, that a save reads back as it was written, and that a reload loses nothing. |
-| Play that there was no room to save is joined to other tabs' work | A join undoes no pair, definition, guest or verse that another tab has saved or forgotten. It keeps all of those that were unsaved, or else records that some have gone from that language. In one notebook, the same holds for drafts, and play goes only if both tabs changed it, and one started it over or both worked on one word. | That the page joins the right saves, shows the outcome, and saves again once there's room. |
+| Play that there was no room to save is joined to other tabs' work | A join undoes no pair, definition, guest or verse that another tab has saved or forgotten. It keeps all of those that were unsaved, or else records that some have gone from that language. Within one notebook the same holds for drafts, and play goes only if both tabs changed that notebook, and either one started it over or both worked on one word. | That a loss is recorded only when play has gone, and that the page joins the right saves, shows the outcome, and saves again once there's room. |
 | The ending gives the pairs that had been heard by the last verse | Singing a new verse sets the number to the pairs heard so far. Hearing, revising, checking and choosing a guest leave it alone. | That the ending shows that number, that it's saved, and what it is after unsaved play is joined to another tab's. |
 | A notebook makes sense | It has only its own language's words and verses, no pair or verse twice, and no sung verse whose words aren't defined. | That a saved notebook which breaks this starts over, and that the others are kept. |
 | The player is told what was thrown away | Playing and starting over don't change the record of what was lost. Pressing OK clears that record, and changes nothing else. | That a loss is noticed in the first place, that the notice stays until OK is pressed, and that the old text is kept. Each name in a full save is misspelled in turn, and each part made null. The old text is lost if there's no room for it: see [REVIEWS.md](REVIEWS.md). |
@@ -44,9 +44,9 @@ The proofs take the family and each language's rules as given. Wherever they spe
 
 A save comes from outside, so it's **checked each time that it's read**: its accepted definitions must be right, Una mustn't have been heard, and each notebook must make sense, as above. A save that's edited into one that could have been played is taken up. The compiler lets only game.stet and sound.stet use the browser's storage.
 
-All else that the page draws and does is only tested. The tests play the four and three of the numbers from start to finish, and try two tabs, damaged and edited saves, a zoomed tree by pointer and keyboard, and fifteen sizes of window from 320 pixels wide. They measure that whoever a key reaches, the open meaning and the caption's definition are in sight, and that a look's longest list, of 45 names, fits the caption. A script tries eleven kinds of caption at 49 widths, by mouse and by finger, for a button over a word or a tree that moves. In a light and a dark high-contrast theme, both emulated, another measures pictures of the page: every word in sight at sixteen moments must have a contrast of 4.5, and the rings and the focus one of 3. The sounds are played in the tests, but nobody has listened to them, or tried a screen reader. Whether a word is rude or easy to say, and whether a couplet rhymes, was judged by reading the 180 spellings and 22 gifts in coinage.stet.
+All else that the page draws and does is only tested. The tests play the four and three of the numbers from start to finish, and try two tabs, full storage, damaged and edited saves, a zoomed tree by pointer and keyboard, and fifteen sizes of window from 320 pixels wide. They measure that whoever a key reaches, the open meaning and the caption's definition are in sight, and that a look's longest list, of 45 names, fits the caption. A script tries eleven kinds of caption at 49 widths, by mouse and by finger, for a button over a word or a tree that moves. In a light and a dark high-contrast theme, both emulated, another measures pictures of the page: every word in sight at sixteen moments must have a contrast of 4.5, and the rings and the focus one of 3. The sounds are played in the tests, but nobody has listened to them, or tried a screen reader. Whether a word is rude or easy to say, and whether a couplet rhymes, was judged by reading the 180 spellings and 22 gifts in coinage.stet.
 
-Speed was measured by hand, in Chromium on a desktop. With the four and twenty numbers finished, the page opens in about 0.3 s, and answers a click in under 0.1 s. With all 999 finished it takes about 4 s and 0.2 s, and the save is near the browser's limit of about 5 MB.
+Speed was measured by hand, in Chromium on a desktop. With the four and twenty numbers finished, the page opens in about 0.3 s, and answers a click in under 0.1 s. With all 999 finished it takes about 4 s and 0.2 s, and the save is near the browser's limit of about 5 MB. At that size, opening a damaged save takes about 8 s, and so does joining unsaved play to another tab's.
 
 ## The invented languages
 
@@ -94,11 +94,13 @@ A number rolls a tree of yes-or-no questions about a pair, and each leaf belongs
 | In site/src | What it has |
 |-|-|
 | rules/ | The family, the languages, definitions, the judge, the verses, the notebook, what's saved and how two saves are joined, with no page in them. answers.tests has the solutions, and standard.tests what an invented language has to meet. |
-| game.stet, losses.stet, scene.stet | Saving in the browser, the notice of what couldn't be read, and what a click on a person does |
+| game.stet, losses.stet, scene.stet | Saving in the browser, the notice of what was lost, and what a click on a person does |
 | chooser.stet, sayings.stet | The dialog behind "More", and each word's saying |
 | tree/ | The SVG: the layout, the portraits, the mobile and the rug |
 | panel/ | The lullaby, the notebook and the editor |
 | sound/ | The voices and the music box |
+
+The scripts in test/ drive Chromium themselves, since a page test can't turn on high contrast or measure a line of words.
 
 Of Stet's parts, it uses the look, icons, tabs, dialogs, tooltips and extra/zoomable. It leaves these:
 

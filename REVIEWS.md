@@ -2,6 +2,8 @@
 
 ## 2027-01-09, of 5a2ab8f
 
+Bugs 1 and 4 have since been fixed.
+
 I found four bugs. The first two need a damaged save, and the other two are small. I found none in the words, the judging, the verses or "Who else calls her that?".
 
 ### What I tried
@@ -44,6 +46,8 @@ The save is the text under `what-do-i-call-her` in local storage.
 - **On a touch screen of 320 by 568, "Who else calls her that?" can be half below the window's edge,** as for Fia and Wen in No. 58. A small scroll shows it.
 
 ## 2027-01-09, a second look, of 887bd7c
+
+All three bugs have since been fixed.
 
 I found three more bugs. The first loses progress, but needs full storage and two tabs. The other two are in how the page is drawn. I found none in the hints, the verdicts or a definition's English. The code is as it was for the review above, whose findings I didn't try again.
 
