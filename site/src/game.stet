@@ -2,7 +2,6 @@
 import browser
 import json
 import storage
-import tab
 import ./rules/definition { Definition }
 import ./rules/family { Pair, Person }
 import ./rules/language { Language, Word }
@@ -107,7 +106,7 @@ task wait_for_room {
   window.on_pagehide(_ => save_again())
   loop {
     await sleep(3s)
-    if tab.visible { save_again() }
+    if Window.is_visible() { save_again() }
   }
 }
 
