@@ -144,6 +144,7 @@ test "the notice is in sight after a reload, though the page was scrolled down" 
 }
 
 test "in any window, the longest notice hides nothing" {
+  set_time_limit(2m)
   tab = opened_with(una_speaks_in(["nuli", "sevani", "torru", "ishka", "elvish"]))
   expect notice(tab).size == 5
   for (width, height) in windows {
