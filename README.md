@@ -34,7 +34,7 @@ These rules are for all 1,003 languages. A pair's six traits are its generation,
 | Play that there was no room to save is joined to other tabs' work | A join undoes no pair, definition, guest or verse that another tab has saved or forgotten. It keeps all of those that were unsaved, or else records that some have gone from that language. Within one notebook the same holds for drafts, and play goes only if both tabs changed that notebook, and either one started it over or both worked on one word. | That a loss is recorded only when play has gone, and that the page joins the right saves, shows the outcome, and saves again once there's room. |
 | The ending gives the pairs that had been heard by the last verse | Singing a new verse sets the number to the pairs heard so far. Hearing, revising, checking and choosing a guest leave it alone. | That the ending shows that number, that it's saved, and what it is after unsaved play is joined to another tab's. |
 | A notebook makes sense | It has only its own language's words and verses, no pair or verse twice, and no sung verse whose words aren't defined. | That a saved notebook which breaks this starts over, and that the others are kept. |
-| The player is told what was thrown away | Playing and starting over don't change the record of what was lost. Pressing OK clears that record, and changes nothing else. | That a loss is noticed in the first place, that the notice stays until OK is pressed, and that the old text is kept. Each name in a full save is misspelled in turn, and each part made null. The old text is lost if there's no room for it: see [REVIEWS.md](REVIEWS.md). |
+| The player is told what was thrown away | Playing and starting over don't change the record of what was lost. Pressing OK clears that record, and changes nothing else. | That a loss is noticed in the first place, that the notice stays until OK is pressed, and that the old text is kept if there's room. Each name in a full save is misspelled in turn, and each part made null. |
 | "More" offers the right numbers | The numbers to go back to are just those whose notebooks aren't empty. A surprise has just the others to choose from, or all 999 if there are no others. | What counts as an empty notebook, the list's order and wording, the draw itself, and reading a typed number. |
 | Every number gives a fair language, and always the same one | Only what the rows above say. | All the rest of [what a number gives](#the-invented-languages), for each of the 999. Each word is defined from the traits in its saying, and checked by the real judge. Fingerprints hold every number's rules, words, gifts and verses. |
 
@@ -59,7 +59,7 @@ Speed was measured by hand, in Chromium on a desktop. With the four and twenty n
 - Each word has one verse, a couplet with a gift of its own, which invites 1 to 18 relatives. Each relative is invited once, and what a verse says its guests call Una is true.
 - No two of the 1,003 languages divide the pairs alike, and each trait matters in at least 50.
 - "Surprise me" opens a random number whose notebook is empty, or any number if none is. So does "Another language", at the end of an invented language, or of one of the four once they're all finished.
-- Each number has its own notebook, and the dialog lists those that have anything in them, lowest first. A draft whose pieces have all been taken off again doesn't count. A notebook under a number outside 1 to 999 is filed under no language.
+- Each number has its own notebook, and the dialog lists those that have anything in them, lowest first. A draft that's back to one blank meaning doesn't count. A notebook under a number outside 1 to 999 is filed under no language.
 
 A number rolls a tree of yes-or-no questions about a pair, and each leaf belongs to a word. Most rolls break one of the rules above, so attempts.stet lists each number's first one that doesn't. **Nothing in dice.stet, invention.stet, attempts.stet or coinage.stet may change what a number gives,** or saved notebooks would start over. If a fingerprint's test fails, mend the code.
 
@@ -76,18 +76,27 @@ A number rolls a tree of yes-or-no questions about a pair, and each leaf belongs
 - Clear and Remove have no undo, so a double click or a held Enter removes just one.
 - The ending's number of pairs stays as it was at the last verse, until the language is started over. Later pairs are still heard and saved. A language that was finished before this number was saved keeps the one that it showed.
 - Once a word is defined, its definition stays until the language is started over.
-- A notebook that can't be read, or that breaks a rule above, starts over, and the other languages are kept. A save that can't be read at all gives a fresh game. Either way, the old text stays in the browser's storage under another key.
-- A part of a save that's under a name that the game doesn't know, or is null, is left out, and the notice says "Some saved progress couldn’t be read." The rest is kept, and so is the old text. If that makes a notebook start over, it gets just its own sentence.
+- A notebook that can't be read, or that breaks a rule above, starts over, and the other languages are kept. A save that can't be read at all gives a fresh game. Either way, the old text is copied to another key of the browser's storage, if there's room.
+- A part of a save that's under a name that the game doesn't know, or is null, is left out, and the notice says "Some saved progress couldn’t be read." The rest is kept, and the old text is copied in the same way. If that makes a notebook start over, it gets just its own sentence.
 - A part that's simply missing may be from an older version, so it gets no notice.
-- A save whose last language is unknown or null opens in Nuli and keeps its notebooks, with no notice for that alone.
 - If there's no room to save, the page warns once, and the game goes on. It tries again at each change, every three seconds while it's showing, and as it's closed or reloaded. What's still unsaved then is lost.
-- Unsaved play is joined to whatever other tabs save meanwhile, and **where they clash, what was saved wins.** If one tab starts a language over and the other plays in it, the unsaved play in that language goes, even if it was the starting over. If both change one word's draft or definition, the unsaved one goes, unless only it has been accepted. Either way the page stops showing it, and says so. A browser has no lock on its storage, so if two tabs save at the same instant, one's change can still be lost.
+- Unsaved play is joined to whatever other tabs save meanwhile, and **where they clash, what was saved wins.** If one tab starts a language over and the other plays in it, the unsaved play in that language goes, even if it was the starting over. If both change one word's draft or definition, the unsaved one goes, unless only it has been accepted. Either way the page stops showing it, and says so.
 - The page says what was thrown away, in a notice above the tree: a sentence for each language that started over, with the four first and then the numbers from the lowest, then one for each that lost unsaved play, and then one for anything else. The notice stays, through play and reloads and in every tab, until its OK is pressed.
 - Wherever the panel is below the tree, the caption gives the player's accepted definition while guests are being picked. It grows downward to hold it, so the tree stays where it is.
 - "Who else calls her that?" is only a look, which is neither heard nor saved. Its names go from the top row down, and left to right. Picking anyone ends it and makes them the speaker. Escape, "New speaker", changing language and starting over end it with nobody picked.
 - No button covers any of the caption's words, which wrap beside the buttons or go below them. The caption is a little taller on a touch screen, and grows downward if it needs more room, so the tree stays where it is.
 - Una is tagged, counted and named in a look only once the verse for its word has been sung. Until then she's left out even if she will use the word, or the look would give the verse away.
 - Starting the language over in another tab ends a look for good. Changing language there doesn't end it, since each tab has its own language.
+
+## Known limits
+
+- A damaged save's old text is lost if there's no room for a copy, and only the latest is kept. An unreadable save that's too large to copy stops all saving.
+- A save whose last language is unknown or null opens in Nuli with no notice. A record of losses that isn't a list, such as `"losses": 7`, gets no notice either.
+- A browser has no lock on its storage, so two tabs that save at the same instant can lose a change.
+- A number whose draft has several blank meanings counts as begun.
+- Larger default text makes a phone's page scroll sideways. A zoom button can take the tap of someone under it. On the smallest phone, "Who else calls her that?" can need a scroll.
+- A screen reader isn't told who has a dashed ring. Three buttons drop the keyboard's focus: the ending's "Learn…", the notice's OK, and "Another meaning" when it adds the third.
+- Muting in one tab doesn't stop a tune in another.
 
 ## The code
 
