@@ -91,7 +91,7 @@ def at_each_width(tab):
 
 def try_every_caption(open_tab, pointer):
     # Nuli has a verse left and Sevani a word, Torru is untouched, and Ishka is defined but not sung.
-    with open("site/src/older_save.json") as file:
+    with open("site/src/test_helpers/older_save.json") as file:
         notebooks = dict(json.load(file)["notebooks"])
     notebooks["torru"], notebooks["ishka"]["sung"], notebooks["sevani"]["sung"] = {}, [], []
     notebooks["sevani"]["accepted"] = [entry for entry in notebooks["sevani"]["accepted"] if entry[0] != "nini"]

@@ -172,7 +172,7 @@ def try_a_number_without_room(open_tab, theme):
 
 
 # Nuli has one verse left, and Ishka's notebook is damaged.
-with open("site/src/older_save.json") as file:
+with open("site/src/test_helpers/older_save.json") as file:
     late_save = file.read().replace('"pearl"', '"pearl","pearl"')
 
 with served(os.environ["SITE"]) as open_tab:

@@ -1,5 +1,5 @@
 import test_tabs { css, open_tab, wait }
-import ./player { headline, open_word, pick }
+import ./test_helpers/player { headline, open_word, pick }
 
 with test_tabs
 

@@ -1,11 +1,11 @@
 import json
 import test_tabs { BoundingBox, BrowserTab, css, open_tab }
-import ./player { headline, open_word, pick, text_of }
 import ./rules/answers { defined_by, senses_of }
 import ./rules/definition { Piece }
 import ./rules/progress { Progress }
-import ./saves { nothing_sung, opened_in }
-import ./sight { is_within, windows }
+import ./test_helpers/player { headline, open_word, pick, text_of }
+import ./test_helpers/saves { nothing_sung, opened_in }
+import ./test_helpers/sight { is_within, windows }
 
 with test_tabs
 

@@ -1,10 +1,12 @@
 import json
 import test_tabs { BrowserTab, css, open_tab }
-import ./player { headline, more, open_number, open_word, pick, sing, text_of, turn_to, define }
 import ./rules/family { Pair }
 import ./rules/language { inherited_languages, invented_languages }
 import ./rules/progress { Progress }
-import ./saves { nearly_finished, opened_with, save_key }
+import ./test_helpers/player {
+  define, headline, more, open_number, open_word, pick, sing, text_of, turn_to,
+}
+import ./test_helpers/saves { nearly_finished, opened_with, save_key }
 
 with test_tabs
 

@@ -1,7 +1,7 @@
 // The number of pairs that the ending gives.
 import test_tabs { BrowserTab, css, open_tab }
-import ./player { finish, pick, text_of }
-import ./saves { opened_with, save_key }
+import ./test_helpers/player { finish, pick, text_of }
+import ./test_helpers/saves { older_save, opened_with, save_key }
 
 with test_tabs
 
@@ -36,9 +36,6 @@ test "the ending gives the pairs heard before it, until the language is started 
   finish(tab, :nuli)
   expect ending(tab) == "You learned Nuli after hearing 1 pair"
 }
-
-// Nuli has one verse left, and nothing has been heard.
-const older_save: Str = embed "older_save.json"
 
 test "a language that was finished before the number was saved keeps the one that it showed" {
   set_time_limit(2m)

@@ -1,9 +1,9 @@
 // What becomes of play that there was no room to save.
 import test_tabs { BrowserTab, css, open_tab, role, wait }
-import ./player { define, headline, open_word, pick, sing, turn_to }
 import ./rules/verses { Verse }
-import ./saves { nothing_sung, opened_with, played, save_key }
 import ./rules/language { Word }
+import ./test_helpers/player { define, headline, open_word, pick, sing, turn_to }
+import ./test_helpers/saves { finished, nothing_sung, opened_with, save_key }
 
 with test_tabs
 
@@ -58,7 +58,7 @@ test "a tab saves again once there's room, though another has saved first" {
 
 test "saving again doesn't bring back the language that another tab started over to make room" {
   set_time_limit(2m)
-  first = opened_with(played(0, languages: [:ishka]))
+  first = opened_with(finished(languages: [:ishka]))
   ask_without_room(first, "Lev", "Runa")
   pick(open_tab("/"), ["Ishka", "Start Ishka over", "Forget it all"])
 
@@ -189,13 +189,13 @@ test "two tabs that both had no room keep each other's play" {
 
 test "a tab that missed another's save joins it all the same, and keeps its game if that's cleared" {
   set_time_limit(2m)
-  tab = opened_with(played(0, languages: [:ishka]))
+  tab = opened_with(finished(languages: [:ishka]))
   ask_without_room(tab, "Lev", "Runa")
   is_cleared = each(false, true)
   tab.store(
     :local,
     save_key,
-    if is_cleared { none } else { played(0, languages: [:torru]) },
+    if is_cleared { none } else { finished(languages: [:torru]) },
     is_heard: false,
   )
   ask(tab, "Lev", "Oda")

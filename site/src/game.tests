@@ -1,26 +1,22 @@
 import random
 import test_tabs { BrowserTab, css, open_tab }
-import ./player { define, headline, open_word, pick, text_of, turn_to }
 import ./rules/definition { Piece, Trait }
 import ./rules/family { all_pairs }
-import ./saves { nearly_finished, opened_with, save_key }
+import ./test_helpers/player { define, headline, open_word, pick, text_of, turn_to }
+import ./test_helpers/saves { nearly_finished, opened_with, save_key }
 import ./wording { piece_label }
 
 with test_tabs
 
 test "a saved game is taken up where it was left" {
-  tab = open_tab("/")
-  tab.store(:local, save_key, nearly_finished())
-  tab.reload()
+  tab = opened_with(nearly_finished())
   expect tab.texts(css(".leaves small")) == ["4 of 5 sung", "6 of 6 defined"]
   pick(tab, ["Bring her lulo", "Fia", "Pip", "Remy", "Lark", "Sing the verse"])
   expect text_of(tab, ".farewell p").starts_with("You learned Nuli after hearing 0 pairs.")
 }
 
 test "a save that's damaged, or has a wrong definition in it, gives a fresh game" {
-  tab = open_tab("/")
-  tab.store(:local, save_key, each("\{", nearly_finished().replace("older", "younger")))
-  tab.reload()
+  tab = opened_with(each("\{", nearly_finished().replace("older", "younger")))
   expect tab.texts(css(".leaves small")) == ["0 of 5 sung", "0 of 6 defined"]
   define(tab, :dalo)
   expect tab.count(css(".tick")) == 1

@@ -1,11 +1,13 @@
 // Playing an invented language through the page.
 import test_tabs { BrowserTab, css, open_tab }
-import ./player { define, headline, more, open_number, open_word, pick, sing, text_of, turn_to }
 import ./rules/family { Pair, Person, all_pairs, baby }
 import ./rules/guests { guests }
 import ./rules/language { Language, inherited_languages }
 import ./rules/verses { lullaby }
-import ./saves { opened_with, played }
+import ./test_helpers/player {
+  define, headline, more, open_number, open_word, pick, sing, text_of, turn_to,
+}
+import ./test_helpers/saves { finished, nearly_finished, opened_with }
 
 with test_tabs
 
@@ -36,7 +38,7 @@ test "a number can be played from start to finish, and Una gives none of its ver
 
 test "once all four are finished, each of their endings offers another language" {
   set_time_limit(2m)
-  tab = opened_with(played(0, languages: inherited_languages + [no_417], last: no_417))
+  tab = opened_with(finished(languages: inherited_languages + [no_417], last: no_417))
   for name in ["Otto", "Teo"] { tab.press_in(name, "enter") }
   expect text_of(tab, ".farewell p") == "You learned No. 417 after hearing 0 pairs."
   for language in inherited_languages {
@@ -50,7 +52,7 @@ test "once all four are finished, each of their endings offers another language"
 }
 
 test "while one of the four is unfinished, their endings offer that one" {
-  tab = opened_with(played(0, languages: [:nuli, :sevani, :ishka, no_417]))
+  tab = opened_with(finished(languages: [:nuli, :sevani, :ishka, no_417]))
   expect tab.texts(css(".farewell button")) == ["Sing it through", "Learn Torru"]
 }
 
@@ -100,7 +102,7 @@ test "No. 417 is the same in a fresh browser, and after No. 5 and Torru" {
   set_time_limit(3m)
   is_fresh = each(true, false)
   earlier: List<Language> = if is_fresh { [] } else { [:invented(5), :torru] }
-  tab = opened_with(played(0, languages: earlier + [no_417]))
+  tab = opened_with(finished(languages: earlier + [no_417]))
   if not is_fresh {
     open_number(tab, "5")
     for name in ["Otto", "Teo", "Torru", "Otto", "Teo"] { tab.press_in(name, "enter") }
@@ -116,6 +118,6 @@ test "No. 417 is the same in a fresh browser, and after No. 5 and Torru" {
 
 test "random clicking never breaks an invented language" {
   set_time_limit(3m)
-  tab = opened_with(played(1, languages: [no_417], last: no_417))
+  tab = opened_with(nearly_finished(languages: [no_417], last: no_417))
   tab.run_random_steps(80)
 }

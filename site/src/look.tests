@@ -1,9 +1,11 @@
 // Turning the tree round, to see who else calls someone by a word.
-import test_tabs { BoundingBox, BrowserTab, css, open_blank_tab, open_tab }
-import ./player { define, headline, open_number, open_word, pick, sing, text_of, turn_to }
+import test_tabs { BoundingBox, BrowserTab, css, open_tab }
 import ./rules/language { Language }
-import ./saves { nothing_sung, opened_with, played, save_key }
-import ./sight { is_within, windows }
+import ./test_helpers/player {
+  define, headline, open_number, open_word, pick, sing, text_of, turn_to,
+}
+import ./test_helpers/saves { Pointer, finished, nothing_sung, opened_in, opened_with, save_key }
+import ./test_helpers/sight { is_within, windows }
 import ./wording { listed }
 
 with test_tabs
@@ -123,7 +125,7 @@ test "in No. 417, the keyboard turns the tree round, the rings go, and the focus
 }
 
 test "a look leaves Una out, and can't start from her, until that word's verse has been sung" {
-  tab = opened_with(played(7, languages: [:sevani], last: :sevani))
+  tab = opened_with(nothing_sung(languages: [:sevani], last: :sevani))
   choose(tab, ["Una", "Lena"])
   expect headline(tab) == "Una has no word for Lena yet." and not tab.is_visible(who_else_her)
   choose(tab, ["New speaker", "Bea", "Lena", who_else_her])
@@ -135,7 +137,7 @@ test "a look leaves Una out, and can't start from her, until that word's verse h
 }
 
 test "Una can be the one who's looked at" {
-  tab = opened_with(played(7, languages: [:ishka], last: :ishka))
+  tab = opened_with(nothing_sung(languages: [:ishka], last: :ishka))
   choose(tab, ["Mira", "Una", who_else_her])
   expect_look(tab, "5 relatives call Una ena", "Oda, Yeva, Gret, Dela and Mira")
 }
@@ -158,7 +160,7 @@ test "starting over in another tab ends a look, even once the word is defined ag
 
 test "a look goes on, and stays true, while another tab sings its verse and leaves its language" {
   set_time_limit(2m)
-  first = opened_with(played(7, languages: [:sevani, :nuli], last: :sevani))
+  first = opened_with(nothing_sung(languages: [:sevani, :nuli], last: :sevani))
   choose(first, ["Bea", "Lena", who_else_her])
 
   second = open_tab("/")
@@ -166,17 +168,6 @@ test "a look goes on, and stays true, while another tab sings its verse and leav
   expect_look(first, "3 relatives call Lena sili", "Joss, Bea and Una")
   pick(second, ["Nuli", "Start Nuli over", "Forget it all"])
   expect_look(first, "3 relatives call Lena sili", "Joss, Bea and Una")
-}
-
-type Pointer = mouse | finger
-
-fn on_smallest_phone(pointer: Pointer, language: Language, verses_left: Size) -> BrowserTab {
-  tab = open_blank_tab()
-  if pointer == :finger { tab.add_touch_screen() }
-  tab.resize(320, 568)
-  tab.store(:local, save_key, played(verses_left, languages: [language], last: language))
-  tab.visit("/")
-  tab
 }
 
 // Each part is inside the caption, whole, and clear of the others.
@@ -202,7 +193,8 @@ fn expect_legible(tab: BrowserTab) {
 test "on the smallest phone, the buttons and then all 34 names are in sight" {
   set_time_limit(2m)
   window = BoundingBox { x: 0.0, y: 0.0, width: 320.0, height: 568.0 }
-  tab = on_smallest_phone(each(Pointer.all), :sevani, 7)
+  save = nothing_sung(languages: [:sevani], last: :sevani)
+  tab = opened_in(320, 568, save, pointer: each(Pointer.all))
   choose(tab, ["Osk", "Dela"])
   expect_legible(tab)
   for name in ["Ask the other way", "New speaker", who_else_her] {
@@ -221,7 +213,8 @@ test "on the smallest phone, the buttons and then all 34 names are in sight" {
 
 test "in any window, the longest answer and the longest list fit, and don't move the tree" {
   set_time_limit(3m)
-  tab = on_smallest_phone(each(Pointer.all), :invented(58), 0)
+  save = finished(languages: [:invented(58)], last: :invented(58))
+  tab = opened_in(320, 568, save, pointer: each(Pointer.all))
   frames = windows.map(((width, height)) => {
     tab.resize(width, height)
     tab.bounding_box(css(".tree")).height
@@ -245,7 +238,7 @@ test "in any window, the longest answer and the longest list fit, and don't move
 
 test "a double click starts a look, and doesn't end it" {
   set_time_limit(2m)
-  tab = on_smallest_phone(:mouse, :nuli, 7)
+  tab = opened_in(320, 568, nothing_sung(languages: [:nuli]))
   if each(false, true) { tab.resize(1366, 768) }
   choose(tab, ["Yeva", "Oda"])
   tab.double_click(who_else_her)

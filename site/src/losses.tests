@@ -1,7 +1,9 @@
 import test_tabs { BoundingBox, BrowserTab, css, open_tab }
-import ./player { pick }
-import ./saves { nearly_finished, opened_in, opened_with, played, save_key }
-import ./sight { is_within, windows }
+import ./test_helpers/player { pick }
+import ./test_helpers/saves {
+  finished, nearly_finished, older_save, opened_in, opened_with, save_key,
+}
+import ./test_helpers/sight { is_within, windows }
 
 with test_tabs
 
@@ -159,9 +161,6 @@ test "in any window, the longest notice hides nothing" {
   }
 }
 
-// The four, each with one verse left, as they were saved before there were invented languages.
-const older_save: Str = embed "older_save.json"
-
 test "an older save is as it was, and opens in Nuli if its last language is unknown" {
   last = each("nuli", "elvish")
   tab = opened_with(older_save.replace(`"last_language":"nuli"`, "\"last_language\":\"{last}\""))
@@ -174,7 +173,7 @@ test "an older save is as it was, and opens in Nuli if its last language is unkn
 
 test "a misspelled part is told until OK is pressed, and the rest and the old text are kept" {
   set_time_limit(2m)
-  tab = opened_with(played(0, languages: [:nuli]))
+  tab = opened_with(finished(languages: [:nuli]))
   pick(tab, ["Sevani", "Otto", "Teo", "Nuli"])
   (before, after) = (try tab.stored(:local, save_key)).cut_text(`"sung"`)
   damaged = "{before}\"sunz\"{try after}"

@@ -1,6 +1,6 @@
 import test_tabs { css, open_tab, wait }
-import ./player { define, finish, headline, pick, text_of, turn_to }
 import ./rules/language { Language }
+import ./test_helpers/player { define, finish, headline, pick, text_of, turn_to }
 
 with test_tabs
 

@@ -1,7 +1,7 @@
 // What one tab says, after another has changed the notebook that it was speaking of.
 import test_tabs { BrowserTab, css, open_tab }
-import ./player { headline, pick, text_of }
-import ./saves { opened_with, played }
+import ./test_helpers/player { headline, pick, text_of }
+import ./test_helpers/saves { opened_with, played }
 
 with test_tabs
 
@@ -12,7 +12,7 @@ fn choose(tab: BrowserTab, names: [Str]) {
 // Two verses are left to sing: one for Una's keki, and one for her lulo, who are Fia, Pip, Remy and
 // Lark.
 fn two_tabs() -> (BrowserTab, BrowserTab) {
-  first = opened_with(played(2))
+  first = opened_with(played(verses_left: 2))
   first.click("Mute")
   (first, open_tab("/"))
 }

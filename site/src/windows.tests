@@ -1,10 +1,12 @@
 // The page in windows of different sizes.
 import test_tabs { BoundingBox, BrowserTab, css, open_tab }
-import ./player { open_number, open_word, pick }
 import ./rules/definition { Trait }
 import ./rules/language { invented_languages }
-import ./saves { opened_in, opened_with, played, twenty_finished }
-import ./sight { is_within, windows }
+import ./test_helpers/player { open_number, open_word, pick }
+import ./test_helpers/saves {
+  finished, nothing_sung, opened_in, opened_with, played, twenty_finished,
+}
+import ./test_helpers/sight { is_within, windows }
 
 with test_tabs
 
@@ -16,7 +18,7 @@ test "on a phone that's held sideways, the panel doesn't cover the answer" {
 }
 
 test "the moons of finished languages don't push the help under the panel" {
-  tab = opened_with(played(0))
+  tab = opened_with(finished())
   tab.resize(1024, 768)
   expect not tab.bounding_box("How to play").overlaps(tab.bounding_box(css(".panel")))
 }
@@ -70,8 +72,8 @@ test "in any window, no part of the page covers another or is cut off" {
   set_time_limit(2m)
   crowding = each(Crowding.all)
   tab = match crowding {
-    :all_finished => opened_with(played(0))
-    :guest_turned_away => opened_with(played(5))
+    :all_finished => opened_with(finished())
+    :guest_turned_away => opened_with(played(verses_left: 5))
     :number_finished => opened_with(twenty_finished())
     else => open_tab("/")
   }
@@ -197,7 +199,7 @@ test "the widest invented words fit in the notebook, in any window" {
   set_time_limit(2m)
   widest = try invented_languages()
     .max_by(it => it.words().sum(word => word.spelling().bytes.sum(letter_width)))
-  tab = opened_in(320, 568, played(7, languages: [widest], last: widest))
+  tab = opened_in(320, 568, nothing_sung(languages: [widest], last: widest))
   open_word(tab, widest.words()[6])
   for (width, height) in windows + [(361, 740), (432, 900)] {
     tab.resize(width, height)

@@ -1,5 +1,5 @@
 import test_tabs { css, open_tab }
-import ../player { define, headline, open_word, pick, text_of }
+import ../test_helpers/player { define, headline, open_word, pick, text_of }
 
 with test_tabs
 

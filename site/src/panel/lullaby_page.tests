@@ -1,5 +1,5 @@
 import test_tabs { BrowserTab, css, open_tab }
-import ../player { define, headline, pick, text_of, turn_to }
+import ../test_helpers/player { define, headline, pick, text_of, turn_to }
 
 with test_tabs
 

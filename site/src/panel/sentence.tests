@@ -1,13 +1,13 @@
 import json
 import random
-import test_tabs { BrowserTab, css, open_blank_tab, open_tab }
-import ../player { open_word, pick, text_of }
+import test_tabs { BrowserTab, css, open_tab }
 import ../rules/answers { answer, inherited_words }
 import ../rules/definition { Definition, Sense, Trait }
 import ../rules/language { Language, inherited_languages }
 import ../rules/progress { Progress }
-import ../saves { opened_in }
-import ../sight { is_within, windows }
+import ../test_helpers/player { open_word, pick, text_of }
+import ../test_helpers/saves { opened_in }
+import ../test_helpers/sight { is_within, windows }
 import ../wording { piece_label }
 
 with test_tabs
@@ -53,10 +53,7 @@ test "every meaning of every right definition can be read whole as it's opened" 
 }
 
 test "on a phone with a touch screen, the box is on the screen as a word is opened" {
-  tab = open_blank_tab()
-  tab.add_touch_screen()
-  tab.resize(390, 800)
-  tab.visit("/")
+  tab = opened_in(390, 800, pointer: :finger)
   pick(tab, ["Ishka", "Define mido", "Another meaning"])
   box = tab.bounding_box(css(".sentence"))
   expect box.y + box.height <= 800.0

@@ -1,5 +1,5 @@
 import json
-import ../saves { played }
+import ../test_helpers/saves { finished, nearly_finished }
 import ./answers { answer }
 import ./coinage { Coinage }
 import ./guests { guests }
@@ -75,7 +75,7 @@ table Damage       | sound: Str      | spoiled: Str {
 }
 
 test "whatever is wrong with one notebook, the others are kept" {
-  save = played(1, languages: tried)
+  save = nearly_finished(languages: tried)
   whole = json.decode<Progress>(save)
   for spoiled in tried {
     start = try save.find_bytes("[{json.encode(spoiled)},\{\"heard")
@@ -196,7 +196,7 @@ const earlier_loss = Loss.notebook(:invented(12))
 
 // It has every kind of part that a save can have.
 fn full_save() -> Text {
-  var progress = json.decode<Progress>(played(0, languages: [:nuli], last: :invented(417)))
+  var progress = json.decode<Progress>(finished(languages: [:nuli], last: :invented(417)))
   badu = Goal.badu.verse
   for language in [Language.nuli, :invented(417)] {
     progress.hear(language, Pair { speaker: :otto, other: :teo })
@@ -268,7 +268,7 @@ test "a part that's simply missing is no loss" {
 }
 
 test "a damaged list of verses or pairs doesn't spoil the ending's number" {
-  var progress = json.decode<Progress>(played(1, languages: [:nuli]))
+  var progress = json.decode<Progress>(nearly_finished(languages: [:nuli]))
   progress.hear(:nuli, Pair { speaker: :lev, other: :runa })
   expect progress.sing(:star, guests(:star)) is none
   save = json.encode(progress)

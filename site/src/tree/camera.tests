@@ -1,8 +1,8 @@
 import random
-import test_tabs { BoundingBox, BrowserTab, css, open_blank_tab, open_tab, wait }
-import ../player { headline, text_of }
-import ../saves { nearly_finished, nothing_sung, opened_in, opened_with }
-import ../sight { is_within }
+import test_tabs { BoundingBox, BrowserTab, css, open_tab, wait }
+import ../test_helpers/player { headline, text_of }
+import ../test_helpers/saves { nearly_finished, nothing_sung, opened_in, opened_with }
+import ../test_helpers/sight { is_within }
 import ./layout { reading_order }
 
 with test_tabs
@@ -17,10 +17,7 @@ fn is_in_view(tab: BrowserTab, target: Str) -> Bool {
 }
 
 test "on a phone, a tap picks someone who's half out of view" {
-  tab = open_blank_tab()
-  tab.add_touch_screen()
-  tab.resize(390, 800)
-  tab.visit("/")
+  tab = opened_in(390, 800, pointer: :finger)
   sana = tab.bounding_box("Sana")
   expect sana.x < -sana.width / 2.0
   tab.finger_down("Sana", sana.width - 4.0, 20.0)

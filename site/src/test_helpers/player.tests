@@ -1,10 +1,10 @@
 // The steps that a player takes, which the page tests share.
 import test_tabs { BrowserTab, css }
-import ./rules/answers { senses_of }
-import ./rules/guests { guests }
-import ./rules/language { Language, Word }
-import ./rules/verses { Verse, lullaby }
-import ./wording { piece_label }
+import ../rules/answers { senses_of }
+import ../rules/guests { guests }
+import ../rules/language { Language, Word }
+import ../rules/verses { Verse, lullaby }
+import ../wording { piece_label }
 
 pub fn text_of(tab: BrowserTab, selector: Str) -> Text { tab.texts(css(selector)).join(" ") }
 
