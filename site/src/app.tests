@@ -1,5 +1,6 @@
 import test_tabs { css, open_tab, wait }
-import ./test_helpers/player { headline, open_word, pick }
+import ./test_helpers/player { open_word, pick }
+import ./test_helpers/shown { headline, who_is_picked }
 
 with test_tabs
 
@@ -100,7 +101,7 @@ test "a zoomed tree pans to whoever is asked about" {
 test "the tree marks the pair, the speaker's row, and who is speaking" {
   tab = open_tab("/")
   pick(tab, ["Lena", "Rafe"])
-  expect tab.texts(css(".relative[aria-pressed=true] .name")) == ["Rafe", "Lena"]
+  expect who_is_picked(tab) == ["Rafe", "Lena"]
   expect tab.count(css(".band.own")) == 1
   expect tab.bounding_box(css(".band.own")).overlaps(tab.bounding_box("Eve"))
   expect tab.attribute(css("g:has(> .bubble)"), "transform") == "translate(114 470)"

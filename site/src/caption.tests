@@ -3,8 +3,9 @@ import test_tabs { BoundingBox, BrowserTab, css, open_tab }
 import ./rules/answers { defined_by, senses_of }
 import ./rules/definition { Piece }
 import ./rules/progress { Progress }
-import ./test_helpers/player { headline, open_word, pick, text_of }
+import ./test_helpers/player { open_word, pick }
 import ./test_helpers/saves { nothing_sung, opened_in }
+import ./test_helpers/shown { headline, text_of }
 import ./test_helpers/sight { is_within, windows }
 
 with test_tabs

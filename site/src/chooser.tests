@@ -3,10 +3,11 @@ import test_tabs { BrowserTab, css, open_tab }
 import ./rules/family { Pair }
 import ./rules/language { inherited_languages, invented_languages }
 import ./rules/progress { Progress }
-import ./test_helpers/player {
-  define, headline, more, open_number, open_word, pick, sing, text_of, turn_to,
-}
+import ./test_helpers/player { define, more, open_number, open_word, pick, sing, turn_to }
 import ./test_helpers/saves { nearly_finished, opened_with, save_key }
+import ./test_helpers/shown {
+  headline, language_shown, pieces_pressed, tallies, text_of, who_is_tagged,
+}
 
 with test_tabs
 
@@ -24,10 +25,6 @@ test read_number {
   "000"                          => none
 }
 
-fn showing(tab: BrowserTab) -> Text { text_of(tab, ".languages [aria-pressed=true]") }
-
-fn tallies(tab: BrowserTab) -> List<Text> { tab.texts(css(".leaves small")) }
-
 fn numbers_listed(tab: BrowserTab) -> List<Text> {
   tab.click(css(more))
   found = tab.texts(css(".chooser li"))
@@ -44,13 +41,13 @@ test "only a whole number from 1 to 999 opens a language" {
     expect tab.count(css("[role=alert]")) == 0
     tab.click("Play")
     expect text_of(tab, "[role=alert]") == "Pick a whole number from 1 to 999."
-    expect showing(tab) == "Nuli" and tab.stored_keys(:local) == []
+    expect language_shown(tab) == "Nuli" and tab.stored_keys(:local) == []
   }
 
   tab.type("Number", " 007 ")
   tab.press("enter")
   expect tab.count(css(".chooser")) == 0 and tab.is_focused("No. 7")
-  expect showing(tab) == "No. 7" and tallies(tab) == ["0 of 6 sung", "0 of 6 defined"]
+  expect language_shown(tab) == "No. 7" and tallies(tab) == ["0 of 6 sung", "0 of 6 defined"]
   expect numbers_listed(tab) == []
 
   tab.click("Torru")
@@ -65,7 +62,7 @@ test "closing the dialog changes nothing" {
   tab.type("Number", "417")
   tab.press("escape")
   expect tab.count(css(".chooser")) == 0 and tab.is_focused("More")
-  expect showing(tab) == "Nuli" and headline(tab) == "What does Joss call…"
+  expect language_shown(tab) == "Nuli" and headline(tab) == "What does Joss call…"
 }
 
 test "each number has its own notebook, which is listed until it starts over" {
@@ -81,14 +78,14 @@ test "each number has its own notebook, which is listed until it starts over" {
   for verse in lullaby(twelve)[..2] { sing(tab, verse) }
 
   tab.reload()
-  expect showing(tab) == "No. 12" and tallies(tab) == ["2 of 7 sung", "7 of 7 defined"]
+  expect language_shown(tab) == "No. 12" and tallies(tab) == ["2 of 7 sung", "7 of 7 defined"]
   expect numbers_listed(tab) == ["No. 12, 2 of 7 sung", "No. 417, 0 of 6 sung"]
 
   pick(tab, ["No. 12", "No. 417, 0 of 6 sung"])
   tab.press_in("Mira", "enter")
-  expect tab.texts(css(".relative:has(.tag) .name")) == ["Teo"]
+  expect who_is_tagged(tab) == ["Teo"]
   open_word(tab, first)
-  expect tab.texts(css(".piece[aria-pressed=true]")) == ["1 above"]
+  expect pieces_pressed(tab) == ["1 above"]
 
   pick(tab, ["No. 417", "No. 12, 2 of 7 sung", "Start No. 12 over", "Forget it all"])
   expect numbers_listed(tab) == ["No. 417, 0 of 6 sung"]
@@ -121,7 +118,7 @@ test "tabs share a number's notebook, and each plays its own number" {
   expect second.texts(css(".chooser li")) == ["No. 417, 0 of 6 sung"]
   second.click("No. 417, 0 of 6 sung")
   for name in ["Mira", "Kit"] { second.press_in(name, "enter") }
-  expect first.texts(css(".relative:has(.tag) .name")) == ["Teo", "Kit"]
+  expect who_is_tagged(first) == ["Teo", "Kit"]
   expect saved_in(first).notebook(:invented(12)).is_empty()
 }
 
@@ -141,7 +138,7 @@ test "a surprise is any number whose notebook is empty" {
   for _ in 0..8 {
     tab.click(css(more))
     tab.click(css(".chooser button", text: "Surprise me"))
-    seen.add(showing(tab))
+    seen.add(language_shown(tab))
   }
 
   expect seen == Set.of(["No. 1", "No. 999"].map(it => "{it}"))
@@ -152,5 +149,5 @@ test "there's still a surprise once every number has been begun" {
   tab.click("More")
   expect tab.count(css(".chooser li")) == 999
   tab.click("Surprise me")
-  expect showing(tab).starts_with("No. ")
+  expect language_shown(tab).starts_with("No. ")
 }

@@ -1,7 +1,8 @@
 // The number of pairs that the ending gives.
 import test_tabs { BrowserTab, css, open_tab }
-import ./test_helpers/player { finish, pick, text_of }
+import ./test_helpers/player { finish, pick }
 import ./test_helpers/saves { older_save, opened_with, save_key }
+import ./test_helpers/shown { text_of }
 
 with test_tabs
 

@@ -2,14 +2,13 @@
 import test_tabs { BrowserTab, css, open_tab, role, wait }
 import ./rules/verses { Verse }
 import ./rules/language { Word }
-import ./test_helpers/player { define, headline, open_word, pick, sing, turn_to }
+import ./test_helpers/player { define, open_word, pick, sing, turn_to }
 import ./test_helpers/saves { finished, nothing_sung, opened_with, save_key }
+import ./test_helpers/shown { headline, notice, pairs_listed, tallies, who_is_tagged }
 
 with test_tabs
 
 const warning = "Your changes couldn't be saved on this device. Dismiss"
-
-fn tallies(tab: BrowserTab) -> List<Text> { tab.texts(css(".leaves small")) }
 
 // A real click or key would need Chromium, which is much slower.
 fn ask(tab: BrowserTab, speaker: Str, other: Str) {
@@ -21,7 +20,7 @@ fn ask(tab: BrowserTab, speaker: Str, other: Str) {
 fn tagged_for(tab: BrowserTab, speaker: Str) -> List<Text> {
   tab.press("escape")
   tab.fire_event(speaker, "click")
-  tab.texts(css(".relative:has(.tag) .name"))
+  who_is_tagged(tab)
 }
 
 fn ask_without_room(tab: BrowserTab, speaker: Str, other: Str) {
@@ -49,7 +48,7 @@ test "a tab saves again once there's room, though another has saved first" {
   expect tallies(first) == ["0 of 5 sung", "1 of 6 defined"]
   for (word, heard) in [(Word.nema, "Lev → Runa"), (:umbo, "Lev → Oda")] {
     open_word(first, word)
-    expect first.texts(css(".use .names")) == [heard]
+    expect pairs_listed(first) == [heard]
   }
 
   first.click("Sevani")
@@ -92,7 +91,7 @@ fn progress_shown(tab: BrowserTab) -> List<Text> {
   if tallies(tab) == ["0 of 5 sung", "0 of 6 defined"] { return [] }
   sung = tab.texts(css(".sung .errand"))
   turn_to(tab, "Notebook")
-  heard = tab.texts(css(".use .names"))
+  heard = pairs_listed(tab)
   turn_to(tab, "Lullaby")
   sung + heard
 }
@@ -167,9 +166,9 @@ test "play that can't be joined goes from the page, and every tab says so until 
 
   gone = "Some of your play in Nuli couldn’t be saved, and has gone, since another tab changed that notebook."
   expect headline(first) == "Pick someone to speak." and tagged_for(first, "Lev") == []
-  expect first.texts(css(".losses p")) == [gone]
+  expect notice(first) == [gone]
   first.reload()
-  for tab in [first, second] { expect tab.texts(css(".losses p")) == [gone] }
+  for tab in [first, second] { expect notice(tab) == [gone] }
   first.click("OK")
   for tab in [first, second] { expect tab.count(role(:alert)) == 0 }
 }

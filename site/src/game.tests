@@ -2,22 +2,23 @@ import random
 import test_tabs { BrowserTab, css, open_tab }
 import ./rules/definition { Piece, Trait }
 import ./rules/family { all_pairs }
-import ./test_helpers/player { define, headline, open_word, pick, text_of, turn_to }
+import ./test_helpers/player { define, open_word, pick, turn_to }
 import ./test_helpers/saves { nearly_finished, opened_with, save_key }
+import ./test_helpers/shown { headline, language_shown, pairs_listed, tallies, text_of, who_is_brought, who_is_tagged }
 import ./wording { piece_label }
 
 with test_tabs
 
 test "a saved game is taken up where it was left" {
   tab = opened_with(nearly_finished())
-  expect tab.texts(css(".leaves small")) == ["4 of 5 sung", "6 of 6 defined"]
+  expect tallies(tab) == ["4 of 5 sung", "6 of 6 defined"]
   pick(tab, ["Bring her lulo", "Fia", "Pip", "Remy", "Lark", "Sing the verse"])
   expect text_of(tab, ".farewell p").starts_with("You learned Nuli after hearing 0 pairs.")
 }
 
 test "a save that's damaged, or has a wrong definition in it, gives a fresh game" {
   tab = opened_with(each("\{", nearly_finished().replace("older", "younger")))
-  expect tab.texts(css(".leaves small")) == ["0 of 5 sung", "0 of 6 defined"]
+  expect tallies(tab) == ["0 of 5 sung", "0 of 6 defined"]
   define(tab, :dalo)
   expect tab.count(css(".tick")) == 1
 }
@@ -25,15 +26,15 @@ test "a save that's damaged, or has a wrong definition in it, gives a fresh game
 test "a verse listed twice in Ishka's notebook doesn't cost the player Nuli's" {
   damaged = nearly_finished().replace(`"pearl"`, `"pearl","pearl"`)
   tab = opened_with(damaged)
-  expect tab.texts(css(".leaves small")) == ["4 of 5 sung", "6 of 6 defined"]
+  expect tallies(tab) == ["4 of 5 sung", "6 of 6 defined"]
 
   // Choosing a language saves the game.
   tab.click("Ishka")
-  expect tab.texts(css(".leaves small")) == ["0 of 6 sung", "0 of 7 defined"]
+  expect tallies(tab) == ["0 of 6 sung", "0 of 7 defined"]
   expect tab.stored_keys(:local).any(key => tab.stored(:local, key) == damaged)
   tab.reload()
   tab.click("Nuli")
-  expect tab.texts(css(".leaves small")) == ["4 of 5 sung", "6 of 6 defined"]
+  expect tallies(tab) == ["4 of 5 sung", "6 of 6 defined"]
 }
 
 // The saves below are written out, so that they stay as the first release wrote them.
@@ -53,17 +54,17 @@ fn dalo_save(
 }
 
 fn expect_fresh_game(tab: BrowserTab) {
-  expect text_of(tab, ".languages [aria-pressed=true]") == "Nuli"
-  expect tab.texts(css(".leaves small")) == ["0 of 5 sung", "0 of 6 defined"]
+  expect language_shown(tab) == "Nuli"
+  expect tallies(tab) == ["0 of 5 sung", "0 of 6 defined"]
   expect tab.count(css(".guest")) == 0 and tab.count(css(".start-over")) == 0
 }
 
 test "a save from the first release is taken up" {
   tab = opened_with(dalo_save())
-  expect tab.texts(css(".leaves small")) == ["1 of 5 sung", "1 of 6 defined"]
+  expect tallies(tab) == ["1 of 5 sung", "1 of 6 defined"]
   expect tab.count(css(".guest")) == 8 and tab.count(css(".start-over")) == 1
   open_word(tab, :dalo)
-  expect tab.texts(css(".use .names")) == ["Otto → Teo"]
+  expect pairs_listed(tab) == ["Otto → Teo"]
 }
 
 test "a save that lists a verse or a pair twice gives a fresh game" {
@@ -86,7 +87,7 @@ test "a notebook that's filed under another language is in neither" {
       dalo_save(filed_under: "sevani", accepted: "[]", sung: ""),
     )
   )
-  expect tab.texts(css(".leaves small")) == ["0 of 7 sung", "0 of 7 defined"]
+  expect tallies(tab) == ["0 of 7 sung", "0 of 7 defined"]
   expect tab.count(css(".guest")) == 0 and tab.count(css(".start-over")) == 0
   tab.click("Nuli")
   expect_fresh_game(tab)
@@ -149,7 +150,7 @@ fn all_work_shown(tab: BrowserTab) -> List<Text> {
 
   turn_to(tab, "Lullaby")
   tab.click("Bring her dalo")
-  pages + tab.texts(css(".brought .name"))
+  pages + who_is_brought(tab)
 }
 
 test "whatever the player has made is still there after a reload" {
@@ -177,7 +178,7 @@ test "a verse isn't sung if another tab has started its language over" {
   pick(first, ["Bring her dalo", "Lev", "Dov", "Rafe", "Teo", "Emil", "Kit", "Cal", "Finn"])
   pick(second, ["Start Nuli over", "Forget it all"])
   expect headline(first) == "Pick someone to speak." and first.count(css(".brought")) == 0
-  expect first.texts(css(".leaves small")) == ["0 of 5 sung", "0 of 6 defined"]
+  expect tallies(first) == ["0 of 5 sung", "0 of 6 defined"]
 }
 
 test "two tabs in different languages each hear and forget in their own" {
@@ -186,8 +187,8 @@ test "two tabs in different languages each hear and forget in their own" {
   pick(nuli, ["Otto", "Teo"])
   pick(sevani, ["Otto", "Hana"])
   pick(nuli, ["Kit"])
-  expect nuli.texts(css(".relative:has(.tag) .name")) == ["Teo", "Kit"]
-  expect sevani.texts(css(".relative:has(.tag) .name")) == ["Hana"]
+  expect who_is_tagged(nuli) == ["Teo", "Kit"]
+  expect who_is_tagged(sevani) == ["Hana"]
 
   pick(nuli, ["Start Nuli over", "Forget it all", "Otto"])
   expect nuli.count(css(".tag")) == 0

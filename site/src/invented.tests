@@ -4,10 +4,9 @@ import ./rules/family { Pair, Person, all_pairs, baby }
 import ./rules/guests { guests }
 import ./rules/language { Language, inherited_languages }
 import ./rules/verses { lullaby }
-import ./test_helpers/player {
-  define, headline, more, open_number, open_word, pick, sing, text_of, turn_to,
-}
+import ./test_helpers/player { define, more, open_number, open_word, pick, sing, turn_to }
 import ./test_helpers/saves { finished, nearly_finished, opened_with }
+import ./test_helpers/shown { headline, text_of, who_is_tagged }
 
 with test_tabs
 
@@ -88,7 +87,7 @@ fn expect_all_terms(tab: BrowserTab, language: Language) {
   for speaker in Person.all {
     tab.press("escape")
     tab.press_in(speaker.label, "enter")
-    (names, tags) = (tab.texts(css(".relative:has(.tag) .name")), tab.texts(css(".tag")))
+    (names, tags) = (who_is_tagged(tab), tab.texts(css(".tag")))
     expect Set.of(List.filled_by(names.size, i => "{names[i]} {tags[i]}")) == Set.of(
       all_pairs()
         .filter(pair => pair.speaker == speaker)

@@ -1,10 +1,9 @@
 // Turning the tree round, to see who else calls someone by a word.
 import test_tabs { BoundingBox, BrowserTab, css, open_tab }
 import ./rules/language { Language }
-import ./test_helpers/player {
-  define, headline, open_number, open_word, pick, sing, text_of, turn_to,
-}
+import ./test_helpers/player { define, open_number, open_word, pick, sing, turn_to }
 import ./test_helpers/saves { Pointer, finished, nothing_sung, opened_in, opened_with, save_key }
+import ./test_helpers/shown { headline, pairs_listed, tallies, text_of, who_is_picked, who_is_tagged }
 import ./test_helpers/sight { is_within, windows }
 import ./wording { listed }
 
@@ -17,15 +16,13 @@ fn choose(tab: BrowserTab, names: [Str]) {
   for name in names { tab.press_in(name, "enter") }
 }
 
-fn picked(tab: BrowserTab) -> List<Text> { tab.texts(css(".relative[aria-pressed=true] .name")) }
-
 // The caption, the tags and what a screen reader is told all have just these names.
 fn expect_look(tab: BrowserTab, said: Str, names: Str) {
   [count, _, _, other, word] = said.words().list() else panic("a headline has five words")
   expect tab.texts(css(".says[role=status] p")) == [said, names]
-  expect picked(tab) == [other]
+  expect who_is_picked(tab) == [other]
 
-  tagged = tab.texts(css(".relative:has(.tag) .name"))
+  tagged = who_is_tagged(tab)
   expect listed(tagged.map(name => name[..])) == names and "{tagged.size}" == count
   expect tab.texts(css(".tag")).all(tag => tag == word)
   expect tab.texts(css(".relative[aria-description$=', calls {other} {word}'] .name")) == tagged
@@ -35,7 +32,7 @@ fn expect_look(tab: BrowserTab, said: Str, names: Str) {
 
 fn expect_nobody_picked(tab: BrowserTab) {
   expect headline(tab) == "Pick someone to speak."
-  expect picked(tab) == [] and tab.count(css(".tag")) == 0
+  expect who_is_picked(tab) == [] and tab.count(css(".tag")) == 0
 }
 
 test "a defined word can be seen from the other end, and one that's only heard can't" {
@@ -62,14 +59,14 @@ test "picking someone ends a look and makes them the speaker, and nothing has be
   choose(tab, ["Lev", "Runa"])
   saved = tab.stored(:local, save_key)
   choose(tab, [who_else_her, "Teo"])
-  expect headline(tab) == "What does Teo call…" and picked(tab) == ["Teo"]
-  expect tab.texts(css(".relative:has(.tag) .name")) == ["Runa", "Gret", "Dela", "Vida", "Wen"]
+  expect headline(tab) == "What does Teo call…" and who_is_picked(tab) == ["Teo"]
+  expect who_is_tagged(tab) == ["Runa", "Gret", "Dela", "Vida", "Wen"]
   expect tab.attribute("Runa", "aria-description") == "female, aged 52, called nema"
   expect tab.stored(:local, save_key) == saved
 
   tab.reload()
   open_word(tab, :nema)
-  expect tab.texts(css(".evidence .names")) == ["Lev → Runa"]
+  expect pairs_listed(tab) == ["Lev → Runa"]
 }
 
 test "the person who's looked at, and the one who was asked, become the speaker like anyone else" {
@@ -154,7 +151,7 @@ test "starting over in another tab ends a look, even once the word is defined ag
   pick(second, ["Start Torru over", "Forget it all"])
   expect_nobody_picked(first)
   define(second, :toba)
-  expect first.texts(css(".leaves small")).last() == "1 of 7 defined"
+  expect tallies(first).last() == "1 of 7 defined"
   expect_nobody_picked(first)
 }
 

@@ -3,16 +3,13 @@ import ./test_helpers/player { pick }
 import ./test_helpers/saves {
   finished, nearly_finished, older_save, opened_in, opened_with, save_key,
 }
+import ./test_helpers/shown { language_shown, notice, tallies, who_is_tagged }
 import ./test_helpers/sight { is_within, windows }
 
 with test_tabs
 
 const ishka_lost = "Your Ishka notebook couldn’t be read, so it has started over."
 const some_lost = "Some saved progress couldn’t be read."
-
-fn notice(tab: BrowserTab) -> List<Text> { tab.texts(css("[role=alert] p")) }
-
-fn tallies(tab: BrowserTab) -> List<Text> { tab.texts(css(".leaves small")) }
 
 fn is_in_storage(tab: BrowserTab, text: Str) -> Bool {
   tab.stored_keys(:local).any(key => tab.stored(:local, key) == text)
@@ -69,7 +66,7 @@ test "lost numbers are named after the four, lowest first, and a sound one is ke
   tab.reload()
   expect notice(tab) == said and tab.is_visible("Start No. 5 over")
   tab.click("Otto")
-  expect tab.texts(css(".relative:has(.tag) .name")) == ["Teo", "Kit"]
+  expect who_is_tagged(tab) == ["Teo", "Kit"]
 }
 
 test "a save that can't be read at all gives a fresh game, and says so" {
@@ -164,7 +161,7 @@ test "in any window, the longest notice hides nothing" {
 test "an older save is as it was, and opens in Nuli if its last language is unknown" {
   last = each("nuli", "elvish")
   tab = opened_with(older_save.replace(`"last_language":"nuli"`, "\"last_language\":\"{last}\""))
-  expect tab.texts(css(".languages [aria-pressed=true]")) == ["Nuli"]
+  expect language_shown(tab) == "Nuli"
   expect notice(tab) == [] and tallies(tab) == ["4 of 5 sung", "6 of 6 defined"]
   tab.click("Ishka")
   tab.reload()
@@ -182,7 +179,7 @@ test "a misspelled part is told until OK is pressed, and the rest and the old te
   expect notice(tab) == [some_lost] and tallies(tab) == ["0 of 5 sung", "6 of 6 defined"]
 
   pick(tab, ["Sevani", "Otto"])
-  expect tab.texts(css(".relative:has(.tag) .name")) == ["Teo"]
+  expect who_is_tagged(tab) == ["Teo"]
   tab.click("Kit")
   tab.reload()
   expect notice(tab) == [some_lost]

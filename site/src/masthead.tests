@@ -1,6 +1,7 @@
 import test_tabs { css, open_tab, wait }
 import ./rules/language { Language }
-import ./test_helpers/player { define, finish, headline, pick, text_of, turn_to }
+import ./test_helpers/player { define, finish, pick, turn_to }
+import ./test_helpers/shown { headline, language_shown, tallies, text_of }
 
 with test_tabs
 
@@ -16,7 +17,7 @@ test "each language has its own words for a pair, and its own notebook" {
   expect headline(tab) == "Otto calls Teo vetu"
 
   tab.reload()
-  expect text_of(tab, ".languages [aria-pressed=true]") == "Sevani"
+  expect language_shown(tab) == "Sevani"
   pick(tab, ["Nuli", "Otto"])
   expect tab.texts(css(".tag")) == ["dalo"]
 }
@@ -53,11 +54,11 @@ test "starting over forgets one language, and only once that's confirmed" {
   turn_to(tab, "Lullaby")
   tab.click("Start Sevani over")
   tab.press("escape")
-  expect tab.texts(css(".leaves small")).last() == "1 of 7 defined"
+  expect tallies(tab).last() == "1 of 7 defined"
   pick(tab, ["Start Sevani over", "Forget it all"])
-  expect tab.texts(css(".leaves small")).last() == "0 of 7 defined"
+  expect tallies(tab).last() == "0 of 7 defined"
   tab.click("Nuli")
-  expect tab.texts(css(".leaves small")).last() == "1 of 6 defined"
+  expect tallies(tab).last() == "1 of 6 defined"
 }
 
 test "the help opens and closes, and leaves the speaker as they were" {

@@ -1,7 +1,8 @@
 // What one tab says, after another has changed the notebook that it was speaking of.
 import test_tabs { BrowserTab, css, open_tab }
-import ./test_helpers/player { headline, pick, text_of }
+import ./test_helpers/player { pick }
 import ./test_helpers/saves { opened_with, played }
+import ./test_helpers/shown { headline, text_of, who_is_brought }
 
 with test_tabs
 
@@ -38,7 +39,7 @@ const lulo: List<Str> = ["Fia", "Pip", "Remy", "Lark"]
 
 fn sing_for_lulo(tab: BrowserTab) {
   tab.click("Bring her lulo")
-  brought = tab.texts(css(".brought .name"))
+  brought = who_is_brought(tab)
   for name in lulo + ["Gus"] {
     if brought.has(name) != lulo.has(name) { choose(tab, [name]) }
   }
@@ -49,7 +50,7 @@ fn sing_for_lulo(tab: BrowserTab) {
 // Holds the caption to what the tree and the lullaby show.
 fn expect_true_caption(tab: BrowserTab) {
   (said, detail) = (headline(tab), text_of(tab, ".detail"))
-  brought = tab.texts(css(".brought .name"))
+  brought = who_is_brought(tab)
   expect not said.contains("has no word")
   if said.starts_with("Bring everyone") {
     expect text_of(tab, ".verse[aria-current=true] .errand").starts_with("lulo: anyone who")

@@ -3,9 +3,8 @@ import test_tabs { BoundingBox, BrowserTab, css, open_tab }
 import ./rules/definition { Trait }
 import ./rules/language { invented_languages }
 import ./test_helpers/player { open_number, open_word, pick }
-import ./test_helpers/saves {
-  finished, nothing_sung, opened_in, opened_with, played, twenty_finished,
-}
+import ./test_helpers/saves { finished, nothing_sung, opened_in, opened_with, played, twenty_finished }
+import ./test_helpers/shown { language_shown }
 import ./test_helpers/sight { is_within, windows }
 
 with test_tabs
@@ -158,7 +157,7 @@ test "in any window, the five language buttons are apart, and each has room for 
   tab.resize(320, 568)
   for name in ["Nuli", "Sevani", "Torru", "Ishka"] {
     tab.click(css(".languages button", showing: name))
-    expect tab.texts(css(".languages [aria-pressed=true]")) == [name]
+    expect language_shown(tab) == name
   }
 
   tab.click("More")
@@ -182,7 +181,7 @@ test "on the smallest phone, the keyboard brings each of twenty numbers into sig
 
   expect is_within(tab.bounding_box(css(".chooser")), window)
   for key in ["shift+tab", "enter"] { tab.press(key) }
-  expect tab.texts(css(".languages [aria-pressed=true]")) == ["No. 998"]
+  expect language_shown(tab) == "No. 998"
 }
 
 // In thousandths of an em, in the bold italic of the font that the tests' browser uses.

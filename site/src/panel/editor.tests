@@ -1,5 +1,6 @@
 import test_tabs { css, open_tab }
-import ../test_helpers/player { define, headline, open_word, pick, text_of }
+import ../test_helpers/player { define, open_word, pick }
+import ../test_helpers/shown { headline, pairs_listed, pieces_pressed, text_of, who_is_tagged }
 
 with test_tabs
 
@@ -43,7 +44,7 @@ test "once a word is defined, the tree shows it for any speaker but the baby" {
   tab = open_tab("/")
   define(tab, :keki)
   tab.click("Joss")
-  expect tab.texts(css(".relative:has(.tag) .name")) == ["Gus", "Lena", "Nils", "Eve"]
+  expect who_is_tagged(tab) == ["Gus", "Lena", "Nils", "Eve"]
   pick(tab, ["New speaker", "Una"])
   expect tab.count(css(".tag")) == 0
 }
@@ -54,7 +55,7 @@ test "meanings are edited one at a time, and can be removed" {
   pick(tab, ["male", "Another meaning", "older", "Another meaning", "siblings"])
   expect tab.is_disabled("Another meaning")
   tab.click("Meaning 2")
-  expect tab.texts(css(".piece[aria-pressed=true]")) == ["older"]
+  expect pieces_pressed(tab) == ["older"]
   tab.click("Remove")
   expect text_of(tab, ".sentence") == "nema anyone who is male; also anyone who is my sibling."
   pick(tab, ["Remove", "Clear"])
@@ -69,7 +70,7 @@ test "a half-written draft stays with its word, even after a reload" {
   expect tab.count(css(".piece[aria-pressed=true]")) == 0
   tab.reload()
   open_word(tab, :umbo)
-  expect tab.texts(css(".piece[aria-pressed=true]")) == ["older"]
+  expect pieces_pressed(tab) == ["older"]
 }
 
 test "two tabs that edit one draft both see all of it" {
@@ -88,11 +89,11 @@ test "the notebook marks each heard pair that the draft gets wrong" {
   open_word(tab, :nema)
   expect tab.count(css(".mark")) == 0
   pick(tab, ["1 above", "direct line"])
-  expect tab.texts(css(".use .names")) == ["Joss → Dov", "Joss → Zia", "Joss → Sana"]
+  expect pairs_listed(tab) == ["Joss → Dov", "Joss → Zia", "Joss → Sana"]
   expect tab.texts(css(".use:has(.right) .names")) == ["Joss → Sana"]
   expect tab.texts(css(".wrong")) == ["picked, but dalo", "left out"]
   pick(tab, ["direct line", "two sisters"])
-  expect tab.texts(css(".use .names")) == ["Joss → Sana", "Joss → Zia"]
+  expect pairs_listed(tab) == ["Joss → Sana", "Joss → Zia"]
 }
 
 test "the tree rings whom the draft picks for the speaker, but not for the baby" {

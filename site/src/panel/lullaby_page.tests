@@ -1,5 +1,6 @@
 import test_tabs { BrowserTab, css, open_tab }
-import ../test_helpers/player { define, headline, pick, text_of, turn_to }
+import ../test_helpers/player { define, pick, turn_to }
+import ../test_helpers/shown { headline, tallies, text_of, who_is_brought }
 
 with test_tabs
 
@@ -28,7 +29,7 @@ test "a verse asks for its words before its guests" {
   define(tab, :lulo)
   turn_to(tab, "Lullaby")
   expect tab.texts(css(".errand .primary")) == ["Bring her nema", "Bring her lulo"]
-  expect tab.texts(css(".leaves small")) == ["0 of 5 sung", "2 of 6 defined"]
+  expect tallies(tab) == ["0 of 5 sung", "2 of 6 defined"]
 }
 
 test "a verse is sung only with exactly the right guests" {
@@ -51,7 +52,7 @@ test "a verse is sung only with exactly the right guests" {
     == "Your keki come, and bring a boat to set their pimi’s dreams afloat."
   expect text_of(tab, ".sung .errand")
     == "Gus, Lena, Joss, Bea, Ash, Tess, Otto, Ida, Suvi, Nils and Eve came."
-  expect tab.texts(css(".leaves small")).first() == "1 of 5 sung"
+  expect tallies(tab).first() == "1 of 5 sung"
 
   pick(tab, ["Una", "Otto"])
   expect headline(tab) == "Una will call Otto keki"
@@ -65,7 +66,7 @@ test "a gathering that's broken off for a question keeps its guests" {
   expect headline(tab) == "Ida calls Otto keki"
   expect tab.count(css(".brought")) == 0
   tab.click("Bring her keki")
-  expect tab.texts(css(".brought .name")) == ["Ash", "Ida"]
+  expect who_is_brought(tab) == ["Ash", "Ida"]
 }
 
 test "the guests who were chosen for a verse are still chosen after a reload" {
@@ -73,7 +74,7 @@ test "the guests who were chosen for a verse are still chosen after a reload" {
   for name in ["Ash", "Ida"] { tab.press_in(name, "enter") }
   tab.reload()
   tab.click("Bring her keki")
-  expect tab.texts(css(".brought .name")) == ["Ash", "Ida"]
+  expect who_is_brought(tab) == ["Ash", "Ida"]
 }
 
 test "someone chosen for one verse, who then comes with another, is no longer in the way" {

@@ -1,5 +1,6 @@
 import test_tabs { css, open_tab }
-import ../test_helpers/player { headline, open_word, pick, text_of }
+import ../test_helpers/player { open_word, pick }
+import ../test_helpers/shown { headline, pairs_listed, text_of }
 
 with test_tabs
 
@@ -7,7 +8,7 @@ test "a word's page lists who was heard to say it, latest first and once each" {
   tab = open_tab("/")
   pick(tab, ["Joss", "Pia", "Dov", "Sana", "Pia"])
   open_word(tab, :nema)
-  expect tab.texts(css(".use .names")) == ["Joss → Sana", "Joss → Pia"]
+  expect pairs_listed(tab) == ["Joss → Sana", "Joss → Pia"]
   expect tab.texts(css(".use .route")) == ["his mother", "his mother’s brother’s wife"]
 
   tab.click(css(".use", showing: "Sana"))
@@ -22,7 +23,7 @@ test "the word in an answer opens its page" {
   tab = open_tab("/")
   pick(tab, ["Joss", "Dov"])
   tab.click(css(".headline .word"))
-  expect tab.texts(css(".use .names")) == ["Joss → Dov"]
+  expect pairs_listed(tab) == ["Joss → Dov"]
 }
 
 test "each example is a new pair" {
@@ -31,7 +32,7 @@ test "each example is a new pair" {
   tab.click("An example")
   expect headline(tab) == "Oda calls Bram keki"
   tab.click("An example")
-  expect tab.texts(css(".use .names")) == ["Runa → Ivo", "Oda → Bram"]
+  expect pairs_listed(tab) == ["Runa → Ivo", "Oda → Bram"]
 }
 
 test "a near miss names two pairs, and the one thing that parts them" {
@@ -43,7 +44,7 @@ test "a near miss names two pairs, and the one thing that parts them" {
   expect text_of(tab, ".hint")
     == "Runa calls Ivo keki, but Vida calls Osk pimi. The only difference is Age."
   expect headline(tab) == "Vida calls Osk pimi"
-  expect tab.texts(css(".use .names")) == ["Runa → Ivo"]
+  expect pairs_listed(tab) == ["Runa → Ivo"]
   tab.click("Runa calls Ivo")
   expect headline(tab) == "Runa calls Ivo keki"
 

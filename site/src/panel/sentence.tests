@@ -5,8 +5,9 @@ import ../rules/answers { answer, inherited_words }
 import ../rules/definition { Definition, Sense, Trait }
 import ../rules/language { Language, inherited_languages }
 import ../rules/progress { Progress }
-import ../test_helpers/player { open_word, pick, text_of }
+import ../test_helpers/player { open_word, pick }
 import ../test_helpers/saves { opened_in }
+import ../test_helpers/shown { text_of }
 import ../test_helpers/sight { is_within, windows }
 import ../wording { piece_label }
 

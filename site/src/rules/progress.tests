@@ -1,4 +1,5 @@
 import json
+import ../test_helpers/player { define, sing }
 import ../test_helpers/saves { finished, nearly_finished }
 import ./answers { answer }
 import ./coinage { Coinage }

@@ -6,10 +6,6 @@ import ../rules/language { Language, Word }
 import ../rules/verses { Verse, lullaby }
 import ../wording { piece_label }
 
-pub fn text_of(tab: BrowserTab, selector: Str) -> Text { tab.texts(css(selector)).join(" ") }
-
-pub fn headline(tab: BrowserTab) -> Text { text_of(tab, ".headline") }
-
 pub fn pick(tab: BrowserTab, names: [Str]) {
   for name in names { tab.click(name) }
 }

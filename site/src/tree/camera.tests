@@ -1,7 +1,7 @@
 import random
 import test_tabs { BoundingBox, BrowserTab, css, open_tab, wait }
-import ../test_helpers/player { headline, text_of }
 import ../test_helpers/saves { nearly_finished, nothing_sung, opened_in, opened_with }
+import ../test_helpers/shown { headline, text_of, who_is_brought, who_is_picked }
 import ../test_helpers/sight { is_within }
 import ./layout { reading_order }
 
@@ -55,7 +55,7 @@ test "a press picks anyone whom the frame cuts, and the tree stays still under i
     wait(300ms)
     expect tab.bounding_box(css("#picture")) == picture
     tab.pointer_up()
-    expect tab.texts(css(".relative[aria-pressed=true] .name")) == [reading_order[i].label]
+    expect who_is_picked(tab) == [reading_order[i].label]
     tab.press("escape")
     pressed += 1
   }
@@ -116,7 +116,7 @@ test "a click on Bring her shows who has the keyboard, and so does Enter after a
   wait(2s)
   expect tab.is_focused("Mira") and not is_in_view(tab, "Mira")
   tab.press("enter")
-  expect tab.texts(css(".brought .name")) == ["Mira"] and is_in_frame(tab)
+  expect who_is_brought(tab) == ["Mira"] and is_in_frame(tab)
 }
 
 test "on a phone, the arrow keys don't stop on Fia with her name cut off" {
