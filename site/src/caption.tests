@@ -16,7 +16,7 @@ test "the longest answer fits its caption, and the page fits the window" {
   tab.resize(width, height)
   tab.click("Ishka")
   open_word(tab, :mido)
-  for name in ["Hal", "Wen"] { tab.press_in(name, "enter") }
+  pick(tab, ["Hal", "Wen"], using: :keyboard)
   expect headline(tab) == "Hal calls Wen mido"
   expect tab.is_visible("Wen is his wife’s sister’s daughter’s husband’s father’s brother’s wife.")
 
@@ -45,7 +45,7 @@ const described: List<(Str, Str, Str)> = [
 test "the caption gives each trait of a pair by its right name" {
   tab = open_tab("/")
   for (speaker, other, traits) in described {
-    for name in [speaker, other] { tab.press_in(name, "enter") }
+    pick(tab, [speaker, other], using: :keyboard)
     expect text_of(tab, ".traits dt") == "Generation Link Side Sex Age Likeness"
     expect tab.texts(css(".traits dd")).join(", ") == traits
     tab.press("escape")

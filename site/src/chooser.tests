@@ -70,7 +70,7 @@ test "each number has its own notebook, which is listed until it starts over" {
   tab = opened_with(nearly_finished())
   (first, twelve) = (Language.invented(417).words()[0], Language.invented(12))
   open_number(tab, "417")
-  for name in ["Mira", "Teo"] { tab.press_in(name, "enter") }
+  pick(tab, ["Mira", "Teo"], using: :keyboard)
   open_word(tab, first)
   tab.click("1 above")
   open_number(tab, "12")
@@ -114,10 +114,10 @@ test "tabs share a number's notebook, and each plays its own number" {
   open_number(first, "417")
   open_number(second, "12")
   second.click("No. 12")
-  for name in ["Mira", "Teo"] { first.press_in(name, "enter") }
+  pick(first, ["Mira", "Teo"], using: :keyboard)
   expect second.texts(css(".chooser li")) == ["No. 417, 0 of 6 sung"]
   second.click("No. 417, 0 of 6 sung")
-  for name in ["Mira", "Kit"] { second.press_in(name, "enter") }
+  pick(second, ["Mira", "Kit"], using: :keyboard)
   expect who_is_tagged(first) == ["Teo", "Kit"]
   expect saved_in(first).notebook(:invented(12)).is_empty()
 }

@@ -1,18 +1,12 @@
 // The number of pairs that the ending gives.
 import test_tabs { BrowserTab, css, open_tab }
-import ./test_helpers/player { finish, pick }
+import ./test_helpers/player { ask, finish, pick }
 import ./test_helpers/saves { older_save, opened_with, save_key }
 import ./test_helpers/shown { text_of }
 
 with test_tabs
 
 fn ending(tab: BrowserTab) -> Text { text_of(tab, ".farewell p").cut('.').0 }
-
-fn ask_lev(tab: BrowserTab, others: [Str]) {
-  tab.press("escape")
-  tab.press_in("Lev", "enter")
-  for name in others { tab.press_in(name, "enter") }
-}
 
 fn pairs_saved(tab: BrowserTab) -> Int {
   (tab.stored(:local, save_key) else "").split_text(`"speaker"`).size - 1
@@ -21,9 +15,9 @@ fn pairs_saved(tab: BrowserTab) -> Int {
 test "the ending gives the pairs heard before it, until the language is started over" {
   set_time_limit(3m)
   tab = open_tab("/")
-  ask_lev(tab, ["Runa", "Oda"])
+  ask(tab, "Lev", ["Runa", "Oda"])
   finish(tab, :nuli)
-  ask_lev(tab, ["Teo", "Kit", "Mira"])
+  ask(tab, "Lev", ["Teo", "Kit", "Mira"])
   expect ending(tab) == "You learned Nuli after hearing 2 pairs"
   tab.reload()
   for it in [tab, open_tab("/")] {
@@ -33,7 +27,7 @@ test "the ending gives the pairs heard before it, until the language is started 
   expect pairs_saved(tab) == 5
 
   pick(tab, ["Start Nuli over", "Forget it all"])
-  ask_lev(tab, ["Runa"])
+  ask(tab, "Lev", ["Runa"])
   finish(tab, :nuli)
   expect ending(tab) == "You learned Nuli after hearing 1 pair"
 }
@@ -48,7 +42,7 @@ test "a language that was finished before the number was saved keeps the one tha
       .replace(`"lamp"]`, `"lamp","star"]`)
   )
   expect ending(tab) == "You learned Nuli after hearing 5 pairs"
-  ask_lev(tab, ["Gret", "Dela"])
+  ask(tab, "Lev", ["Gret", "Dela"])
   expect ending(tab) == "You learned Nuli after hearing 5 pairs"
   tab.reload()
   expect ending(tab) == "You learned Nuli after hearing 5 pairs"

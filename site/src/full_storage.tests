@@ -2,7 +2,7 @@
 import test_tabs { BrowserTab, css, open_tab, role, wait }
 import ./rules/verses { Verse }
 import ./rules/language { Word }
-import ./test_helpers/player { define, open_word, pick, sing, turn_to }
+import ./test_helpers/player { ask, define, open_word, pick, sing, turn_to }
 import ./test_helpers/saves { finished, nothing_sung, opened_with, save_key }
 import ./test_helpers/shown { headline, notice, pairs_listed, tallies, who_is_tagged }
 
@@ -10,22 +10,15 @@ with test_tabs
 
 const warning = "Your changes couldn't be saved on this device. Dismiss"
 
-// A real click or key would need Chromium, which is much slower.
-fn ask(tab: BrowserTab, speaker: Str, other: Str) {
-  tab.press("escape")
-  for name in [speaker, other] { tab.fire_event(name, "click") }
-}
-
 // Those for whom the tree gives this speaker's word.
 fn tagged_for(tab: BrowserTab, speaker: Str) -> List<Text> {
-  tab.press("escape")
-  tab.fire_event(speaker, "click")
+  ask(tab, speaker, [])
   who_is_tagged(tab)
 }
 
 fn ask_without_room(tab: BrowserTab, speaker: Str, other: Str) {
   tab.set_storage_full(true)
-  ask(tab, speaker, other)
+  ask(tab, speaker, [other])
   expect tab.texts(role(:alert)) == [warning]
   tab.click("Dismiss")
   tab.set_storage_full(false)
@@ -34,12 +27,12 @@ fn ask_without_room(tab: BrowserTab, speaker: Str, other: Str) {
 test "a tab saves again once there's room, though another has saved first" {
   set_time_limit(2m)
   first = open_tab("/")
-  ask(first, "Lev", "Oda")
+  ask(first, "Lev", ["Oda"])
   ask_without_room(first, "Lev", "Runa")
 
   second = open_tab("/")
   second.click("Sevani")
-  ask(second, "Otto", "Teo")
+  ask(second, "Otto", ["Teo"])
   second.close()
 
   define(first, :nema)
@@ -75,12 +68,12 @@ type Play = ask | sing | start_over | visit_sevani
 // Two tabs each have their own relative and verse, so that their play can be told apart.
 fn carry_out(tab: BrowserTab, play: Play, relative: Str, verse: Verse) {
   match play {
-    :ask => ask(tab, "Lev", relative)
+    :ask => ask(tab, "Lev", [relative])
     :sing => sing(tab, verse)
     :start_over => pick(tab, ["Start Nuli over", "Forget it all"])
     :visit_sevani => {
       tab.click("Sevani")
-      ask(tab, "Lev", relative)
+      ask(tab, "Lev", [relative])
       tab.click("Nuli")
     }
   }
@@ -107,7 +100,7 @@ test "whatever two tabs play, nothing saved is undone, and nothing unsaved goes 
   (unsaved, saved) = (each(Play.all), each(Play.all))
   first = opened_with(nothing_sung())
   first.click("Mute")
-  ask(first, "Lev", "Runa")
+  ask(first, "Lev", ["Runa"])
   start = progress_shown(first)
   expect start == ["Lev → Runa"]
 
@@ -143,10 +136,10 @@ test "once there's room, play is saved whatever comes next, and the next failure
   first.click("Mute")
   ask_without_room(first, "Lev", "Runa")
   second = open_tab("/")
-  if each(false, true) { ask(second, "Otto", "Teo") }
+  if each(false, true) { ask(second, "Otto", ["Teo"]) }
   sequel = each(Sequel.all)
   match sequel {
-    :plays_on => ask(first, "Bea", "Zia")
+    :plays_on => ask(first, "Bea", ["Zia"])
     :waits => wait(5s)
     :reloads => first.reload()
     :closes => first.close()
@@ -159,7 +152,7 @@ test "once there's room, play is saved whatever comes next, and the next failure
 test "play that can't be joined goes from the page, and every tab says so until OK is pressed" {
   set_time_limit(2m)
   first = open_tab("/")
-  ask(first, "Lev", "Oda")
+  ask(first, "Lev", ["Oda"])
   ask_without_room(first, "Lev", "Runa")
   second = open_tab("/")
   pick(second, ["Start Nuli over", "Forget it all"])
@@ -177,11 +170,11 @@ test "two tabs that both had no room keep each other's play" {
   set_time_limit(2m)
   (first, second) = (open_tab("/"), open_tab("/"))
   for tab in [first, second] { tab.set_storage_full(true) }
-  ask(first, "Lev", "Oda")
-  ask(second, "Lev", "Runa")
+  ask(first, "Lev", ["Oda"])
+  ask(second, "Lev", ["Runa"])
   for tab in [first, second] { tab.set_storage_full(false) }
-  ask(first, "Lev", "Teo")
-  ask(second, "Lev", "Kit")
+  ask(first, "Lev", ["Teo"])
+  ask(second, "Lev", ["Kit"])
   first.reload()
   expect tagged_for(first, "Lev") == ["Oda", "Runa", "Teo", "Kit"]
 }
@@ -197,7 +190,7 @@ test "a tab that missed another's save joins it all the same, and keeps its game
     if is_cleared { none } else { finished(languages: [:torru]) },
     is_heard: false,
   )
-  ask(tab, "Lev", "Oda")
+  ask(tab, "Lev", ["Oda"])
   tab.reload()
   expect tagged_for(tab, "Lev") == ["Oda", "Runa"]
   expect tab.texts(css(".languages button:has(svg)"))

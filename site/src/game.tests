@@ -2,9 +2,11 @@ import random
 import test_tabs { BrowserTab, css, open_tab }
 import ./rules/definition { Piece, Trait }
 import ./rules/family { all_pairs }
-import ./test_helpers/player { define, open_word, pick, turn_to }
+import ./test_helpers/player { ask, define, open_word, pick, turn_to }
 import ./test_helpers/saves { nearly_finished, opened_with, save_key }
-import ./test_helpers/shown { headline, language_shown, pairs_listed, tallies, text_of, who_is_brought, who_is_tagged }
+import ./test_helpers/shown {
+  headline, language_shown, pairs_listed, tallies, text_of, who_is_brought, who_is_tagged,
+}
 import ./wording { piece_label }
 
 with test_tabs
@@ -124,7 +126,7 @@ fn draw_session(seed: u64) -> List<Work> {
 fn carry_out(tab: BrowserTab, work: Work) {
   tab.press("escape")
   match work {
-    :ask(pair) => for person in [pair.speaker, pair.other] { tab.press_in(person.label, "enter") }
+    :ask(pair) => pick(tab, [pair.speaker.label, pair.other.label], using: :keyboard)
     :toggle(piece) => {
       open_word(tab, :nema)
       tab.click(piece_label(piece))

@@ -21,7 +21,7 @@ test "a number can be played from start to finish, and Una gives none of its ver
   for verse in lullaby(language) {
     guest = guests(verse)[0].label
     tab.press("escape")
-    for name in ["Una", guest] { tab.press_in(name, "enter") }
+    pick(tab, ["Una", guest], using: :keyboard)
     expect headline(tab) == "Una has no word for {guest} yet."
     sing(tab, verse)
   }
@@ -38,7 +38,7 @@ test "a number can be played from start to finish, and Una gives none of its ver
 test "once all four are finished, each of their endings offers another language" {
   set_time_limit(2m)
   tab = opened_with(finished(languages: inherited_languages + [no_417], last: no_417))
-  for name in ["Otto", "Teo"] { tab.press_in(name, "enter") }
+  pick(tab, ["Otto", "Teo"], using: :keyboard)
   expect text_of(tab, ".farewell p") == "You learned No. 417 after hearing 0 pairs."
   for language in inherited_languages {
     tab.click(language.label())
@@ -104,7 +104,7 @@ test "No. 417 is the same in a fresh browser, and after No. 5 and Torru" {
   tab = opened_with(finished(languages: earlier + [no_417]))
   if not is_fresh {
     open_number(tab, "5")
-    for name in ["Otto", "Teo", "Torru", "Otto", "Teo"] { tab.press_in(name, "enter") }
+    pick(tab, ["Otto", "Teo", "Torru", "Otto", "Teo"], using: :keyboard)
   }
 
   open_number(tab, "417")

@@ -3,7 +3,9 @@ import test_tabs { BoundingBox, BrowserTab, css, open_tab }
 import ./rules/language { Language }
 import ./test_helpers/player { define, open_number, open_word, pick, sing, turn_to }
 import ./test_helpers/saves { Pointer, finished, nothing_sung, opened_in, opened_with, save_key }
-import ./test_helpers/shown { headline, pairs_listed, tallies, text_of, who_is_picked, who_is_tagged }
+import ./test_helpers/shown {
+  headline, pairs_listed, tallies, text_of, who_is_picked, who_is_tagged,
+}
 import ./test_helpers/sight { is_within, windows }
 import ./wording { listed }
 
@@ -11,10 +13,6 @@ with test_tabs
 
 const who_else_her = "Who else calls her that?"
 const who_else_him = "Who else calls him that?"
-
-fn choose(tab: BrowserTab, names: [Str]) {
-  for name in names { tab.press_in(name, "enter") }
-}
 
 // The caption, the tags and what a screen reader is told all have just these names.
 fn expect_look(tab: BrowserTab, said: Str, names: Str) {
@@ -37,12 +35,12 @@ fn expect_nobody_picked(tab: BrowserTab) {
 
 test "a defined word can be seen from the other end, and one that's only heard can't" {
   tab = open_tab("/")
-  choose(tab, ["Lev", "Runa"])
+  pick(tab, ["Lev", "Runa"], using: :keyboard)
   expect headline(tab) == "Lev calls Runa nema" and not tab.is_visible(who_else_her)
 
   define(tab, :nema)
   tab.press("escape")
-  choose(tab, ["Lev", "Runa"])
+  pick(tab, ["Lev", "Runa"], using: :keyboard)
   expect tab.count(css(".thread, .bubble")) == 2
   tab.click(who_else_her)
   expect_look(
@@ -56,9 +54,9 @@ test "a defined word can be seen from the other end, and one that's only heard c
 test "picking someone ends a look and makes them the speaker, and nothing has been saved" {
   tab = open_tab("/")
   define(tab, :nema)
-  choose(tab, ["Lev", "Runa"])
+  pick(tab, ["Lev", "Runa"], using: :keyboard)
   saved = tab.stored(:local, save_key)
-  choose(tab, [who_else_her, "Teo"])
+  pick(tab, [who_else_her, "Teo"], using: :keyboard)
   expect headline(tab) == "What does Teo call…" and who_is_picked(tab) == ["Teo"]
   expect who_is_tagged(tab) == ["Runa", "Gret", "Dela", "Vida", "Wen"]
   expect tab.attribute("Runa", "aria-description") == "female, aged 52, called nema"
@@ -72,7 +70,7 @@ test "picking someone ends a look and makes them the speaker, and nothing has be
 test "the person who's looked at, and the one who was asked, become the speaker like anyone else" {
   name = each("Runa", "Lev")
   tab = opened_with(nothing_sung())
-  choose(tab, ["Lev", "Runa", who_else_her, name])
+  pick(tab, ["Lev", "Runa", who_else_her, name], using: :keyboard)
   expect headline(tab) == "What does {name} call…"
 }
 
@@ -81,7 +79,7 @@ type Ending = escape | new_speaker | change_language | start_over | reload
 test "one relative calls Oda keki, until the look is ended with nobody picked" {
   tab = open_tab("/")
   define(tab, :keki)
-  choose(tab, ["Yeva", "Oda", who_else_her])
+  pick(tab, ["Yeva", "Oda", who_else_her], using: :keyboard)
   expect_look(tab, "1 relative calls Oda keki", "Yeva")
   match each(Ending.all) {
     :escape => tab.press("escape")
@@ -104,7 +102,7 @@ test "in No. 417, the keyboard turns the tree round, the rings go, and the focus
   define(tab, words[1])
   open_word(tab, words[2])
   tab.click("female")
-  choose(tab, ["Runa", "Bram"])
+  pick(tab, ["Runa", "Bram"], using: :keyboard)
   expect text_of(tab, ".legend") == "Dashed rings show whom your yeso picks for Runa."
   expect tab.count(css(".previewed")) > 0
 
@@ -123,28 +121,28 @@ test "in No. 417, the keyboard turns the tree round, the rings go, and the focus
 
 test "a look leaves Una out, and can't start from her, until that word's verse has been sung" {
   tab = opened_with(nothing_sung(languages: [:sevani], last: :sevani))
-  choose(tab, ["Una", "Lena"])
+  pick(tab, ["Una", "Lena"], using: :keyboard)
   expect headline(tab) == "Una has no word for Lena yet." and not tab.is_visible(who_else_her)
-  choose(tab, ["New speaker", "Bea", "Lena", who_else_her])
+  pick(tab, ["New speaker", "Bea", "Lena", who_else_her], using: :keyboard)
   expect_look(tab, "2 relatives call Lena sili", "Joss and Bea")
 
   sing(tab, :plume)
-  choose(tab, [each("Una", "Bea"), "Lena", who_else_her])
+  pick(tab, [each("Una", "Bea"), "Lena", who_else_her], using: :keyboard)
   expect_look(tab, "3 relatives call Lena sili", "Joss, Bea and Una")
 }
 
 test "Una can be the one who's looked at" {
   tab = opened_with(nothing_sung(languages: [:ishka], last: :ishka))
-  choose(tab, ["Mira", "Una", who_else_her])
+  pick(tab, ["Mira", "Una", who_else_her], using: :keyboard)
   expect_look(tab, "5 relatives call Una ena", "Oda, Yeva, Gret, Dela and Mira")
 }
 
 test "starting over in another tab ends a look, even once the word is defined again" {
   set_time_limit(2m)
   first = open_tab("/")
-  choose(first, ["Torru"])
+  pick(first, ["Torru"], using: :keyboard)
   define(first, :toba)
-  choose(first, ["Kit", "Osk", who_else_him])
+  pick(first, ["Kit", "Osk", who_else_him], using: :keyboard)
   expect_look(first, "7 relatives call Osk toba", "Teo, Emil, Kit, Finn, Ash, Otto and Remy")
 
   second = open_tab("/")
@@ -158,7 +156,7 @@ test "starting over in another tab ends a look, even once the word is defined ag
 test "a look goes on, and stays true, while another tab sings its verse and leaves its language" {
   set_time_limit(2m)
   first = opened_with(nothing_sung(languages: [:sevani, :nuli], last: :sevani))
-  choose(first, ["Bea", "Lena", who_else_her])
+  pick(first, ["Bea", "Lena", who_else_her], using: :keyboard)
 
   second = open_tab("/")
   sing(second, :plume)
@@ -192,7 +190,7 @@ test "on the smallest phone, the buttons and then all 34 names are in sight" {
   window = BoundingBox { x: 0.0, y: 0.0, width: 320.0, height: 568.0 }
   save = nothing_sung(languages: [:sevani], last: :sevani)
   tab = opened_in(320, 568, save, pointer: each(Pointer.all))
-  choose(tab, ["Osk", "Dela"])
+  pick(tab, ["Osk", "Dela"], using: :keyboard)
   expect_legible(tab)
   for name in ["Ask the other way", "New speaker", who_else_her] {
     expect is_within(tab.bounding_box(name), window)
@@ -217,12 +215,12 @@ test "in any window, the longest answer and the longest list fit, and don't move
     tab.bounding_box(css(".tree")).height
   })
 
-  choose(tab, ["Cora", "Edda"])
+  pick(tab, ["Cora", "Edda"], using: :keyboard)
   expect tab.is_visible(who_else_her)
   expect text_of(tab, ".detail")
     == "Edda is her mother’s sister’s daughter’s husband’s father’s brother’s daughter."
   if each(false, true) {
-    choose(tab, ["Wen", who_else_her])
+    pick(tab, ["Wen", who_else_her], using: :keyboard)
     expect headline(tab) == "45 relatives call Wen kimo"
   }
 
@@ -237,7 +235,7 @@ test "a double click starts a look, and doesn't end it" {
   set_time_limit(2m)
   tab = opened_in(320, 568, nothing_sung(languages: [:nuli]))
   if each(false, true) { tab.resize(1366, 768) }
-  choose(tab, ["Yeva", "Oda"])
+  pick(tab, ["Yeva", "Oda"], using: :keyboard)
   tab.double_click(who_else_her)
   expect headline(tab) == "1 relative calls Oda keki"
 }

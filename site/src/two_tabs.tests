@@ -6,10 +6,6 @@ import ./test_helpers/shown { headline, text_of, who_is_brought }
 
 with test_tabs
 
-fn choose(tab: BrowserTab, names: [Str]) {
-  for name in names { tab.press_in(name, "enter") }
-}
-
 // Two verses are left to sing: one for Una's keki, and one for her lulo, who are Fia, Pip, Remy and
 // Lark.
 fn two_tabs() -> (BrowserTab, BrowserTab) {
@@ -21,13 +17,13 @@ fn two_tabs() -> (BrowserTab, BrowserTab) {
 test "a tab stops asking for guests who have come in another tab" {
   (first, second) = two_tabs()
   first.click("Bring her lulo")
-  choose(second, ["Bring her lulo", "Fia", "Pip", "Remy", "Lark", "Sing the verse"])
+  pick(second, ["Bring her lulo", "Fia", "Pip", "Remy", "Lark", "Sing the verse"], using: :keyboard)
   expect headline(first) == "Pick someone to speak."
 }
 
 test "a tab doesn't say that Otto has no word for Teo, once another has started over" {
   (first, second) = two_tabs()
-  choose(first, ["Otto", "Teo"])
+  pick(first, ["Otto", "Teo"], using: :keyboard)
   pick(second, ["Start Nuli over", "Forget it all"])
   expect headline(first) == "Pick someone to speak."
 }
@@ -41,7 +37,7 @@ fn sing_for_lulo(tab: BrowserTab) {
   tab.click("Bring her lulo")
   brought = who_is_brought(tab)
   for name in lulo + ["Gus"] {
-    if brought.has(name) != lulo.has(name) { choose(tab, [name]) }
+    if brought.has(name) != lulo.has(name) { pick(tab, [name], using: :keyboard) }
   }
 
   tab.click("Sing the verse")
@@ -69,18 +65,18 @@ test "whatever two tabs do, the caption stays true" {
   (errand, meddling) = (each(Errand.all), each(Meddling.all))
   (first, second) = two_tabs()
   match errand {
-    :ask => choose(first, ["Otto", "Teo"])
+    :ask => pick(first, ["Otto", "Teo"], using: :keyboard)
     :gather => first.click("Bring her lulo")
-    :bring_a_stranger => choose(first, ["Bring her lulo", "Gus", "Sing the verse"])
-    :bring_too_few => choose(first, ["Bring her lulo", "Fia", "Sing the verse"])
+    :bring_a_stranger => pick(first, ["Bring her lulo", "Gus", "Sing the verse"], using: :keyboard)
+    :bring_too_few => pick(first, ["Bring her lulo", "Fia", "Sing the verse"], using: :keyboard)
     :sing => sing_for_lulo(first)
   }
 
   before = text_of(first, ".says")
   match meddling {
-    :ask => choose(second, ["Bea", "Zia"])
-    :choose_pip => if errand != :sing { choose(second, ["Bring her lulo", "Pip"]) }
-    :toggle_gus => if errand != :sing { choose(second, ["Bring her lulo", "Gus"]) }
+    :ask => pick(second, ["Bea", "Zia"], using: :keyboard)
+    :choose_pip => if errand != :sing { pick(second, ["Bring her lulo", "Pip"], using: :keyboard) }
+    :toggle_gus => if errand != :sing { pick(second, ["Bring her lulo", "Gus"], using: :keyboard) }
     :sing => if errand != :sing { sing_for_lulo(second) }
     :start_over => pick(second, ["Start Nuli over", "Forget it all"])
   }

@@ -3,7 +3,9 @@ import test_tabs { BoundingBox, BrowserTab, css, open_tab }
 import ./rules/definition { Trait }
 import ./rules/language { invented_languages }
 import ./test_helpers/player { open_number, open_word, pick }
-import ./test_helpers/saves { finished, nothing_sung, opened_in, opened_with, played, twenty_finished }
+import ./test_helpers/saves {
+  finished, nothing_sung, opened_in, opened_with, played, twenty_finished,
+}
 import ./test_helpers/shown { language_shown }
 import ./test_helpers/sight { is_within, windows }
 
@@ -12,7 +14,7 @@ with test_tabs
 test "on a phone that's held sideways, the panel doesn't cover the answer" {
   tab = open_tab("/")
   tab.resize(844, 390)
-  for name in ["Otto", "Teo"] { tab.press_in(name, "enter") }
+  pick(tab, ["Otto", "Teo"], using: :keyboard)
   expect not tab.bounding_box(css(".traits")).overlaps(tab.bounding_box(css(".panel")))
 }
 

@@ -71,7 +71,7 @@ test "a gathering that's broken off for a question keeps its guests" {
 
 test "the guests who were chosen for a verse are still chosen after a reload" {
   tab = ready_for_keki()
-  for name in ["Ash", "Ida"] { tab.press_in(name, "enter") }
+  pick(tab, ["Ash", "Ida"], using: :keyboard)
   tab.reload()
   tab.click("Bring her keki")
   expect who_is_brought(tab) == ["Ash", "Ida"]

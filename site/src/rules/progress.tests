@@ -1,5 +1,4 @@
 import json
-import ../test_helpers/player { define, sing }
 import ../test_helpers/saves { finished, nearly_finished }
 import ./answers { answer }
 import ./coinage { Coinage }

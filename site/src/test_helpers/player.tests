@@ -6,8 +6,25 @@ import ../rules/language { Language, Word }
 import ../rules/verses { Verse, lullaby }
 import ../wording { piece_label }
 
-pub fn pick(tab: BrowserTab, names: [Str]) {
-  for name in names { tab.click(name) }
+// The mouse or a key on a person moves a test to Chromium. A bare click event doesn't, so it's much
+// quicker.
+pub type Input = mouse | keyboard | bare_event
+
+// Picks each of these people, or presses each of these buttons.
+pub fn pick(tab: BrowserTab, labels: [Str], using: Input = :mouse) {
+  for label in labels {
+    match using {
+      :mouse => tab.click(label)
+      :keyboard => tab.press_in(label, "enter")
+      :bare_event => tab.fire_event(label, "click")
+    }
+  }
+}
+
+// Lets go of whoever was picked, and hears what the speaker calls each of the others.
+pub fn ask(tab: BrowserTab, speaker: Str, others: [Str]) {
+  tab.press("escape")
+  pick(tab, [speaker] + others, using: :bare_event)
 }
 
 pub fn turn_to(tab: BrowserTab, leaf: Str) { tab.click(css(".leaves [role=tab]", showing: leaf)) }
@@ -26,12 +43,11 @@ pub fn open_word(tab: BrowserTab, word: Word) {
   tab.click(css(".words [role=tab]", text: word.spelling()))
 }
 
-// Brings the verse's guests, by the keyboard, since the simulated browser is quick and has no
-// pointer.
+// Brings the verse's guests by the keyboard, which reaches them wherever the tree has been panned.
 pub fn sing(tab: BrowserTab, verse: Verse) {
   turn_to(tab, "Lullaby")
   tab.click("Bring her {verse.word().spelling()}")
-  for guest in guests(verse) { tab.press_in(guest.label, "enter") }
+  pick(tab, guests(verse).map(guest => guest.label), using: :keyboard)
   tab.click("Sing the verse")
 }
 
@@ -45,7 +61,7 @@ pub fn define(tab: BrowserTab, word: Word) {
   open_word(tab, word)
   for index, pieces in senses_of(word) {
     if index > 0 { tab.click("Another meaning") }
-    for piece in pieces { tab.click(piece_label(piece)) }
+    pick(tab, pieces.map(piece_label))
   }
 
   tab.click("Check")
