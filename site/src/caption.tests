@@ -6,7 +6,7 @@ import ./rules/progress { Progress }
 import ./test_helpers/player { open_word, pick }
 import ./test_helpers/saves { nothing_sung, opened_in }
 import ./test_helpers/shown { headline, text_of }
-import ./test_helpers/sight { is_within, windows }
+import ./test_helpers/sight { expect_caption_to_fit, is_within, windows }
 
 with test_tabs
 
@@ -19,15 +19,7 @@ test "the longest answer fits its caption, and the page fits the window" {
   pick(tab, ["Hal", "Wen"], using: :keyboard)
   expect headline(tab) == "Hal calls Wen mido"
   expect tab.is_visible("Wen is his wife’s sister’s daughter’s husband’s father’s brother’s wife.")
-
-  caption = tab.bounding_box(css(".caption"))
-  for part in tab.bounding_boxes(css(".headline, .detail, .traits, .caption .buttons")) {
-    expect part.y >= caption.y and part.y + part.height <= caption.y + caption.height
-  }
-
-  expect not tab.bounding_box(css(".caption .buttons"))
-    .overlaps(tab.bounding_box(css(".headline .word")))
-  expect not tab.overflows_horizontally(css("html"))
+  expect_caption_to_fit(tab)
   expect not tab.overflows_horizontally(css(".words"))
 }
 
@@ -52,16 +44,6 @@ test "the caption gives each trait of a pair by its right name" {
   }
 }
 
-// Each part of the caption is inside it, and clear of the others.
-fn expect_tidy_caption(tab: BrowserTab) {
-  caption = tab.bounding_box(css(".caption"))
-  parts = tab.bounding_boxes(css(".caption :is(.word, .detail, .definition, .traits, .buttons)"))
-  definition = tab.bounding_box(css(".definition"))
-  expect parts.all(part => is_within(part, caption))
-  expect parts.count(part => part.overlaps(definition)) == 1
-  expect not caption.overlaps(tab.bounding_box(css(".panel")))
-}
-
 test "on a phone, the caption has the definition for as long as guests are being picked" {
   tab = opened_in(390, 800, nothing_sung())
   tab.press_in("Bring her dalo", "enter")
@@ -78,7 +60,8 @@ test "on a phone, both of mido's meanings stay in sight after Mira is turned awa
   expect text_of(tab, ".detail") == "Mira isn’t her mido. Pick her again to send her back."
   expect text_of(tab, ".definition")
     == "mido: anyone who is in my generation or two or more generations from mine, and linked only by marriage; also anyone who is in my generation or two or more generations from mine, and linked by a sister and brother, and not on my father’s side."
-  expect_tidy_caption(tab)
+  expect tab.is_visible(css(".definition"))
+  expect_caption_to_fit(tab)
   window = BoundingBox { x: 0.0, y: 0.0, width: 390.0, height: 800.0 }
   for part in [".tree", ".caption"] { expect is_within(tab.bounding_box(css(part)), window) }
 }
@@ -112,7 +95,7 @@ test "wherever the panel is below the tree, a long definition fits, and doesn't 
     expect tab.is_visible(css(".definition")) == is_below
     if is_below {
       expect text_of(tab, ".definition").ends_with("and younger than me, and of the other sex.")
-      expect_tidy_caption(tab)
+      expect_caption_to_fit(tab)
     }
   }
 }

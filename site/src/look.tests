@@ -6,7 +6,7 @@ import ./test_helpers/saves { Pointer, finished, nothing_sung, opened_in, opened
 import ./test_helpers/shown {
   headline, pairs_listed, tallies, text_of, who_is_picked, who_is_tagged,
 }
-import ./test_helpers/sight { is_within, windows }
+import ./test_helpers/sight { expect_caption_to_fit, is_within, windows }
 import ./wording { listed }
 
 with test_tabs
@@ -165,33 +165,13 @@ test "a look goes on, and stays true, while another tab sings its verse and leav
   expect_look(first, "3 relatives call Lena sili", "Joss, Bea and Una")
 }
 
-// Each part is inside the caption, whole, and clear of the others.
-fn expect_legible(tab: BrowserTab) {
-  caption = tab.bounding_box(css(".caption"))
-  parts = tab.bounding_boxes(css(".caption :is(.word, .detail, .traits, .buttons button)"))
-  for i, part in parts {
-    expect is_within(part, caption) and not parts[..i].any(other => other.overlaps(part))
-  }
-
-  expect not caption.overlaps(tab.bounding_box(css(".panel")))
-  for whole in [
-    "html",
-    ".detail",
-    ".buttons",
-    ".buttons > :first-child",
-    ".buttons > :last-child",
-  ] {
-    expect not tab.overflows_horizontally(css(whole))
-  }
-}
-
 test "on the smallest phone, the buttons and then all 34 names are in sight" {
   set_time_limit(2m)
   window = BoundingBox { x: 0.0, y: 0.0, width: 320.0, height: 568.0 }
   save = nothing_sung(languages: [:sevani], last: :sevani)
   tab = opened_in(320, 568, save, pointer: each(Pointer.all))
   pick(tab, ["Osk", "Dela"], using: :keyboard)
-  expect_legible(tab)
+  expect_caption_to_fit(tab)
   for name in ["Ask the other way", "New speaker", who_else_her] {
     expect is_within(tab.bounding_box(name), window)
   }
@@ -202,7 +182,7 @@ test "on the smallest phone, the buttons and then all 34 names are in sight" {
     "34 relatives call Dela gawa",
     "Bram, Oda, Yeva, Tor, Hal, Runa, Ivo, Gret, Anso, Osk, Vida, Jory, Wen, Lev, Cora, Dov, Sana, Pia, Rafe, Zia, Mira, Noor, Cal, Edda, Finn, Gus, Lena, Joss, Bea, Ash, Tess, Eve, Fia and Pip",
   )
-  expect_legible(tab)
+  expect_caption_to_fit(tab)
   expect is_within(tab.bounding_box(css(".callers")), window)
 }
 
@@ -226,7 +206,7 @@ test "in any window, the longest answer and the longest list fit, and don't move
 
   for i, (width, height) in windows {
     tab.resize(width, height)
-    expect_legible(tab)
+    expect_caption_to_fit(tab)
     expect tab.bounding_box(css(".tree")).height == frames[i]
   }
 }
