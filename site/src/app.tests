@@ -1,6 +1,7 @@
 import test_tabs { css, open_tab, wait }
-import ./test_helpers/player { open_word, pick }
-import ./test_helpers/shown { headline, who_is_picked }
+import ./test_helpers/player { pick }
+import ./test_helpers/saves { nearly_finished, opened_with }
+import ./test_helpers/shown { headline, text_of, who_is_picked }
 
 with test_tabs
 
@@ -67,37 +68,6 @@ test "the baby can be asked about, but can't answer" {
   expect tab.texts(css(".tag")) == []
 }
 
-test "a double click zooms in on the sky, but not on a person" {
-  tab = open_tab("/")
-  tab.double_click("Joss")
-  expect tab.is_disabled("Zoom out")
-  wait(1s)
-  tab.double_click(css(".band:first-of-type"))
-  expect tab.is_enabled("Zoom out")
-}
-
-test "the arrow keys move through the tree, and stop at its edges" {
-  tab = open_tab("/")
-  tab.focus("Mira")
-  for key in ["left", "left", "down", "enter"] { tab.press(key) }
-  expect headline(tab) == "What does Tess call…"
-  for key in ["up", "up", "up", "up", "right", "enter"] { tab.press(key) }
-  expect headline(tab) == "Tess calls Yeva umbo"
-  expect tab.count(css(".relative[tabindex='0']")) == 1
-}
-
-test "a zoomed tree pans to whoever is asked about" {
-  tab = open_tab("/")
-  pick(tab, ["Zoom in", "Zoom in"])
-  wait(1s)
-  expect not tab.bounding_box("Oda").overlaps(tab.bounding_box(css(".tree")))
-  open_word(tab, :nema)
-  tab.click("An example")
-  wait(1s)
-  expect headline(tab) == "Runa calls Oda nema"
-  expect tab.bounding_box("Oda").overlaps(tab.bounding_box(css(".tree")))
-}
-
 test "the tree marks the pair, the speaker's row, and who is speaking" {
   tab = open_tab("/")
   pick(tab, ["Lena", "Rafe"])
@@ -111,4 +81,24 @@ test "women are in circles and men in squares, as the help says" {
   tab = open_tab("/")
   expect tab.attribute(css("#person-zia .backdrop"), "rx") == "23"
   expect tab.attribute(css("#person-kit .backdrop"), "rx") == "6"
+}
+
+test "nothing in the tree gives away the baby's word for someone until its verse is sung" {
+  tab = opened_with(nearly_finished())
+  clues = css("#person-fia[data-hue], #person-fia .tag, #person-fia.previewed")
+  pick(tab, ["Una", "Fia"])
+  expect tab.texts(css(".bubble text")) == ["z z z"] and tab.count(css(".bubble[data-hue]")) == 0
+  expect tab.attribute("Fia", "aria-description") == "female, aged 11" and tab.count(clues) == 0
+
+  tab.click("Bring her lulo")
+  expect tab.attribute("Fia", "aria-description") == "female, aged 11" and tab.count(clues) == 0
+
+  pick(tab, ["Not now", "Otto", "Teo", "Bring her lulo"])
+  pick(tab, ["Fia", "Pip", "Remy", "Lark", "Sing the verse", "Una", "Fia"])
+  expect tab.texts(css(".bubble text")) == ["lulo"] and tab.count(css(".bubble[data-hue]")) == 1
+  expect tab.attribute("Fia", "aria-description") == "female, aged 11, called lulo"
+  expect tab.count(clues) == 2
+
+  // Asking her taught the player nothing, so it isn't counted.
+  expect text_of(tab, ".farewell p").starts_with("You learned Nuli after hearing 1 pair.")
 }

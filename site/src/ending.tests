@@ -1,8 +1,8 @@
-// The number of pairs that the ending gives.
-import test_tabs { BrowserTab, css, open_tab }
+// What the page gives once a lullaby is finished.
+import test_tabs { BrowserTab, css, open_tab, wait }
 import ./test_helpers/player { ask, finish, pick }
 import ./test_helpers/saves { older_save, opened_with, save_key }
-import ./test_helpers/shown { text_of }
+import ./test_helpers/shown { headline, text_of }
 
 with test_tabs
 
@@ -47,4 +47,20 @@ test "a language that was finished before the number was saved keeps the one tha
   tab.reload()
   expect ending(tab) == "You learned Nuli after hearing 5 pairs"
   expect pairs_saved(tab) == 7 and tab.count(css(".losses")) == 0
+}
+
+test "a finished lullaby is sung through a verse at a time, until it's interrupted" {
+  set_time_limit(2m)
+  tab = open_tab("/")
+  finish(tab, :nuli)
+  tab.click("Sing it through")
+  wait(1s)
+  for word in ["nema", "dalo", "umbo"] {
+    expect tab.texts(css(".lyrics .word")).first() == word
+    wait(8s)
+  }
+
+  tab.press_in("Joss", "enter")
+  wait(20s)
+  expect headline(tab) == "What does Joss call…"
 }

@@ -196,3 +196,12 @@ test "a tab that missed another's save joins it all the same, and keeps its game
   expect tab.texts(css(".languages button:has(svg)"))
     == [if is_cleared { "Ishka" } else { "Torru" }]
 }
+
+test "the game goes on when nothing can be saved" {
+  tab = open_tab("/")
+  tab.set_storage_full(true)
+  pick(tab, ["Otto", "Teo"])
+  expect headline(tab) == "Otto calls Teo dalo"
+  define(tab, :dalo)
+  expect tab.count(css(".tick")) == 1
+}

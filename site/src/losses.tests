@@ -1,7 +1,8 @@
+// What becomes of a damaged save, and what the player is told.
 import test_tabs { BoundingBox, BrowserTab, css, open_tab }
-import ./test_helpers/player { pick }
+import ./test_helpers/player { define, pick }
 import ./test_helpers/saves {
-  finished, nearly_finished, older_save, opened_in, opened_with, save_key,
+  dalo_save, finished, nearly_finished, older_save, opened_in, opened_with, otto_to_teo, save_key,
 }
 import ./test_helpers/shown { language_shown, notice, tallies, who_is_tagged }
 import ./test_helpers/sight { is_within, windows }
@@ -205,4 +206,56 @@ test "the old text is kept though a name only lacks a letter, and nothing under 
   expect notice(tab) == [some_lost]
   tab.click("OK")
   expect is_in_storage(tab, damaged)
+}
+
+test "Nuli starts over and can be played, if the save can't be read or its definition is wrong" {
+  tab = opened_with(each("\{", nearly_finished().replace("older", "younger")))
+  expect tallies(tab) == ["0 of 5 sung", "0 of 6 defined"]
+  define(tab, :dalo)
+  expect tab.count(css(".tick")) == 1
+}
+
+test "a verse listed twice in Ishka's notebook doesn't cost the player Nuli's" {
+  tab = opened_with(verse_twice_in_ishka())
+  expect tallies(tab) == ["4 of 5 sung", "6 of 6 defined"]
+
+  // Choosing a language saves the game.
+  tab.click("Ishka")
+  expect tallies(tab) == ["0 of 6 sung", "0 of 7 defined"]
+  expect is_in_storage(tab, verse_twice_in_ishka())
+  tab.reload()
+  tab.click("Nuli")
+  expect tallies(tab) == ["4 of 5 sung", "6 of 6 defined"]
+}
+
+fn expect_empty_nuli(tab: BrowserTab) {
+  expect language_shown(tab) == "Nuli"
+  expect tallies(tab) == ["0 of 5 sung", "0 of 6 defined"]
+  expect tab.count(css(".guest")) == 0 and tab.count(css(".start-over")) == 0
+}
+
+test "a notebook that lists a verse or a pair twice starts over" {
+  expect_empty_nuli(
+    opened_with(
+      each(dalo_save(sung: `"shell","shell"`), dalo_save(heard: "{otto_to_teo},{otto_to_teo}"))
+    )
+  )
+}
+
+test "a notebook in which the baby was heard to speak starts over" {
+  expect_empty_nuli(opened_with(dalo_save(heard: `{"speaker":"una","other":"mira"}`)))
+}
+
+test "a notebook that's filed under another language is in neither" {
+  tab = opened_with(
+    each(
+      dalo_save(filed_under: "sevani"),
+      dalo_save(filed_under: "sevani", drafts: "[]", sung: ""),
+      dalo_save(filed_under: "sevani", accepted: "[]", sung: ""),
+    )
+  )
+  expect tallies(tab) == ["0 of 7 sung", "0 of 7 defined"]
+  expect tab.count(css(".guest")) == 0 and tab.count(css(".start-over")) == 0
+  tab.click("Nuli")
+  expect_empty_nuli(tab)
 }

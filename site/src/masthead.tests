@@ -1,7 +1,6 @@
 import test_tabs { css, open_tab, wait }
-import ./rules/language { Language }
-import ./test_helpers/player { define, finish, pick, turn_to }
-import ./test_helpers/shown { headline, language_shown, tallies, text_of }
+import ./test_helpers/player { define, pick, turn_to }
+import ./test_helpers/shown { headline, language_shown, text_of }
 
 with test_tabs
 
@@ -33,34 +32,6 @@ test "changing language in the middle of a verse ends that verse" {
   expect tab.is_visible("Who is my ena?")
 }
 
-test "a language can be played from start to finish" {
-  set_time_limit(3m)
-  language = each(inherited_languages)
-  tab = open_tab("/")
-  tab.click(language.label())
-  finish(tab, language)
-  expect tab.is_visible("Everyone has come, and Una is asleep.")
-  expect tab.count(css(".guest")) == 45
-  expect tab.count(css(".languages svg")) == 1
-  tab.click(if language == :nuli { "Learn Sevani" } else { "Learn Nuli" })
-  expect tab.count(css(".guest")) == 0
-}
-
-test "starting over forgets one language, and only once that's confirmed" {
-  tab = open_tab("/")
-  define(tab, :dalo)
-  tab.click("Sevani")
-  define(tab, :gawa)
-  turn_to(tab, "Lullaby")
-  tab.click("Start Sevani over")
-  tab.press("escape")
-  expect tallies(tab).last() == "1 of 7 defined"
-  pick(tab, ["Start Sevani over", "Forget it all"])
-  expect tallies(tab).last() == "0 of 7 defined"
-  tab.click("Nuli")
-  expect tallies(tab).last() == "1 of 6 defined"
-}
-
 test "the help opens and closes, and leaves the speaker as they were" {
   tab = open_tab("/")
   tab.press_in("Joss", "enter")
@@ -73,22 +44,6 @@ test "the help opens and closes, and leaves the speaker as they were" {
   expect headline(tab) == "What does Joss call…"
 }
 
-test "a finished lullaby is sung through a verse at a time, until it's interrupted" {
-  set_time_limit(2m)
-  tab = open_tab("/")
-  finish(tab, :nuli)
-  tab.click("Sing it through")
-  wait(1s)
-  for word in ["nema", "dalo", "umbo"] {
-    expect tab.texts(css(".lyrics .word")).first() == word
-    wait(8s)
-  }
-
-  tab.press_in("Joss", "enter")
-  wait(20s)
-  expect headline(tab) == "What does Joss call…"
-}
-
 test "muting is remembered, and the family still answers" {
   tab = open_tab("/")
   tab.click("Mute")
@@ -97,15 +52,4 @@ test "muting is remembered, and the family still answers" {
   pick(tab, ["Otto", "Teo"])
   expect headline(tab) == "Otto calls Teo dalo"
   expect tab.browser_messages() == []
-}
-
-test "starting over also forgets who had been chosen for a verse" {
-  tab = open_tab("/")
-  define(tab, :dalo)
-  pick(tab, ["Bring her dalo", "Teo"])
-  expect tab.count(css(".brought")) == 1
-  pick(tab, ["Start Nuli over", "Forget it all"])
-  define(tab, :dalo)
-  tab.click("Bring her dalo")
-  expect tab.count(css(".brought")) == 0
 }

@@ -1,8 +1,8 @@
-// What one tab says, after another has changed the notebook that it was speaking of.
+// What one tab shows, after another has changed the save.
 import test_tabs { BrowserTab, css, open_tab }
-import ./test_helpers/player { pick }
+import ./test_helpers/player { define, pick }
 import ./test_helpers/saves { opened_with, played }
-import ./test_helpers/shown { headline, text_of, who_is_brought }
+import ./test_helpers/shown { headline, tallies, text_of, who_is_brought, who_is_tagged }
 
 with test_tabs
 
@@ -85,4 +85,27 @@ test "whatever two tabs do, the caption stays true" {
 
   // What's still true stays, so that one tab doesn't interrupt the other for nothing.
   if meddling == :ask { expect text_of(first, ".says") == before }
+}
+
+test "a verse isn't sung if another tab has started its language over" {
+  (first, second) = (open_tab("/"), open_tab("/"))
+  define(first, :dalo)
+  pick(first, ["Bring her dalo", "Lev", "Dov", "Rafe", "Teo", "Emil", "Kit", "Cal", "Finn"])
+  pick(second, ["Start Nuli over", "Forget it all"])
+  expect headline(first) == "Pick someone to speak." and first.count(css(".brought")) == 0
+  expect tallies(first) == ["0 of 5 sung", "0 of 6 defined"]
+}
+
+test "two tabs in different languages each hear and forget in their own" {
+  (nuli, sevani) = (open_tab("/"), open_tab("/"))
+  sevani.click("Sevani")
+  pick(nuli, ["Otto", "Teo"])
+  pick(sevani, ["Otto", "Hana"])
+  pick(nuli, ["Kit"])
+  expect who_is_tagged(nuli) == ["Teo", "Kit"]
+  expect who_is_tagged(sevani) == ["Hana"]
+
+  pick(nuli, ["Start Nuli over", "Forget it all", "Otto"])
+  expect nuli.count(css(".tag")) == 0
+  expect sevani.texts(css(".tag")) == ["vetu"]
 }

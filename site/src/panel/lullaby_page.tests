@@ -107,3 +107,29 @@ test "a verse that's been sung seats its guests on the rug, and lights its charm
   expect tab.count(css(".lit")) == 1
   expect tab.attribute(css(".lit"), "data-hue") == tab.attribute(css(".verse.sung"), "data-hue")
 }
+
+test "starting over forgets one language, and only once that's confirmed" {
+  tab = open_tab("/")
+  define(tab, :dalo)
+  tab.click("Sevani")
+  define(tab, :gawa)
+  turn_to(tab, "Lullaby")
+  tab.click("Start Sevani over")
+  tab.press("escape")
+  expect tallies(tab).last() == "1 of 7 defined"
+  pick(tab, ["Start Sevani over", "Forget it all"])
+  expect tallies(tab).last() == "0 of 7 defined"
+  tab.click("Nuli")
+  expect tallies(tab).last() == "1 of 6 defined"
+}
+
+test "starting over also forgets who had been chosen for a verse" {
+  tab = open_tab("/")
+  define(tab, :dalo)
+  pick(tab, ["Bring her dalo", "Teo"])
+  expect tab.count(css(".brought")) == 1
+  pick(tab, ["Start Nuli over", "Forget it all"])
+  define(tab, :dalo)
+  tab.click("Bring her dalo")
+  expect tab.count(css(".brought")) == 0
+}

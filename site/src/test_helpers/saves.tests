@@ -56,6 +56,24 @@ pub fn twenty_finished() -> Text {
 // invented languages.
 pub const older_save: Str = embed "older_save.json"
 
+// These are written out, so that `dalo_save` stays as the first release wrote it.
+pub const dalo_defined =
+  `[["dalo",{"senses":[{"pieces":[{"generation":"above"},{"sex":"male"}]}]}]]`
+
+pub const otto_to_teo = `{"speaker":"otto","other":"teo"}`
+
+// With no arguments, it's a true save, in which dalo has been heard, defined and sung.
+pub fn dalo_save(
+  filed_under: Str = "nuli",
+  heard: Str = otto_to_teo,
+  drafts: Str = dalo_defined,
+  accepted: Str = dalo_defined,
+  sung: Str = `"shell"`,
+) -> Text {
+  book = "\{\"heard\":[{heard}],\"drafts\":{drafts},\"accepted\":{accepted},\"sung\":[{sung}]}"
+  "\{\"last_language\":\"{filed_under}\",\"notebooks\":[[\"{filed_under}\",{book}]]}"
+}
+
 pub fn opened_with(save: Str) -> BrowserTab {
   tab = open_tab("/")
   tab.store(:local, save_key, save)

@@ -1,5 +1,6 @@
 import random
 import test_tabs { BoundingBox, BrowserTab, css, open_tab, wait }
+import ../test_helpers/player { open_word, pick }
 import ../test_helpers/saves { nearly_finished, nothing_sung, opened_in, opened_with }
 import ../test_helpers/shown { headline, text_of, who_is_brought, who_is_picked }
 import ../test_helpers/sight { is_within }
@@ -199,4 +200,35 @@ test "wherever the tree and the page were, whoever is reached is in sight, by a 
     expect placing(tab).2 == before.2
     if framed.has(text_of(tab, ".relative:focus .name")) { expect placing(tab) == before }
   }
+}
+
+test "a double click zooms in on the sky, but not on a person" {
+  tab = open_tab("/")
+  tab.double_click("Joss")
+  expect tab.is_disabled("Zoom out")
+  wait(1s)
+  tab.double_click(css(".band:first-of-type"))
+  expect tab.is_enabled("Zoom out")
+}
+
+test "the arrow keys move through the tree, and stop at its edges" {
+  tab = open_tab("/")
+  tab.focus("Mira")
+  for key in ["left", "left", "down", "enter"] { tab.press(key) }
+  expect headline(tab) == "What does Tess call…"
+  for key in ["up", "up", "up", "up", "right", "enter"] { tab.press(key) }
+  expect headline(tab) == "Tess calls Yeva umbo"
+  expect tab.count(css(".relative[tabindex='0']")) == 1
+}
+
+test "a zoomed tree pans to whoever is asked about" {
+  tab = open_tab("/")
+  pick(tab, ["Zoom in", "Zoom in"])
+  wait(1s)
+  expect not tab.bounding_box("Oda").overlaps(tab.bounding_box(css(".tree")))
+  open_word(tab, :nema)
+  tab.click("An example")
+  wait(1s)
+  expect headline(tab) == "Runa calls Oda nema"
+  expect tab.bounding_box("Oda").overlaps(tab.bounding_box(css(".tree")))
 }
