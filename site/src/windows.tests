@@ -32,13 +32,6 @@ test "on a phone, a third meaning leaves room for Remove" {
   expect not tab.overflows_horizontally(css(".scroller"))
 }
 
-test "female and older, which must both hold, aren't drawn in one row" {
-  tab = open_tab("/")
-  tab.resize(1440, 900)
-  open_word(tab, :nema)
-  expect tab.bounding_box("female").y != tab.bounding_box("older").y
-}
-
 fn faults_of(tab: BrowserTab) -> List<Text> {
   var faults = List<Text>()
   regions = ["header", ".tree", ".caption", ".panel"]
@@ -101,7 +94,7 @@ test "in any window, no part of the page covers another or is cut off" {
 test "in any window, each trait's pieces are below those of the trait before" {
   tab = open_tab("/")
   open_word(tab, :nema)
-  for (width, height) in windows {
+  for (width, height) in windows + [(1440, 900)] {
     tab.resize(width, height)
     rows = tab.bounding_boxes(css(".choices"))
     expect rows.size == Trait.all.size
@@ -112,7 +105,7 @@ test "in any window, each trait's pieces are below those of the trait before" {
 test "in any window, every trait's pieces start at the same place" {
   tab = open_tab("/")
   open_word(tab, :nema)
-  for (width, height) in windows {
+  for (width, height) in windows + [(1366, 768), (390, 800)] {
     tab.resize(width, height)
     starts = tab.bounding_boxes(css(".piece:first-child")).map(piece => piece.x)
     expect starts == List.filled(Trait.all.size, starts[0])
@@ -124,16 +117,6 @@ test "a laptop's short window shows every piece without scrolling" {
   tab.resize(1280, 600)
   open_word(tab, :nema)
   expect is_within(tab.bounding_box(css(".editor")), tab.bounding_box(css(".scroller")))
-}
-
-test "the Age row starts where the others do" {
-  (width, height) = each((1366, 768), (390, 800))
-  tab = open_tab("/")
-  tab.resize(width, height)
-  open_word(tab, :nema)
-  for piece in ["direct line", "mother’s", "female", "older", "same sex"] {
-    expect tab.bounding_box(piece).x == tab.bounding_box("2+ above").x
-  }
 }
 
 test "in any window, the five language buttons are apart, and each has room for its name" {
