@@ -64,3 +64,15 @@ test "a finished lullaby is sung through a verse at a time, until it's interrupt
   wait(20s)
   expect headline(tab) == "What does Joss call…"
 }
+
+test "Torru's preface says who brought it, and its ending which real language is like it" {
+  set_time_limit(2m)
+  tab = open_tab("/")
+  tab.click("Torru")
+  expect text_of(tab, ".preface").contains(
+    "Her great-grandfather Tor brought this song from the hills, in the language called Torru."
+  )
+  finish(tab, :torru)
+  expect text_of(tab, ".farewell p")
+    == "You learned Torru after hearing 0 pairs. It’s invented, but Tamil also counts the children of two sisters or two brothers as siblings, and groups the other cousins with in-laws."
+}

@@ -4,11 +4,14 @@ import ./rules/verses { Verse }
 import ./rules/language { Word }
 import ./test_helpers/player { ask, define, open_word, pick, sing, turn_to }
 import ./test_helpers/saves { finished, nothing_sung, opened_with, save_key }
-import ./test_helpers/shown { headline, notice, pairs_listed, tallies, who_is_tagged }
+import ./test_helpers/shown {
+  headline, notice, pairs_listed, pieces_pressed, tallies, text_of, who_is_tagged,
+}
 
 with test_tabs
 
 const warning = "Your changes couldn't be saved on this device. Dismiss"
+const play_gone = "Some of your play in Nuli couldn’t be saved, and has gone, since another tab changed that notebook."
 
 // Those for whom the tree gives this speaker's word.
 fn tagged_for(tab: BrowserTab, speaker: Str) -> List<Text> {
@@ -157,11 +160,10 @@ test "play that can't be joined goes from the page, and every tab says so until 
   second = open_tab("/")
   pick(second, ["Start Nuli over", "Forget it all"])
 
-  gone = "Some of your play in Nuli couldn’t be saved, and has gone, since another tab changed that notebook."
   expect headline(first) == "Pick someone to speak." and tagged_for(first, "Lev") == []
-  expect notice(first) == [gone]
+  expect notice(first) == [play_gone]
   first.reload()
-  for tab in [first, second] { expect notice(tab) == [gone] }
+  for tab in [first, second] { expect notice(tab) == [play_gone] }
   first.click("OK")
   for tab in [first, second] { expect tab.count(role(:alert)) == 0 }
 }
@@ -204,4 +206,33 @@ test "the game goes on when nothing can be saved" {
   expect headline(tab) == "Otto calls Teo dalo"
   define(tab, :dalo)
   expect tab.count(css(".tick")) == 1
+}
+
+// The first tab presses these on nema's page with no room. The second then saves "older".
+fn clash_over_nema(unsaved: [Str]) -> (BrowserTab, BrowserTab) {
+  (first, second) = (open_tab("/"), open_tab("/"))
+  for tab in [first, second] { open_word(tab, :nema) }
+  first.set_storage_full(true)
+  pick(first, unsaved, using: :bare_event)
+  first.set_storage_full(false)
+  second.click("older")
+  (first, second)
+}
+
+test "of two tabs' drafts of one word, the unsaved one goes, and the player is told" {
+  (first, _) = clash_over_nema(["female"])
+  expect pieces_pressed(first) == ["older"] and notice(first) == [play_gone]
+  first.reload()
+  open_word(first, :nema)
+  expect pieces_pressed(first) == ["older"] and notice(first) == [play_gone]
+}
+
+test "an unsaved definition that was accepted outlasts another tab's saved draft" {
+  (first, second) = clash_over_nema(["1 above", "female", "Check"])
+  first.reload()
+  open_word(first, :nema)
+  for tab in [first, second] {
+    expect tallies(tab).last() == "1 of 6 defined" and notice(tab) == []
+    expect text_of(tab, ".meaning") == "anyone who is one generation above me, and female."
+  }
 }

@@ -70,6 +70,18 @@ test "lost numbers are named after the four, lowest first, and a sound one is ke
   expect who_is_tagged(tab) == ["Teo", "Kit"]
 }
 
+test "the notice gives lost notebooks, then unsaved play, then anything else" {
+  losses = `["other",{"unsaved":{"invented":5}},{"unsaved":"nuli"},{"notebook":"torru"}]`
+  tab = opened_with("\{\"notebooks\":[[\{\"invented\":12},7]],\"losses\":{losses}}")
+  expect notice(tab) == [
+    "Your Torru notebook couldn’t be read, so it has started over.",
+    "Your notebook for No. 12 couldn’t be read, so it has started over.",
+    "Some of your play in Nuli couldn’t be saved, and has gone, since another tab changed that notebook.",
+    "Some of your play in No. 5 couldn’t be saved, and has gone, since another tab changed that notebook.",
+    some_lost,
+  ]
+}
+
 test "a save that can't be read at all gives a fresh game, and says so" {
   tab = opened_with("\{")
   expect notice(tab) == [some_lost] and tallies(tab) == ["0 of 5 sung", "0 of 6 defined"]

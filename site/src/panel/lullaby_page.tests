@@ -1,4 +1,5 @@
 import test_tabs { BrowserTab, css, open_tab }
+import ../rules/language { Word }
 import ../test_helpers/player { define, pick, turn_to }
 import ../test_helpers/shown { headline, tallies, text_of, who_is_brought }
 
@@ -67,6 +68,19 @@ test "a gathering that's broken off for a question keeps its guests" {
   expect tab.count(css(".brought")) == 0
   tab.click("Bring her keki")
   expect who_is_brought(tab) == ["Ash", "Ida"]
+}
+
+test "a verse says that one guest is still to come, and Una can't be asked who" {
+  set_time_limit(2m)
+  tab = open_tab("/")
+  for word in [Word.nema, :lulo] { define(tab, word) }
+  turn_to(tab, "Lullaby")
+  pick(tab, ["Bring her lulo", "Fia", "Pip", "Remy", "Sing the verse"])
+  expect text_of(tab, ".detail") == "Everyone here belongs, but 1 more is still to come."
+  pick(tab, ["Not now", "Una"])
+  expect tab.texts(css(".says p"))
+    == ["Una can’t talk yet.", "She has only the words that have been sung to her."]
+  expect tab.texts(css(".caption button")) == ["New speaker"]
 }
 
 test "the guests who were chosen for a verse are still chosen after a reload" {

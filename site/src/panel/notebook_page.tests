@@ -1,4 +1,5 @@
 import test_tabs { css, open_tab }
+import ../rules/language { Language }
 import ../test_helpers/player { open_word, pick }
 import ../test_helpers/shown { headline, pairs_listed, text_of }
 
@@ -35,6 +36,22 @@ test "each example is a new pair" {
   expect pairs_listed(tab) == ["Runa → Ivo", "Oda → Bram"]
 }
 
+test "zuzu has twelve examples, and a reload brings no more" {
+  set_time_limit(2m)
+  tab = open_tab("/")
+  tab.click("Torru")
+  open_word(tab, :zuzu)
+  for _ in 0..12 {
+    expect tab.is_enabled("An example")
+    tab.click("An example")
+  }
+
+  expect tab.is_disabled("An example") and pairs_listed(tab).size == 12
+  tab.reload()
+  open_word(tab, :zuzu)
+  expect tab.is_disabled("An example") and pairs_listed(tab).size == 12
+}
+
 test "a near miss names two pairs, and the one thing that parts them" {
   tab = open_tab("/")
   open_word(tab, :keki)
@@ -51,6 +68,25 @@ test "a near miss names two pairs, and the one thing that parts them" {
   tab.click("A near miss")
   expect text_of(tab, ".hint")
     == "Oda calls Bram keki, but Dela calls Tor dalo. The only difference is Generation."
+}
+
+test "keki's five near misses come round again, and have eight pairs between them" {
+  set_time_limit(2m)
+  tab = open_tab("/")
+  open_word(tab, :keki)
+  for other in ["pimi", "dalo", "umbo", "lulo", "nema", "pimi"] {
+    tab.click("A near miss")
+    expect tab.texts(css(".hint .word")) == ["keki", other]
+  }
+
+  expect text_of(tab, ".hint")
+    == "Runa calls Ivo keki, but Vida calls Osk pimi. The only difference is Age."
+  heard = Language.nuli.words().flat_map(word => {
+    open_word(tab, word)
+    pairs_listed(tab)
+  })
+
+  expect heard.size == 8
 }
 
 test "a saying stays with its word" {
