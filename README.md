@@ -42,7 +42,7 @@ The proofs cover the game's rules, in rules/, and not what the page gives them o
 
 The proofs take the family and each language's rules as given. Wherever they speak of the right word, pairs or guests, or of the closest pair, they rely on how two people are related, which is partly only tested, as the first row says.
 
-A save comes from outside, so it's **checked each time that it's read**: its accepted definitions must be right, Una mustn't have been heard, and each notebook must make sense, as above. A save that's edited into one that could have been played is taken up. The compiler lets only game.stet and sound.stet use the browser's storage.
+A save comes from outside, so it's **checked each time that it's read**: its accepted definitions must be right, Una mustn't have been heard, and each notebook must make sense, as above. A save that's edited into one that could have been played is taken up. The compiler lets only save.stet and sound.stet use the browser's storage, and only game.stet use save.stet.
 
 All else that the page draws and does is only tested. The tests play the four and three of the numbers from start to finish, and try two tabs, full storage, damaged and edited saves, a zoomed tree by pointer and keyboard, and fifteen sizes of window from 320 pixels wide. They measure that whoever a key reaches, the open meaning and the caption's definition are in sight, and that a look's longest list, of 45 names, fits the caption. A script tries eleven kinds of caption at 49 widths, by mouse and by finger, for a button over a word or a tree that moves. In a light and a dark high-contrast theme, both emulated, another measures pictures of the page: every word in sight at sixteen moments must have a contrast of 4.5, and the rings and the focus one of 3. The sounds are played in the tests, but nobody has listened to them, or tried a screen reader. Whether a word is rude or easy to say, and whether a couplet rhymes, was judged by reading the 180 spellings and 22 gifts in coinage.stet.
 
@@ -103,7 +103,7 @@ A number rolls a tree of yes-or-no questions about a pair, and each leaf belongs
 | In site/src | What it has |
 |-|-|
 | rules/ | The family, the languages, definitions, the judge, the verses, the notebook, what's saved and how two saves are joined, with no page in them. answers.tests has the solutions, and standard.tests what an invented language has to meet. |
-| game.stet, losses.stet, scene.stet | Saving in the browser, the notice of what was lost, and what a click on a person does |
+| game.stet, save.stet, losses.stet, scene.stet | The game's steps, saving in the browser, the notice of what was lost, and what a click on a person does |
 | chooser.stet, sayings.stet | The dialog behind "More", and each word's saying |
 | tree/ | The SVG: the layout, the portraits, the mobile and the rug |
 | panel/ | The lullaby, the notebook and the editor |

@@ -4,6 +4,7 @@ stet 56 sha384:658c0ceddce032c2ec93ad0d6c2df790ca35b82e3f3ce2910de0543e517042ed5
 limits site
   may connect to self
   // No other file can save over the player's game.
-  only site/src/game, site/src/sound/sound may use storage.slot, Storage
+  only site/src/save, site/src/sound/sound may use storage.slot, Storage
+  only site/src/game may use site/src/save.stet
 
 ui site/
