@@ -3,6 +3,7 @@
 // only by the pairs that it picks.
 import ./definition { Definition, Piece, Sense, Trait }
 import ./language { Word, inherited_languages }
+import ./notebook { Notebook }
 import ./standard { heard_by, solve }
 import ./verses { lullaby }
 
@@ -65,3 +66,14 @@ pub fn defined_by(senses: [List<Piece>]) -> Definition {
 }
 
 pub fn answer(word: Word) -> Definition { defined_by(senses_of(word)) }
+
+// A notebook in which these words have been defined.
+pub fn knowing(words: [Word]) -> Notebook {
+  var notebook = Notebook()
+  for word in words {
+    notebook.revise(word, answer(word))
+    expect notebook.submit(word) is none
+  }
+
+  notebook
+}

@@ -1,18 +1,8 @@
 import json
-import ./answers { answer, defined_by }
+import ./answers { defined_by, knowing }
 import ./family { all_pairs }
 import ./guests { guests }
 import ./language { inherited_languages, invented_languages }
-
-fn knowing(words: [Word]) -> Notebook {
-  var notebook = Notebook()
-  for word in words {
-    notebook.revise(word, answer(word))
-    expect notebook.submit(word) is none
-  }
-
-  notebook
-}
 
 test "a pair is noted once, however often it's asked, and the baby says nothing" {
   aunt = Pair { speaker: :bea, other: :zia }
@@ -95,33 +85,4 @@ test "in every language, a defined word's callers are just those who use it and 
     expect knowing([word]).callers(word, other, Person.all)
       == users.map(pair => pair.speaker).filter(speaker => speaker != baby)
   }
-}
-
-test "two tabs' drafts and guests are joined, but of two drafts of one word the saved one stays" {
-  (female, male) = (defined_by([[:sex(:female)]]), defined_by([[:sex(:male)]]))
-  var base = knowing([:dalo])
-  for person in [Person.lev, :dov] { base.toggle_guest(:shell, person) }
-
-  var saved = copy base, unsaved = copy base
-  saved.revise(:nema, female)
-  for person in [Person.lev, :teo] { saved.toggle_guest(:shell, person) }
-  word = each(Word.keki, :nema)
-  unsaved.revise(word, male)
-  for person in [Person.dov, :kit] { unsaved.toggle_guest(:shell, person) }
-
-  expect saved.join(base, unsaved) == (word == :keki)
-  expect saved.draft(:nema) == female and (saved.draft(:keki) == male) == (word == :keki)
-  expect saved.chosen == Set.of([(Verse.shell, Person.teo), (:shell, :kit)])
-}
-
-test "a join keeps the number of pairs that had been heard by the verse, whichever tab sang it" {
-  base = knowing([:dalo])
-  var singer = copy base, asker = copy base
-  singer.hear(Pair { speaker: :lev, other: :runa })
-  expect singer.sing(:shell, guests(:shell)) is none
-  for other in [Person.oda, :teo, :kit] { asker.hear(Pair { speaker: :lev, other }) }
-
-  (saved, unsaved) = each((singer, asker), (asker, singer))
-  var joined = saved
-  expect joined.join(base, unsaved) and joined.heard.size == 4 and joined.heard_by_last_verse() == 1
 }

@@ -178,20 +178,6 @@ test "a number's notebook starts over if it has another's word, or one more than
   expect found.losses == Set.of([Loss.notebook(:invented(417))])
 }
 
-test "a join keeps an unsaved OK and choice of language, unless another was saved" {
-  var base = Progress()
-  base.note_loss(:other)
-  var saved = copy base, unsaved = copy base
-  saved.note_loss(:notebook(:torru))
-  saved.choose(each(Language.nuli, :ishka))
-  unsaved.dismiss_losses()
-  unsaved.choose(:sevani)
-
-  wanted: Language = if saved.last_language == :nuli { :sevani } else { :ishka }
-  saved.join(base, unsaved)
-  expect saved.last_language == wanted and saved.losses == Set.of([Loss.notebook(:torru)])
-}
-
 const earlier_loss = Loss.notebook(:invented(12))
 
 // It has every kind of part that a save can have.

@@ -1,4 +1,4 @@
-// Joining a tab's unsaved changes to what another tab has saved. Both began from `base`.
+// Joining two copies of a set, a map or a list, which both began from `base`.
 
 // Adds what `unsaved` has added, and removes what it has removed.
 pub fn join_set<T: Key + Copy + Owned>(edit saved: Set<T>, base: Set<T>, unsaved: Set<T>) {
