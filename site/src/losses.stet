@@ -30,7 +30,7 @@ pub view Losses() {
           "Some of your play in {language.label()} couldn’t be saved, and has gone, since another tab changed that notebook."
         </p>
       }
-      if game.losses.has(:other) { <p>"Some saved progress couldn’t be read."</p> }
+      if game.losses.has(:unreadable_text) { <p>"Some saved progress couldn’t be read."</p> }
     </div>
     <button class="primary" on.click={game.dismiss_losses()}>"OK"</button>
   </div>

@@ -32,7 +32,7 @@ live state: State = if @unsaved is not none {
   :unsaved
 } else if @store.is_unreadable and @store.found is none {
   :unreadable
-} else if @store.value.losses.has(:other) {
+} else if @store.value.losses.has(:unreadable_text) {
   :damaged
 } else {
   :ordinary
@@ -47,7 +47,7 @@ pub live progress = if @state == :unreadable {
 // A save that can't be read at all gives a new game, and counts as a loss.
 fn in_place_of_unreadable() -> Progress {
   var fresh = Progress()
-  fresh.note_loss(:other)
+  fresh.note_loss(:unreadable_text)
   fresh
 }
 

@@ -15,8 +15,8 @@ part reading, joining/saves
 
 // Something that was thrown away: a notebook or anything else that couldn't be read, or play that
 // couldn't be saved until another tab had changed its notebook.
-pub type Loss = notebook(Language) | other | unsaved(Language)
-pub Loss is Json
+pub type Loss = notebook(Language) | unreadable_text | unsaved(Language)
+pub Loss is Json { unreadable_text as "other" }
 
 pub type Progress {
   pub readonly last_language: Language = :nuli,

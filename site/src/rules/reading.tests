@@ -6,7 +6,7 @@ import ./progress { Goal, tried }
 import ./verses { lullaby }
 
 // Each spoils the first notebook in some text, or the name that it's filed under.
-table Damage       | sound: Str      | spoiled: Str {
+table Spoiling     | sound: Str      | spoiled: Str {
   unknown_language | `",{"heard"`    | `ish",{"heard"`
   unknown_number   | `},{"heard"`    | `000},{"heard"`
   unknown_person   | `"heard":[]`    | `"heard":[{"speaker":"nobody","other":"una"}]`
@@ -25,18 +25,18 @@ test "whatever is wrong with one notebook, the others are kept" {
     var wanted = copy whole
     wanted.forget(spoiled)
     not_for_this_name = if spoiled is :invented(_) {
-      Damage.unknown_language
+      Spoiling.unknown_language
     } else {
       :unknown_number
     }
 
-    for damage in Damage.all.filter(it => it != not_for_this_name) {
-      (between, rest) = save[start..].cut_text(damage.sound)
-      found = try read_save("{save[..start]}{between}{damage.spoiled}{try rest}")
+    for spoiling in Spoiling.all.filter(it => it != not_for_this_name) {
+      (between, rest) = save[start..].cut_text(spoiling.sound)
+      found = try read_save("{save[..start]}{between}{spoiling.spoiled}{try rest}")
       for language in tried { expect found.notebook(language) == wanted.notebook(language) }
 
-      is_misfiled = damage is :unknown_language | :unknown_number
-      loss: Loss = if is_misfiled { :other } else { :notebook(spoiled) }
+      is_misfiled = spoiling is :unknown_language | :unknown_number
+      loss: Loss = if is_misfiled { :unreadable_text } else { :notebook(spoiled) }
       expect found.losses == Set.of([loss])
     }
   }
@@ -79,7 +79,8 @@ test "a save has a loss for just what was thrown away, and keeps it until that's
   }
 
   var found = try read_save("\{\"notebooks\":[{entries.join(",")}]}")
-  expect found.losses.has(:other) == (stray != :nothing or filings.any(it => it.is_more_lost))
+  expect found.losses.has(:unreadable_text)
+    == (stray != :nothing or filings.any(it => it.is_more_lost))
   for i, language in tried {
     expect (found.notebook(language) != Notebook()) == filings[i].is_kept
     expect found.losses.has(:notebook(language)) == filings[i].is_named_lost
@@ -181,7 +182,7 @@ test "any part that's misnamed or null costs no more than leaving it out, and is
         expect told is [:notebook(_)]
         continue
       } else {
-        expect told == if started_over.is_empty() { [Loss.other] } else { started_over }
+        expect told == if started_over.is_empty() { [Loss.unreadable_text] } else { started_over }
       }
 
       for language in tried {
@@ -189,6 +190,13 @@ test "any part that's misnamed or null costs no more than leaving it out, and is
       }
     }
   }
+}
+
+test "spaces in a save are no loss, and don't hide a null" {
+  spaced = full_save().replace(":", " : ").replace(",", " , ")
+  expect read_save(spaced) == read_save(full_save())
+  found = try read_save(spaced.replace(`"heard_when_sung" : 0`, `"heard_when_sung" : null`))
+  expect new_losses(found) == [Loss.unreadable_text]
 }
 
 test "a part that's simply missing is no loss" {

@@ -36,7 +36,7 @@ test "a join keeps the number of pairs that had been heard by the verse, whichev
 
 test "a join keeps an unsaved OK and choice of language, unless another was saved" {
   var base = Progress()
-  base.note_loss(:other)
+  base.note_loss(:unreadable_text)
   var saved = copy base, unsaved = copy base
   saved.note_loss(:notebook(:torru))
   saved.choose(each(Language.nuli, :ishka))
