@@ -68,7 +68,7 @@ pub fn Progress.surprises(self) -> List<Language> {
 }
 
 // Nothing has changed, except perhaps this language's notebook.
-spec fn differ_only_in(language: Language, before: Progress, after: Progress) -> Bool {
+spec fn keeps_rest_of_save(language: Language, before: Progress, after: Progress) -> Bool {
   after.last_language == before.last_language
     and identical(after.losses, before.losses)
     and every other: Language {
@@ -86,7 +86,7 @@ spec fn loses_nothing(before: Notebook, after: Notebook) -> Bool {
 type Part = heard | drafts | accepted | chosen | sung
 
 // Every other part of the notebook is as it was.
-spec fn differs_only_at(part: Part, before: Notebook, after: Notebook) -> Bool {
+spec fn keeps_rest_of_notebook(part: Part, before: Notebook, after: Notebook) -> Bool {
   (part == :heard or identical(after.heard, before.heard))
     and (part == :drafts or identical(after.drafts, before.drafts))
     and (part == :accepted or identical(after.accepted, before.accepted))
@@ -95,9 +95,15 @@ spec fn differs_only_at(part: Part, before: Notebook, after: Notebook) -> Bool {
     and (part == :sung or after.heard_by_last_verse() == before.heard_by_last_verse())
 }
 
-spec fn changes_only(language: Language, part: Part, before: Progress, after: Progress) -> Bool {
-  differ_only_in(language, before, after)
-    and differs_only_at(part, before.notebook(language), after.notebook(language))
+// At most one part of one notebook has changed, and nothing that the player had is lost.
+spec fn is_harmless_step(
+  language: Language,
+  part: Part,
+  before: Progress,
+  after: Progress,
+) -> Bool {
+  keeps_rest_of_save(language, before, after)
+    and keeps_rest_of_notebook(part, before.notebook(language), after.notebook(language))
     and loses_nothing(before.notebook(language), after.notebook(language))
 }
 
@@ -125,7 +131,7 @@ pub fn Progress.dismiss_losses(edit self) {
 
 pub fn Progress.hear(edit self, language: Language, pair: Pair) {
   spec before = old @notebook(language)
-  claim changes_only(language, :heard, old self, self)
+  claim is_harmless_step(language, :heard, old self, self)
   claim every other: Pair {
     @notebook(language).heard.has(other)
       == if other == pair { pair.speaker != baby } else { before.heard.has(other) }
@@ -138,7 +144,7 @@ pub fn Progress.hear(edit self, language: Language, pair: Pair) {
 
 pub fn Progress.revise(edit self, word: Word, take draft: Definition) {
   spec before = old @notebook(word.language())
-  claim changes_only(word.language(), :drafts, old self, self)
+  claim is_harmless_step(word.language(), :drafts, old self, self)
   claim @notebook(word.language()).drafts.get(word) == draft
   claim every other: Word {
     other == word or @notebook(word.language()).drafts.get(other) == before.drafts.get(other)
@@ -149,7 +155,7 @@ pub fn Progress.revise(edit self, word: Word, take draft: Definition) {
 
 pub fn Progress.submit(edit self, word: Word) -> Pair? {
   spec before = old @notebook(word.language())
-  claim changes_only(word.language(), :accepted, old self, self)
+  claim is_harmless_step(word.language(), :accepted, old self, self)
   claim result == find_mistake(before.draft(word), word)
   claim every other: Word {
     @notebook(word.language()).knows(other)
@@ -162,7 +168,7 @@ pub fn Progress.submit(edit self, word: Word) -> Pair? {
 pub fn Progress.toggle_guest(edit self, verse: Verse, person: Person) {
   spec language = verse.language()
   spec before = old @notebook(language)
-  claim changes_only(language, :chosen, old self, self)
+  claim is_harmless_step(language, :chosen, old self, self)
   claim every choice: (Verse, Person) {
     (@notebook(language).chosen.has(choice) != before.chosen.has(choice))
       == (choice == (verse, person))
@@ -174,7 +180,7 @@ pub fn Progress.toggle_guest(edit self, verse: Verse, person: Person) {
 pub fn Progress.sing(edit self, verse: Verse, brought: [Person]) -> Refusal? {
   spec language = verse.language()
   spec before = old @notebook(language)
-  claim changes_only(language, :sung, old self, self)
+  claim is_harmless_step(language, :sung, old self, self)
   claim (result is none) == (before.knows_words_of(verse) and objection_to(verse, brought) is none)
   claim every other: Verse {
     @notebook(language).sung.has(other)
@@ -195,7 +201,7 @@ pub fn Progress.sing(edit self, verse: Verse, brought: [Person]) -> Refusal? {
 }
 
 pub fn Progress.forget(edit self, language: Language) {
-  claim differ_only_in(language, old self, self)
+  claim keeps_rest_of_save(language, old self, self)
   claim @notebook(language) == Notebook()
 
   @notebooks[language] = Notebook()
