@@ -2,9 +2,8 @@
 .caption {
   position: relative;
   display: grid;
-  grid-template-columns: minmax(0, 1fr);
   align-content: center;
-  gap: 0.35rem;
+  gap: 0.25rem 0.5rem;
   min-height: var(--caption-height);
   margin: 0 var(--caption-margin) var(--caption-margin);
   padding: 0.55rem 1.25rem 0.3rem;
@@ -15,7 +14,6 @@
 }
 
 p { margin: 0 }
-.says { grid-area: 1 / 1 }
 
 .headline { font: clamp(1.15rem, 3cqw, 1.5rem) / 2rem var(--font-heading); color: #fff6e3 }
 .detail { color: #c9c5e6 }
@@ -28,18 +26,15 @@ p { margin: 0 }
   animation: appear 0.8s;
 }
 
-.buttons { display: flex; align-items: center; gap: 0.5rem }
-.buttons:not(:has(button)) { display: none }
-
-/* There's no room for a third button beside the headline, so it has a row of its own. */
-.buttons:has(.who-else) { display: grid; grid-template-columns: auto auto; gap: 0.25rem 0.5rem }
-.who-else { grid-column: 1 / -1 }
+.buttons { grid-area: buttons; display: flex; align-items: center; gap: 0.5rem }
 
 /* A look may name all 45 relatives. */
 .callers { font-size: 0.85rem; line-height: 1.3 }
-.caption:has(.callers):focus-visible { border-color: white }
+
+/* Its button goes as a look starts, which leaves the focus on the caption. */
+.looking:focus-visible { border-color: white }
 @media (forced-colors: active) {
-  .caption:has(.callers):focus-visible { outline: 2px solid }
+  .looking:focus-visible { outline: 2px solid }
 }
 
 .traits { display: flex; gap: 0 1.6rem; margin: 0; line-height: 1.25 }
@@ -66,29 +61,78 @@ dd { margin: 0; font-size: 0.9rem; white-space: nowrap; color: var(--lamplight) 
 /* The lullaby has the definition too, but here that's far below. */
 @media (max-width: 62rem) {
   .definition { display: block }
-  .caption:has(.definition) { padding-block: 0.6rem }
+  .gathering { padding-block: 0.6rem }
 }
 
-/* The headline and the buttons each have a cell in the first row, and the rest goes below both. */
+/*
+  The layouts, of which caption.stet gives the caption one:
+    bare       words alone, before anyone is picked and while a verse is sung
+    asking     a prompt, or an answer and its traits
+    offering   an answer that also offers "Who else…"
+    looking    the names of those who call someone by a word
+    gathering  the call for a verse's guests, with the definition and a stranger's traits
+*/
+
+.bare { grid-template: "says" auto / minmax(0, 1fr) }
+.bare .buttons { display: none }
+
+/* There's no room for a third button beside the other two, so it has a row of its own. */
+.offering .buttons { display: grid; grid-template-columns: auto auto; gap: 0.25rem 0.5rem }
+.who-else { grid-column: 1 / -1 }
+
+/* In all but a phone's window, the buttons are beside the headline. */
 @media (width > 40rem) {
-  .caption:has(.buttons button) { grid-template-columns: minmax(0, 1fr) auto; gap: 0.25rem 0.5rem }
-  .caption:has(.buttons button) .says { grid-area: 1 / 1 / 3 / 3; display: grid; grid-template: subgrid / subgrid }
-  .caption:has(.buttons button) .headline { align-self: center; line-height: 1.25 }
-  .caption:has(.buttons button) .detail { line-height: 1.3 }
-  .detail, .definition, .traits { grid-column: 1 / -1 }
-  .buttons { grid-area: 1 / 2 }
-  .buttons:has(.who-else) { grid-row: 1 / 3; grid-template-rows: subgrid }
+  .asking, .looking, .gathering {
+    grid-template:
+      "headline buttons" auto
+      "detail   detail"  auto / minmax(0, 1fr) auto;
+  }
+
+  .offering {
+    /* "Who else calls him that?" at its widest, which is on a touch screen, and a gap. */
+    --who-else-room: 13rem;
+    grid-template:
+      "headline buttons" auto
+      "detail   buttons" auto / minmax(0, 1fr) auto;
+  }
+
+  /* "Who else…" is narrower than the two buttons above it, so the detail runs on up to it. */
+  .offering .buttons { grid-template-rows: subgrid }
+  .offering .detail { margin-right: var(--who-else-room) }
   .who-else { place-self: start end }
-  .caption:has(.who-else) .detail { margin-right: 13rem }
+
+  /* The headline and the detail are one status for a screen reader, so they share an element. */
+  .caption:not(.bare) .says { grid-area: 1 / 1 / 3 / 3; display: grid; grid-template: subgrid / subgrid }
+  .caption:not(.bare) .headline { align-self: center; line-height: 1.25 }
+  .caption:not(.bare) .detail { grid-column: 1 / -1; line-height: 1.3 }
+
+  /* Each of these adds a row below, if it's there. */
+  .definition, .traits { grid-column: 1 / -1 }
 }
 
+/* On a phone, the buttons are at the foot. */
 @media (max-width: 40rem) {
-  .caption { grid-template-rows: auto 1fr auto; gap: 0.25rem; padding: 0.6rem 0.75rem }
+  .bare { text-align: center }
+
+  .asking, .offering, .looking {
+    grid-template:
+      "says"    auto
+      "traits"  1fr
+      "buttons" auto / minmax(0, 1fr);
+  }
+
+  .gathering {
+    grid-template:
+      "says"       auto
+      "definition" auto
+      "traits"     1fr
+      "buttons"    auto / minmax(0, 1fr);
+  }
+
+  .caption { padding: 0.6rem 0.75rem }
   .detail { font-size: 0.85rem; line-height: 1.3 }
-  .caption:not(:has(.buttons button)) { grid-template-rows: none; text-align: center }
   .traits { display: grid; grid-template-columns: repeat(3, 1fr); align-content: start; gap: 0.1rem 0.5rem; line-height: 1.15 }
-  .caption:has(.definition) { grid-template-rows: auto auto 1fr auto }
-  .buttons { grid-area: -2 / 1; place-self: end stretch }
+  .buttons { place-self: end stretch }
   .buttons button { flex: auto; padding-inline: 0.25rem }
   dt { font-size: 0.6rem }
   dd { font-size: 0.82rem }

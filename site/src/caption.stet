@@ -14,8 +14,19 @@ import ./scene { Look }
 import ./wording { listed, piece_label, trait_label }
 import ./word_views { Lines, WordLink }
 
+// Each of these has a grid in caption.css.
+type Layout = bare | asking | offering | looking | gathering
+
 pub view Caption() {
-  <div class="caption" tabindex="-1">
+  live layout: Layout = match scene.current {
+    :waiting | :singing(_) => :bare
+    :asked(_) if scene.offered_look is not none => :offering
+    :speaking(_) | :asked(_) => :asking
+    :looking(_) => :looking
+    :gathering(_, _) => :gathering
+  }
+
+  <div class="caption {@layout.name}" tabindex="-1">
     <div class="says" role="status">
       match scene.current {
         :waiting => {
