@@ -25,6 +25,7 @@ main {
   .stage { --caption-height: 8.5rem }
 }
 
+/* This width and the next must match widths.stet, and the other style sheets. */
 @media (max-width: 62rem) {
   main { grid-template: "header" auto "losses" auto "stage" auto "panel" auto / minmax(0, 1fr); height: auto }
   .stage { --height: clamp(26rem, 82dvh, max(68vw + 9rem, 39rem)) }

@@ -7,6 +7,7 @@ import ../rules/guests { guests }
 import ../rules/notebook { Notebook }
 import ../rules/verses { Verse, lullaby }
 import ../scene
+import ../widths
 import ../word_views { Lines }
 import ../wording { gift, hue, listed }
 import ./desk
@@ -47,7 +48,7 @@ view VerseCard(verse: Verse) {
   task come_into_view {
     run while @is_current
 
-    if Window.matches_media("(width > 62rem)") {
+    if not widths.is_panel_below_tree() {
       Window.scroll_into_view("verse-{verse.word().place()}")
     }
   }

@@ -2,11 +2,12 @@
 import page
 import extra/zoomable/zoom { Zoom }
 import ../rules/family { Person }
+import ../widths
 import ./layout { Direction }
 
 // The whole tree is too small to read or tap on a phone, so there it starts zoomed in.
 pub fn first_zoom() -> Zoom {
-  Zoom.new(scale: if Window.matches_media("(max-width: 40rem)") { 1.9 } else { 1.0 })
+  Zoom.new(scale: if widths.is_phone() { 1.9 } else { 1.0 })
 }
 
 // The tree is one stop for the Tab key, and the arrow keys move within it.
