@@ -12,7 +12,7 @@ import ./rules/route { in_english }
 import ./rules/verses { Verse }
 import ./scene { Look }
 import ./wording { listed, piece_label, trait_label }
-import ./word_views { Lines, WordLink }
+import ./word_views { DefinitionLine, Lines, WordLink }
 
 // Each of these has a grid in caption.css.
 type Layout = bare | asking | offering | looking | gathering
@@ -43,10 +43,7 @@ pub view Caption() {
     </div>
     // This is outside the status, or a screen reader would say it again for each guest.
     if scene.gathering is some(verse) {
-      <p class="definition">
-        <i>{verse.word().spelling()}</i>
-        ": {definition_in_english(game.notebook.draft(verse.word()))}."
-      </p>
+      <p class="definition"><DefinitionLine word={verse.word()}/></p>
     }
     if scene.speaker is some(speaker) and speaker != baby and desk.draft?.is_blank() == false {
       <p class="legend">

@@ -1,4 +1,5 @@
 import ./rules/answers { answer, defined_by }
+import ./rules/definition { all_pieces }
 
 expect definition_in_english(answer(:amu))
   == "anyone who is one generation above me, and in my direct line or linked by two sisters"
@@ -60,6 +61,5 @@ test "different choices within a trait never read alike" {
 }
 
 test "no two pieces have the same phrase" {
-  pieces = Trait.all.flat_map(kind => kind.pieces())
-  expect Set.of(pieces.map(piece => "{piece_phrase(piece)}")).size == 20
+  expect Set.of(all_pieces.map(piece => "{piece_phrase(piece)}")).size == 20
 }

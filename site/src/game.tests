@@ -1,7 +1,7 @@
 // Whole games: playing one through, and taking one up again.
 import random
 import test_tabs { BrowserTab, css, open_tab }
-import ./rules/definition { Piece, Trait }
+import ./rules/definition { Piece, all_pieces }
 import ./rules/family { all_pairs }
 import ./rules/language { inherited_languages }
 import ./test_helpers/player { ask, finish, open_word, pick, turn_to }
@@ -55,10 +55,10 @@ type Work = ask(Pair) | toggle(Piece) | add_meaning | choose_guest(Person)
 // Five of each kind, in any order.
 fn draw_session(seed: u64) -> List<Work> {
   var rng = random.new(seed), session = List<Work>()
-  (pairs, pieces) = (all_pairs(), Trait.all.flat_map(kind => kind.pieces()))
+  pairs = all_pairs()
   for _ in 0..5 {
     session.push(:ask(pairs[rng.below(pairs.size)]))
-    session.push(:toggle(pieces[rng.below(pieces.size)]))
+    session.push(:toggle(all_pieces[rng.below(all_pieces.size)]))
     session.push(:add_meaning)
     session.push(:choose_guest(Person.all[rng.below(Person.all.size)]))
   }

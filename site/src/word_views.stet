@@ -1,7 +1,11 @@
 // The words of a language, wherever they appear in English text.
+import ./dictionary { definition_in_english }
+import ./game
 import ./panel/desk
+import ./rules/family { Pair }
 import ./rules/language { Word }
 import ./rules/verses { Verse }
+import ./scene
 import ./wording { hue }
 
 pub view WordChip(word: Word) {
@@ -18,6 +22,20 @@ pub view WordLink(word: Word) {
   >
     {word.spelling()}
   </button>
+}
+
+// As in "dalo: anyone who is one generation above me, and male."
+pub view DefinitionLine(word: Word) {
+  <i>{word.spelling()}</i>
+  ": {definition_in_english(game.notebook.draft(word))}."
+}
+
+// As in "Lev calls Runa nema", with a link that asks the pair in the tree.
+pub view PairLink(pair: Pair) {
+  <button class="link" on.click={scene.ask(pair)}>
+    "{pair.speaker.label} calls {pair.other.label}"
+  </button>
+  " " <WordChip word={game.language.term(pair)}/>
 }
 
 pub view Lines(verse: Verse) {

@@ -1,8 +1,8 @@
 import ./rules/answers { inherited_words }
+import ./rules/definition { all_pieces }
 
 test "no two pieces have the same label" {
-  pieces = Trait.all.flat_map(kind => kind.pieces())
-  expect Set.of(pieces.map(piece => "{piece_label(piece)}")).size == 20
+  expect Set.of(all_pieces.map(piece => "{piece_label(piece)}")).size == 20
 }
 
 test "each word of a language has a color of its own, out of the style sheet's seven" {

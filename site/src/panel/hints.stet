@@ -6,7 +6,7 @@ import ../rules/family { Pair }
 import ../rules/language { Word }
 import ../sayings { saying, source_of }
 import ../scene
-import ../word_views { WordChip }
+import ../word_views { PairLink }
 import ../wording { trait_label }
 
 type Hint = near_miss(Contrast) | saying
@@ -58,13 +58,6 @@ pub view Hints(word: Word) {
 }
 
 view NearMiss(contrast: Contrast) {
-  <Quoted pair={contrast.inside}/> ", but " <Quoted pair={contrast.outside}/>
+  <PairLink pair={contrast.inside}/> ", but " <PairLink pair={contrast.outside}/>
   ". The only difference is " <b>{trait_label(contrast.differs_in)}</b> "."
-}
-
-view Quoted(pair: Pair) {
-  <button class="link" on.click={scene.ask(pair)}>
-    "{pair.speaker.label} calls {pair.other.label}"
-  </button>
-  " " <WordChip word={game.language.term(pair)}/>
 }

@@ -8,7 +8,7 @@ import ../rules/notebook { Notebook }
 import ../rules/verses { Verse, lullaby }
 import ../scene
 import ../widths
-import ../word_views { Lines }
+import ../word_views { DefinitionLine, Lines }
 import ../wording { gift, hue, listed }
 import ./desk
 import ./prefaces { Farewell, Preface }
@@ -48,9 +48,7 @@ view VerseCard(verse: Verse) {
   task come_into_view {
     run while @is_current
 
-    if not widths.is_panel_below_tree() {
-      Window.scroll_into_view("verse-{verse.word().place()}")
-    }
+    if not widths.is_panel_below_tree() { Window.scroll_into_view("verse-{verse.word().place()}") }
   }
 
   <li
@@ -70,8 +68,7 @@ view VerseCard(verse: Verse) {
           "Define {listed(@unknown.map(it => it.spelling()))}"
         </button>
       } else if scene.gathering == verse {
-        <i>{verse.word().spelling()}</i>
-        ": {definition_in_english(game.notebook.draft(verse.word()))}."
+        <DefinitionLine word={verse.word()}/>
       } else {
         <button class="primary small" on.click={scene.gather(verse)}>
           "Bring her {verse.word().spelling()}"

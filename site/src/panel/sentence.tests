@@ -2,7 +2,7 @@ import json
 import random
 import test_tabs { BrowserTab, css, open_tab }
 import ../rules/answers { answer, inherited_words }
-import ../rules/definition { Definition, Sense, Trait }
+import ../rules/definition { Definition, Sense, all_pieces }
 import ../rules/language { Language, inherited_languages }
 import ../rules/progress { Progress }
 import ../test_helpers/player { open_word, pick }
@@ -81,13 +81,12 @@ test "whatever piece is pressed, the word that it changes is in the box, and no 
   tab = opened_in(width, height, long_draft())
   open_word(tab, :nema)
   var rng = random.new(u64(width))
-  pieces = Trait.all.flat_map(kind => kind.pieces())
   for open in [2, 0, 1] {
     tab.click("Meaning {open + 1}")
     terms = css("#sense-{open} .term")
     expect is_within(tab.bounding_boxes(terms)[0], tab.bounding_box(css(".sentence")))
     for _ in 0..6 {
-      label = piece_label(pieces[rng.below(pieces.size)])
+      label = piece_label(all_pieces[rng.below(all_pieces.size)])
       tab.hover(label)
       (before, places) = (tab.texts(terms), tab.bounding_boxes(css(".piece")))
       tab.click(label)

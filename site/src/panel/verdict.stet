@@ -4,7 +4,7 @@ import ../rules/family { Pair }
 import ../rules/judge { is_mistaken }
 import ../rules/language { Word }
 import ../scene
-import ../word_views { WordChip }
+import ../word_views { PairLink }
 import ./sentence { Sentence }
 
 pub view Verdict(word: Word, open: Size) {
@@ -34,15 +34,10 @@ pub view Verdict(word: Word, open: Size) {
 }
 
 view Mistake(word: Word, pair: Pair) {
-  live term = word.language().term(pair)
-
   <span class="mistake">
     "Not quite. "
-    <button class="link" on.click={scene.ask(pair)}>
-      "{pair.speaker.label} calls {pair.other.label}"
-    </button>
-    " " <WordChip word={@term}/>
-    if @term == word {
+    <PairLink pair={pair}/>
+    if word.is_used_for(pair) {
       ", but your definition leaves {pair.other.sex.object} out."
     } else {
       ", but your definition makes {pair.other.sex.object} {word.spelling()}."

@@ -1,5 +1,5 @@
 // Pairs that are worth hearing: examples of a word, and contrasts that show where it stops.
-import ./definition { Piece, Trait }
+import ./definition { Piece, Trait, all_pieces }
 import ./family { Pair, all_pairs, baby }
 import ./kinship { Kinship, distance, kinship }
 import ./language { Word }
@@ -39,8 +39,7 @@ pub fn changed(kin: Kinship, piece: Piece) -> Kinship {
 pub data Contrast { inside: Pair, outside: Pair, differs_in: Trait }
 
 fn all_contrasts(word: Word) -> List<Contrast> {
-  pieces = Trait.all.flat_map(kind => kind.pieces())
-  examples(word).flat_map(inside => pieces.filter_map(piece => {
+  examples(word).flat_map(inside => all_pieces.filter_map(piece => {
     outside = try specimens.get(changed(kinship(inside), piece))
     if word.is_used_for(outside) { return none }
     Contrast { inside, outside, differs_in: piece.kind() }

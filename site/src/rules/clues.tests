@@ -8,7 +8,7 @@ import ./standard { is_possible, possible }
 fn distinctions(word: Word) -> Set<(Word, Trait)> {
   var found = Set<(Word, Trait)>()
   for kin in possible.filter(it => word.language().word_for(it) == word) {
-    for piece in Trait.all.flat_map(kind => kind.pieces()) {
+    for piece in all_pieces {
       neighbor = changed(kin, piece)
       other = word.language().word_for(neighbor)
       if is_possible(neighbor) and other != word { found.add((other, piece.kind())) }

@@ -49,6 +49,8 @@ pub fn Trait.pieces(self) -> List<Piece> {
   }
 }
 
+pub const all_pieces: List<Piece> = Trait.all.flat_map(kind => kind.pieces())
+
 // The one piece of this trait that's true of `kin`.
 pub fn Trait.piece_of(self, kin: Kinship) -> Piece {
   claim result.kind() == self

@@ -1,7 +1,7 @@
 // The standard that a language has to meet. It goes only by which kinships share a word, and knows
 // nothing of how the language was made.
 import ./clues { changed }
-import ./definition { Piece, Sense, Trait }
+import ./definition { Piece, Sense, Trait, all_pieces }
 import ./family { Pair, all_pairs, baby }
 import ./kinship { Kinship, kinship }
 
@@ -39,8 +39,6 @@ fn possible_kinships() -> List<Kinship> {
   all.filter(is_possible)
 }
 
-const pieces: List<Piece> = Trait.all.flat_map(kind => kind.pieces())
-
 // Each kinship that can be asked about in the tree, and how many pairs have it.
 const askable: Map<Kinship, Int> = count_askable()
 
@@ -66,7 +64,7 @@ pub fn heard_by(place_of: fn(Kinship) -> Size) -> Division {
 fn borders(division: Division) -> Set<(Size, Size, Trait)> {
   var found = Set<(Size, Size, Trait)>()
   for kin, place in division {
-    for piece in pieces {
+    for piece in all_pieces {
       other = division.get(changed(kin, piece)) else continue
       if other != place { found.add((place, other, piece.kind())) }
     }
@@ -80,7 +78,7 @@ type Bits = u32
 
 fn bits_of(kin: Kinship, traits: [Trait]) -> Bits {
   var bits: Bits = 0
-  for at, piece in pieces {
+  for at, piece in all_pieces {
     if traits.has(piece.kind()) and piece.kind().piece_of(kin) == piece { bits |= 1 << at }
   }
 
@@ -113,9 +111,9 @@ pub fn solve(heard: Division, place: Size, traits: [Trait]) -> List<List<Piece>>
   meanings = try (cover([0], inside, outside) else cover([0, 0], inside, outside))
   meanings.map(
     bits => List
-      .filled_by(pieces.size, at => at)
+      .filled_by(all_pieces.size, at => at)
       .filter(at => (bits & (1 << at)) != 0)
-      .map(at => pieces[at])
+      .map(at => all_pieces[at])
   )
 }
 
