@@ -1,6 +1,6 @@
 import json
 import test_tabs { BoundingBox, BrowserTab, css, open_tab }
-import ./rules/answers { defined_by, senses_of }
+import ./rules/answers { defined_by, meanings_of }
 import ./rules/definition { Piece }
 import ./rules/progress { Progress }
 import ./test_helpers/player { open_word, pick }
@@ -68,10 +68,10 @@ test "on a phone, both of mido's meanings stay in sight after Mira is turned awa
 
 // A right definition of mido that says more than it needs to.
 fn wordy_save() -> Text {
-  senses = senses_of(:mido)
+  meanings = meanings_of(:mido)
   spare: List<Piece> = [:sex(:female), :age(:younger), :likeness(:unlike)]
   var saved = Progress()
-  saved.revise(:mido, defined_by(senses + [senses[1] + spare]))
+  saved.revise(:mido, defined_by(meanings + [meanings[1] + spare]))
   expect saved.submit(:mido) is none
   saved.choose(:ishka)
   json.encode(saved)

@@ -1,5 +1,5 @@
 // Putting a definition into English.
-import ./rules/definition { Definition, Piece, Sense, Trait }
+import ./rules/definition { Definition, Piece, Meaning, Trait }
 
 // What a piece says of a relative, in the speaker's voice. It follows "Anyone who is".
 table piece_phrase(piece: Piece) -> Str {
@@ -40,9 +40,9 @@ const shorthands: List<(List<Piece>, Str)> = [
   ([:side(:fathers), :side(:neither)], "not on my mother’s side"),
 ]
 
-// Returns none if the sense doesn't care about this trait.
-fn clause(sense: Sense, kind: Trait) -> Text? {
-  var unsaid = kind.pieces().filter(piece => sense.pieces.has(piece))
+// Returns none if the meaning doesn't care about this trait.
+fn clause(meaning: Meaning, kind: Trait) -> Text? {
+  var unsaid = kind.pieces().filter(piece => meaning.pieces.has(piece))
   if unsaid.is_empty() or unsaid == kind.pieces() { return none }
 
   var phrases = List<Str>()
@@ -55,24 +55,24 @@ fn clause(sense: Sense, kind: Trait) -> Text? {
   (unsaid.map(piece_phrase) + phrases).join(" or ")
 }
 
-fn sense_in_english(sense: Sense) -> Text {
-  clauses = Trait.all.filter_map(kind => clause(sense, kind))
+fn meaning_in_english(meaning: Meaning) -> Text {
+  clauses = Trait.all.filter_map(kind => clause(meaning, kind))
   if clauses.is_empty() { "anyone at all" } else { "anyone who is {clauses.join(", and ")}" }
 }
 
 // A definition as it would be in a dictionary.
 pub fn definition_in_english(definition: Definition) -> Text {
-  senses = definition.senses.filter(sense => not sense.pieces.is_empty())
-  senses.map(sense_in_english).join("; also ")
+  meanings = definition.meanings.filter(meaning => not meaning.pieces.is_empty())
+  meanings.map(meaning_in_english).join("; also ")
 }
 
-// The same as a sentence, cut into a part for each sense. A blank sense's part is empty.
+// The same as a sentence, cut into a part for each meaning. A blank meaning's part is empty.
 pub fn sentence_parts(definition: Definition) -> List<Text> {
-  senses = definition.senses
-  List.filled_by(senses.size, i => {
-    if senses[i].pieces.is_empty() { return "" }
-    start = if senses[..i].all(sense => sense.pieces.is_empty()) { "" } else { "also " }
-    end = if senses[i + 1..].all(sense => sense.pieces.is_empty()) { "." } else { ";" }
-    "{start}{sense_in_english(senses[i])}{end}"
+  meanings = definition.meanings
+  List.filled_by(meanings.size, i => {
+    if meanings[i].pieces.is_empty() { return "" }
+    start = if meanings[..i].all(meaning => meaning.pieces.is_empty()) { "" } else { "also " }
+    end = if meanings[i + 1..].all(meaning => meaning.pieces.is_empty()) { "." } else { ";" }
+    "{start}{meaning_in_english(meanings[i])}{end}"
   })
 }

@@ -22,7 +22,7 @@ expect sentence_parts(defined_by([[], [:sex(:male)], []])) == ["", "anyone who i
 
 test "a sentence's parts say just what the definition does" (definition: Definition) {
   parts = sentence_parts(definition)
-  expect parts.map(part => part.is_empty()) == definition.senses.map(it => it.pieces.is_empty())
+  expect parts.map(part => part.is_empty()) == definition.meanings.map(it => it.pieces.is_empty())
   if definition.is_blank() { return }
   expect parts.filter(part => not part.is_empty()).join(" ")
     == "{definition_in_english(definition)}."
@@ -53,7 +53,7 @@ test "different choices within a trait never read alike" {
   for kind in Trait.all {
     var choices: List<List<Piece>> = [[]]
     for piece in kind.pieces() { choices = choices + choices.map(others => others + [piece]) }
-    clauses = choices.filter_map(pieces => clause(Sense { pieces }, kind))
+    clauses = choices.filter_map(pieces => clause(Meaning { pieces }, kind))
 
     // Choosing none and choosing all are the two that have no clause.
     expect Set.of(clauses).size == choices.size - 2

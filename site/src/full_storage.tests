@@ -233,6 +233,6 @@ test "an unsaved definition that was accepted outlasts another tab's saved draft
   open_word(first, :nema)
   for tab in [first, second] {
     expect tallies(tab).last() == "1 of 6 defined" and notice(tab) == []
-    expect text_of(tab, ".meaning") == "anyone who is one generation above me, and female."
+    expect text_of(tab, ".accepted") == "anyone who is one generation above me, and female."
   }
 }

@@ -91,7 +91,7 @@ fn all_work_shown(tab: BrowserTab) -> List<Text> {
   tab.press("escape")
   pages = Language.nuli.words().map(word => {
     open_word(tab, word)
-    "{text_of(tab, ".use, .sentence, .meaning")} {tab.count(css(".segmented button"))}"
+    "{text_of(tab, ".use, .sentence, .accepted")} {tab.count(css(".segmented button"))}"
   })
 
   turn_to(tab, "Lullaby")

@@ -41,11 +41,12 @@ test "a saying names the traits of its word's near misses, and they're enough to
     for word in language.words() {
       named = traits_named_in(saying(word))
       expect Set.of(named) == Set.of(contrasts(word).map(it => it.differs_in))
-      senses = try work_out(word, named)
-      expect senses.size <= 2 and senses.all(sense => sense.all(piece => named.has(piece.kind())))
-      expect find_mistake(defined_by(senses), word) is none
+      meanings = try work_out(word, named)
+      expect meanings.size <= 2
+        and meanings.all(meaning => meaning.all(piece => named.has(piece.kind())))
+      expect find_mistake(defined_by(meanings), word) is none
       expect examples(word).size >= 2
-      if senses.size == 2 { needing_two += 1 }
+      if meanings.size == 2 { needing_two += 1 }
       for kind in named { mattering.add(kind) }
     }
 

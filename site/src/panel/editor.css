@@ -1,8 +1,8 @@
 .editor { display: flex; flex: none; flex-direction: column; gap: 0.4rem; outline: none }
 
-.senses { display: flex; flex-wrap: wrap; align-items: center; min-height: 2rem }
-.senses > :first-child { margin: 0 auto 0 0 }
-.senses .ghost { padding-inline: 0.4rem }
+.meanings { display: flex; flex-wrap: wrap; align-items: center; min-height: 2rem }
+.meanings > :first-child { margin: 0 auto 0 0 }
+.meanings .ghost { padding-inline: 0.4rem }
 h2 { font: 600 1.2rem var(--font-heading); white-space: nowrap }
 
 .pieces { display: grid; grid-template-columns: 4.3rem minmax(0, 1fr); align-items: baseline }

@@ -1,36 +1,36 @@
 // The pieces that a definition is put together from.
 import icons { Icon }
 import ../game
-import ../rules/definition { Piece, Trait, max_senses }
+import ../rules/definition { Piece, Trait, max_meanings }
 import ../rules/language { Word }
 import ../wording { piece_help, piece_label, trait_label }
 
-// `open` is the sense that the pieces belong to.
+// `open` is the meaning that the pieces belong to.
 pub view Editor(word: Word, open: Size, on.open: Size) {
-  live senses = game.notebook.draft(word).senses
+  live meanings = game.notebook.draft(word).meanings
 
   fn toggle(piece: Piece) {
     index = open
     game.revise(word, draft => draft.toggle(index, piece))
   }
 
-  fn add_sense() {
-    on.open(@senses.size)
-    game.revise(word, draft => draft.add_sense())
+  fn add_meaning() {
+    on.open(@meanings.size)
+    game.revise(word, draft => draft.add_meaning())
   }
 
-  fn remove_sense() {
+  fn remove_meaning() {
     index = open
-    game.revise(word, draft => draft.remove_sense(index))
+    game.revise(word, draft => draft.remove_meaning(index))
   }
 
   <section class="editor" aria-label="Your definition" tabindex="-1">
-    <div class="senses">
-      if @senses.size == 1 {
+    <div class="meanings">
+      if @meanings.size == 1 {
         <h2>"Who is my {word.spelling()}?"</h2>
       } else {
         <div class="segmented" role="group" aria-label="Meanings">
-          for i in 0..@senses.size {
+          for i in 0..@meanings.size {
             <button
               class="small"
               aria-label="Meaning {i + 1}"
@@ -42,20 +42,24 @@ pub view Editor(word: Word, open: Size, on.open: Size) {
           }
         </div>
       }
-      <button class="small ghost" disabled={@senses.size == max_senses} on.click={add_sense()}>
+      <button
+        class="small ghost"
+        disabled={@meanings.size == max_meanings}
+        on.click={add_meaning()}
+      >
         <Icon name={icons.plus}/>"Another meaning"
       </button>
       // This can't be undone, so a double click or a held key counts only once.
       <button
         class="small ghost"
-        on.click={if event.click_count <= 1 { remove_sense() }}
+        on.click={if event.click_count <= 1 { remove_meaning() }}
         on.keydown.enter={if event.repeat { event.prevent_default() }}
       >
-        if @senses.size == 1 { "Clear" } else { "Remove" }
+        if @meanings.size == 1 { "Clear" } else { "Remove" }
       </button>
     </div>
     for kind in Trait.all {
-      <PieceRow kind={kind} chosen={@senses[open].pieces} on.toggle={toggle(value)}/>
+      <PieceRow kind={kind} chosen={@meanings[open].pieces} on.toggle={toggle(value)}/>
     }
   </section>
 }

@@ -23,7 +23,7 @@ test "a wrong definition is shown one mistaken pair, until the draft is mended" 
     == "Not quite. Sana calls Runa nema, but your definition leaves her out."
 
   pick(tab, ["older", "Check"])
-  expect text_of(tab, ".meaning") == "anyone who is one generation above me, and female."
+  expect text_of(tab, ".accepted") == "anyone who is one generation above me, and female."
   expect tab.is_focused(css(".defined"))
   expect tab.count(css(".tick")) == 1
   tab.click("Go on to dalo")
@@ -80,7 +80,7 @@ test "two tabs that edit one draft both see all of it" {
   pick(second, ["Meaning 2", "Remove"])
   first.click("female")
   second.click("Check")
-  expect text_of(first, ".meaning") == "anyone who is one generation above me, and female."
+  expect text_of(first, ".accepted") == "anyone who is one generation above me, and female."
 }
 
 test "the notebook marks each heard pair that the draft gets wrong" {
@@ -121,7 +121,7 @@ type Stutter = double_click | held_enter
 test "a press that's repeated by accident takes no more from a draft than one press does" {
   set_time_limit(2m)
   (meanings, stutter) = (each(1..=3), each(Stutter.all))
-  button = css(each(".senses > .ghost:nth-last-child(2)", ".senses > .ghost:last-child"))
+  button = css(each(".meanings > .ghost:nth-last-child(2)", ".meanings > .ghost:last-child"))
   (once, repeated) = (open_tab("/", browser: "once"), open_tab("/", browser: "repeated"))
   for tab in [once, repeated] {
     open_word(tab, :nema)

@@ -29,7 +29,7 @@
 
 .defined h2 { margin: 0; font: italic 700 2.2rem var(--font-heading) }
 .defined p { margin: 0 }
-.meaning { font: 1.2rem/1.35 var(--font-heading) }
+.accepted { font: 1.2rem/1.35 var(--font-heading) }
 .saying q { font: italic 1rem var(--font-heading) }
 .saying, .note { font-size: 0.875rem; color: #4c4660 }
 

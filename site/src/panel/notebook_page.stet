@@ -40,8 +40,8 @@ pub view NotebookPage() {
 view Entry(word: Word) {
   var wanted: Size = 0
 
-  // The sense that was open may have been removed, here or in another tab.
-  live open: Size = min(@wanted, game.notebook.draft(word).senses.size - 1)
+  // The meaning that was open may have been removed, here or in another tab.
+  live open: Size = min(@wanted, game.notebook.draft(word).meanings.size - 1)
 
   if game.notebook.accepted.get(word) is some(definition) {
     <div class="scroller">
@@ -66,7 +66,7 @@ view Defined(word: Word, definition: Definition) {
 
   <article class="defined" id="defined" tabindex="-1" data-hue={hue(word)}>
     <h2>{word.spelling()}</h2>
-    <p class="meaning">"{definition_in_english(definition)}."</p>
+    <p class="accepted">"{definition_in_english(definition)}."</p>
     <p class="saying"><q>{saying(word)}</q> " — {source_of(word)}"</p>
     <p class="note">
       "That’s exactly right. The tree now shows this word wherever the speaker would use it."

@@ -1,4 +1,4 @@
-// A draft in English, in a box that keeps the open sense in view.
+// A draft in English, in a box that keeps the open meaning in view.
 import icons { Icon }
 import page
 import ../dictionary { sentence_parts }
@@ -22,13 +22,13 @@ pub view Sentence(word: Word, open: Size) {
     })
   }
 
-  task follow_open_sense {
+  task follow_open_meaning {
     restart on open, @parts, @box_size
 
     await next_draw()
     (was_open, before) = replace(edit @shown, (open, @parts))
-    is_same_sense = was_open == open and before.size == @parts.size
-    scroll_to_term(open, if is_same_sense { first_change(before[open], @parts[open]) } else { 0 })
+    is_same_meaning = was_open == open and before.size == @parts.size
+    scroll_to_term(open, if is_same_meaning { first_change(before[open], @parts[open]) } else { 0 })
     look_for_more()
   }
 
@@ -40,13 +40,13 @@ pub view Sentence(word: Word, open: Size) {
 
   <div class="draft" tabindex="-1">
     <div class="sentence" id="sentence" on.scroll={look_for_more()}>
-      <div id="senses">
+      <div id="meanings">
         if @first is none {
           <p><WordChip word={word}/> " " <span class="muted">"anyone who is…"</span></p>
         }
         for i, terms in @parts key i {
           if terms.is_empty() { continue }
-          <p id="sense-{i}" class.shut={i != open}>
+          <p id="meaning-{i}" class.shut={i != open}>
             if i == @first { <WordChip word={word}/> " " }
             for at, term in terms key at {
               <span class="term" id="term-{i}-{at}">"{term} "</span>
@@ -79,15 +79,15 @@ fn first_change(before: [Text], after: [Text]) -> Size {
 }
 
 // The box, and all that scrolls in it.
-fn boxes() -> (page.Rect, page.Rect)? { (try page.rect("#sentence"), try page.rect("#senses")) }
+fn boxes() -> (page.Rect, page.Rect)? { (try page.rect("#sentence"), try page.rect("#meanings")) }
 
-// Shows the sense from its start. If it's too long for the box, this goes on as far as the term.
-fn scroll_to_term(sense: Size, at: Size) {
+// Shows the meaning from its start. If it's too long for the box, this goes on as far as the term.
+fn scroll_to_term(meaning: Size, at: Size) {
   (box, all) = boxes() else return
 
-  // A blank sense has no words to show.
+  // A blank meaning has no words to show.
   (some(whole), some(term)) =
-    (page.rect("#sense-{sense}"), page.rect("#term-{sense}-{at}")) else return
+    (page.rect("#meaning-{meaning}"), page.rect("#term-{meaning}-{at}")) else return
   top = if at == 0 {
     whole.y
   } else {

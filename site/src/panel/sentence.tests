@@ -2,7 +2,7 @@ import json
 import random
 import test_tabs { BrowserTab, css, open_tab }
 import ../rules/answers { answer, inherited_words }
-import ../rules/definition { Definition, Sense, all_pieces }
+import ../rules/definition { Definition, Meaning, all_pieces }
 import ../rules/language { Language, inherited_languages }
 import ../rules/progress { Progress }
 import ../test_helpers/player { open_word, pick }
@@ -23,13 +23,13 @@ test "each of mido's meanings can be read whole while it's open" {
   pick(tab, ["Ishka", "Define mido", "2+ above", "same", "2+ below", "a marriage"])
   pick(tab, ["Another meaning", "2+ above", "same", "2+ below"])
   pick(tab, ["sister & brother", "mother’s", "neither"])
-  expect text_of(tab, "#sense-1")
+  expect text_of(tab, "#meaning-1")
     == "also anyone who is in my generation or two or more generations from mine, and linked by a sister and brother, and not on my father’s side."
-  expect is_in_box(tab, "#sense-1")
+  expect is_in_box(tab, "#meaning-1")
 
   tab.click("Meaning 1")
-  expect text_of(tab, "#sense-0").ends_with("linked only by marriage;")
-    and is_in_box(tab, "#sense-0")
+  expect text_of(tab, "#meaning-0").ends_with("linked only by marriage;")
+    and is_in_box(tab, "#meaning-0")
   tab.click("Check")
   expect tab.count(css(".tick")) == 1
 }
@@ -44,10 +44,10 @@ test "every meaning of every right definition can be read whole as it's opened" 
     tab.click(language.label())
     for word in language.words() {
       open_word(tab, word)
-      expect is_in_box(tab, "#sense-0")
-      for i in 1..answer(word).senses.size {
+      expect is_in_box(tab, "#meaning-0")
+      for i in 1..answer(word).meanings.size {
         tab.click("Meaning {i + 1}")
-        expect is_in_box(tab, "#sense-{i}")
+        expect is_in_box(tab, "#meaning-{i}")
       }
     }
   }
@@ -62,9 +62,9 @@ test "on a phone with a touch screen, the box is on the screen as a word is open
 
 // A draft of nema with three long meanings, which no window has room for.
 fn long_draft() -> Text {
-  wordy = answer(:mido).senses[1].pieces + [:sex(:male), :age(:older), :likeness(:unlike)]
+  wordy = answer(:mido).meanings[1].pieces + [:sex(:male), :age(:older), :likeness(:unlike)]
   var saved = Progress()
-  saved.revise(:nema, Definition { senses: List.filled(3, Sense { pieces: wordy }) })
+  saved.revise(:nema, Definition { meanings: List.filled(3, Meaning { pieces: wordy }) })
   json.encode(saved)
 }
 
@@ -83,7 +83,7 @@ test "whatever piece is pressed, the word that it changes is in the box, and no 
   var rng = random.new(u64(width))
   for open in [2, 0, 1] {
     tab.click("Meaning {open + 1}")
-    terms = css("#sense-{open} .term")
+    terms = css("#meaning-{open} .term")
     expect is_within(tab.bounding_boxes(terms)[0], tab.bounding_box(css(".sentence")))
     for _ in 0..6 {
       label = piece_label(all_pieces[rng.below(all_pieces.size)])
@@ -96,8 +96,8 @@ test "whatever piece is pressed, the word that it changes is in the box, and no 
       var changed = 0
       while after[changed] == before[changed] { changed += 1 }
       expect is_within(tab.bounding_boxes(terms)[changed], box)
-      if tab.bounding_box(css("#sense-{open}")).height <= box.height {
-        expect is_in_box(tab, "#sense-{open}")
+      if tab.bounding_box(css("#meaning-{open}")).height <= box.height {
+        expect is_in_box(tab, "#meaning-{open}")
       }
 
       expect_true_arrows(tab)
@@ -132,7 +132,7 @@ test "the box goes back by its arrow or the wheel, and has no arrows once all of
   tab = opened_in(1366, 768, long_draft())
   open_word(tab, :nema)
   pick(tab, ["More below", "More above"])
-  expect is_in_box(tab, "#sense-0 .word") and not tab.is_visible("More above")
+  expect is_in_box(tab, "#meaning-0 .word") and not tab.is_visible("More above")
   tab.scroll_by(css(".sentence"), 0.0, 1000.0)
   expect tab.is_visible("More above") and not tab.is_visible("More below")
   pick(tab, ["Remove", "Remove", "Clear"])

@@ -1,7 +1,7 @@
 // A right definition of every word, written by hand without the languages' tables. An invented
 // word's is worked out from what can be heard. The page has no such list, and judges a definition
 // only by the pairs that it picks.
-import ./definition { Definition, Piece, Sense, Trait }
+import ./definition { Definition, Piece, Meaning, Trait }
 import ./language { Word, inherited_languages }
 import ./notebook { Notebook }
 import ./standard { heard_by, solve }
@@ -21,7 +21,7 @@ const parallel: List<Piece> = [:link(:sisters), :link(:brothers)]
 const blood: List<Piece> = hearth + parallel + [:link(:crossed)]
 const crossed_elsewhere: List<Piece> = [:link(:crossed), :side(:mothers), :side(:neither)]
 
-pub fn senses_of(word: Word) -> List<List<Piece>> {
+pub fn meanings_of(word: Word) -> List<List<Piece>> {
   match word {
     :nema => [[:generation(:above), :sex(:female)]]
     :dalo => [[:generation(:above), :sex(:male)]]
@@ -61,11 +61,11 @@ pub fn work_out(word: Word, traits: [Trait]) -> List<List<Piece>>? {
   solve(heard_by(kin => if word.language().word_for(kin) == word { 0 } else { 1 }), 0, traits)
 }
 
-pub fn defined_by(senses: [List<Piece>]) -> Definition {
-  Definition { senses: senses.map(pieces => Sense { pieces }) }
+pub fn defined_by(meanings: [List<Piece>]) -> Definition {
+  Definition { meanings: meanings.map(pieces => Meaning { pieces }) }
 }
 
-pub fn answer(word: Word) -> Definition { defined_by(senses_of(word)) }
+pub fn answer(word: Word) -> Definition { defined_by(meanings_of(word)) }
 
 // A notebook in which these words have been defined.
 pub fn knowing(words: [Word]) -> Notebook {

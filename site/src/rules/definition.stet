@@ -68,14 +68,14 @@ pub fn Trait.piece_of(self, kin: Kinship) -> Piece {
 
 // One meaning of a word. Pieces of the same trait are alternatives, pieces of different traits must
 // all hold, and a trait that has no piece doesn't matter.
-pub data Sense { pieces: List<Piece> = [] }
+pub data Meaning { pieces: List<Piece> = [] }
 
-pub fn Sense.allows(self, kind: Trait, kin: Kinship) -> Bool {
+pub fn Meaning.allows(self, kind: Trait, kin: Kinship) -> Bool {
   @pieces.has(kind.piece_of(kin)) or not @pieces.any(piece => piece.kind() == kind)
 }
 
-// A blank sense picks nobody, so that adding one leaves a definition as it was.
-pub fn Sense.picks(self, kin: Kinship) -> Bool {
+// A blank meaning picks nobody, so that adding one leaves a definition as it was.
+pub fn Meaning.picks(self, kin: Kinship) -> Bool {
   // Each piece is true of `kin`, or else another in its row is.
   claim result
     == (not @pieces.is_empty() and every piece in @pieces {
@@ -85,57 +85,61 @@ pub fn Sense.picks(self, kin: Kinship) -> Bool {
   not @pieces.is_empty() and Trait.all.all(kind => @allows(kind, kin))
 }
 
-pub const max_senses = 3
+pub const max_meanings = 3
 
-// As in a dictionary, a word may have several senses, and it fits whoever any of them picks.
-pub data Definition { senses: List<Sense> = [Sense {}] } where 1 <= senses.size <= max_senses
-Definition is Json
+// As in a dictionary, a word may have several meanings, and it fits whoever any of them picks.
+pub data Definition { meanings: List<Meaning> = [Meaning {}] }
+  where 1 <= meanings.size <= max_meanings
+
+// Saves have always had this name for them.
+Definition is Json { meanings as "senses" }
 
 pub fn Definition.picks(self, kin: Kinship) -> Bool {
-  claim result == any sense in @senses { sense.picks(kin) }
+  claim result == any meaning in @meanings { meaning.picks(kin) }
 
-  @senses.any(sense => sense.picks(kin))
+  @meanings.any(meaning => meaning.picks(kin))
 }
 
-pub fn Definition.is_blank(self) -> Bool { @senses.all(sense => sense.pieces.is_empty()) }
+pub fn Definition.is_blank(self) -> Bool { @meanings.all(meaning => meaning.pieces.is_empty()) }
 
-// Another tab may have changed the senses, so each of these ignores a change that no longer fits.
+// Another tab may have changed the meanings, so each of these ignores a change that no longer fits.
 
 pub fn Definition.toggle(edit self, index: Size, piece: Piece) {
-  spec before = old @senses
-  claim @senses.size == before.size
-  claim every at in 0..@senses.size {
+  spec before = old @meanings
+  claim @meanings.size == before.size
+  claim every at in 0..@meanings.size {
     every other: Piece {
-      (@senses[at].pieces.has(other) != before[at].pieces.has(other))
+      (@meanings[at].pieces.has(other) != before[at].pieces.has(other))
         == (at == index and other == piece)
     }
   }
 
-  if index >= @senses.size { return }
-  if @senses[index].pieces.has(piece) {
-    @senses[index].pieces.retain(other => other != piece)
+  if index >= @meanings.size { return }
+  if @meanings[index].pieces.has(piece) {
+    @meanings[index].pieces.retain(other => other != piece)
   } else {
-    @senses[index].pieces.push(piece)
+    @meanings[index].pieces.push(piece)
   }
 }
 
-pub fn Definition.add_sense(edit self) {
-  claim @senses == if old @senses.size == 3 { old @senses } else { old @senses + [Sense {}] }
+pub fn Definition.add_meaning(edit self) {
+  claim @meanings
+    == if old @meanings.size == 3 { old @meanings } else { old @meanings + [Meaning {}] }
 
-  if @senses.size < max_senses { @senses.push(Sense {}) }
+  if @meanings.size < max_meanings { @meanings.push(Meaning {}) }
 }
 
-// The only sense is emptied, since a definition always has one.
-pub fn Definition.remove_sense(edit self, index: Size) {
-  spec before = old @senses
+// The only meaning is emptied, since a definition always has one.
+pub fn Definition.remove_meaning(edit self, index: Size) {
+  spec before = old @meanings
   claim if index >= before.size {
-    @senses == before
+    @meanings == before
   } else if before.size == 1 {
-    @senses == [Sense {}]
+    @meanings == [Meaning {}]
   } else {
-    @senses == before[..index] + before[index + 1..]
+    @meanings == before[..index] + before[index + 1..]
   }
 
-  if index >= @senses.size { return }
-  if @senses.size == 1 { @senses[0] = Sense {} } else { @senses.remove(index) }
+  if index >= @meanings.size { return }
+  if @meanings.size == 1 { @meanings[0] = Meaning {} } else { @meanings.remove(index) }
 }

@@ -1,4 +1,4 @@
-import ./answers { answer, defined_by, inherited_words, senses_of }
+import ./answers { answer, defined_by, inherited_words, meanings_of }
 import ./definition { Trait }
 
 test "every word can be defined with the pieces, and no other word's definition will do" {
@@ -36,7 +36,7 @@ test "a draft that's wrong about just one of the baby's kinships is shown someon
   for pair in all_pairs().filter(it => it.speaker == baby) {
     word = if Word.umbo.is_used_for(pair) { Word.lulo } else { :umbo }
     only_that_kinship = Trait.all.map(kind => kind.piece_of(kinship(pair)))
-    shown = try find_mistake(defined_by(senses_of(word) + [only_that_kinship]), word)
+    shown = try find_mistake(defined_by(meanings_of(word) + [only_that_kinship]), word)
     expect shown.speaker != baby
     expect kinship(shown) == kinship(pair) and distance(shown) <= distance(pair)
   }

@@ -1,5 +1,5 @@
 import json
-import ../test_helpers/saves { finished, nearly_finished }
+import ../test_helpers/saves { dalo_defined, dalo_save, finished, nearly_finished }
 import ./answers { answer }
 import ./guests { guests }
 import ./progress { Goal, tried }
@@ -190,6 +190,12 @@ test "any part that's misnamed or null costs no more than leaving it out, and is
       }
     }
   }
+}
+
+test "a save from the first release is written back with the same definitions" {
+  found = try read_save(dalo_save())
+  expect found.losses.is_empty()
+  expect json.encode(found).contains("\"drafts\":{dalo_defined},\"accepted\":{dalo_defined}")
 }
 
 test "spaces in a save are no loss, and don't hide a null" {

@@ -1,7 +1,7 @@
 // The standard that a language has to meet. It goes only by which kinships share a word, and knows
 // nothing of how the language was made.
 import ./clues { changed }
-import ./definition { Piece, Sense, Trait, all_pieces }
+import ./definition { Piece, Meaning, Trait, all_pieces }
 import ./family { Pair, all_pairs, baby }
 import ./kinship { Kinship, kinship }
 
@@ -148,9 +148,9 @@ pub fn find_flaw(word_count: Size, place_of: fn(Kinship) -> Size) -> Flaw? {
   for place in 0..word_count {
     traits = Trait.all.filter(kind => shown.any(border => border.0 == place and border.2 == kind))
     if traits.size > 4 { return :too_many_traits_in_a_word }
-    senses = solve(heard, place, traits) else return :saying_is_not_enough
-    if solve(heard, place, Trait.all)?.size != senses.size { return :saying_is_not_enough }
-    if senses.size == 2 { needing_two += 1 }
+    meanings = solve(heard, place, traits) else return :saying_is_not_enough
+    if solve(heard, place, Trait.all)?.size != meanings.size { return :saying_is_not_enough }
+    if meanings.size == 2 { needing_two += 1 }
   }
 
   if 1 <= needing_two <= 2 { none } else { :too_few_or_many_need_two_meanings }

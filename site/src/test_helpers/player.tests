@@ -1,6 +1,6 @@
 // The steps that a player takes, which the page tests share.
 import test_tabs { BrowserTab, css }
-import ../rules/answers { senses_of }
+import ../rules/answers { meanings_of }
 import ../rules/guests { guests }
 import ../rules/language { Language, Word }
 import ../rules/verses { Verse, lullaby }
@@ -59,7 +59,7 @@ pub fn finish(tab: BrowserTab, language: Language) {
 // Writes a right definition of the word, and has it checked.
 pub fn define(tab: BrowserTab, word: Word) {
   open_word(tab, word)
-  for index, pieces in senses_of(word) {
+  for index, pieces in meanings_of(word) {
     if index > 0 { tab.click("Another meaning") }
     pick(tab, pieces.map(piece_label))
   }
