@@ -31,7 +31,8 @@ pub view LullabyPage() {
     <ol>
       for verse in lullaby(game.language) key verse { <VerseCard verse={verse}/> }
     </ol>
-    if game.notebook != Notebook() {
+    // Starting over clears even a blank draft, so it's offered sooner than "More" lists a number.
+    if not game.notebook.is_untouched() {
       <button class="ghost small start-over" on.click={offer_to_start_over()}>
         "Start {game.language.label()} over"
       </button>

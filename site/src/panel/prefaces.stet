@@ -22,7 +22,8 @@ pub view Preface() {
   </p>
 }
 
-table real_cousin(language: Language) -> Str? {
+// What a real language has in common with this one.
+table real_language_like(language: Language) -> Str? {
   :nuli        => "Hawaiian also counts by generation. It has one word for a mother and an aunt, and calls cousins by the words for siblings."
   :sevani      => "Seneca also calls a mother’s sister “mother”, and her children “sister” and “brother”."
   :torru       => "Tamil also counts the children of two sisters or two brothers as siblings, and groups the other cousins with in-laws."
@@ -45,7 +46,7 @@ pub view Farewell() {
     <h2>"Everyone has come, and {baby.label} is asleep."</h2>
     <p>
       "You learned {game.language.label()} after hearing {game.notebook.heard_by_last_verse().with_noun("pair", "pairs")}. "
-      if real_cousin(game.language) is some(remark) { "It’s invented, but {remark}" }
+      if real_language_like(game.language) is some(remark) { "It’s invented, but {remark}" }
     </p>
     if @next is none and not @is_invented {
       <p><b>"That was the last of the four. Good night."</b></p>

@@ -49,7 +49,11 @@ pub fn Notebook.new() -> Notebook {
   Notebook {}
 }
 
-// A draft whose pieces have all been taken off again is as good as none.
+// Whether it's as it was before any change, even one that was undone.
+pub fn Notebook.is_untouched(self) -> Bool { self == Notebook() }
+
+// Whether it has nothing to go back to. A draft of one blank meaning is as good as none, but one of
+// several blank meanings counts.
 pub fn Notebook.is_empty(self) -> Bool {
   @heard.is_empty()
     and @drafts.all((_, draft) => draft == Definition {})

@@ -22,6 +22,15 @@ test "a wrong draft is kept, but isn't accepted" {
   expect not notebook.knows(:nema)
 }
 
+test "a blank draft touches a notebook, which is still empty unless that has several meanings" {
+  var notebook = Notebook()
+  expect notebook.is_untouched() and notebook.is_empty()
+  notebook.revise(:nema, defined_by([[]]))
+  expect not notebook.is_untouched() and notebook.is_empty()
+  notebook.revise(:nema, defined_by([[], []]))
+  expect not notebook.is_empty()
+}
+
 test "a verse waits for both of its words, and then for the right guests" {
   var early = knowing([:nema])
   expect early.sing(:lamp, guests(:lamp)) == :words_unknown

@@ -63,8 +63,8 @@ pub fn Progress.surprises(self) -> List<Language> {
       == (language is :invented(_) and (is_all_begun or @notebook(language).is_empty()))
   }
 
-  untouched = invented_languages().filter(language => @notebook(language).is_empty())
-  if untouched.is_empty() { invented_languages() } else { untouched }
+  empty = invented_languages().filter(language => @notebook(language).is_empty())
+  if empty.is_empty() { invented_languages() } else { empty }
 }
 
 // Nothing has changed, except perhaps this language's notebook.
