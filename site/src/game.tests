@@ -6,10 +6,27 @@ import ./rules/family { all_pairs }
 import ./rules/language { inherited_languages }
 import ./test_helpers/player { ask, finish, open_word, pick, turn_to }
 import ./test_helpers/saves { dalo_defined, dalo_save, nearly_finished, opened_with, save_key }
-import ./test_helpers/shown { pairs_listed, tallies, text_of, who_is_brought }
+import ./test_helpers/shown { headline, pairs_listed, tallies, text_of, who_is_brought }
 import ./wording { piece_label }
 
 with test_tabs
+
+test "a first word and verse go as README.md shows" {
+  set_time_limit(2m)
+  tab = open_tab("/")
+  pick(tab, ["Otto", "Teo"])
+  expect headline(tab) == "Otto calls Teo dalo"
+  tab.click("Kit")
+  expect headline(tab) == "Otto calls Kit dalo"
+
+  tab.click(css(".caption .word", text: "dalo"))
+  pick(tab, ["1 above", "Check"])
+  expect text_of(tab, ".mistake")
+    == "Not quite. Runa calls Oda nema, but your definition makes her dalo."
+  pick(tab, ["male", "Check", "Bring her dalo"])
+  pick(tab, ["Lev", "Dov", "Rafe", "Teo", "Emil", "Kit", "Cal", "Finn", "Sing the verse"])
+  expect tab.count(css(".guest")) == 8 and tallies(tab) == ["1 of 5 sung", "1 of 6 defined"]
+}
 
 test "a language can be played from start to finish" {
   set_time_limit(3m)
