@@ -1,4 +1,4 @@
-import test_tabs { css, open_tab, wait }
+import test_tabs { css, open_tab }
 import ./test_helpers/player { pick }
 import ./test_helpers/saves { nearly_finished, opened_with }
 import ./test_helpers/shown { headline, text_of, who_is_picked }

@@ -1,6 +1,5 @@
 // The strip under the tree, which says what was just heard and what to do next.
 import icons { Icon }
-import ./dictionary { definition_in_english }
 import ./game
 import ./panel/desk
 import ./rules/clues { can_be_asked }

@@ -1,5 +1,5 @@
 import json
-import test_tabs { BoundingBox, BrowserTab, css, open_tab }
+import test_tabs { BoundingBox, css, open_tab }
 import ./rules/answers { defined_by, meanings_of }
 import ./rules/definition { Piece }
 import ./rules/progress { Progress }

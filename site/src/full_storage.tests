@@ -1,7 +1,7 @@
 // What becomes of play that there was no room to save.
 import test_tabs { BrowserTab, css, open_tab, role, wait }
-import ./rules/verses { Verse }
 import ./rules/language { Word }
+import ./rules/verses { Verse }
 import ./test_helpers/player { ask, define, open_word, pick, sing, turn_to }
 import ./test_helpers/saves { finished, nothing_sung, opened_with, save_key }
 import ./test_helpers/shown {

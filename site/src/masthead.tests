@@ -1,4 +1,4 @@
-import test_tabs { css, open_tab, wait }
+import test_tabs { css, open_tab }
 import ./test_helpers/player { define, pick, turn_to }
 import ./test_helpers/shown { headline, language_shown, text_of }
 

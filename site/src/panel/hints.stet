@@ -2,7 +2,6 @@
 import icons { Icon }
 import ../game
 import ../rules/clues { Contrast, contrasts, examples }
-import ../rules/family { Pair }
 import ../rules/language { Word }
 import ../sayings { saying, source_of }
 import ../scene

@@ -1,10 +1,8 @@
 // The lullaby, with what's left to do for each of its verses.
 import icons { Icon }
 import widgets/dialog
-import ../dictionary { definition_in_english }
 import ../game
 import ../rules/guests { guests }
-import ../rules/notebook { Notebook }
 import ../rules/verses { Verse, lullaby }
 import ../scene
 import ../widths

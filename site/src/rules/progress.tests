@@ -3,7 +3,6 @@ import ./answers { answer }
 import ./coinage { Coinage }
 import ./guests { guests }
 import ./language { inherited_languages }
-import ./verses { lullaby }
 
 // Verses that need one word each. Some share a notebook, and two have the same place in theirs.
 pub table Goal | verse: Verse {
